@@ -1,0 +1,97 @@
+// The account of one flow's frames at both ends: the sender's queue, and the receiver's memory of
+// the last frame that it took. Frames are numbered from 0 as they reach the head of the queue.
+
+pub type Ledger {
+  pub readonly capacity: Size,
+  pub readonly retry_limit: Size,
+  pub readonly queue: Deque<Int> = Deque(),  // when each frame was offered
+  pub readonly failures: Size = 0,           // unacknowledged attempts at the head of the queue
+  head_number: Size = 0,
+  last_received: Int = -1,
+  pub readonly offered: Size = 0,
+  pub readonly delivered: Size = 0,
+  pub readonly dropped_queue_full: Size = 0,
+  pub readonly dropped_retry_limit: Size = 0,
+  pub readonly duplicates: Size = 0,
+  deliveries: ProofOnly<List<Int>> = proof_only([]),  // the number of each delivered frame
+}
+  // Every frame is delivered, dropped or still queued.
+  claim @offered
+    == @delivered
+      + @dropped_queue_full
+      + @dropped_retry_limit
+      + @queue.size
+      - Int(@last_received == @head_number)
+
+  // No frame is delivered twice.
+  claim @delivered == @deliveries.size
+  claim every i in 0..@deliveries.size, j in 0..i { @deliveries[j] < @deliveries[i] }
+  claim every number in @deliveries { number <= @last_received }
+  claim @last_received == (@deliveries.last() else -1)
+
+  claim @last_received < @head_number or (@last_received == @head_number and @queue.size > 0)
+  claim @queue.size <= @capacity and @failures <= @retry_limit
+
+pub fn Ledger.new(capacity: Size, retry_limit: Size) -> Ledger { Ledger { capacity, retry_limit } }
+
+// A frame that has arrived is delivered, even while its sender holds on to it for a retry.
+pub fn Ledger.queued(self) -> Size {
+  claim @offered == @delivered + @dropped_queue_full + @dropped_retry_limit + result
+
+  @queue.size - Int(@last_received == @head_number)
+}
+
+pub fn Ledger.offer(edit self, now: Int) {
+  claim @offered == old @offered + 1 and @delivered == old @delivered
+  claim @queue.size == min(old @queue.size + 1, @capacity)
+
+  @offered += 1
+  if @queue.size < @capacity { @queue.push_back(now) } else { @dropped_queue_full += 1 }
+}
+
+// What came of one attempt to send a frame.
+pub type Outcome = acknowledged | ack_lost | data_lost
+
+// Records an attempt at the head of the queue. If that delivered the frame, returns the time when
+// it was offered.
+pub fn Ledger.record(edit self, outcome: Outcome) -> Int? {
+  require @queue.size > 0
+
+  // The first copy that arrives is a delivery, and the others are duplicates.
+  spec has_arrived = outcome is not :data_lost
+  spec is_new = not (old @deliveries).has(old @head_number)
+  claim (result is not none) == (has_arrived and is_new)
+  claim @delivered == old @delivered + Int(has_arrived and is_new)
+  claim @duplicates == old @duplicates + Int(has_arrived and not is_new)
+
+  // The sender keeps trying until it's acknowledged or has used all its retries, and no longer.
+  spec is_done = outcome is :acknowledged or old @failures == old @retry_limit
+  claim @queue.size == old @queue.size - Int(is_done)
+  claim @head_number == old @head_number + Int(is_done)
+  claim @failures == if is_done { 0 } else { old @failures + 1 }
+  claim @dropped_retry_limit
+    == old @dropped_retry_limit + Int(is_done and not has_arrived and is_new)
+
+  var offered_at: Int? = none
+  if outcome is not :data_lost {
+    if @last_received == @head_number {
+      @duplicates += 1
+    } else {
+      @last_received = @head_number
+      @delivered += 1
+      @deliveries = proof_only(@deliveries + [@head_number])
+      offered_at = @queue[0]
+    }
+  }
+
+  if outcome is :acknowledged or @failures == @retry_limit {
+    if @last_received != @head_number { @dropped_retry_limit += 1 }
+    @queue.pop_front()
+    @head_number += 1
+    @failures = 0
+  } else {
+    @failures += 1
+  }
+
+  offered_at
+}
