@@ -1,0 +1,53 @@
+fn origin(station: Int) -> Origin { Origin { station, start: 0 } }
+
+// A signal for station 0, which is the only one that listens in these tests.
+fn signal(station: Int, power: F64, bearable_mw: F64 = 10.0) -> Signal {
+  Signal { origin: origin(station), to: 0, power_mw: [power], bearable_mw }
+}
+
+// What becomes of station 1's signal, with interferers numbered from 2.
+fn reception_among(powers: [F64]) -> Reception {
+  var medium = Medium()
+  medium.begin(signal(1, 100.0))
+  for i, power in powers { medium.begin(signal(i + 2, power)) }
+  medium.finish(origin(1))
+}
+
+test "interference adds up" {
+  expect reception_among([6.0]) == :decoded
+  expect reception_among([6.0, 4.0]) == :decoded
+  expect reception_among([6.0, 5.0]) == :collided([origin(2), origin(3)])
+}
+
+test "a faint signal isn't blamed beside strong ones" {
+  expect reception_among([0.1, 50.0, 20.0]) == :collided([origin(3), origin(4)])
+}
+
+test "a station can't receive while it sends" {
+  expect reception_among([F64.infinity()]) == :collided([origin(2)])
+}
+
+test "interferers that take turns don't add up" {
+  var medium = Medium()
+  medium.begin(signal(1, 100.0))
+  medium.begin(signal(2, 6.0))
+  expect medium.energy_at(0) == 106.0
+  _ = medium.finish(origin(2))
+  medium.begin(signal(3, 6.0))
+  expect medium.finish(origin(1)) == :decoded
+}
+
+test "a frame stays spoiled after the interferer has gone" {
+  var medium = Medium()
+  medium.begin(signal(2, 11.0))
+  medium.begin(signal(1, 100.0))
+  _ = medium.finish(origin(2))
+  expect medium.finish(origin(1)) == :collided([origin(2)])
+}
+
+test "a signal that the noise would have drowned anyway isn't a collision" {
+  var medium = Medium()
+  medium.begin(signal(1, 1.0, bearable_mw: -0.5))
+  medium.begin(signal(2, 50.0))
+  expect medium.finish(origin(1)) == :too_weak
+}
