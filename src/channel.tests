@@ -1,0 +1,93 @@
+import ./rooms { fast, in_a_row, slow }
+
+// At the slow rate this takes 200 us, and its acknowledgment is in the air from 216 to 255.
+fn frame(sender: Int, receiver: Int, rate: Rate = slow) -> Frame {
+  Frame { sender, receiver, bytes: 99, rate }
+}
+
+fn Channel.run_until(edit self, time: Int) -> List<Exchange> {
+  var ended = List<Exchange>()
+  while @next_change() is some(next) and next < time { ended += @advance(next) }
+  ended + @advance(time)
+}
+
+test "a frame is acknowledged after a short gap" {
+  var channel = Channel(in_a_row([0, 10]))
+  channel.send([frame(0, 1)])
+  [exchange] = channel.run_until(1000) else panic("one exchange")
+  expect (exchange.data_end, exchange.ack_start, exchange.end) == (200, 216, 255)
+  expect exchange.outcome() == :acknowledged
+}
+
+test "a fast rate needs a stronger signal" {
+  var channel = Channel(in_a_row([0, 50]))
+  channel.send([frame(0, 1, fast)])
+  expect channel.run_until(1000)[0].data_reception == :too_weak
+  channel.send([frame(0, 1, slow)])
+  expect channel.run_until(2000)[0].outcome() == :acknowledged
+}
+
+test "a signal with exactly the required quality arrives" {
+  var channel = Channel(in_a_row([0, 10]))
+  channel.send([frame(0, 1, Rate { mbps: 100.0, min_snr_db: 36.0 })])
+  expect channel.run_until(1000)[0].outcome() == :acknowledged
+}
+
+test "whoever hears a frame keeps quiet until its acknowledgment is over" {
+  var channel = Channel(in_a_row([0, 60, -60, 120]))
+  channel.send([frame(0, 1)])
+  var busy = List<List<Bool>>()
+  for time in [199, 200, 216, 254, 255] {
+    _ = channel.run_until(time)
+    busy.push(List.filled_by(4, station => channel.is_busy(station)))
+  }
+
+  expect busy.map(row => row[..3].count(is_busy => is_busy)) == [3, 3, 3, 3, 0]
+  expect busy.map(row => row[3]) == [false, false, true, true, false]
+}
+
+test "two signals that are too faint to sense alone make the channel busy together" {
+  var channel = Channel(in_a_row([0, -90, -95, 90, 95]))
+  channel.send([frame(1, 2)])
+  expect not channel.is_busy(0)
+  channel.send([frame(3, 4)])
+  expect channel.is_busy(0)
+}
+
+test "frames from both sides collide at the receiver" {
+  var channel = Channel(in_a_row([0, -60, 60]))
+  channel.send([frame(1, 0)])
+  _ = channel.run_until(199)
+  channel.send([frame(2, 0)])
+  expect channel.run_until(1000).map(exchange => exchange.data_reception) == [
+    :collided([Origin { station: 2, start: 199 }]),
+    :collided([Origin { station: 1, start: 0 }]),
+  ]
+}
+
+test "a frame that begins as another ends doesn't spoil it" {
+  var channel = Channel(in_a_row([0, -60, 60]))
+  channel.send([frame(1, 0)])
+  _ = channel.run_until(200)
+  channel.send([frame(2, 0)])
+  first = channel.run_until(1000)[0]
+  expect first.data_reception == :decoded
+
+  // It does overlap the acknowledgment, which it leaves with 7.5 dB of the 9 that it needs.
+  expect first.ack_reception == :collided([Origin { station: 2, start: 200 }])
+}
+
+test "a quiet receiver's acknowledgment is lost" {
+  var scenario = in_a_row([0, 60])
+  scenario.stations[1].power_dbm = 0.0
+  var channel = Channel(scenario)
+  channel.send([frame(0, 1)])
+  expect channel.run_until(1000)[0].outcome() == :ack_lost
+}
+
+test "a receiver only answers one of two frames that are both clear enough" {
+  var channel = Channel(in_a_row([0, -10, 10]))
+  robust = Rate { mbps: 6.0, min_snr_db: -5.0 }
+  channel.send([frame(1, 0, robust), frame(2, 0, robust)])
+  expect channel.run_until(1000).map(exchange => exchange.outcome()) == [:acknowledged, :data_lost]
+}

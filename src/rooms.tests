@@ -1,0 +1,18 @@
+// Scenarios with round numbers, for the tests of other modules.
+import ./scenario { Radio, Rate, Scenario, Station, Traffic }
+
+pub const slow = Rate { mbps: 6.0, min_snr_db: 9.0 }
+pub const fast = Rate { mbps: 54.0, min_snr_db: 26.0 }
+
+// Stations named "0", "1" and so on, along a line. A signal is -55 dBm after 10 m, and can be
+// sensed and decoded at the slow rate for 79 m.
+pub fn in_a_row(places: [Int], take traffic: List<Traffic> = []) -> Scenario {
+  stations = List.filled_by(places.size, i => Station { name: "{i}", x: F64(places[i]), y: 0.0 })
+  Scenario {
+    seconds: 1.0,
+    stations,
+    traffic,
+    rates: [slow, fast],
+    radio: Radio { loss_at_1m_db: 40.0 },
+  }
+}
