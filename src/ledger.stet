@@ -6,7 +6,7 @@ pub type Ledger {
   pub readonly retry_limit: Size,
   pub readonly queue: Deque<Int> = Deque(),  // when each frame was offered
   pub readonly failures: Size = 0,           // unacknowledged attempts at the head of the queue
-  head_number: Size = 0,
+  pub readonly head_number: Size = 0,
   last_received: Int = -1,
   pub readonly offered: Size = 0,
   pub readonly delivered: Size = 0,

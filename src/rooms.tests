@@ -16,3 +16,6 @@ pub fn in_a_row(places: [Int], take traffic: List<Traffic> = []) -> Scenario {
     radio: Radio { loss_at_1m_db: 40.0 },
   }
 }
+
+// A flow whose sender always has a frame.
+pub fn flood(from: Int, to: Int) -> Traffic { Traffic { from: "{from}", to: "{to}" } }

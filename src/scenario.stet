@@ -86,6 +86,10 @@ pub fn read(source: [u8]) -> Scenario {
   scenario
 }
 
+pub fn Scenario.duration_us(self) -> Int {
+  (@seconds * 1_000_000.0).round().to_int() else panic("seconds has a range")
+}
+
 pub fn Scenario.find_station(self, name: Str) -> Int? {
   @stations.find_where(station => station.name == name)
 }

@@ -1,0 +1,87 @@
+import ./rooms { flood, in_a_row, slow }
+import ./scenario { Traffic }
+
+fn flows_after(scenario: Scenario) -> List<Flow> {
+  run(scenario, _ => {})
+}
+
+fn attempts_in(scenario: Scenario) -> List<Attempt> {
+  var attempts = List<Attempt>()
+  _ = run(scenario, attempt => attempts.push(attempt))
+  attempts
+}
+
+fn slow_row(places: [Int], take traffic: List<Traffic>) -> Scenario {
+  Scenario { ..in_a_row(places, traffic), rates: [slow] }
+}
+
+test "a lone station sends a frame for each pause, backoff and exchange" {
+  // That's 34 + 7.5 * 9 + 2068 + 16 + 39 us, on average.
+  expect flows_after(slow_row([0, 10], [flood(0, 1)]))[0].ledger.delivered is 448..=450
+}
+
+test "a light load is all delivered, with little wait" {
+  flow = flows_after(slow_row([0, 10], [Traffic { ..flood(0, 1), mbps: 1.2 }]))[0]
+  expect flow.ledger.offered == 100 and flow.ledger.delivered >= 99
+  expect flow.delays.percentile(100) is some(longest) and 2068 <= longest < 2068 + 16 * 9
+}
+
+test "too much load fills the queue" {
+  ledger = flows_after(slow_row([0, 10], [Traffic { ..flood(0, 1), mbps: 12.0 }]))[0].ledger
+  expect ledger.offered == 1000 and ledger.queued() is 99 | 100
+  expect ledger.dropped_queue_full is 450..=453
+}
+
+test "a frame for a station that's out of range is retried with wider windows, and dropped" {
+  scenario = slow_row([0, 500], [flood(0, 1)])
+  attempts = attempts_in(scenario)
+  expect attempts[..9].map(attempt => attempt.turn.retry) == [0, 1, 2, 3, 4, 5, 6, 0, 1]
+  expect attempts.all(attempt => attempt.turn.slots < 16 << attempt.turn.retry)
+  expect attempts.any(attempt => attempt.turn.slots >= 512)
+  ledger = flows_after(scenario)[0].ledger
+  expect ledger.delivered == 0 and ledger.dropped_retry_limit == attempts.size / 7
+}
+
+test "lost acknowledgments cause retries, but each frame is delivered once" {
+  var scenario = slow_row([0, 60], [flood(0, 1)])
+  scenario.stations[1].power_dbm = 0.0
+  attempts = attempts_in(scenario).size
+  ledger = flows_after(scenario)[0].ledger
+  expect ledger.delivered == attempts.ceil_div(7) and ledger.dropped_retry_limit == 0
+  expect ledger.duplicates == attempts - ledger.delivered
+}
+
+test "a station's flows take turns" {
+  attempts = attempts_in(slow_row([0, 10, 20], [flood(0, 1), flood(0, 2)]))
+  expect attempts[..4].map(attempt => attempt.exchange.frame.receiver) == [1, 2, 1, 2]
+}
+
+test "a seed repeats its run, and another seed doesn't" {
+  scenario = slow_row([0, 10, 20], [flood(1, 0), flood(2, 0)])
+  expect attempts_in(scenario) == attempts_in(scenario)
+  expect attempts_in(scenario) != attempts_in(Scenario { ..scenario, seed: 2 })
+}
+
+// From G. Bianchi, "Performance Analysis of the IEEE 802.11 Distributed Coordination Function"
+// (2000): the chance that an attempt collides, for a window that doubles from 16 to 1024.
+fn bianchi_collision_chance(stations: Int) -> F64 {
+  var chance = 0.0
+  for _ in 0..500 {
+    doublings = List.filled_by(6, i => (2.0 * chance).powi(i)).sum()
+    sends = 2.0 / (17.0 + 16.0 * chance * doublings)
+    chance += 0.1 * (1.0 - (1.0 - sends).powi(stations - 1) - chance)
+  }
+
+  chance
+}
+
+test "stations in one room collide as often as Bianchi's analysis says" {
+  count = each(2, 5, 10)
+  traffic = List.filled_by(count, i => Traffic { ..flood(i + 1, 0), bytes: 50 })
+  var scenario = slow_row(List.filled(count + 1, 0), traffic)
+  scenario.seconds = 3.0
+  scenario.access.retry_limit = 1000
+  attempts = attempts_in(scenario)
+  lost = attempts.count(attempt => attempt.exchange.outcome() is :data_lost)
+  expect (F64(lost) / F64(attempts.size)).is_near(bianchi_collision_chance(count), 0.025)
+}
