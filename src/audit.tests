@@ -1,0 +1,220 @@
+// Replays the attempts of a run one microsecond at a time, and checks them against the rules in
+// NOTES.md. It takes signal levels from Links, and shares no other code with the simulation.
+import random
+import ./links { Links }
+import ./scenario { Access, Point, Radio, Rate, Scenario, Station, Traffic, Wall }
+import ./simulation { Attempt }
+
+const run_us = 12_000
+const longest_exchange_us = 20 + 134 + 16 + 20 + 19  // 100 bytes at 6 Mb/s, the gap and the answer
+
+// Attempts that are cut off by the end of the run aren't reported, so the audit stops before them.
+const horizon_us = run_us - longest_exchange_us
+
+// A small, busy network in which some stations are out of each other's range. Its frames and
+// slots are short, so that events often fall in the same microsecond.
+fn random_scenario(seed: Int) -> Scenario {
+  var rng = random.new(seed)
+  count = rng.between(2, 6)
+  stations = List.filled_by(count, i => Station {
+    name: "{i}",
+    x: F64(rng.between(-70, 70)),
+    y: F64(rng.between(-20, 20)),
+    power_dbm: F64(rng.between(10, 20)),
+  })
+
+  traffic = List.filled_by(rng.between(1, 7), _ => {
+    from = rng.below(count)
+    Traffic {
+      from: "{from}",
+      to: "{(from + rng.between(1, count - 1)) % count}",
+      mbps: if rng.chance(0.5) { none } else { F64(rng.between(1, 4)) },
+      bytes: rng.between(1, 100),
+      arrivals: if rng.chance(0.5) { :steady } else { :random },
+    }
+  })
+
+  Scenario {
+    seconds: F64(run_us) / 1e6,
+    seed,
+    stations,
+    walls: [Wall { from: Point { x: 0.5, y: -9.0 }, to: Point { x: 0.5, y: 30.0 }, loss_db: 4.0 }],
+    traffic,
+    rates: [
+      Rate { mbps: 6.0, min_snr_db: F64(rng.between(-6, 9)) },
+      Rate { mbps: 24.0, min_snr_db: 12.0 },
+      Rate { mbps: 54.0, min_snr_db: 20.0 },
+    ],
+    radio: Radio { loss_at_1m_db: 40.3 },
+    access: Access {
+      retry_limit: rng.between(0, 4),
+      cw_min: rng.between(0, 7),
+      cw_max: rng.between(7, 31),
+      queue_frames: rng.between(1, 4),
+      slot_us: rng.between(1, 9),
+      sifs_us: rng.between(1, 16),
+      preamble_us: rng.between(0, 20),
+      header_bytes: 0,
+    },
+  }
+}
+
+data Burst { attempt: Int, is_data: Bool, from: Int, start: Int, end: Int, dbm: List<F64> }
+
+type Replay {
+  scenario: Scenario,
+  attempts: List<Attempt>,
+  bursts: List<Burst>,
+  on_air: List<List<Int>>,       // the bursts, for each microsecond
+  in_exchange: List<List<Int>>,  // the data bursts whose exchange isn't over, for each microsecond
+}
+
+fn has_arrived(attempt: Attempt) -> Bool { attempt.exchange.data_reception == :decoded }
+fn linear(db: F64) -> F64 { (db / 10.0 * F64(10).ln()).exp() }
+
+fn Replay.new(scenario: Scenario, attempts: [Attempt]) -> Replay {
+  links = Links(scenario)
+  var bursts = List<Burst>()
+  var on_air = List.filled(run_us, List<Int>()), in_exchange = List.filled(run_us, List<Int>())
+  for i, attempt in attempts {
+    exchange = attempt.exchange
+    for time in exchange.start..exchange.end { in_exchange[time].push(bursts.size) }
+    var spans: List<(Int, Int, Int)> = [(exchange.frame.sender, exchange.start, exchange.data_end)]
+    if has_arrived(attempt) {
+      spans.push(
+        (exchange.frame.receiver, exchange.data_end + scenario.access.sifs_us, exchange.end)
+      )
+    }
+
+    for (from, start, end) in spans {
+      for time in start..end { on_air[time].push(bursts.size) }
+      dbm = List.filled_by(scenario.stations.size, to => links.mean_level(from, to))
+      bursts.push(Burst { attempt: i, is_data: start == exchange.start, from, start, end, dbm })
+    }
+  }
+
+  Replay { scenario, attempts: copy attempts, bursts, on_air, in_exchange }
+}
+
+// As it decides whether to send, a station can't yet sense data that begins in that microsecond.
+fn Replay.is_busy(self, station: Int, time: Int, is_deciding: Bool) -> Bool {
+  threshold = @scenario.radio.sense_dbm
+  var energy = 0.0
+  for i in @on_air[time] {
+    burst = @bursts[i]
+    if not (is_deciding and burst.is_data and burst.start == time) {
+      energy += linear(burst.dbm[station])
+    }
+  }
+
+  energy >= linear(threshold) or @in_exchange[time].any(i => {
+    burst = @bursts[i]
+    attempt = @attempts[burst.attempt]
+    is_answering =
+      attempt.exchange.frame.receiver == station and has_arrived(attempt) and time >= burst.end
+    knows = burst.from == station or burst.dbm[station] >= threshold or is_answering
+    knows and not (is_deciding and burst.start == time)
+  })
+}
+
+// Each attempt has to start at the first slot boundary at which the channel is idle and the station
+// has counted as many idle slots as it drew.
+fn Replay.check_countdowns(self, station: Int) {
+  slot = @scenario.access.slot_us
+  pause = @scenario.access.sifs_us + 2 * slot
+  attempts = @attempts.filter(attempt => attempt.exchange.frame.sender == station)
+  var next = 0, quiet = 0, counted = 0
+  for time in 0..horizon_us {
+    attempt = attempts.get(next) else return
+    is_boundary = quiet >= pause and (quiet - pause) % slot == 0
+    if is_boundary and quiet > pause and time - slot >= attempt.turn.ready_at { counted += 1 }
+    is_due = is_boundary and time >= attempt.turn.ready_at and counted >= attempt.turn.slots
+    starts = is_due and not @is_busy(station, time, is_deciding: true)
+    expect starts == (attempt.exchange.start == time)
+    if starts { (next, counted) = (next + 1, 0) }
+    quiet = if @is_busy(station, time, is_deciding: false) { 0 } else { quiet + 1 }
+  }
+}
+
+fn Replay.is_clear(self, index: Int, to: Int, min_snr_db: F64) -> Bool {
+  burst = @bursts[index]
+  for time in burst.start..burst.end {
+    var noise = linear(@scenario.radio.noise_dbm)
+    for other in @on_air[time] {
+      if @bursts[other].from == to { return false }
+      if other != index { noise += linear(@bursts[other].dbm[to]) }
+    }
+
+    if burst.dbm[to] - 10.0 * noise.log10() < min_snr_db { return false }
+  }
+
+  true
+}
+
+fn Replay.check_receptions(self) {
+  for index, burst in @bursts {
+    if burst.end > horizon_us { continue }
+    exchange = @attempts[burst.attempt].exchange
+    frame = exchange.frame
+    if not burst.is_data {
+      is_clear = @is_clear(index, frame.sender, @scenario.rates[0].min_snr_db)
+      expect (exchange.ack_reception == :decoded) == is_clear
+      continue
+    }
+
+    is_about_to_answer = @in_exchange[burst.end].any(i => {
+      other = @attempts[@bursts[i].attempt]
+      i != index
+        and other.exchange.frame.receiver == frame.receiver
+        and has_arrived(other)
+        and @bursts[i].end <= burst.end <= @bursts[i].end + @scenario.access.sifs_us
+    })
+
+    is_clear = @is_clear(index, frame.receiver, frame.rate.min_snr_db)
+    expect (exchange.data_reception == :decoded) == (is_clear and not is_about_to_answer)
+  }
+}
+
+fn audit(seed: Int) {
+  scenario = random_scenario(seed)
+  var attempts = List<Attempt>()
+  flows = simulation.run(scenario, attempt => attempts.push(attempt))
+  expect not attempts.is_empty()
+  expect attempts.all(
+    attempt => attempt.exchange.end - attempt.exchange.start <= longest_exchange_us
+  )
+
+  replay = Replay(scenario, attempts)
+  for station in 0..scenario.stations.size { replay.check_countdowns(station) }
+  replay.check_receptions()
+
+  for i, flow in flows {
+    var frames = 0, tries = 0, copies = 0, delivered = 0, dropped = 0
+    for attempt in attempts.filter(attempt => attempt.turn.flow == i) {
+      expect (attempt.turn.frame_number, attempt.turn.retry) == (frames, tries)
+      expect attempt.turn.slots < (scenario.access.cw_min + 1) << tries
+      expect attempt.turn.slots <= scenario.access.cw_max
+      tries += 1
+      if has_arrived(attempt) and copies == 0 { delivered += 1 }
+      if has_arrived(attempt) { copies += 1 }
+      if attempt.exchange.ack_reception == :decoded or tries > scenario.access.retry_limit {
+        if copies == 0 { dropped += 1 }
+        (frames, tries, copies) = (frames + 1, 0, 0)
+      }
+    }
+
+    expect (flow.ledger.delivered, flow.ledger.dropped_retry_limit) == (delivered, dropped)
+  }
+}
+
+test "twenty networks follow the rules at every microsecond" {
+  set_time_limit(120s)
+  audit(each(0..20))
+}
+
+test "any network follows the rules at every microsecond" (seed: u32) {
+  set_time_limit(120s)
+  audit(seed)
+}
+
+test "a frame that ends just as its receiver begins to answer another" { audit(650832700) }

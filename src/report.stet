@@ -1,0 +1,147 @@
+// Runs a scenario, and adds up what happened.
+import ./delays { Delays }
+import ./flow { Flow }
+import ./scenario { Scenario }
+import ./simulation { Attempt }
+
+pub data Report {
+  seconds: F64,
+  seed: Int,
+  retry_limit: Int,
+  cw_min: Int,
+  cw_max: Int,
+  throughput_mbps: F64,
+  flows: List<FlowReport>,
+  stations: List<StationReport>,
+}
+
+pub data FlowReport {
+  from: Text,
+  to: Text,
+  offered_mbps: F64?,
+  throughput_mbps: F64,
+  mean_rate_mbps: F64?,
+  airtime_share: F64?,  // its data and acknowledgments, out of all the time spent sending
+  delay_ms: DelayReport?,
+  frames: Frames,
+  attempts: Attempts,
+}
+
+pub data DelayReport { mean: F64, median: F64, p99: F64, max: F64 }
+
+pub data Frames {
+  offered: Int,
+  delivered: Int,
+  dropped_queue_full: Int,
+  dropped_retry_limit: Int,
+  queued: Int,
+  duplicates: Int,
+}
+
+// Each attempt is counted in `total`, and under one of the others.
+pub data Attempts {
+  total: Int = 0,
+  acknowledged: Int = 0,
+  too_weak: Int = 0,
+  collided: Int = 0,
+  ack_lost: Int = 0,
+}
+
+pub data StationReport { name: Text, on_air_share: F64, airtime_share: F64? }
+
+type FlowTally { attempts: Attempts = Attempts {}, airtime_us: Int = 0, rate_sum: F64 = 0.0 }
+type Tally { flows: List<FlowTally>, station_airtime_us: List<Int> }
+
+fn Tally.add(edit self, attempt: Attempt) {
+  exchange = attempt.exchange
+  data_us = exchange.data_end - exchange.start
+  ack_us = if exchange.ack_reception is none { 0 } else { exchange.end - exchange.ack_start }
+  @station_airtime_us[exchange.frame.sender] += data_us
+  @station_airtime_us[exchange.frame.receiver] += ack_us
+
+  edit flow = @flows[attempt.turn.flow]
+  flow.airtime_us += data_us + ack_us
+  flow.rate_sum += exchange.frame.rate.mbps
+  flow.attempts.total += 1
+  match exchange.outcome() {
+    :acknowledged => flow.attempts.acknowledged += 1
+    :ack_lost => flow.attempts.ack_lost += 1
+    :data_lost if exchange.data_reception is some(:too_weak) => flow.attempts.too_weak += 1
+    :data_lost => flow.attempts.collided += 1
+  }
+}
+
+pub fn measure(scenario: Scenario) -> Report {
+  var tally = Tally {
+    flows: List.filled(scenario.traffic.size, FlowTally {}),
+    station_airtime_us: List.filled(scenario.stations.size, 0),
+  }
+
+  finished = simulation.run(scenario, attempt => tally.add(attempt))
+  run_us = scenario.duration_us()
+  all_airtime_us = tally.station_airtime_us.sum()
+  flows = List.filled_by(finished.size, i => {
+    flow_report(finished[i], tally.flows[i], run_us, all_airtime_us)
+  })
+
+  stations = List.filled_by(scenario.stations.size, i => StationReport {
+    name: scenario.stations[i].name,
+    on_air_share: F64(tally.station_airtime_us[i]) / F64(run_us),
+    airtime_share: per(F64(tally.station_airtime_us[i]), all_airtime_us),
+  })
+
+  Report {
+    seconds: scenario.seconds,
+    seed: scenario.seed,
+    retry_limit: scenario.access.retry_limit,
+    cw_min: scenario.access.cw_min,
+    cw_max: scenario.access.cw_max,
+    throughput_mbps: flows.sum(flow => flow.throughput_mbps),
+    flows,
+    stations,
+  }
+}
+
+fn flow_report(flow: Flow, tally: FlowTally, run_us: Int, all_airtime_us: Int) -> FlowReport {
+  // The report accounts for every frame, and shows the ledger's own count of deliveries.
+  claim result.frames.offered
+    == result.frames.delivered
+      + result.frames.dropped_queue_full
+      + result.frames.dropped_retry_limit
+      + result.frames.queued
+  claim result.frames.offered == flow.ledger.offered
+    and result.frames.delivered == flow.ledger.delivered
+
+  ledger = flow.ledger
+  FlowReport {
+    from: flow.traffic.from,
+    to: flow.traffic.to,
+    offered_mbps: flow.traffic.mbps,
+    throughput_mbps: F64(ledger.delivered) * F64(8 * flow.traffic.bytes) / F64(run_us),
+    mean_rate_mbps: per(tally.rate_sum, tally.attempts.total),
+    airtime_share: per(F64(tally.airtime_us), all_airtime_us),
+    delay_ms: delay_report(flow.delays),
+    frames: Frames {
+      offered: ledger.offered,
+      delivered: ledger.delivered,
+      dropped_queue_full: ledger.dropped_queue_full,
+      dropped_retry_limit: ledger.dropped_retry_limit,
+      queued: ledger.queued(),
+      duplicates: ledger.duplicates,
+    },
+    attempts: tally.attempts,
+  }
+}
+
+fn delay_report(delays: Delays) -> DelayReport? {
+  DelayReport {
+    mean: (try delays.mean()) / 1000.0,
+    median: F64(try delays.percentile(50)) / 1000.0,
+    p99: F64(try delays.percentile(99)) / 1000.0,
+    max: F64(try delays.percentile(100)) / 1000.0,
+  }
+}
+
+fn per(amount: F64, count: Int) -> F64? {
+  if count == 0 { none } else { amount / F64(count) }
+}
