@@ -1,0 +1,86 @@
+// Lays out reports for a terminal.
+import unicode { Align }
+import ./report { FlowReport, Report }
+
+pub fn describe(report: Report) -> Text {
+  heading =
+    "{report.seconds.without_exponent()} s, seed {report.seed}, retry limit {report.retry_limit}, "
+      + "window {report.cw_min} to {report.cw_max}: {report.throughput_mbps.to_fixed(2)} Mb/s in all\n"
+  sections: List<Text> = [
+    heading,
+    throughput(report),
+    delay(report),
+    frames(report),
+    attempts(report),
+    airtime(report),
+  ]
+
+  sections.join("\n")
+}
+
+fn throughput(report: Report) -> Text {
+  by_flow(
+    report,
+    ["Throughput (Mb/s)", "offered", "delivered", "mean rate", "airtime share"],
+    flow => [
+      flow.offered_mbps.map(mbps => mbps.to_fixed(2)) else "max",
+      flow.throughput_mbps.to_fixed(2),
+      fixed(flow.mean_rate_mbps, 1),
+      percent(flow.airtime_share),
+    ],
+  )
+}
+
+fn delay(report: Report) -> Text {
+  by_flow(report, ["Delay (ms)", "mean", "median", "99%", "max"], flow => [
+    fixed(flow.delay_ms?.mean, 2),
+    fixed(flow.delay_ms?.median, 2),
+    fixed(flow.delay_ms?.p99, 2),
+    fixed(flow.delay_ms?.max, 2),
+  ])
+}
+
+fn frames(report: Report) -> Text {
+  titles = ["Frames", "offered", "delivered", "queue full", "gave up", "still queued"]
+  by_flow(report, titles, flow => counts([
+    flow.frames.offered,
+    flow.frames.delivered,
+    flow.frames.dropped_queue_full,
+    flow.frames.dropped_retry_limit,
+    flow.frames.queued,
+  ]))
+}
+
+fn attempts(report: Report) -> Text {
+  titles = ["Attempts", "total", "acked", "too weak", "collided", "ack lost", "duplicates"]
+  by_flow(report, titles, flow => counts([
+    flow.attempts.total,
+    flow.attempts.acknowledged,
+    flow.attempts.too_weak,
+    flow.attempts.collided,
+    flow.attempts.ack_lost,
+    flow.frames.duplicates,
+  ]))
+}
+
+fn airtime(report: Report) -> Text {
+  layout(["Airtime", "of the run", "share"], report.stations.map(station => [
+    station.name,
+    percent(station.on_air_share),
+    percent(station.airtime_share),
+  ]))
+}
+
+fn by_flow(report: Report, titles: [Str], cells: fn(FlowReport) -> List<Text>) -> Text {
+  layout(titles, report.flows.map(flow => ["{flow.from} -> {flow.to}"] + cells(flow)))
+}
+
+// The first column names each row, and the others hold numbers.
+fn layout(titles: [Str], rows: [List<Text>]) -> Text {
+  alignments: List<Align> = List.filled_by(titles.size, i => if i == 0 { :left } else { :right })
+  unicode.format_table([titles.map(title => "{title}")] + rows, alignments)
+}
+
+fn counts(numbers: [Int]) -> List<Text> { numbers.map(number => "{number}") }
+fn fixed(number: F64?, places: u8) -> Text { number.map(it => it.to_fixed(places)) else "-" }
+fn percent(share: F64?) -> Text { share.map(it => "{(100.0 * it).to_fixed(1)}%") else "-" }
