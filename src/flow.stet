@@ -4,6 +4,8 @@ import ./arrivals { Source }
 import ./channel { Exchange }
 import ./delays { Delays }
 import ./ledger { Ledger }
+import ./links { Links }
+import ./rate_control { RateControl }
 import ./scenario { Rate, Scenario, Traffic }
 
 pub type Flow {
@@ -12,21 +14,39 @@ pub type Flow {
   pub readonly receiver: Int,
   pub readonly ledger: Ledger,
   pub readonly delays: Delays = Delays(),
-  pub readonly rate: Rate,
+  rates: List<Rate>,  // those that both ends support
+  rate_control: RateControl,
   source: Source?,  // none if the sender always has a frame
 }
 
-pub fn Flow.new(scenario: Scenario, traffic: Traffic, take rng: Rng) -> Flow {
+pub fn Flow.new(scenario: Scenario, links: Links, traffic: Traffic, take rng: Rng) -> Flow {
+  sender = scenario.find_station(traffic.from) else panic("names are checked as they're read")
+  receiver = scenario.find_station(traffic.to) else panic("names are checked as they're read")
+  rates = scenario.rates.filter(rate => {
+    scenario.stations[sender].supports(rate) and scenario.stations[receiver].supports(rate)
+  })
+
+  // Starting at the best rate for a quiet channel keeps a slow climb out of the results.
+  snr_db = links.mean_level(sender, receiver) - scenario.radio.noise_dbm
+  first_step = rates.find_last_where(rate => rate.min_snr_db <= snr_db) else 0
+  access = scenario.access
   Flow {
     traffic,
-    sender: scenario.find_station(traffic.from) else panic("names are checked as they're read"),
-    receiver: scenario.find_station(traffic.to) else panic("names are checked as they're read"),
-    ledger: Ledger(scenario.access.queue_frames, scenario.access.retry_limit),
-    rate: scenario.rates[0],
+    sender,
+    receiver,
+    ledger: Ledger(access.queue_frames, access.retry_limit),
+    rates,
+    rate_control: RateControl(
+      first_step,
+      rates.size - 1,
+      access.rate_up_after,
+      access.rate_down_after,
+    ),
     source: traffic.mbps.map(mbps => Source(mbps, traffic.bytes, traffic.arrivals, rng)),
   }
 }
 
+pub fn Flow.rate(self) -> Rate { @rates[@rate_control.step] }
 pub fn Flow.has_frame(self) -> Bool { not @ledger.queue.is_empty() }
 pub fn Flow.next_arrival(self) -> Int? { @source?.next_time() }
 
@@ -43,6 +63,7 @@ pub fn Flow.admit(edit self, now: Int) {
 }
 
 pub fn Flow.record(edit self, exchange: Exchange) {
+  @rate_control.record(exchange.outcome() is :acknowledged)
   if @ledger.record(exchange.outcome()) is some(offered_at) {
     @delays.add(exchange.data_end - offered_at)
   }

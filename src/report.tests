@@ -46,3 +46,28 @@ test "a run that ends during its first frame has no shares" {
   expect report.flows[0].frames.queued == 1
   expect report.flows[0].airtime_share is none and report.stations[0].airtime_share is none
 }
+
+test "a sender settles on the fastest rate that works, and now and then tries the next" {
+  expect measure(in_a_row([0, 10], [flood(0, 1)])).flows[0].mean_rate_mbps == 54.0
+  attempts = measure(in_a_row([0, 50], [flood(0, 1)])).flows[0].attempts
+  expect attempts.too_weak == attempts.total / 11
+}
+
+test "one slow device drags a fast one down to its own throughput" {
+  var scenario = in_a_row([0, -5, 5], [flood(1, 0), flood(2, 0)])
+  scenario.access.rate_down_after = 5
+  expect measure(scenario).flows.all(flow => flow.throughput_mbps > 13.0)
+
+  scenario.stations[2].max_mbps = 6.0
+  [fast, old_device] = measure(scenario).flows else panic("two flows")
+  expect (fast.mean_rate_mbps, old_device.mean_rate_mbps) == (54.0, 6.0)
+  expect fast.throughput_mbps < 6.0
+    and fast.throughput_mbps.is_near(old_device.throughput_mbps, 1.0)
+  expect old_device.airtime_share is some(share) and share > 0.8
+}
+
+test "a slow receiver limits the rate too" {
+  var scenario = in_a_row([0, 5], [flood(0, 1)])
+  scenario.stations[1].max_mbps = 53.0
+  expect measure(scenario).flows[0].mean_rate_mbps == 6.0
+}

@@ -13,6 +13,7 @@ pub type Micros = Int where 0 <= it <= 1_000_000
 pub type Overhead = Int where 0 <= it <= 10_000_000
 pub type Payload = Int where 1 <= it <= 10_000_000
 pub type QueueSize = Int where 1 <= it <= 1_000_000
+pub type Streak = Int where 1 <= it <= 1_000_000
 pub type RetryLimit = Int where 0 <= it <= 1_000_000
 
 pub data Scenario is Json {
@@ -27,9 +28,18 @@ pub data Scenario is Json {
 }
 
 pub data Point is Json { x: Meters, y: Meters }
-pub data Station is Json { name: Text, x: Meters, y: Meters, power_dbm: Level = 15.0 }
 pub data Wall is Json { from: Point, to: Point, loss_db: Loss }
 pub data Rate is Json { mbps: Mbps, min_snr_db: Level }
+
+pub data Station is Json {
+  name: Text,
+  x: Meters,
+  y: Meters,
+  power_dbm: Level = 15.0,
+  max_mbps: Mbps? = none,
+}
+
+pub fn Station.supports(self, rate: Rate) -> Bool { rate.mbps <= (@max_mbps else rate.mbps) }
 
 // With no `mbps`, the sender always has a frame to send.
 pub data Traffic is Json {
@@ -53,6 +63,8 @@ pub data Access is Json {
   retry_limit: RetryLimit = 6,
   cw_min: Window = 15,
   cw_max: Window = 1023,
+  rate_up_after: Streak = 10,
+  rate_down_after: Streak = 2,
   queue_frames: QueueSize = 100,
   slot_us: SlotTime = 9,
   sifs_us: SlotTime = 16,
@@ -71,9 +83,10 @@ pub fn read(source: [u8]) -> Scenario {
     }
   }
 
-  check_stations(scenario.stations)
-  check_traffic(scenario)
   check_rates(scenario.rates)
+  scenario.rates.sort_by(rate => rate.mbps)
+  check_stations(scenario.stations, scenario.rates[0])
+  check_traffic(scenario)
   for i, wall in scenario.walls {
     if wall.from == wall.to { fail invalid("walls[{i}]", "has no length") }
   }
@@ -82,7 +95,6 @@ pub fn read(source: [u8]) -> Scenario {
     fail invalid("access.cw_min", "is above cw_max")
   }
 
-  scenario.rates.sort_by(rate => rate.mbps)
   scenario
 }
 
@@ -96,7 +108,7 @@ pub fn Scenario.find_station(self, name: Str) -> Int? {
 
 fn invalid(path: Str, reason: Str) -> Invalid { Invalid { message: "{path}: {reason}" } }
 
-fn check_stations(stations: [Station]) {
+fn check_stations(stations: [Station], slowest: Rate) {
   var names = Set<Text>()
   for i, station in stations {
     path = "stations[{i}].name"
@@ -106,6 +118,9 @@ fn check_stations(stations: [Station]) {
 
     if names.has(station.name) { fail invalid(path, "\"{station.name}\" is used twice") }
     names.add(station.name)
+    if not station.supports(slowest) {
+      fail invalid("stations[{i}].max_mbps", "is below the slowest rate")
+    }
   }
 }
 

@@ -22,19 +22,20 @@ test "a scenario gets defaults, and its rates are sorted" {
 }
 
 test complaint {
-  `"cw_min"`, `"cwmin"`              => "access.cwmin: line 6: cwmin isn't allowed here. Did you mean cw_min?"
-  `"cw_min": 7`, `"cw_min": 2000`    => "access.cw_min: is above cw_max"
-  `"cw_min": 7`, `"slot_us": 0`      => "access.slot_us: must be 1 to 1000000"
-  `"x": 4.5`, `"x": 1e30`            => "stations[1].x: must be -1000000 to 1000000"
-  `"loss_db": 6`, `"loss_db": -6`    => "walls[0].loss_db: must be 0 to 1000"
-  `"y": -5`, `"y": 5`                => "walls[0]: has no length"
-  `"name": "tv"`, `"name": "路由器"` => `stations[1].name: "路由器" is used twice`
-  `"name": "tv"`, `"name": " "`      => "stations[1].name: can't be blank or have control characters"
-  `"name": "tv"`, `"name": "t\nv"`   => "stations[1].name: can't be blank or have control characters"
-  `"to": "tv"`, `"to": "radio"`      => `traffic[0].to: no station is named "radio"`
-  `"to": "tv"`, `"to": "路由器"`     => "traffic[0]: goes from a station to itself"
-  `"mbps": 54`, `"mbps": 6`          => "rates[1].mbps: 6 is listed twice"
-  `"mbps": 8`, `"mbps": 8000`        => "accepted"
+  `"cw_min"`, `"cwmin"`                 => "access.cwmin: line 6: cwmin isn't allowed here. Did you mean cw_min?"
+  `"cw_min": 7`, `"cw_min": 2000`       => "access.cw_min: is above cw_max"
+  `"cw_min": 7`, `"slot_us": 0`         => "access.slot_us: must be 1 to 1000000"
+  `"x": 4.5`, `"x": 1e30`               => "stations[1].x: must be -1000000 to 1000000"
+  `"loss_db": 6`, `"loss_db": -6`       => "walls[0].loss_db: must be 0 to 1000"
+  `"y": -5`, `"y": 5`                   => "walls[0]: has no length"
+  `"name": "tv"`, `"name": "路由器"`    => `stations[1].name: "路由器" is used twice`
+  `"name": "tv"`, `"name": " "`         => "stations[1].name: can't be blank or have control characters"
+  `"name": "tv"`, `"name": "t\nv"`      => "stations[1].name: can't be blank or have control characters"
+  `"to": "tv"`, `"to": "radio"`         => `traffic[0].to: no station is named "radio"`
+  `"to": "tv"`, `"to": "路由器"`        => "traffic[0]: goes from a station to itself"
+  `"x": 4.5`, `"x": 4.5, "max_mbps": 5` => "stations[1].max_mbps: is below the slowest rate"
+  `"mbps": 54`, `"mbps": 6`             => "rates[1].mbps: 6 is listed twice"
+  `"mbps": 8`, `"mbps": 8000`           => "accepted"
 }
 
 test "traffic can't come faster than the clock ticks" {
@@ -43,9 +44,9 @@ test "traffic can't come faster than the clock ticks" {
 
 test "there has to be some traffic, and a rate" {
   stations = `"stations": [{"name": "a", "x": 0, "y": 0}, {"name": "b", "x": 1, "y": 0}]`
-  expect read("\{{stations}, \"traffic\": [], \"rates\": []}") fails Invalid {
-    message: "traffic: can't be empty",
-  }
+  expect read(
+    "\{{stations}, \"traffic\": [], \"rates\": [\{\"mbps\": 6, \"min_snr_db\": 9}]}"
+  ) fails Invalid { message: "traffic: can't be empty" }
 
   expect read(
     "\{{stations}, \"traffic\": [\{\"from\": \"a\", \"to\": \"b\"}], \"rates\": []}"

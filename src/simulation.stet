@@ -48,13 +48,14 @@ fn Network.new(scenario: Scenario) -> Network {
     Sender { backoff: Backoff(access.slot_us, difs_us), rng: random.stream(scenario.seed, 2 * i) }
   })
 
+  channel = Channel(scenario)
   var flows = List<Flow>()
   for i, traffic in scenario.traffic {
-    flows.push(Flow(scenario, traffic, random.stream(scenario.seed, 2 * i + 1)))
+    flows.push(Flow(scenario, channel.links, traffic, random.stream(scenario.seed, 2 * i + 1)))
     senders[flows[i].sender].flows.push_back(i)
   }
 
-  Network { access, channel: Channel(scenario), senders, flows }
+  Network { access, channel, senders, flows }
 }
 
 // Passes each attempt to `observe` as it ends. One that's cut off by the end of the run isn't
@@ -93,7 +94,7 @@ fn Network.contend(edit self, now: Int) {
         sender: station,
         receiver: flow.receiver,
         bytes: flow.traffic.bytes,
-        rate: flow.rate,
+        rate: flow.rate(),
       })
     }
   }
