@@ -45,7 +45,7 @@ fn random_scenario(seed: Int) -> Scenario {
       Rate { mbps: 24.0, min_snr_db: 12.0 },
       Rate { mbps: 54.0, min_snr_db: 20.0 },
     ],
-    radio: Radio { loss_at_1m_db: 40.3 },
+    radio: Radio { loss_at_1m_db: 40.3, fading_db: F64(seed % 4 * 2), fading_ms: 1 },
     access: Access {
       retry_limit: rng.between(0, 4),
       cw_min: rng.between(0, 7),
@@ -88,7 +88,7 @@ fn Replay.new(scenario: Scenario, attempts: [Attempt]) -> Replay {
 
     for (from, start, end) in spans {
       for time in start..end { on_air[time].push(bursts.size) }
-      dbm = List.filled_by(scenario.stations.size, to => links.mean_level(from, to))
+      dbm = List.filled_by(scenario.stations.size, to => links.level(from, to, start))
       bursts.push(Burst { attempt: i, is_data: start == exchange.start, from, start, end, dbm })
     }
   }
@@ -175,8 +175,7 @@ fn Replay.check_receptions(self) {
   }
 }
 
-fn audit(seed: Int) {
-  scenario = random_scenario(seed)
+fn audit(scenario: Scenario) {
   var attempts = List<Attempt>()
   flows = simulation.run(scenario, attempt => attempts.push(attempt))
   expect not attempts.is_empty()
@@ -209,12 +208,16 @@ fn audit(seed: Int) {
 
 test "twenty networks follow the rules at every microsecond" {
   set_time_limit(120s)
-  audit(each(0..20))
+  audit(random_scenario(each(0..20)))
 }
 
 test "any network follows the rules at every microsecond" (seed: u32) {
   set_time_limit(120s)
-  audit(seed)
+  audit(random_scenario(seed))
 }
 
-test "a frame that ends just as its receiver begins to answer another" { audit(650832700) }
+test "a frame that ends just as its receiver begins to answer another" {
+  var scenario = random_scenario(650832700)
+  scenario.radio.fading_db = 0.0
+  audit(scenario)
+}

@@ -155,9 +155,9 @@ fn Channel.airtime(self, bytes: Int, rate: Rate) -> Int {
 
 fn Channel.signal(self, origin: Origin, from: Int, to: Int, rate: Rate) -> Signal {
   power_mw = List.filled_by(@reserved_until.size, station => {
-    if station == from { F64.infinity() } else { milliwatts(@links.mean_level(from, station)) }
+    if station == from { F64.infinity() } else { milliwatts(@links.level(from, station, @now)) }
   })
 
-  bearable_mw = milliwatts(@links.mean_level(from, to) - rate.min_snr_db) - @noise_mw
+  bearable_mw = milliwatts(@links.level(from, to, @now) - rate.min_snr_db) - @noise_mw
   Signal { origin, to, power_mw, bearable_mw }
 }

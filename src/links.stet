@@ -1,17 +1,35 @@
 // How strongly each station's signal reaches each of the others.
+import random
 import ./scenario { Point, Radio, Scenario, Station, Wall }
 
-pub type Links { mean_dbm: List<List<F64>> }  // by sender, and then by listener
+pub type Links {
+  mean_dbm: List<List<F64>>,  // by sender, and then by listener
+  seed: Int,
+  radio: Radio,
+}
 
 pub fn Links.new(scenario: Scenario) -> Links {
   mean_dbm = scenario.stations.map(from => scenario.stations.map(to => {
     from.power_dbm - path_loss_db(position(from), position(to), scenario.walls, scenario.radio)
   }))
 
-  Links { mean_dbm }
+  Links { mean_dbm, seed: scenario.seed, radio: scenario.radio }
 }
 
 pub fn Links.mean_level(self, from: Int, to: Int) -> F64 { @mean_dbm[from][to] }
+
+// The level of a transmission that starts at this time. Each pair of stations has its own fading,
+// which is the same both ways, and is drawn again for each period. It doesn't depend on what was
+// asked before, so other retry settings meet the same fades.
+pub fn Links.level(self, from: Int, to: Int, time_us: Int) -> F64 {
+  if @radio.fading_db == 0.0 { return @mean_level(from, to) }
+  pair = max(from, to) * (max(from, to) + 1) / 2 + min(from, to)
+
+  // The seed's streams from 0 up belong to the stations and the flows.
+  var pair_rng = random.stream(@seed, -1 - pair)
+  var rng = random.stream(pair_rng.next(), time_us / (1000 * @radio.fading_ms))
+  @mean_level(from, to) + @radio.fading_db * rng.normal()
+}
 
 pub fn milliwatts(dbm: F64) -> F64 { F64(10).pow(dbm / 10.0) }
 

@@ -1,3 +1,5 @@
+import ./rooms { in_a_row }
+
 fn point(x: Int, y: Int) -> Point { Point { x: F64(x), y: F64(y) } }
 fn wall(from: Point, to: Point) -> Wall { Wall { from, to, loss_db: 5.0 } }
 
@@ -45,4 +47,30 @@ test "a level is the sender's power less the loss" {
   links = Links(Scenario { stations, traffic: [], rates: [], radio })
   expect (links.mean_level(0, 1), links.mean_level(1, 0)) == (-50.0, -65.0)
   expect milliwatts(-30.0).is_near(0.001, 1e-15)
+}
+
+fn fading_links(seed: Int) -> Links {
+  var scenario = in_a_row([0, 10, -10])
+  scenario.seed = seed
+  scenario.radio = Radio { ..radio, fading_db: 4.0, fading_ms: 2 }
+  Links(scenario)
+}
+
+test "a fade lasts for its period, and belongs to one pair of stations in both directions" {
+  links = fading_links(1)
+  level = links.level(0, 1, 2000)
+  expect links.level(0, 1, 3999) == level and links.level(1, 0, 2000) == level
+  expect links.level(0, 1, 1999) != level and links.level(0, 1, 4000) != level
+  expect links.level(0, 2, 2000) != level and fading_links(2).level(0, 1, 2000) != level
+}
+
+test "fades have the given spread, and are independent" {
+  links = fading_links(1)
+  fades = List.filled_by(
+    10_000,
+    i => (links.level(0, 1, 2000 * i) + 55.0, links.level(0, 2, 2000 * i) + 55.0),
+  )
+  expect (fades.sum(fade => fade.0) / 10_000.0).is_near(0.0, 0.15)
+  expect (fades.sum(fade => fade.0 * fade.0) / 10_000.0).sqrt().is_near(4.0, 0.1)
+  expect (fades.sum(fade => fade.0 * fade.1) / 10_000.0).is_near(0.0, 0.6)
 }

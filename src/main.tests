@@ -9,7 +9,7 @@ const clockwork = `
     "walls": [{"from": {"x": 2, "y": -5}, "to": {"x": 2, "y": 5}, "loss_db": 6}],
     "traffic": [{"from": "路由器", "to": "tv", "bytes": 99}],
     "rates": [{"mbps": 6, "min_snr_db": 9}],
-    "radio": {"noise_dbm": -91},
+    "radio": {"fading_db": 0},
     "access": {"cw_min": 0, "cw_max": 0}
   }
   `

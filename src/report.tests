@@ -71,3 +71,16 @@ test "a slow receiver limits the rate too" {
   scenario.stations[1].max_mbps = 53.0
   expect measure(scenario).flows[0].mean_rate_mbps == 6.0
 }
+
+test "fading loses about half the frames of a link that has no margin" {
+  var scenario = in_a_row([0, 79], [flood(0, 1)])
+  scenario.rates = [slow]
+  scenario.access.retry_limit = 0
+  expect measure(scenario).flows[0].attempts.too_weak == 0
+
+  scenario.radio.fading_db = 5.0
+  scenario.radio.fading_ms = 1
+  attempts = measure(scenario).flows[0].attempts
+  expect (F64(attempts.too_weak) / F64(attempts.total)).is_near(0.5, 0.08)
+  expect attempts.ack_lost > 0
+}

@@ -13,7 +13,7 @@ pub fn in_a_row(places: [Int], take traffic: List<Traffic> = []) -> Scenario {
     stations,
     traffic,
     rates: [slow, fast],
-    radio: Radio { loss_at_1m_db: 40.0 },
+    radio: Radio { loss_at_1m_db: 40.0, fading_db: 0.0 },
   }
 }
 

@@ -8,6 +8,8 @@ pub type Meters = F64 where -1_000_000.0 <= it <= 1_000_000.0, "must be -1000000
 pub type Level = F64 where -200.0 <= it <= 200.0, "must be -200 to 200"
 pub type Loss = F64 where 0.0 <= it <= 1000.0, "must be 0 to 1000"
 pub type Exponent = F64 where 0.0 <= it <= 10.0, "must be 0 to 10"
+pub type Spread = F64 where 0.0 <= it <= 100.0, "must be 0 to 100"
+pub type FadingPeriod = Int where 1 <= it <= 1_000_000_000
 pub type Mbps = F64 where 0.001 <= it <= 100_000.0, "must be 0.001 to 100000"
 pub type Micros = Int where 0 <= it <= 1_000_000
 pub type Overhead = Int where 0 <= it <= 10_000_000
@@ -57,6 +59,8 @@ pub data Radio is Json {
   sense_dbm: Level = -82.0,
   loss_at_1m_db: Loss = 46.7,
   loss_exponent: Exponent = 3.0,
+  fading_db: Spread = 3.0,
+  fading_ms: FadingPeriod = 20,
 }
 
 pub data Access is Json {
