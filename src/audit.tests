@@ -175,6 +175,37 @@ fn Replay.check_receptions(self) {
   }
 }
 
+// A loss is only put down to a hidden station if their exchanges overlapped and one didn't hear the
+// other. A collision with no hidden station needs two exchanges that started together.
+fn Replay.check_hidden_pairs(self) {
+  threshold = @scenario.radio.sense_dbm
+  frames = @bursts.filter(burst => burst.is_data)
+  for mine in frames {
+    attempt = @attempts[mine.attempt]
+    if attempt.exchange.end > horizon_us { continue }
+    overlapping = frames.filter(other => {
+      other.from != mine.from
+        and other.start < attempt.exchange.end
+        and mine.start < @attempts[other.attempt].exchange.end
+    })
+
+    for station in attempt.hidden_culprits {
+      expect overlapping.any(other => {
+        other.from == station and min(other.dbm[mine.from], mine.dbm[station]) < threshold
+      })
+    }
+
+    if (attempt.exchange.ack_reception else attempt.exchange.data_reception)
+        is some(:collided(culprits)) {
+      expect culprits.all(
+        other => other.start == mine.start or attempt.hidden_culprits.has(other.station)
+      )
+    } else {
+      expect attempt.hidden_culprits.is_empty()
+    }
+  }
+}
+
 fn audit(scenario: Scenario) {
   var attempts = List<Attempt>()
   flows = simulation.run(scenario, attempt => attempts.push(attempt))
@@ -186,6 +217,7 @@ fn audit(scenario: Scenario) {
   replay = Replay(scenario, attempts)
   for station in 0..scenario.stations.size { replay.check_countdowns(station) }
   replay.check_receptions()
+  replay.check_hidden_pairs()
 
   for i, flow in flows {
     var frames = 0, tries = 0, copies = 0, delivered = 0, dropped = 0

@@ -70,6 +70,21 @@ pub fn Channel.is_busy(self, station: Int) -> Bool {
 
 pub fn Channel.next_change(self) -> Int? { @ongoing.min_by(each => each.stage_end())?.stage_end() }
 
+// The senders whose exchanges spoiled this one's data or acknowledgment, and that didn't hear it or
+// weren't heard by its sender. Stations that do hear each other only collide by starting together.
+pub fn Channel.hidden_culprits(self, exchange: Exchange) -> List<Int> {
+  some(:collided(culprits)) = (exchange.ack_reception else exchange.data_reception) else return []
+  sender = exchange.frame.sender
+  var hidden = List<Int>()
+  for other in culprits {
+    is_mutual = @links.is_heard(sender, other.station, exchange.start)
+      and @links.is_heard(other.station, sender, other.start)
+    if not is_mutual { hidden.push_unique(other.station) }
+  }
+
+  hidden
+}
+
 // Starts all the data frames of this microsecond. They go together, since none of their senders can
 // sense the others in time.
 pub fn Channel.send(edit self, frames: [Frame]) {

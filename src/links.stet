@@ -9,10 +9,9 @@ pub type Links {
 }
 
 pub fn Links.new(scenario: Scenario) -> Links {
-  mean_dbm = scenario.stations.map(from => scenario.stations.map(to => {
-    from.power_dbm - path_loss_db(position(from), position(to), scenario.walls, scenario.radio)
-  }))
-
+  count = scenario.stations.size
+  mean_dbm =
+    List.filled_by(count, from => List.filled_by(count, to => unfaded_level(scenario, from, to)))
   Links { mean_dbm, seed: scenario.seed, radio: scenario.radio }
 }
 
@@ -29,6 +28,18 @@ pub fn Links.level(self, from: Int, to: Int, time_us: Int) -> F64 {
   var pair_rng = random.stream(@seed, -1 - pair)
   var rng = random.stream(pair_rng.next(), time_us / (1000 * @radio.fading_ms))
   @mean_level(from, to) + @radio.fading_db * rng.normal()
+}
+
+// Whether a transmission that starts at this time is enough, by itself, to make the channel busy.
+pub fn Links.is_heard(self, from: Int, to: Int, time_us: Int) -> Bool {
+  @level(from, to, time_us) >= @radio.sense_dbm
+}
+
+pub fn unfaded_level(scenario: Scenario, from: Int, to: Int) -> F64 {
+  sender = scenario.stations[from]
+  listener = scenario.stations[to]
+  sender.power_dbm
+    - path_loss_db(position(sender), position(listener), scenario.walls, scenario.radio)
 }
 
 pub fn milliwatts(dbm: F64) -> F64 { F64(10).pow(dbm / 10.0) }

@@ -26,12 +26,14 @@ const clockwork_report = `
   Frames        offered  delivered  queue full  gave up  still queued
   路由器 -> tv       11         10           0        0             1
 
-  Attempts      total  acked  too weak  collided  ack lost  duplicates
-  路由器 -> tv     10     10         0         0         0           0
+  Attempts      total  acked  too weak  collided  hidden  ack lost  duplicates
+  路由器 -> tv     10     10         0         0       0         0           0
 
   Airtime  of the run  share
   路由器        69.2%  83.7%
   tv            13.5%  16.3%
+
+  No hidden pairs collided.
 
   `
 
@@ -47,6 +49,37 @@ test "prints a report for a file, or for standard input" with scenarios {
   with_tool(() => {
     expect run_command("room.json") == CommandResult { stdout: clockwork_report }
     expect run_command("-", input: clockwork) == CommandResult { stdout: clockwork_report }
+  })
+}
+
+const hidden = `
+  {
+    "seconds": 0.00289,
+    "stations": [
+      {"name": "router", "x": 0, "y": 0},
+      {"name": "a", "x": -5, "y": 0},
+      {"name": "b", "x": 5, "y": 0, "power_dbm": 14}
+    ],
+    "walls": [
+      {"from": {"x": -2, "y": -5}, "to": {"x": -2, "y": 5}, "loss_db": 15},
+      {"from": {"x": 2, "y": -5}, "to": {"x": 2, "y": 5}, "loss_db": 15}
+    ],
+    "traffic": [{"from": "a", "to": "router", "bytes": 99}, {"from": "b", "to": "router", "bytes": 99}],
+    "rates": [{"mbps": 6, "min_snr_db": 9}],
+    "radio": {"fading_db": 0},
+    "access": {"cw_min": 0, "cw_max": 0}
+  }
+  `
+
+const hidden_table = `
+  Hidden pairs (A, B)  A lost  B lost  A hears B (dBm)  B hears A (dBm)
+  a, b                     10      10            -92.7            -91.7
+
+  `
+
+test "names the stations that walls hide from each other" with scenarios {
+  with_tool(() => {
+    expect run_command("-", input: hidden).stdout.ends_with(hidden_table)
   })
 }
 

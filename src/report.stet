@@ -1,6 +1,7 @@
 // Runs a scenario, and adds up what happened.
 import ./delays { Delays }
 import ./flow { Flow }
+import ./links { unfaded_level }
 import ./scenario { Scenario }
 import ./simulation { Attempt }
 
@@ -13,6 +14,7 @@ pub data Report {
   throughput_mbps: F64,
   flows: List<FlowReport>,
   stations: List<StationReport>,
+  hidden_pairs: List<HiddenPair>,  // worst first
 }
 
 pub data FlowReport {
@@ -43,14 +45,28 @@ pub data Attempts {
   total: Int = 0,
   acknowledged: Int = 0,
   too_weak: Int = 0,
-  collided: Int = 0,
+  collided: Int = 0,  // with stations that started at the same time
+  hidden: Int = 0,    // collided with at least one hidden station
   ack_lost: Int = 0,
 }
 
 pub data StationReport { name: Text, on_air_share: F64, airtime_share: F64? }
 
+pub data HiddenPair { first: HiddenStation, second: HiddenStation }
+
+pub data HiddenStation {
+  name: Text,
+  attempts_lost: Int,  // to the other station
+  hears_dbm: F64,      // the other station's level here, before fading
+}
+
 type FlowTally { attempts: Attempts = Attempts {}, airtime_us: Int = 0, rate_sum: F64 = 0.0 }
-type Tally { flows: List<FlowTally>, station_airtime_us: List<Int> }
+
+type Tally {
+  flows: List<FlowTally>,
+  station_airtime_us: List<Int>,
+  hidden_losses: Map<(Int, Int), Int> = Map(),  // by victim and culprit
+}
 
 fn Tally.add(edit self, attempt: Attempt) {
   exchange = attempt.exchange
@@ -58,6 +74,9 @@ fn Tally.add(edit self, attempt: Attempt) {
   ack_us = if exchange.ack_reception is none { 0 } else { exchange.end - exchange.ack_start }
   @station_airtime_us[exchange.frame.sender] += data_us
   @station_airtime_us[exchange.frame.receiver] += ack_us
+  for culprit in attempt.hidden_culprits {
+    @hidden_losses.increment((exchange.frame.sender, culprit))
+  }
 
   edit flow = @flows[attempt.turn.flow]
   flow.airtime_us += data_us + ack_us
@@ -67,7 +86,8 @@ fn Tally.add(edit self, attempt: Attempt) {
     :acknowledged => flow.attempts.acknowledged += 1
     :ack_lost => flow.attempts.ack_lost += 1
     :data_lost if exchange.data_reception is some(:too_weak) => flow.attempts.too_weak += 1
-    :data_lost => flow.attempts.collided += 1
+    :data_lost if attempt.hidden_culprits.is_empty() => flow.attempts.collided += 1
+    :data_lost => flow.attempts.hidden += 1
   }
 }
 
@@ -99,6 +119,31 @@ pub fn measure(scenario: Scenario) -> Report {
     throughput_mbps: flows.sum(flow => flow.throughput_mbps),
     flows,
     stations,
+    hidden_pairs: hidden_pairs(scenario, tally.hidden_losses),
+  }
+}
+
+fn hidden_pairs(scenario: Scenario, losses: Map<(Int, Int), Int>) -> List<HiddenPair> {
+  var places = losses.keys().map(((a, b)) => (min(a, b), max(a, b))).sorted()
+  places.dedup()
+  pairs = places.map(((a, b)) => HiddenPair {
+    first: hidden_station(scenario, losses, a, b),
+    second: hidden_station(scenario, losses, b, a),
+  })
+
+  pairs.sorted_by(pair => -(pair.first.attempts_lost + pair.second.attempts_lost))
+}
+
+fn hidden_station(
+  scenario: Scenario,
+  losses: Map<(Int, Int), Int>,
+  station: Int,
+  other: Int,
+) -> HiddenStation {
+  HiddenStation {
+    name: scenario.stations[station].name,
+    attempts_lost: losses.get((station, other)) else 0,
+    hears_dbm: unfaded_level(scenario, other, station),
   }
 }
 

@@ -84,3 +84,38 @@ test "fading loses about half the frames of a link that has no margin" {
   expect (F64(attempts.too_weak) / F64(attempts.total)).is_near(0.5, 0.08)
   expect attempts.ack_lost > 0
 }
+
+test "hidden neighbors lose most of their throughput, and are named" {
+  var near = in_a_row([0, -30, 30], [flood(1, 0), flood(2, 0)])
+  near.rates = [slow]
+  together = measure(near)
+  expect together.hidden_pairs.is_empty()
+  expect together.flows.all(flow => flow.attempts.collided > 0 and flow.attempts.hidden == 0)
+
+  apart = measure(Scenario { ..near, stations: in_a_row([0, -50, 50]).stations })
+  expect apart.throughput_mbps < together.throughput_mbps / 2.0
+  expect apart.flows.all(flow => flow.attempts.collided == 0)
+  lost = apart.flows.map(flow => flow.attempts.hidden + flow.attempts.ack_lost)
+  expect apart.hidden_pairs == [
+    HiddenPair {
+      first: HiddenStation { name: "1", attempts_lost: lost[0], hears_dbm: -85.0 },
+      second: HiddenStation { name: "2", attempts_lost: lost[1], hears_dbm: -85.0 },
+    },
+  ]
+}
+
+test "stations that can't hear each other, but do each other no harm, aren't named" {
+  report = measure(in_a_row([0, 5, 200, 205], [flood(0, 1), flood(2, 3)]))
+  expect report.hidden_pairs.is_empty()
+
+  // Each link carries 12,000 bits in 34 + 7.5 * 9 + 248 + 16 + 39 us, as if it were alone.
+  expect report.throughput_mbps.is_near(2.0 * 12_000.0 / 404.5, 0.3)
+}
+
+test "the harm can go one way" {
+  // Station 2 is close to station 0's receiver, and has its own receiver right beside it.
+  report = measure(in_a_row([0, 60, 100, 101], [flood(0, 1), flood(2, 3)]))
+  [pair] = report.hidden_pairs else panic("one pair")
+  expect (pair.first.name, pair.second.name) == ("0", "2")
+  expect pair.first.attempts_lost > 0 and pair.second.attempts_lost == 0
+}

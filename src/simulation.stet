@@ -8,7 +8,7 @@ import ./scenario { Access, Scenario }
 
 // A station's turn at the channel, from the draw of its backoff to the end of the exchange.
 pub data Turn { flow: Int, frame_number: Int, retry: Int, ready_at: Int, slots: Int }
-pub data Attempt { turn: Turn, exchange: Exchange }
+pub data Attempt { turn: Turn, exchange: Exchange, hidden_culprits: List<Int> }
 
 type Sender {
   flows: Deque<Int> = Deque(),  // They take turns, a frame each, and the first is next.
@@ -79,7 +79,7 @@ fn Network.finish(edit self, exchange: Exchange) -> Attempt {
   flow.record(exchange)
   flow.admit(exchange.end)
   if flow.ledger.head_number != turn.frame_number { sender.rotate() }
-  Attempt { turn, exchange }
+  Attempt { turn, exchange, hidden_culprits: @channel.hidden_culprits(exchange) }
 }
 
 // Has every station listen, and lets those whose count has run out send.

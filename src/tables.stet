@@ -13,6 +13,7 @@ pub fn describe(report: Report) -> Text {
     frames(report),
     attempts(report),
     airtime(report),
+    hidden_pairs(report),
   ]
 
   sections.join("\n")
@@ -52,12 +53,15 @@ fn frames(report: Report) -> Text {
 }
 
 fn attempts(report: Report) -> Text {
-  titles = ["Attempts", "total", "acked", "too weak", "collided", "ack lost", "duplicates"]
+  titles = [
+    "Attempts", "total", "acked", "too weak", "collided", "hidden", "ack lost", "duplicates",
+  ]
   by_flow(report, titles, flow => counts([
     flow.attempts.total,
     flow.attempts.acknowledged,
     flow.attempts.too_weak,
     flow.attempts.collided,
+    flow.attempts.hidden,
     flow.attempts.ack_lost,
     flow.frames.duplicates,
   ]))
@@ -68,6 +72,18 @@ fn airtime(report: Report) -> Text {
     station.name,
     percent(station.on_air_share),
     percent(station.airtime_share),
+  ]))
+}
+
+fn hidden_pairs(report: Report) -> Text {
+  if report.hidden_pairs.is_empty() { return "No hidden pairs collided.\n" }
+  titles = ["Hidden pairs (A, B)", "A lost", "B lost", "A hears B (dBm)", "B hears A (dBm)"]
+  layout(titles, report.hidden_pairs.map(pair => [
+    "{pair.first.name}, {pair.second.name}",
+    "{pair.first.attempts_lost}",
+    "{pair.second.attempts_lost}",
+    pair.first.hears_dbm.to_fixed(1),
+    pair.second.hears_dbm.to_fixed(1),
   ]))
 }
 
