@@ -2,16 +2,29 @@
 import cli
 import io
 import system
+import ./backoff { Window }
 import ./report
-import ./scenario { Scenario }
+import ./scenario { RetryLimit, Scenario, Seconds }
+import ./sweep { Sweep }
 import ./tables
 
-// Simulates wireless stations that contend for one channel.
+// Simulates wireless stations that contend for one channel. Repeat an option to compare its values.
 data Options {
-  file: cli.FileOrDash,  // the scenario, in JSON, or - for standard input
+  file: cli.FileOrDash,           // the scenario, in JSON, or - for standard input
+  retry_limit: List<RetryLimit>,  // the most retries of one frame
+  cw_min: List<Window>,           // the most backoff slots for a first attempt
+  cw_max: List<Window>,           // the most backoff slots for any retry
+  seed: List<Int>,                // chooses the random numbers
+  seconds: Seconds?,              // how much time to simulate
 }
 
-Options is cli.Cli { file as "SCENARIO" }
+Options is cli.Cli {
+  file as "SCENARIO"
+  retry_limit as "-r --retry-limit N"
+  cw_min as "--cw-min N"
+  cw_max as "--cw-max N"
+  seed as "--seed N"
+}
 
 // Each case holds the message for the user.
 type Failure = bad_input(Text) | write_failed(Text)
@@ -24,8 +37,22 @@ fn load(options: Options) -> Scenario {
   scenario.read(source) catch e { fail Failure.bad_input("{options.file.text()}: {e.message}") }
 }
 
+fn plan_runs(options: Options) -> List<Scenario> {
+  var base = load(options)
+  if options.seconds is some(seconds) { base.seconds = seconds }
+  settings = Sweep {
+    retry_limits: options.retry_limit,
+    cw_mins: options.cw_min,
+    cw_maxes: options.cw_max,
+    seeds: options.seed,
+  }
+
+  settings.apply(base) catch e { fail Failure.bad_input(e.message) }
+}
+
 fn run(options: Options) {
-  output = tables.describe(report.measure(load(options)))
+  reports = plan_runs(options).map(each => report.measure(each))
+  output = if reports is [only] { tables.describe(only) } else { tables.compare(reports) }
   io.with_stdout(print => print(output)) catch e {
     fail Failure.write_failed("the output is incomplete: {e.text()}")
   }

@@ -83,6 +83,30 @@ test "names the stations that walls hide from each other" with scenarios {
   })
 }
 
+const comparison = `
+  Retries  window  seed  Mb/s  slowest flow  worst 99% (ms)  gave up  queue full  hidden
+  0           0-0     1  0.00          0.00               -    90.9%        0.0%  100.0%
+  4           0-0     1  0.00          0.00               -    66.7%        0.0%  100.0%
+
+  `
+
+test "compares settings, a row for each" with scenarios {
+  with_tool(() => {
+    expect run_command("- -r 0 -r 4", input: hidden) == CommandResult { stdout: comparison }
+    expect run_command("room.json --seed 1 --seed 2").stdout.lines()[2].words().list()
+      == ["6", "0-0", "2", "2.74", "2.74", "0.23", "0.0%", "0.0%", "0.0%"]
+  })
+}
+
+test "options replace the scenario's settings" with scenarios {
+  with_tool(() => {
+    expect run_command("room.json -r 2 --cw-min 3 --cw-max 7 --seed 9 --seconds 0.5").stdout
+      .starts_with("0.5 s, seed 9, retry limit 2, window 3 to 7:")
+    expect run_command("room.json --cw-min 3") == refusal("cw_min 3 is above cw_max 0")
+    expect run_command("room.json {each("-r -1", "--seconds 0", "--seconds nan")}").exit_code == 2
+  })
+}
+
 test "says what's wrong with its input" with scenarios {
   with_tool(() => {
     expect run_command("x") == refusal(`"x": no such file or folder`)

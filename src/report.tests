@@ -119,3 +119,10 @@ test "the harm can go one way" {
   expect (pair.first.name, pair.second.name) == ("0", "2")
   expect pair.first.attempts_lost > 0 and pair.second.attempts_lost == 0
 }
+
+test "other retry settings meet the same traffic" {
+  var scenario = in_a_row([0, 50], [Traffic { ..flood(0, 1), mbps: 2.0, arrivals: :random }])
+  offered = measure(scenario).flows[0].frames.offered
+  scenario.access.cw_min = each(0, 1023)
+  expect measure(scenario).flows[0].frames.offered == offered
+}

@@ -19,6 +19,35 @@ pub fn describe(report: Report) -> Text {
   sections.join("\n")
 }
 
+// One row for each run.
+pub fn compare(reports: [Report]) -> Text {
+  titles = [
+    "Retries", "window", "seed", "Mb/s", "slowest flow", "worst 99% (ms)", "gave up", "queue full",
+    "hidden",
+  ]
+  layout(titles, reports.map(report => {
+    flows = report.flows
+    offered = flows.sum(flow => flow.frames.offered)
+    [
+      "{report.retry_limit}",
+      "{report.cw_min}-{report.cw_max}",
+      "{report.seed}",
+      report.throughput_mbps.to_fixed(2),
+      fixed(flows.min_by(flow => flow.throughput_mbps)?.throughput_mbps, 2),
+      fixed(worst_p99(flows), 2),
+      percent_of(flows.sum(flow => flow.frames.dropped_retry_limit), offered),
+      percent_of(flows.sum(flow => flow.frames.dropped_queue_full), offered),
+      percent_of(flows.sum(flow => flow.attempts.hidden), flows.sum(flow => flow.attempts.total)),
+    ]
+  }))
+}
+
+// This is none if a flow had frames and delivered none, since starving it mustn't look like a gain.
+fn worst_p99(flows: [FlowReport]) -> F64? {
+  if flows.any(flow => flow.frames.offered > 0 and flow.delay_ms is none) { return none }
+  flows.filter_map(flow => flow.delay_ms).max_by(delay => delay.p99)?.p99
+}
+
 fn throughput(report: Report) -> Text {
   by_flow(
     report,
@@ -100,3 +129,7 @@ fn layout(titles: [Str], rows: [List<Text>]) -> Text {
 fn counts(numbers: [Int]) -> List<Text> { numbers.map(number => "{number}") }
 fn fixed(number: F64?, places: u8) -> Text { number.map(it => it.to_fixed(places)) else "-" }
 fn percent(share: F64?) -> Text { share.map(it => "{(100.0 * it).to_fixed(1)}%") else "-" }
+
+fn percent_of(part: Int, whole: Int) -> Text {
+  percent(if whole == 0 { none } else { F64(part) / F64(whole) })
+}
