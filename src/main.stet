@@ -1,6 +1,7 @@
 // The command: reads a scenario, runs it and prints the results.
 import cli
 import io
+import json
 import system
 import ./backoff { Window }
 import ./report
@@ -16,6 +17,7 @@ data Options {
   cw_max: List<Window>,           // the most backoff slots for any retry
   seed: List<Int>,                // chooses the random numbers
   seconds: Seconds?,              // how much time to simulate
+  as_json: Bool,                  // print every run's full report, as a JSON list
 }
 
 Options is cli.Cli {
@@ -24,6 +26,7 @@ Options is cli.Cli {
   cw_min as "--cw-min N"
   cw_max as "--cw-max N"
   seed as "--seed N"
+  as_json as "--json"
 }
 
 // Each case holds the message for the user.
@@ -52,7 +55,14 @@ fn plan_runs(options: Options) -> List<Scenario> {
 
 fn run(options: Options) {
   reports = plan_runs(options).map(each => report.measure(each))
-  output = if reports is [only] { tables.describe(only) } else { tables.compare(reports) }
+  output = if options.as_json {
+    json.pretty(json.encode(reports)) + "\n"
+  } else if reports is [only] {
+    tables.describe(only)
+  } else {
+    tables.compare(reports)
+  }
+
   io.with_stdout(print => print(output)) catch e {
     fail Failure.write_failed("the output is incomplete: {e.text()}")
   }

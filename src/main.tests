@@ -107,6 +107,16 @@ test "options replace the scenario's settings" with scenarios {
   })
 }
 
+test "JSON has a full report for each run" with scenarios {
+  with_tool(() => {
+    printed = run_command("- -r 0 -r 4 --json", input: hidden).stdout
+    runs = json.decode_strict<List<report.Report>>(printed)
+    expect runs.map(each => each.flows[0].frames.dropped_retry_limit) == [10, 2]
+    expect runs[1].hidden_pairs[0].second.name == "b"
+    expect printed.contains(`"delay_ms": null`)
+  })
+}
+
 test "says what's wrong with its input" with scenarios {
   with_tool(() => {
     expect run_command("x") == refusal(`"x": no such file or folder`)

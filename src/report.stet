@@ -1,4 +1,5 @@
 // Runs a scenario, and adds up what happened.
+import json { Json }
 import ./delays { Delays }
 import ./flow { Flow }
 import ./links { unfaded_level }
@@ -59,6 +60,10 @@ pub data HiddenStation {
   attempts_lost: Int,  // to the other station
   hears_dbm: F64,      // the other station's level here, before fading
 }
+
+pub Report is Json { writes_null = true }
+pub FlowReport is Json { writes_null = true }
+pub StationReport is Json { writes_null = true }
 
 type FlowTally { attempts: Attempts = Attempts {}, airtime_us: Int = 0, rate_sum: F64 = 0.0 }
 
