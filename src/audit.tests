@@ -123,6 +123,19 @@ fn Replay.check_countdowns(self, station: Int) {
   slot = @scenario.access.slot_us
   pause = @scenario.access.sifs_us + 2 * slot
   attempts = @attempts.filter(attempt => attempt.exchange.frame.sender == station)
+
+  // A station draws its next backoff when its last exchange ends, unless it has to wait for a
+  // frame.
+  has_flood = @scenario.traffic.any(each => each.from == "{station}" and each.mbps is none)
+  for i, attempt in attempts {
+    free_at = if i == 0 { 0 } else { attempts[i - 1].exchange.end }
+    expect if has_flood {
+      attempt.turn.ready_at == free_at
+    } else {
+      attempt.turn.ready_at >= free_at
+    }
+  }
+
   var next = 0, quiet = 0, counted = 0
   for time in 0..horizon_us {
     attempt = attempts.get(next) else return

@@ -29,6 +29,16 @@ END
 expect_exit 0 "$PROGRAM" room.json
 expect_text out '3.00 Mb/s in all'
 
+examples=$(dirname "$0")/../examples
+expect_exit 0 "$PROGRAM" "$examples/hidden.json"
+expect_text out 'laptop, camera'
+mv out first
+expect_exit 0 "$PROGRAM" "$examples/hidden.json"
+diff first out
+
+expect_exit 0 "$PROGRAM" "$examples/slow-device.json"
+expect_text out 'No hidden pairs collided.'
+
 expect_exit 2 "$PROGRAM" missing
 expect_text err 'no such file or folder'
 
