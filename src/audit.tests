@@ -13,7 +13,7 @@ const horizon_us = run_us - longest_exchange_us
 
 // A small, busy network in which some stations are out of each other's range. Its frames and
 // slots are short, so that events often fall in the same microsecond.
-fn random_scenario(seed: Int) -> Scenario {
+pub fn random_scenario(seed: Int) -> Scenario {
   var rng = random.new(seed)
   count = rng.between(2, 6)
   stations = List.filled_by(count, i => Station {

@@ -56,6 +56,31 @@ test "a station's flows take turns" {
   expect attempts[..4].map(attempt => attempt.exchange.frame.receiver) == [1, 2, 1, 2]
 }
 
+test "a station finishes a frame's retries before it turns to its next flow" {
+  var scenario = slow_row([0, 500, 10], [flood(0, 1), flood(0, 2)])
+  scenario.access.retry_limit = 2
+  expect attempts_in(scenario)[..8].map(attempt => attempt.turn.flow) == [0, 0, 0, 1, 0, 0, 0, 1]
+}
+
+test "a sender that gets no acknowledgments slows down, although its frames arrive" {
+  var scenario = in_a_row([0, 10], [flood(0, 1)])
+  scenario.stations[1].power_dbm = -20.0
+  attempts = attempts_in(scenario)[..4]
+  expect attempts.all(attempt => attempt.exchange.outcome() is :ack_lost)
+  expect attempts.map(attempt => attempt.exchange.frame.rate.mbps) == [54.0, 54.0, 6.0, 6.0]
+}
+
+test "a frame's delay includes its wait while the sender was occupied" {
+  // A frame comes every 1,000 us, and one leaves every 34 + 2068 + 16 + 39 us.
+  var scenario = slow_row([0, 10], [Traffic { ..flood(0, 1), mbps: 12.0 }])
+  scenario.seconds = 0.006
+  scenario.access.cw_min = 0
+  [first, second] = attempts_in(scenario) else panic("there's time for two")
+  second_offered_at = first.turn.ready_at + 1000
+  expect flows_after(scenario)[0].delays.percentile(100)
+    == second.exchange.data_end - second_offered_at
+}
+
 test "a seed repeats its run, and another seed doesn't" {
   scenario = slow_row([0, 10, 20], [flood(1, 0), flood(2, 0)])
   expect attempts_in(scenario) == attempts_in(scenario)

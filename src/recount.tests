@@ -1,0 +1,193 @@
+// Takes the attempts of a run, whose timing audit.tests checks, and works out the rest again from
+// the rules in NOTES.md: the queues, whose turn it is, the rates and the delays. It takes arrival
+// times from Source and levels from Links, and shares no other code with the simulation.
+import random
+import ./arrivals { Source }
+import ./audit { random_scenario }
+import ./links { Links }
+import ./scenario { Rate, Scenario }
+import ./simulation { Attempt }
+
+// One of the audit's networks, with more kinds of rate control and a lighter load on some flows. It
+// runs long enough for a flow to deliver over a hundred frames.
+fn varied_scenario(seed: Int) -> Scenario {
+  var scenario = random_scenario(seed), rng = random.stream(seed, 1000)
+  scenario.seconds = 0.04
+  scenario.access.rate_up_after = rng.between(1, 5)
+  scenario.access.rate_down_after = rng.between(1, 3)
+  scenario.access.header_bytes = rng.between(0, 36)
+  for edit station in scenario.stations {
+    if rng.chance(0.2) { station.max_mbps = F64(rng.between(6, 30)) }
+  }
+
+  for edit traffic in scenario.traffic {
+    if rng.chance(0.4) { traffic.mbps = 0.05 + rng.float() }
+  }
+
+  scenario
+}
+
+type Fate = waiting | queue_full | done
+
+// One frame, from when it was offered. `arrivals` has the time when each of its copies arrived.
+data Entry { offered_at: Int, fate: Fate, tries: Int = 0, arrivals: List<Int> = [] }
+
+// One flow, with every frame that it has had.
+type Book {
+  sender: Int,
+  receiver: Int,
+  source: Source?,
+  rates: List<Rate>,
+  step: Int,
+  since_step: List<Bool> = [],  // whether each attempt at this rate was acknowledged
+  has_stepped_up: Bool = false,
+  frames: List<Entry> = [],
+  queue: List<Int> = [],  // places in `frames`
+}
+
+fn Book.new(scenario: Scenario, flow: Int) -> Book {
+  traffic = scenario.traffic[flow]
+  sender = traffic.from.to_int() else panic("stations are named by number")
+  receiver = traffic.to.to_int() else panic("stations are named by number")
+  limits = [sender, receiver].filter_map(station => scenario.stations[station].max_mbps)
+  rates = scenario.rates.filter(rate => limits.all(limit => rate.mbps <= limit))
+  snr_db = Links(scenario).mean_level(sender, receiver) - scenario.radio.noise_dbm
+  rng = random.stream(scenario.seed, 2 * flow + 1)
+  Book {
+    sender,
+    receiver,
+    source: traffic.mbps.map(mbps => Source(mbps, traffic.bytes, traffic.arrivals, rng)),
+    rates,
+    step: max(rates.count(rate => rate.min_snr_db <= snr_db) - 1, 0),
+  }
+}
+
+fn Book.offer(edit self, time: Int, capacity: Int) {
+  has_room = @queue.size < capacity
+  if has_room { @queue.push(@frames.size) }
+  @frames.push(Entry { offered_at: time, fate: if has_room { :waiting } else { :queue_full } })
+}
+
+fn Book.offer_arrivals(edit self, time: Int, capacity: Int) {
+  while @source?.next_time() == time {
+    @offer(time, capacity)
+    if edit @source is some(source) { source.step() }
+  }
+}
+
+fn Book.adapt_rate(edit self, scenario: Scenario, is_acknowledged: Bool) {
+  @since_step.push(is_acknowledged)
+  in_a_row =
+    @since_step.size - 1 - (@since_step.find_last_where(it => it != is_acknowledged) else -1)
+  is_first_after_step_up = @has_stepped_up and @since_step.size == 1
+  goes_up = is_acknowledged and in_a_row >= scenario.access.rate_up_after
+  goes_down =
+    not is_acknowledged and (in_a_row >= scenario.access.rate_down_after or is_first_after_step_up)
+  step = (@step + Int(goes_up) - Int(goes_down)).clamp(0, @rates.size - 1)
+  if step == @step { return }
+  @step = step
+  @has_stepped_up = goes_up
+  @since_step.clear()
+}
+
+// Returns whether the sender is done with the frame.
+fn Book.record(edit self, scenario: Scenario, attempt: Attempt) -> Bool {
+  is_acknowledged = attempt.exchange.ack_reception == :decoded
+  @adapt_rate(scenario, is_acknowledged)
+  edit frame = @frames[@queue[0]]
+  frame.tries += 1
+  if attempt.exchange.data_reception == :decoded { frame.arrivals.push(attempt.exchange.data_end) }
+  if not is_acknowledged and frame.tries <= scenario.access.retry_limit { return false }
+  frame.fate = :done
+  @queue.remove(0)
+  true
+}
+
+// Offered, delivered, queue full, gave up, still queued and duplicates.
+fn Book.counts(self) -> List<Int> {
+  [
+    @frames.size,
+    @frames.count(frame => not frame.arrivals.is_empty()),
+    @frames.count(frame => frame.fate is :queue_full),
+    @frames.count(frame => frame.fate is :done and frame.arrivals.is_empty()),
+    @frames.count(frame => frame.fate is :waiting and frame.arrivals.is_empty()),
+    @frames.sum(frame => max(frame.arrivals.size - 1, 0)),
+  ]
+}
+
+fn Book.sorted_delays(self) -> List<Int> {
+  @frames.filter_map(frame => frame.arrivals.first().map(time => time - frame.offered_at)).sorted()
+}
+
+// Goes through one station's run a microsecond at a time. Each of its attempts has to be ready as
+// soon as there's a frame, and carry the frame whose turn it is, at that flow's rate.
+fn serve(scenario: Scenario, station: Int, attempts: [Attempt], edit books: List<Book>) {
+  mine = List.filled_by(books.size, i => i).filter(flow => books[flow].sender == station)
+  access = scenario.access
+  var next = 0, place = 0, is_occupied = false
+  for time in 0..=scenario.duration_us() {
+    for flow in mine { books[flow].offer_arrivals(time, access.queue_frames) }
+    if attempts.get(next) is some(attempt) and attempt.exchange.end == time {
+      expect is_occupied
+      if books[mine[place]].record(scenario, attempt) { place = (place + 1) % mine.size }
+      (next, is_occupied) = (next + 1, false)
+    }
+
+    for flow in mine {
+      if books[flow].source is none and books[flow].queue.is_empty() { books[flow].offer(time, 1) }
+    }
+
+    if is_occupied or mine.all(flow => books[flow].queue.is_empty()) { continue }
+    while books[mine[place]].queue.is_empty() { place = (place + 1) % mine.size }
+    is_occupied = true
+
+    // The last turn may be cut off by the end of the run.
+    if attempts.get(next) is some(attempt) {
+      book = books[mine[place]]
+      frame = attempt.exchange.frame
+      expect (attempt.turn.flow, attempt.turn.ready_at) == (mine[place], time)
+      expect (frame.receiver, frame.bytes) == (book.receiver, scenario.traffic[mine[place]].bytes)
+      expect frame.rate == book.rates[book.step]
+    }
+  }
+
+  expect next == attempts.size
+}
+
+fn recount(scenario: Scenario) {
+  var attempts = List<Attempt>()
+  flows = simulation.run(scenario, attempt => attempts.push(attempt))
+  var books = List.filled_by(scenario.traffic.size, flow => Book(scenario, flow))
+  for station in 0..scenario.stations.size {
+    sent = attempts.filter(attempt => attempt.exchange.frame.sender == station)
+    serve(scenario, station, sent, edit books)
+  }
+
+  for i, flow in flows {
+    ledger = flow.ledger
+    expect books[i].counts() == [
+      ledger.offered,
+      ledger.delivered,
+      ledger.dropped_queue_full,
+      ledger.dropped_retry_limit,
+      ledger.queued(),
+      ledger.duplicates,
+    ]
+
+    delays = books[i].sorted_delays()
+    expect flow.delays.percentile(100) == delays.last()
+    if not delays.is_empty() {
+      expect flow.delays.mean() == F64(delays.sum()) / F64(delays.size)
+    }
+  }
+}
+
+test "twenty networks agree with a plain list of their frames" {
+  set_time_limit(120s)
+  recount(varied_scenario(each(0..20)))
+}
+
+test "any network agrees with a plain list of its frames" (seed: u32) {
+  set_time_limit(120s)
+  recount(varied_scenario(seed))
+}
