@@ -1,10 +1,12 @@
 // Takes the attempts of a run, whose timing audit.tests checks, and works out the rest again from
-// the rules in NOTES.md: the queues, whose turn it is, the rates and the delays. It takes arrival
-// times from Source and levels from Links, and shares no other code with the simulation.
+// the rules in NOTES.md and README.md: the queues, whose turn it is, the rates, and then every
+// number in the report. It takes arrival times from Source and levels from Links, and shares no
+// other code with the simulation or the report.
 import random
 import ./arrivals { Source }
 import ./audit { random_scenario }
 import ./links { Links }
+import ./report { Attempts, FlowReport, Frames, HiddenPair, HiddenStation, Report, StationReport }
 import ./scenario { Rate, Scenario }
 import ./simulation { Attempt }
 
@@ -103,16 +105,15 @@ fn Book.record(edit self, scenario: Scenario, attempt: Attempt) -> Bool {
   true
 }
 
-// Offered, delivered, queue full, gave up, still queued and duplicates.
-fn Book.counts(self) -> List<Int> {
-  [
-    @frames.size,
-    @frames.count(frame => not frame.arrivals.is_empty()),
-    @frames.count(frame => frame.fate is :queue_full),
-    @frames.count(frame => frame.fate is :done and frame.arrivals.is_empty()),
-    @frames.count(frame => frame.fate is :waiting and frame.arrivals.is_empty()),
-    @frames.sum(frame => max(frame.arrivals.size - 1, 0)),
-  ]
+fn Book.counts(self) -> Frames {
+  Frames {
+    offered: @frames.size,
+    delivered: @frames.count(frame => not frame.arrivals.is_empty()),
+    dropped_queue_full: @frames.count(frame => frame.fate is :queue_full),
+    dropped_retry_limit: @frames.count(frame => frame.fate is :done and frame.arrivals.is_empty()),
+    queued: @frames.count(frame => frame.fate is :waiting and frame.arrivals.is_empty()),
+    duplicates: @frames.sum(frame => max(frame.arrivals.size - 1, 0)),
+  }
 }
 
 fn Book.sorted_delays(self) -> List<Int> {
@@ -154,40 +155,132 @@ fn serve(scenario: Scenario, station: Int, attempts: [Attempt], edit books: List
   expect next == attempts.size
 }
 
+fn has_arrived(attempt: Attempt) -> Bool { attempt.exchange.data_reception == :decoded }
+
+fn count_attempts(attempts: [Attempt]) -> Attempts {
+  answered = attempts.filter(has_arrived)
+  collided = attempts.filter(attempt => attempt.exchange.data_reception is some(:collided(_)))
+  Attempts {
+    total: attempts.size,
+    acknowledged: answered.count(attempt => attempt.exchange.ack_reception == :decoded),
+    too_weak: attempts.count(attempt => attempt.exchange.data_reception == :too_weak),
+    collided: collided.count(attempt => attempt.hidden_culprits.size == 0),
+    hidden: collided.count(attempt => attempt.hidden_culprits.size > 0),
+    ack_lost: answered.count(attempt => attempt.exchange.ack_reception != :decoded),
+  }
+}
+
+// One transmission. Every frame that arrives is answered, whether or not the answer gets through.
+data Use { flow: Int, station: Int, micros: Int }
+
+fn uses_of_the_air(scenario: Scenario, attempts: [Attempt]) -> List<Use> {
+  access = scenario.access
+  var all = List<Use>()
+  for attempt in attempts {
+    (flow, frame) = (attempt.turn.flow, attempt.exchange.frame)
+    data_us = airtime(scenario, access.header_bytes + frame.bytes, frame.rate)
+    all.push(Use { flow, station: frame.sender, micros: data_us })
+    if has_arrived(attempt) {
+      all.push(Use {
+        flow,
+        station: frame.receiver,
+        micros: airtime(scenario, 14, scenario.rates[0]),
+      })
+    }
+  }
+
+  all
+}
+
+fn airtime(scenario: Scenario, bytes: Int, rate: Rate) -> Int {
+  bits_per_us = rate.mbps.to_int() else panic("these rates are whole numbers")
+  scenario.access.preamble_us + (8 * bytes).ceil_div(bits_per_us)
+}
+
+fn share(all: [Use], is_mine: fn(Use) -> Bool) -> F64? {
+  if all.is_empty() { return none }
+  F64(all.filter(is_mine).sum(it => it.micros)) / F64(all.sum(it => it.micros))
+}
+
+fn check_delays(reported: FlowReport, sorted_us: [Int]) {
+  expect (reported.delay_ms is none) == sorted_us.is_empty()
+  delay = reported.delay_ms else return
+  expect delay.mean == F64(sorted_us.sum()) / F64(sorted_us.size) / 1000.0
+  expect delay.max == F64(sorted_us[sorted_us.size - 1]) / 1000.0
+  for (percent, shown) in [(50, delay.median), (99, delay.p99)] {
+    exact = sorted_us[(sorted_us.size * percent).ceil_div(100) - 1]
+    expect F64(exact) / 1000.0 <= shown <= F64(exact + exact / 100) / 1000.0
+  }
+}
+
+fn check_hidden_pairs(scenario: Scenario, attempts: [Attempt], reported: Report) {
+  links = Links(scenario)
+  var expected = List<HiddenPair>()
+  for a in 0..scenario.stations.size {
+    for b in a + 1..scenario.stations.size {
+      [first, second] = [(a, b), (b, a)].map(((victim, other)) => HiddenStation {
+        name: "{victim}",
+        attempts_lost: attempts.count(
+          it => it.exchange.frame.sender == victim and it.hidden_culprits.has(other)
+        ),
+        hears_dbm: links.mean_level(other, victim),
+      }) else panic("a pair has two")
+
+      if first.attempts_lost + second.attempts_lost > 0 {
+        expected.push(HiddenPair { first, second })
+      }
+    }
+  }
+
+  expect reported.hidden_pairs.size == expected.size
+  expect expected.all(pair => reported.hidden_pairs.has(pair))
+  losses = reported.hidden_pairs.map(pair => pair.first.attempts_lost + pair.second.attempts_lost)
+  expect losses.reversed().is_sorted()
+}
+
 fn recount(scenario: Scenario) {
   var attempts = List<Attempt>()
-  flows = simulation.run(scenario, attempt => attempts.push(attempt))
+  _ = simulation.run(scenario, attempt => attempts.push(attempt))
   var books = List.filled_by(scenario.traffic.size, flow => Book(scenario, flow))
   for station in 0..scenario.stations.size {
     sent = attempts.filter(attempt => attempt.exchange.frame.sender == station)
     serve(scenario, station, sent, edit books)
   }
 
-  for i, flow in flows {
-    ledger = flow.ledger
-    expect books[i].counts() == [
-      ledger.offered,
-      ledger.delivered,
-      ledger.dropped_queue_full,
-      ledger.dropped_retry_limit,
-      ledger.queued(),
-      ledger.duplicates,
-    ]
+  reported = report.measure(scenario)
+  run_us = F64(scenario.duration_us())
+  air = uses_of_the_air(scenario, attempts)
+  expect reported.flows.size == books.size
+  for i, flow in reported.flows {
+    traffic = scenario.traffic[i]
+    expect (flow.from, flow.to, flow.offered_mbps) == (traffic.from, traffic.to, traffic.mbps)
+    expect flow.frames == books[i].counts()
+    expect flow.throughput_mbps == F64(8 * traffic.bytes * flow.frames.delivered) / run_us
+    check_delays(flow, books[i].sorted_delays())
 
-    delays = books[i].sorted_delays()
-    expect flow.delays.percentile(100) == delays.last()
-    if not delays.is_empty() {
-      expect flow.delays.mean() == F64(delays.sum()) / F64(delays.size)
-    }
+    mine = attempts.filter(attempt => attempt.turn.flow == i)
+    expect flow.attempts == count_attempts(mine)
+    rate_sum = mine.sum(attempt => attempt.exchange.frame.rate.mbps)
+    expect flow.mean_rate_mbps == if mine.is_empty() { none } else { rate_sum / F64(mine.size) }
+    expect flow.airtime_share == share(air, it => it.flow == i)
   }
+
+  expect reported.throughput_mbps == reported.flows.sum(flow => flow.throughput_mbps)
+  expect reported.stations == List.filled_by(scenario.stations.size, i => StationReport {
+    name: "{i}",
+    on_air_share: F64(air.filter(it => it.station == i).sum(it => it.micros)) / run_us,
+    airtime_share: share(air, it => it.station == i),
+  })
+
+  check_hidden_pairs(scenario, attempts, reported)
 }
 
-test "twenty networks agree with a plain list of their frames" {
+test "the reports of twenty networks agree with a recount" {
   set_time_limit(120s)
   recount(varied_scenario(each(0..20)))
 }
 
-test "any network agrees with a plain list of its frames" (seed: u32) {
+test "any network's report agrees with a recount" (seed: u32) {
   set_time_limit(120s)
   recount(varied_scenario(seed))
 }

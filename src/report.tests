@@ -41,6 +41,27 @@ test "weak frames and lost acknowledgments are told apart" {
   expect report.flows[1].attempts == Attempts { total: 10, too_weak: 10 }
 }
 
+test "an acknowledgment takes airtime even if it's lost, and one that isn't sent takes none" {
+  var scenario = clockwork([0, 60, 500], [flood(0, 1), flood(2, 0)])
+  scenario.stations[1].power_dbm = 0.0
+  report = measure(scenario)
+  expect report.stations.map(each => each.on_air_share)
+    == [200.0 / 289.0, 39.0 / 289.0, 200.0 / 289.0]
+  expect report.flows.map(each => each.airtime_share) == [239.0 / 439.0, 200.0 / 439.0]
+}
+
+test "each delay figure is the one that its name says" {
+  var delays = Delays()
+  for micros in 1..=200 { delays.add(micros) }
+  expect delay_report(delays) == DelayReport { mean: 0.1005, median: 0.1, p99: 0.198, max: 0.2 }
+}
+
+test "hidden pairs are listed worst first, by what both of them lost" {
+  losses = Map.of_pairs([((0, 1), 5), ((2, 0), 4), ((1, 2), 3), ((2, 1), 3)])
+  pairs = hidden_pairs(in_a_row([0, 100, 200]), losses)
+  expect pairs.map(pair => pair.first.name + pair.second.name) == ["12", "01", "02"]
+}
+
 test "a run that ends during its first frame has no shares" {
   report = measure(Scenario { ..in_a_row([0, 60], [flood(0, 1)]), seconds: 0.001 })
   expect report.flows[0].frames.queued == 1
