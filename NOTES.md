@@ -39,7 +39,8 @@ SPEC.md is a short brief. These were decided without the owner, and each changes
   frames can survive, whichever began first.
 - A station can't receive while it sends, or take a second frame while it's about to answer one.
 - A collision is blamed on the strongest interferers that together were enough, and on any other that
-  was enough alone. An acknowledgment's interference is blamed on the sender of the frame it answers.
+  was enough alone. That's judged in each microsecond in which a signal begins, once all of them
+  have. An acknowledgment's interference is blamed on the sender of the frame it answers.
 - A pair's fade is the same in both directions. A frame keeps the fade that it started in.
 - Distances under a meter count as a meter. A station that's exactly on a wall is on its right side,
   looking from `from` to `to`.

@@ -2,6 +2,7 @@
 // NOTES.md. It takes signal levels from Links, and shares no other code with the simulation.
 import random
 import ./links { Links }
+import ./medium { Origin }
 import ./scenario { Access, Point, Radio, Rate, Scenario, Station, Traffic, Wall }
 import ./simulation { Attempt }
 
@@ -57,6 +58,26 @@ pub fn random_scenario(seed: Int) -> Scenario {
       header_bytes: 0,
     },
   }
+}
+
+// Sixteen links in a wide hall, with a narrow window, so that many frames start together and faint
+// signals add up.
+fn crowded_scenario(seed: Int) -> Scenario {
+  var scenario = random_scenario(seed), rng = random.stream(seed, 1000)
+  scenario.stations.clear()
+  for _ in 0..16 {
+    (x, y) = (rng.between(-90, 90), rng.between(-90, 90))
+    for east in [0, rng.between(1, 40)] {
+      name = "{scenario.stations.size}"
+      scenario.stations.push(Station { name, x: F64(x + east), y: F64(y) })
+    }
+  }
+
+  scenario.traffic =
+    List.filled_by(16, i => Traffic { from: "{2 * i}", to: "{2 * i + 1}", bytes: 100 })
+  scenario.access.cw_min = 1
+  scenario.access.cw_max = 1
+  scenario
 }
 
 data Burst { attempt: Int, is_data: Bool, from: Int, start: Int, end: Int, dbm: List<F64> }
@@ -219,6 +240,50 @@ fn Replay.check_hidden_pairs(self) {
   }
 }
 
+// The others that are in the air with a burst, and their power at its receiver.
+fn Replay.interferers(self, index: Int, to: Int, time: Int) -> List<(Origin, F64)> {
+  @on_air[time].filter(other => other != index).map(other => {
+    burst = @bursts[other]
+    exchange = @attempts[burst.attempt].exchange
+    power = if burst.from == to { F64.infinity() } else { linear(burst.dbm[to]) }
+    (Origin { station: exchange.frame.sender, start: exchange.start }, power)
+  })
+}
+
+// Whenever a signal begins and the interference is too much, each interferer is to blame if it's
+// enough alone, or if the stronger ones aren't. Of two that are equally strong, either may count as
+// the stronger.
+fn Replay.check_blame(self, index: Int) {
+  burst = @bursts[index]
+  exchange = @attempts[burst.attempt].exchange
+  (to, rate, reception) = if burst.is_data {
+    (exchange.frame.receiver, exchange.frame.rate, exchange.data_reception)
+  } else {
+    (exchange.frame.sender, @scenario.rates[0], exchange.ack_reception)
+  }
+
+  expect (reception == :too_weak) == (burst.dbm[to] - @scenario.radio.noise_dbm < rate.min_snr_db)
+  some(:collided(culprits)) = reception else return
+  expect not culprits.is_empty()
+  if @is_clear(index, to, rate.min_snr_db) { return }  // Its receiver was about to answer another.
+
+  bearable = linear(burst.dbm[to] - rate.min_snr_db) - linear(@scenario.radio.noise_dbm)
+  var possible = List<Origin>()
+  for time in burst.start..burst.end {
+    if not @on_air[time].any(other => @bursts[other].start == time) { continue }
+    others = @interferers(index, to, time)
+    if others.sum(other => other.1) <= bearable { continue }
+    for (origin, power) in others {
+      stronger = others.filter(other => other.1 > power).sum(other => other.1)
+      ahead = others.filter(other => other.1 >= power and other.0 != origin).sum(other => other.1)
+      if power > bearable or stronger <= bearable { possible.push(origin) }
+      if power > bearable or ahead <= bearable { expect culprits.has(origin) }
+    }
+  }
+
+  expect culprits.all(culprit => possible.has(culprit))
+}
+
 fn audit(scenario: Scenario) {
   var attempts = List<Attempt>()
   flows = simulation.run(scenario, attempt => attempts.push(attempt))
@@ -231,6 +296,9 @@ fn audit(scenario: Scenario) {
   for station in 0..scenario.stations.size { replay.check_countdowns(station) }
   replay.check_receptions()
   replay.check_hidden_pairs()
+  for index, burst in replay.bursts {
+    if burst.end <= horizon_us { replay.check_blame(index) }
+  }
 
   for i, flow in flows {
     var frames = 0, tries = 0, copies = 0, delivered = 0, dropped = 0
@@ -259,6 +327,11 @@ test "twenty networks follow the rules at every microsecond" {
 test "any network follows the rules at every microsecond" (seed: u32) {
   set_time_limit(120s)
   audit(random_scenario(seed))
+}
+
+test "crowded networks follow the rules at every microsecond" {
+  set_time_limit(120s)
+  audit(crowded_scenario(each(0..4)))
 }
 
 test "a frame that ends just as its receiver begins to answer another" {

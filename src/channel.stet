@@ -110,6 +110,7 @@ pub fn Channel.send(edit self, frames: [Frame]) {
 pub fn Channel.advance(edit self, now: Int) -> List<Exchange> {
   require @now <= now and now <= (@next_change() else now)
 
+  if now > @now { @medium.judge() }
   @now = now
 
   // Signals end before others begin, so that two that only touch don't interfere.

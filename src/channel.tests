@@ -91,3 +91,14 @@ test "a receiver only answers one of two frames that are both clear enough" {
   channel.send([frame(1, 0, robust), frame(2, 0, robust)])
   expect channel.run_until(1000).map(exchange => exchange.outcome()) == [:acknowledged, :data_lost]
 }
+
+test "the blame doesn't depend on the order of frames that start together" {
+  // Station 1 drowns the frame by itself. Stations 2 and 3 are hidden, and would only do so
+  // together.
+  var channel = Channel(in_a_row([0, 1, 70, 71, -30, 72, 73, 2]))
+  (victim, loud, faint, other_faint) = (frame(4, 0), frame(1, 7), frame(2, 5), frame(3, 6))
+  channel.send(each([victim, loud, faint, other_faint], [victim, faint, other_faint, loud]))
+  spoiled = channel.run_until(1000)[0]
+  expect spoiled.data_reception == :collided([Origin { station: 1, start: 0 }])
+  expect channel.hidden_culprits(spoiled).is_empty()
+}

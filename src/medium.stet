@@ -18,7 +18,11 @@ pub data Signal {
 pub type Reception = decoded | too_weak | collided(List<Origin>)
 
 type Flight { signal: Signal, culprits: List<Origin> = [] }
-pub type Medium { flights: List<Flight> = [] }
+
+pub type Medium {
+  flights: List<Flight> = [],
+  is_judged: Bool = true,  // false from when a signal begins until its harm has been worked out
+}
 
 pub fn Medium.new() -> Medium { Medium {} }
 
@@ -28,18 +32,27 @@ pub fn Medium.energy_at(self, station: Int) -> F64 {
   total
 }
 
-// Interference only rises when a signal begins, so that's when each one is checked. One bad moment
-// spoils a whole frame.
 pub fn Medium.begin(edit self, take signal: Signal) {
   @flights.push(Flight { signal })
+  @is_judged = false
+}
+
+// Interference only rises when a signal begins, so that's when each one is checked. One bad moment
+// spoils a whole frame. Call this once all of a microsecond's signals have begun, or the blame
+// would depend on their order.
+pub fn Medium.judge(edit self) {
+  if @is_judged { return }
   for victim in 0..@flights.size {
     if @is_drowned(victim) {
       for culprit in @culprits(victim) { @flights[victim].culprits.push_unique(culprit) }
     }
   }
+
+  @is_judged = true
 }
 
 pub fn Medium.finish(edit self, origin: Origin) -> Reception {
+  @judge()
   at = @flights.find_where(flight => flight.signal.origin == origin)
     else panic("it isn't in the air")
   flight = @flights.remove(at)
