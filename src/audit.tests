@@ -157,6 +157,13 @@ fn Replay.check_countdowns(self, station: Int) {
     }
   }
 
+  // It draws from its own stream of numbers, and from the whole of a window that doubles.
+  var rng = random.stream(@scenario.seed, 2 * station)
+  for attempt in attempts {
+    window = min(((@scenario.access.cw_min + 1) << attempt.turn.retry) - 1, @scenario.access.cw_max)
+    expect attempt.turn.slots == rng.between(0, window)
+  }
+
   var next = 0, quiet = 0, counted = 0
   for time in 0..horizon_us {
     attempt = attempts.get(next) else return
@@ -234,6 +241,15 @@ fn Replay.check_hidden_pairs(self) {
       expect culprits.all(
         other => other.start == mine.start or attempt.hidden_culprits.has(other.station)
       )
+
+      // The hidden ones are exactly those that were to blame and out of earshot, once each.
+      var hidden = overlapping
+        .filter(other => culprits.has(Origin { station: other.from, start: other.start }))
+        .filter(other => min(other.dbm[mine.from], mine.dbm[other.from]) < threshold)
+        .map(other => other.from)
+        .sorted()
+      hidden.dedup()
+      expect attempt.hidden_culprits.sorted() == hidden
     } else {
       expect attempt.hidden_culprits.is_empty()
     }

@@ -1,4 +1,5 @@
 import ./rooms { fast, in_a_row, slow }
+import ./scenario { Radio }
 
 // At the slow rate this takes 200 us, and its acknowledgment is in the air from 216 to 255.
 fn frame(sender: Int, receiver: Int, rate: Rate = slow) -> Frame {
@@ -46,6 +47,20 @@ test "whoever hears a frame keeps quiet until its acknowledgment is over" {
   expect busy.map(row => row[3]) == [false, false, true, true, false]
 }
 
+test "a signal at exactly the sensing level is heard" {
+  var scenario = in_a_row([0, 10, -10, 20])
+  scenario.radio.sense_dbm = -55.0
+  var channel = Channel(scenario)
+  expect channel.links.is_heard(0, 2, 0)
+  channel.send([frame(0, 1)])
+
+  // Station 2 hears only the frame, and station 3 only its acknowledgment.
+  _ = channel.run_until(200)
+  expect channel.is_busy(2) and not channel.is_busy(3)
+  _ = channel.run_until(216)
+  expect channel.is_busy(3)
+}
+
 test "two signals that are too faint to sense alone make the channel busy together" {
   var channel = Channel(in_a_row([0, -90, -95, 90, 95]))
   channel.send([frame(1, 2)])
@@ -89,7 +104,9 @@ test "a receiver only answers one of two frames that are both clear enough" {
   var channel = Channel(in_a_row([0, -10, 10]))
   robust = Rate { mbps: 6.0, min_snr_db: -5.0 }
   channel.send([frame(1, 0, robust), frame(2, 0, robust)])
-  expect channel.run_until(1000).map(exchange => exchange.outcome()) == [:acknowledged, :data_lost]
+  ended = channel.run_until(1000)
+  expect ended.map(exchange => exchange.outcome()) == [:acknowledged, :data_lost]
+  expect ended[1].data_reception == :collided([Origin { station: 1, start: 0 }])
 }
 
 test "the blame doesn't depend on the order of frames that start together" {
@@ -101,4 +118,25 @@ test "the blame doesn't depend on the order of frames that start together" {
   spoiled = channel.run_until(1000)[0]
   expect spoiled.data_reception == :collided([Origin { station: 1, start: 0 }])
   expect channel.hidden_culprits(spoiled).is_empty()
+}
+
+test "whether two stations heard each other is judged by the fade that each one's frame began in" {
+  // Unfaded, stations 0 and 1 are right at the sensing level.
+  var scenario = in_a_row([0, 10])
+  scenario.radio = Radio { ..scenario.radio, sense_dbm: -55.0, fading_db: 5.0, fading_ms: 1 }
+  channel = Channel(scenario)
+  times = List.filled_by(50, i => 1000 * i)
+  loud = times.first_where(time => channel.links.level(0, 1, time) > -55.0) else panic("no luck")
+  faint = times.first_where(time => channel.links.level(0, 1, time) < -55.0) else panic("no luck")
+  (start, other_start) = (each(loud, faint), each(loud, faint))
+  exchange = Exchange {
+    frame: frame(0, 1),
+    start,
+    data_end: start + 200,
+    ack_start: start + 216,
+    end: start + 255,
+    data_reception: :collided([Origin { station: 1, start: other_start }]),
+  }
+
+  expect channel.hidden_culprits(exchange).is_empty() == (start == loud and other_start == loud)
 }

@@ -23,6 +23,10 @@ test "a faint signal isn't blamed beside strong ones" {
   expect reception_among([0.1, 50.0, 20.0]) == :collided([origin(3), origin(4)])
 }
 
+test "interferers that only add up to what's bearable need one more to share the blame" {
+  expect reception_among([6.0, 4.0, 1.0, 0.5]) == :collided([origin(2), origin(3), origin(4)])
+}
+
 test "a station can't receive while it sends" {
   expect reception_among([F64.infinity()]) == :collided([origin(2)])
 }
