@@ -23,6 +23,21 @@ test "only the walls between two stations count" {
   expect path_loss_db(point(0, 0), point(10, 0), walls, radio) == 80.0
 }
 
+test "the radio sets the exponent, and each wall has its own loss" {
+  walls = [
+    wall(point(2, -1), point(2, 1)),
+    Wall { ..wall(point(4, -1), point(4, 1)), loss_db: 12.0 },
+  ]
+  free_space = Radio { loss_at_1m_db: 30.0, loss_exponent: 2.0 }
+  expect path_loss_db(point(0, 0), point(10, 0), walls, free_space) == 30.0 + 20.0 + 5.0 + 12.0
+}
+
+test "a station that's exactly on a wall is on its right" {
+  northward = [wall(point(0, -5), point(0, 5))]
+  expect path_loss_db(point(0, 0), point(10, 0), northward, radio) == 70.0
+  expect path_loss_db(point(0, 0), point(-10, 0), northward, radio) == 75.0
+}
+
 test "a path through the joint of a wall crosses it once" {
   joint = point(5, 0)
   upper = each(wall(joint, point(5, 3)), wall(point(5, 3), joint))
@@ -62,6 +77,18 @@ test "a fade lasts for its period, and belongs to one pair of stations in both d
   expect links.level(0, 1, 3999) == level and links.level(1, 0, 2000) == level
   expect links.level(0, 1, 1999) != level and links.level(0, 1, 4000) != level
   expect links.level(0, 2, 2000) != level and fading_links(2).level(0, 1, 2000) != level
+}
+
+test "no two pairs share their fades" {
+  var scenario = in_a_row(List.filled(8, 0))
+  scenario.radio.fading_db = 4.0
+  links = Links(scenario)
+  var levels = Set<u64>()
+  for from in 0..8 {
+    for to in 0..from { levels.add(links.level(from, to, 0).bits()) }
+  }
+
+  expect levels.size == 28
 }
 
 test "fades have the given spread, and are independent" {

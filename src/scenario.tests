@@ -21,7 +21,46 @@ test "a scenario gets defaults, and its rates are sorted" {
   expect scenario.find_station("tv") == 1
 }
 
+test "the defaults are those in README.md" {
+  bare = `
+    {
+      "stations": [{"name": "a", "x": 0, "y": 0}, {"name": "b", "x": 1, "y": 0}],
+      "traffic": [{"from": "a", "to": "b"}],
+      "rates": [{"mbps": 6, "min_snr_db": 9}]
+    }
+    `
+  spelled_out = `
+    {
+      "seconds": 10, "seed": 1, "walls": [],
+      "stations": [{"name": "a", "x": 0, "y": 0, "power_dbm": 15}, {"name": "b", "x": 1, "y": 0}],
+      "traffic": [{"from": "a", "to": "b", "bytes": 1500, "arrivals": "steady"}],
+      "rates": [{"mbps": 6, "min_snr_db": 9}],
+      "radio": {"noise_dbm": -91, "sense_dbm": -82, "loss_at_1m_db": 46.7, "loss_exponent": 3,
+                "fading_db": 3, "fading_ms": 20},
+      "access": {"retry_limit": 6, "cw_min": 15, "cw_max": 1023, "rate_up_after": 10,
+                 "rate_down_after": 2, "queue_frames": 100, "slot_us": 9, "sifs_us": 16,
+                 "preamble_us": 20, "header_bytes": 36}
+    }
+    `
+  expect read(bare) == read(spelled_out)
+}
+
+test "rates are sorted by speed, even if a faster one needs less signal" {
+  expect read(sample.replace(`"min_snr_db": 26`, `"min_snr_db": 3`)).rates[0].mbps == 6.0
+}
+
+test "a rate can't be repeated further down the table" {
+  expect complaint(`"min_snr_db": 9}`, `"min_snr_db": 9}, {"mbps": 54, "min_snr_db": 30}`)
+    == "rates[2].mbps: 54 is listed twice"
+}
+
+test "a run lasts for the nearest whole microsecond" {
+  expect Scenario { ..read(sample), seconds: each(0.0010006, 0.0010014) }.duration_us() == 1001
+}
+
 test complaint {
+  `"from": "路由器"`, `"from": "radio"` => `traffic[0].from: no station is named "radio"`
+  `"x": 4.5`, `"x": 4.5, "max_mbps": 6` => "accepted"
   `"cw_min"`, `"cwmin"`                 => "access.cwmin: line 6: cwmin isn't allowed here. Did you mean cw_min?"
   `"cw_min": 7`, `"cw_min": 2000`       => "access.cw_min: is above cw_max"
   `"cw_min": 7`, `"slot_us": 0`         => "access.slot_us: must be 1 to 1000000"

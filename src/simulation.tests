@@ -70,6 +70,14 @@ test "a sender that gets no acknowledgments slows down, although its frames arri
   expect attempts.map(attempt => attempt.exchange.frame.rate.mbps) == [54.0, 54.0, 6.0, 6.0]
 }
 
+test "a flow starts at the fastest rate that its signal supports, even with no margin" {
+  var scenario = in_a_row([0, 10], [flood(0, 1)])
+  scenario.rates[1].min_snr_db = 36.0
+  expect attempts_in(scenario)[0].exchange.frame.rate.mbps == 54.0
+  scenario.rates[1].min_snr_db = 36.1
+  expect attempts_in(scenario)[0].exchange.frame.rate.mbps == 6.0
+}
+
 test "a frame's delay includes its wait while the sender was occupied" {
   // A frame comes every 1,000 us, and one leaves every 34 + 2068 + 16 + 39 us.
   var scenario = slow_row([0, 10], [Traffic { ..flood(0, 1), mbps: 12.0 }])
