@@ -2,7 +2,7 @@
 // acknowledgment, which is only sent if the frame arrived. Times are in microseconds.
 import ./ledger { Outcome }
 import ./links { Links, milliwatts }
-import ./medium { Medium, Origin, Reception, Signal }
+import ./medium { Medium, Origin, Power, Reception, Signal }
 import ./scenario { Access, Rate, Scenario }
 
 const ack_bytes = 14
@@ -170,7 +170,7 @@ fn Channel.airtime(self, bytes: Int, rate: Rate) -> Int {
 }
 
 fn Channel.signal(self, origin: Origin, from: Int, to: Int, rate: Rate) -> Signal {
-  power_mw = List.filled_by(@reserved_until.size, station => {
+  power_mw: List<Power> = List.filled_by(@reserved_until.size, station => {
     if station == from { F64.infinity() } else { milliwatts(@links.level(from, station, @now)) }
   })
 

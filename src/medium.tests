@@ -1,12 +1,12 @@
 fn origin(station: Int) -> Origin { Origin { station, start: 0 } }
 
 // A signal for station 0, which is the only one that listens in these tests.
-fn signal(station: Int, power: F64, bearable_mw: F64 = 10.0) -> Signal {
+fn signal(station: Int, power: Power, bearable_mw: F64 = 10.0) -> Signal {
   Signal { origin: origin(station), to: 0, power_mw: [power], bearable_mw }
 }
 
 // What becomes of station 1's signal, with interferers numbered from 2.
-fn reception_among(powers: [F64]) -> Reception {
+fn reception_among(powers: [Power]) -> Reception {
   var medium = Medium()
   medium.begin(signal(1, 100.0))
   for i, power in powers { medium.begin(signal(i + 2, power)) }
