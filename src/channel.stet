@@ -1,11 +1,16 @@
 // The shared channel. It carries exchanges: a data frame, a short gap, and then the time for an
 // acknowledgment, which is only sent if the frame arrived. Times are in microseconds.
+part proofs/channel
+
 import ./ledger { Outcome }
 import ./links { Links, milliwatts }
-import ./medium { Medium, Origin, Power, Reception, Signal }
+import ./medium { Medium, Origin, Power, Reception, Signal, total_power }
 import ./scenario { Access, Rate, Scenario }
 
 const ack_bytes = 14
+
+type Threshold = F64 where it > 0.0
+type Airtime = Int where it >= 1
 
 pub data Frame { sender: Int, receiver: Int, bytes: Int, rate: Rate }
 
@@ -30,6 +35,27 @@ fn Exchange.origin(self) -> Origin { Origin { station: @frame.sender, start: @st
 
 type Ongoing { exchange: Exchange, stage: Stage = :sending }
 
+spec fn Ongoing.is_in_air(self) -> Bool {
+  @stage is :sending or (@stage is :answering and @exchange.ack_reception is none)
+}
+
+// Whether its stage is the one that it has at this time.
+spec fn Ongoing.is_current(self, time: Int) -> Bool {
+  // Then it's in the air exactly during its data frame and, if that arrived, its acknowledgment.
+  claim if result and @is_in_order() {
+    is_data_time = @exchange.start <= time < @exchange.data_end
+    is_ack_time = @exchange.ack_start <= time < @exchange.end
+    @is_in_air() == (is_data_time or (is_ack_time and @exchange.data_reception is some(:decoded)))
+  }
+
+  match @stage {
+    :sending => @exchange.start <= time < @exchange.data_end
+    :gap => @exchange.data_end <= time < @exchange.ack_start
+    :answering => @exchange.ack_start <= time < @exchange.end and @exchange.ack_reception is none
+    :awaiting_timeout => @exchange.data_end <= time < @exchange.end
+  }
+}
+
 fn Ongoing.stage_end(self) -> Int {
   match @stage {
     :sending => @exchange.data_end
@@ -43,8 +69,8 @@ pub type Channel {
   access: Access,
   ack_rate: Rate,
   noise_mw: F64,
-  sense_mw: F64,
-  now: Int = 0,
+  sense_mw: Threshold,
+  pub readonly now: Int = 0,
   medium: Medium = Medium(),
   ongoing: List<Ongoing> = [],
 
@@ -52,8 +78,113 @@ pub type Channel {
   // even if it can't hear the acknowledgment.
   reserved_until: List<Int>,
 }
+  claim every each in @ongoing {
+    each.is_in_order() and @has_station(each.exchange.frame.sender)
+  }
+
+  // No exchange begins during one whose data frame its sender heard, except in the same
+  // microsecond.
+  claim every first in @ongoing, second in @ongoing {
+    if first.exchange.start < second.exchange.start {
+      not @hears(second.exchange.frame.sender, first.exchange)
+    }
+  }
+
+  // A station has one exchange at a time.
+  claim every i, first in @ongoing, j, second in @ongoing {
+    if i != j { first.exchange.frame.sender != second.exchange.frame.sender }
+  }
+
+  // A station is held back by every exchange that it knows of, and by nothing else.
+  claim every station, until in @reserved_until, each in @ongoing {
+    if @knows_of(station, each.exchange) { each.exchange.end <= until }
+  }
+  claim every station, until in @reserved_until {
+    until <= @now or any each in @ongoing {
+      each.exchange.end == until and @knows_of(station, each.exchange)
+    }
+  }
+
+  // The medium has one signal for each exchange that's in the air, and no others.
+  claim every each in @ongoing {
+    if each.is_in_air() {
+      any signal in @medium.signals() { signal.origin == each.exchange.origin() }
+    }
+  }
+  claim every signal in @medium.signals() {
+    any each in @ongoing {
+      each.is_in_air() and @is_signal_of(signal, each.exchange, each.stage is :answering)
+    }
+  }
+  claim every i, first in @medium.signals(), j, second in @medium.signals() {
+    if i != j { first.origin != second.origin }
+  }
+
+  claim every method {
+    identical(@links, old @links)
+      and @sense_mw == old @sense_mw
+      and @station_count() == (old self).station_count()
+  }
+
+// A station senses a busy channel if it knows of an exchange that isn't over, or if all the signals
+// in the air add up to the sensing level.
+pub spec fn Channel.senses_busy(self, station: Int) -> Bool {
+  (any each in @ongoing { @knows_of(station, each.exchange) })
+    or total_power(@medium.signals(), station, -1) >= @sense_mw
+}
+
+// It knows of an exchange if it sent the data frame, heard it, or decoded it as its receiver.
+spec fn Channel.knows_of(self, station: Int, exchange: Exchange) -> Bool {
+  station == exchange.frame.sender
+    or @hears(station, exchange)
+    or (station == exchange.frame.receiver and exchange.data_reception is some(:decoded))
+}
+
+spec fn Channel.hears(self, station: Int, exchange: Exchange) -> Bool {
+  received_mw(@links, exchange.frame.sender, station, exchange.start) >= @sense_mw
+}
+
+// The power at a station of a transmission that began at `start`.
+spec fn received_mw(links: Links, from: Int, station: Int, start: Int) -> F64 {
+  opaque
+  if station == from { return F64.infinity() }
+  milliwatts(links.level(from, station, start))
+}
+
+// Whether a signal is this exchange's data frame, or else its acknowledgment, at every station.
+spec fn Channel.is_signal_of(self, signal: Signal, exchange: Exchange, is_ack: Bool) -> Bool {
+  from = if is_ack { exchange.frame.receiver } else { exchange.frame.sender }
+  start = if is_ack { exchange.ack_start } else { exchange.start }
+  signal.origin == exchange.origin()
+    and is_sent_by(@links, signal.power_mw, @station_count(), from, start)
+}
+
+spec fn is_sent_by(links: Links, power_mw: [Power], stations: Int, from: Int, start: Int) -> Bool {
+  power_mw.size == stations
+    and every station, power in power_mw { power == received_mw(links, from, station, start) }
+}
+
+pub spec fn Channel.station_count(self) -> Int { @reserved_until.size }
+pub spec fn Channel.has_station(self, station: Int) -> Bool { 0 <= station < @station_count() }
+
+pub spec fn Channel.has_exchange(self, sender: Int) -> Bool {
+  any each in @ongoing { each.exchange.frame.sender == sender }
+}
+
+// Whether every exchange is at the stage that it has at this time.
+pub spec fn Channel.is_current(self, time: Int) -> Bool {
+  every each in @ongoing { each.is_current(time) }
+}
 
 pub fn Channel.new(scenario: Scenario) -> Channel {
+  claim result.now == 0
+    and result.is_current(0)
+    and result.station_count() == scenario.stations.size
+  claim result.sense_mw == milliwatts(scenario.radio.sense_dbm)
+  claim every station: Int {
+    not result.senses_busy(station) and not result.has_exchange(station)
+  }
+
   Channel {
     links: Links(scenario),
     access: scenario.access,
@@ -65,10 +196,31 @@ pub fn Channel.new(scenario: Scenario) -> Channel {
 }
 
 pub fn Channel.is_busy(self, station: Int) -> Bool {
+  proved require @is_current(@now)
+  claim @has_station(station) and result == @senses_busy(station)
+
+  // One signal that's loud enough is never lost in the sum.
+  claim every signal in @medium.signals() {
+    if signal.power_at(station) >= @sense_mw { result }
+  }
+
   @reserved_until[station] > @now or @medium.energy_at(station) >= @sense_mw
 }
 
-pub fn Channel.next_change(self) -> Int? { @ongoing.min_by(each => each.stage_end())?.stage_end() }
+pub fn Channel.next_change(self) -> Int? {
+  claim (result is none) == @ongoing.is_empty()
+  claim every each in @ongoing { result is some(time) and time <= each.stage_end() }
+  claim if result is some(time) {
+    any each in @ongoing { time == each.stage_end() }
+  }
+
+  // Nothing begins or ends before then.
+  claim if @is_current(@now) and result is some(next) {
+    next > @now and every time in @now..next { @is_current(time) }
+  }
+
+  @ongoing.min_by(each => each.stage_end())?.stage_end()
+}
 
 // The senders whose exchanges spoiled this one's data or acknowledgment, and that didn't hear it or
 // weren't heard by its sender. Stations that do hear each other only collide by starting together.
@@ -89,50 +241,160 @@ pub fn Channel.hidden_culprits(self, exchange: Exchange) -> List<Int> {
 // sense the others in time.
 pub fn Channel.send(edit self, frames: [Frame]) {
   // A station never starts sending data while it senses a busy channel.
-  proved require every frame in frames { not @is_busy(frame.sender) }
+  proved require every frame in frames {
+    @has_station(frame.sender) and not @senses_busy(frame.sender)
+  }
 
-  for frame in frames {
-    data_end = @now + @airtime(@access.header_bytes + frame.bytes, frame.rate)
-    ack_start = data_end + @access.sifs_us
-    end = ack_start + @airtime(ack_bytes, @ack_rate)
-    exchange = Exchange { frame, start: @now, data_end, ack_start, end }
-    signal = @signal(exchange.origin(), frame.sender, frame.receiver, frame.rate)
-    for station, power in signal.power_mw {
-      if power >= @sense_mw { @reserve(station, end) }
+  proved require every i in 0..frames.size, j in 0..i { frames[j].sender != frames[i].sender }
+  proved require @is_current(@now)
+  claim @now == old @now and @is_current(@now) and @has_added(old self, frames)
+  claim every station: Int {
+    @has_exchange(station)
+      == ((old self).has_exchange(station) or any frame in frames { frame.sender == station })
+  }
+
+  for at, frame in frames {
+    invariant @now == old @now and @is_current(@now)
+    invariant @has_added(old self, frames[..at])
+    invariant identical(@links, old @links)
+      and @sense_mw == old @sense_mw
+      and @station_count() == (old self).station_count()
+    invariant every station: Int {
+      @has_exchange(station)
+        == ((old self).has_exchange(station) or any i in 0..at { frames[i].sender == station })
     }
 
-    @medium.begin(signal)
-    @ongoing.push(Ongoing { exchange })
+    @begin_data(frame)
+  }
+}
+
+fn Channel.begin_data(edit self, frame: Frame) {
+  proved require @has_station(frame.sender) and not @has_exchange(frame.sender)
+  proved require every each in @ongoing {
+    each.exchange.start == @now
+      or (each.exchange.start < @now and not @hears(frame.sender, each.exchange))
+  }
+
+  claim @now == old @now and @ongoing.size == old @ongoing.size + 1
+  claim identical(@ongoing[..old @ongoing.size], old @ongoing)
+  claim @ongoing.last() is some(added)
+    and identical(added.exchange.frame, frame)
+    and added.is_current(@now)
+    and added.exchange.start == @now
+
+  data_end = @now + @airtime(@access.header_bytes + frame.bytes, frame.rate)
+  ack_start = data_end + @access.sifs_us
+  end = ack_start + @airtime(ack_bytes, @ack_rate)
+  exchange = Exchange { frame, start: @now, data_end, ack_start, end }
+  signal = @signal(exchange.origin(), frame.sender, frame.receiver, frame.rate)
+  reserve_listeners(edit @reserved_until, signal.power_mw, @sense_mw, end)
+  @medium.begin(signal)
+  @ongoing.push(Ongoing { exchange })
+}
+
+fn reserve_listeners(edit reserved_until: List<Int>, power_mw: [Power], sense_mw: F64, end: Int) {
+  proved require power_mw.size == reserved_until.size
+  claim reserved_until.size == old reserved_until.size
+  claim every station, until in reserved_until {
+    was = (old reserved_until)[station]
+    until == if power_mw[station] >= sense_mw { max(was, end) } else { was }
+  }
+
+  for station, edit until in reserved_until {
+    if power_mw[station] >= sense_mw { until = max(until, end) }
   }
 }
 
 // Moves the clock on, and returns the exchanges that end at `now`.
 pub fn Channel.advance(edit self, now: Int) -> List<Exchange> {
   require @now <= now and now <= (@next_change() else now)
+  proved require @is_current(@now)
+  claim @now == now and @is_current(now)
+
+  // Each exchange either goes on or is returned, once.
+  claim every station: Int {
+    Int((old self).has_exchange(station))
+      == Int(@has_exchange(station)) + Int(any each in result { each.frame.sender == station })
+  }
+
+  claim every i in 0..result.size, j in 0..i { result[j].frame.sender != result[i].frame.sender }
+
+  // It goes on until the end that it was given.
+  claim every each in result { each.end == now and (old self).has_plan(each) }
+  claim every each in @ongoing { (old self).has_plan(each.exchange) }
 
   if now > @now { @medium.judge() }
   @now = now
 
   // Signals end before others begin, so that two that only touch don't interfere.
+  @finish_signals()
+  @begin_acks()
+  @remove_ended()
+}
+
+fn Channel.finish_signals(edit self) {
+  proved require every each in @ongoing { each.is_current(@now) or each.is_due(@now) }
+  claim @has_plans_of(old self)
+  claim every each in @ongoing {
+    each.is_current(@now) or each.is_over(@now) or each.must_answer(@now)
+  }
+
   for i in 0..@ongoing.size {
-    if @ongoing[i].stage_end() != now { continue }
+    invariant @has_plans_of(old self)
+    invariant every j, each in @ongoing {
+      each.is_current(@now)
+        or if j < i { each.is_over(@now) or each.must_answer(@now) } else { each.is_due(@now) }
+    }
+
+    if @ongoing[i].stage_end() != @now { continue }
     match @ongoing[i].stage {
       :sending => @finish_data(i)
       :answering => @finish_ack(i)
       :gap | :awaiting_timeout => {}
     }
   }
+}
 
-  for i in 0..@ongoing.size {
-    if @ongoing[i].stage is :gap and @ongoing[i].stage_end() == now { @begin_ack(i) }
+fn Channel.begin_acks(edit self) {
+  proved require every each in @ongoing {
+    each.is_current(@now) or each.is_over(@now) or each.must_answer(@now)
   }
 
+  claim @has_plans_of(old self)
+  claim every each in @ongoing { each.is_current(@now) or each.is_over(@now) }
+
+  for i in 0..@ongoing.size {
+    invariant @has_plans_of(old self)
+    invariant every j, each in @ongoing {
+      each.is_current(@now) or each.is_over(@now) or (j >= i and each.must_answer(@now))
+    }
+
+    if @ongoing[i].stage is :gap and @ongoing[i].stage_end() == @now { @begin_ack(i) }
+  }
+}
+
+fn Channel.remove_ended(edit self) -> List<Exchange> {
+  proved require every each in @ongoing { each.is_current(@now) or each.is_over(@now) }
+  claim @now == old @now and @is_current(@now)
+  claim every station: Int {
+    Int((old self).has_exchange(station))
+      == Int(@has_exchange(station)) + Int(any each in result { each.frame.sender == station })
+  }
+
+  claim every i in 0..result.size, j in 0..i { result[j].frame.sender != result[i].frame.sender }
+  claim every each in result { each.end == @now and (old self).has_plan(each) }
+  claim every each in @ongoing { (old self).has_plan(each.exchange) }
+
+  now = @now
   ended = @ongoing.filter(each => each.exchange.end == now).map(each => each.exchange)
   @ongoing.retain(each => each.exchange.end != now)
   ended
 }
 
 fn Channel.finish_data(edit self, i: Int) {
+  proved require 0 <= i < @ongoing.size and @ongoing[i].stage is :sending
+  claim @differs_only_at(old self, i) and @ongoing[i].stage is :gap | :awaiting_timeout
+
   receiver = @ongoing[i].exchange.frame.receiver
   var reception = @medium.finish(@ongoing[i].exchange.origin())
 
@@ -144,12 +406,19 @@ fn Channel.finish_data(edit self, i: Int) {
     reception = :collided([answered.exchange.origin()])
   }
 
-  if reception is :decoded { @reserve(receiver, @ongoing[i].exchange.end) }
+  if reception is :decoded {
+    @reserved_until[receiver] = max(@reserved_until[receiver], @ongoing[i].exchange.end)
+  }
+
   @ongoing[i].stage = if reception is :decoded { :gap } else { :awaiting_timeout }
   @ongoing[i].exchange.data_reception = reception
 }
 
 fn Channel.begin_ack(edit self, i: Int) {
+  proved require 0 <= i < @ongoing.size and @ongoing[i].stage is :gap
+  proved require @ongoing[i].exchange.ack_start == @now
+  claim @differs_only_at(old self, i) and @ongoing[i].is_current(@now)
+
   exchange = @ongoing[i].exchange
   signal = @signal(exchange.origin(), exchange.frame.receiver, exchange.frame.sender, @ack_rate)
   @medium.begin(signal)
@@ -157,19 +426,25 @@ fn Channel.begin_ack(edit self, i: Int) {
 }
 
 fn Channel.finish_ack(edit self, i: Int) {
+  proved require 0 <= i < @ongoing.size
+    and @ongoing[i].stage is :answering
+    and @ongoing[i].is_in_air()
+  claim @differs_only_at(old self, i)
+    and @ongoing[i].stage is :answering
+    and not @ongoing[i].is_in_air()
+
   @ongoing[i].exchange.ack_reception = @medium.finish(@ongoing[i].exchange.origin())
 }
 
-fn Channel.reserve(edit self, station: Int, until: Int) {
-  @reserved_until[station] = max(@reserved_until[station], until)
-}
-
-fn Channel.airtime(self, bytes: Int, rate: Rate) -> Int {
+fn Channel.airtime(self, bytes: Int, rate: Rate) -> Airtime {
   bits_us = (F64(8 * bytes) / rate.mbps).ceil().to_int() else panic("sizes and rates have ranges")
   @access.preamble_us + bits_us
 }
 
 fn Channel.signal(self, origin: Origin, from: Int, to: Int, rate: Rate) -> Signal {
+  claim result.origin == origin
+    and is_sent_by(@links, result.power_mw, @station_count(), from, @now)
+
   power_mw: List<Power> = List.filled_by(@reserved_until.size, station => {
     if station == from { F64.infinity() } else { milliwatts(@links.level(from, station, @now)) }
   })

@@ -42,6 +42,8 @@ type Network { access: Access, channel: Channel, senders: List<Sender>, flows: L
 // Each station and each flow has its own random numbers, so other retry settings meet the same
 // traffic.
 fn Network.new(scenario: Scenario) -> Network {
+  claim result.channel.is_current(result.channel.now)
+
   access = scenario.access
   difs_us = access.sifs_us + 2 * access.slot_us
   var senders = List.filled_by(scenario.stations.size, i => {
@@ -64,6 +66,8 @@ pub fn run<E>(scenario: Scenario, observe: fn(Attempt) fails E) -> List<Flow> {
   end = scenario.duration_us()
   var network = Network(scenario), now = 0
   loop {
+    invariant network.channel.is_current(network.channel.now)
+
     for edit flow in network.flows { flow.admit(now) }
     for exchange in network.channel.advance(now) { observe(network.finish(exchange)) }
     if now == end { return network.flows }
@@ -73,6 +77,8 @@ pub fn run<E>(scenario: Scenario, observe: fn(Attempt) fails E) -> List<Flow> {
 }
 
 fn Network.finish(edit self, exchange: Exchange) -> Attempt {
+  claim identical(@channel, old @channel)
+
   edit sender = @senders[exchange.frame.sender]
   turn = sender.turn.take() else panic("an exchange is part of a turn")
   edit flow = @flows[turn.flow]
@@ -84,8 +90,19 @@ fn Network.finish(edit self, exchange: Exchange) -> Attempt {
 
 // Has every station listen, and lets those whose count has run out send.
 fn Network.contend(edit self, now: Int) {
+  proved require @channel.is_current(@channel.now)
+  claim @channel.is_current(@channel.now)
+
   var frames = List<Frame>()
   for station, edit sender in @senders {
+    invariant every frame in frames {
+      frame.sender < station
+        and @channel.has_station(frame.sender)
+        and not @channel.senses_busy(frame.sender)
+    }
+
+    invariant every i in 0..frames.size, j in 0..i { frames[j].sender != frames[i].sender }
+
     sender.prepare(now, @flows, @access)
     sender.backoff.sense(now, @channel.is_busy(station))
     if sender.backoff.take_turn(now) {

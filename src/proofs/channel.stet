@@ -1,0 +1,64 @@
+// Terms for the channel's bookkeeping, which carry its claims from one helper to the next.
+part of channel
+
+spec fn Ongoing.is_in_order(self) -> Bool {
+  @exchange.start < @exchange.data_end < @exchange.ack_start < @exchange.end
+    and (@stage is :sending) == (@exchange.data_reception is none)
+    and (@stage is :gap | :answering) == (@exchange.data_reception is some(:decoded))
+    and (@stage is :answering or @exchange.ack_reception is none)
+}
+
+// Whether it has kept the exchanges that it had, and begun one for each frame.
+spec fn Channel.has_added(self, before: Channel, frames: [Frame]) -> Bool {
+  @ongoing.size == before.ongoing.size + frames.size and every i, each in @ongoing {
+    if i < before.ongoing.size {
+      identical(each, before.ongoing[i])
+    } else {
+      identical(each.exchange.frame, frames[i - before.ongoing.size])
+        and each.exchange.start == @now
+    }
+  }
+}
+
+spec fn Channel.has_plans_of(self, before: Channel) -> Bool {
+  @now == before.now
+    and identical(@links, before.links)
+    and @sense_mw == before.sense_mw
+    and @station_count() == before.station_count()
+    and @ongoing.size == before.ongoing.size
+    and every i, each in @ongoing { each.exchange.has_plan_of(before.ongoing[i].exchange) }
+}
+
+spec fn Channel.has_plan(self, exchange: Exchange) -> Bool {
+  any each in @ongoing { exchange.has_plan_of(each.exchange) }
+}
+
+spec fn Exchange.has_plan_of(self, other: Exchange) -> Bool {
+  identical(@frame, other.frame)
+    and @start == other.start
+    and @data_end == other.data_end
+    and @ack_start == other.ack_start
+    and @end == other.end
+}
+
+// Whether only the exchange at `i` has changed, and it has kept its frame and its times.
+spec fn Channel.differs_only_at(self, before: Channel, i: Int) -> Bool {
+  @now == before.now and @ongoing.size == before.ongoing.size and every j, each in @ongoing {
+    if j == i {
+      each.exchange.has_plan_of(before.ongoing[j].exchange)
+    } else {
+      identical(each, before.ongoing[j])
+    }
+  }
+}
+
+// These say how far `advance` has got with an exchange whose stage ends at `now`.
+spec fn Ongoing.is_due(self, now: Int) -> Bool {
+  now == @stage_end() and @exchange.ack_reception is none
+}
+
+spec fn Ongoing.is_over(self, now: Int) -> Bool { @exchange.end == now and not @is_in_air() }
+
+spec fn Ongoing.must_answer(self, now: Int) -> Bool {
+  @stage is :gap and @exchange.ack_start == now
+}
