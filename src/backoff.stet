@@ -1,30 +1,34 @@
 // Listen before talk: one station's countdown to its next transmission. Times are in microseconds.
 
 pub type SlotTime = Int where 1 <= it <= 1_000_000
+pub type Pause = Int where it >= 1
 
 // The count goes down by one for each whole slot of silence, but only once the channel has been
 // idle for `difs_us`.
 pub type Backoff {
-  slot_us: SlotTime,
-  difs_us: Size,
+  pub readonly slot_us: SlotTime,
+  pub readonly difs_us: Pause,
   pub readonly is_busy: Bool = false,
   pub readonly is_waiting: Bool = false,  // whether there's a frame to count down for
-  idle_since: Int = 0,
+  pub readonly idle_since: Int = 0,
   count_from: Int,  // when the first of `slots` begins, unless it's busy
   slots: Size = 0,
 }
   claim @count_from >= @idle_since + @difs_us
 
 // The channel starts out idle, at time 0.
-pub fn Backoff.new(slot_us: SlotTime, difs_us: Size) -> Backoff {
+pub fn Backoff.new(slot_us: SlotTime, difs_us: Pause) -> Backoff {
   Backoff { slot_us, difs_us, count_from: difs_us }
 }
 
 // What the count reads at a time, if the channel stays as it is.
-spec fn Backoff.count_at(self, time: Int) -> Int {
+pub spec fn Backoff.count_at(self, time: Int) -> Int {
   if @is_busy or time < @count_from { return @slots }
   max(@slots - (time - @count_from) / @slot_us, 0)
 }
+
+// When the count reaches 0, if the channel is idle and stays so.
+pub spec fn Backoff.runs_out_at(self) -> Int { @count_from + @slots * @slot_us }
 
 // Starts to count down for a frame. The count begins at a slot boundary, so that stations that
 // heard the channel fall silent together stay in step, and can pick the same slot.
@@ -66,6 +70,7 @@ pub fn Backoff.sense(edit self, now: Int, is_busy: Bool) {
 pub fn Backoff.due(self) -> Int? {
   claim (result is none) == (@is_busy or not @is_waiting)
   claim if result is some(time) { @count_at(time) == 0 and time >= @idle_since + @difs_us }
+  claim if result is some(time) { time == @runs_out_at() }
   claim if result is some(time) { time == @count_from or @count_at(time - 1) == 1 }
 
   if @is_busy or not @is_waiting { return none }

@@ -176,6 +176,10 @@ pub spec fn Channel.is_current(self, time: Int) -> Bool {
   every each in @ongoing { each.is_current(time) }
 }
 
+pub spec fn Channel.has_no_change_before(self, time: Int) -> Bool {
+  every each in @ongoing { time <= each.stage_end() }
+}
+
 pub fn Channel.new(scenario: Scenario) -> Channel {
   claim result.now == 0
     and result.is_current(0)
@@ -209,7 +213,7 @@ pub fn Channel.is_busy(self, station: Int) -> Bool {
 
 pub fn Channel.next_change(self) -> Int? {
   claim (result is none) == @ongoing.is_empty()
-  claim every each in @ongoing { result is some(time) and time <= each.stage_end() }
+  claim if result is some(time) { @has_no_change_before(time) }
   claim if result is some(time) {
     any each in @ongoing { time == each.stage_end() }
   }
@@ -253,7 +257,16 @@ pub fn Channel.send(edit self, frames: [Frame]) {
       == ((old self).has_exchange(station) or any frame in frames { frame.sender == station })
   }
 
+  // More signals never make the channel idle.
+  claim every station in 0..@station_count() {
+    if (old self).senses_busy(station) { @senses_busy(station) }
+  }
+
   for at, frame in frames {
+    invariant every station in 0..@station_count() {
+      if (old self).senses_busy(station) { @senses_busy(station) }
+    }
+
     invariant @now == old @now and @is_current(@now)
     invariant @has_added(old self, frames[..at])
     invariant identical(@links, old @links)
@@ -281,6 +294,9 @@ fn Channel.begin_data(edit self, frame: Frame) {
     and identical(added.exchange.frame, frame)
     and added.is_current(@now)
     and added.exchange.start == @now
+  claim every station in 0..@station_count() {
+    if (old self).senses_busy(station) { @senses_busy(station) }
+  }
 
   data_end = @now + @airtime(@access.header_bytes + frame.bytes, frame.rate)
   ack_start = data_end + @access.sifs_us
@@ -307,8 +323,8 @@ fn reserve_listeners(edit reserved_until: List<Int>, power_mw: [Power], sense_mw
 
 // Moves the clock on, and returns the exchanges that end at `now`.
 pub fn Channel.advance(edit self, now: Int) -> List<Exchange> {
-  require @now <= now and now <= (@next_change() else now)
-  proved require @is_current(@now)
+  require @now <= now
+  proved require @is_current(@now) and @has_no_change_before(now)
   claim @now == now and @is_current(now)
 
   // Each exchange either goes on or is returned, once.
@@ -386,7 +402,9 @@ fn Channel.remove_ended(edit self) -> List<Exchange> {
   claim every each in @ongoing { (old self).has_plan(each.exchange) }
 
   now = @now
-  ended = @ongoing.filter(each => each.exchange.end == now).map(each => each.exchange)
+  if @ongoing.all(each => each.exchange.end != now) { return [] }
+  ended =
+    @ongoing.filter_map(each => if each.exchange.end == now { some(each.exchange) } else { none })
   @ongoing.retain(each => each.exchange.end != now)
   ended
 }

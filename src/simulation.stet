@@ -16,9 +16,18 @@ type Sender {
   backoff: Backoff,
   rng: Rng,
 }
+  claim if @backoff.is_waiting { @turn is not none }
 
 // Draws a backoff for the next frame, if there is one.
 fn Sender.prepare(edit self, now: Int, flows: [Flow], access: Access) {
+  // A backoff is never drawn again during a turn.
+  claim if old @turn is not none { identical(self, old self) }
+  claim @backoff.is_busy == old @backoff.is_busy and @backoff.idle_since == old @backoff.idle_since
+  claim @backoff.slot_us == old @backoff.slot_us and @backoff.difs_us == old @backoff.difs_us
+  claim if old @turn is none and @turn is some(turn) {
+    @backoff.is_waiting and @backoff.count_at(now) == turn.slots
+  }
+
   if @turn is not none or not @flows.any(flow => flows[flow].has_frame()) { return }
   while not flows[@flows[0]].has_frame() { @rotate() }
   ledger = flows[@flows[0]].ledger
@@ -33,16 +42,66 @@ fn Sender.prepare(edit self, now: Int, flows: [Flow], access: Access) {
   }
 }
 
+// Returns whether the station starts to send.
+fn Sender.listen(edit self, now: Int, is_busy: Bool, flows: [Flow], access: Access) -> Bool {
+  claim follows(old @backoff, @backoff, now, result) and @backoff.is_busy == is_busy
+  claim if result {
+    not is_busy and @turn is not none and not @backoff.is_waiting
+  }
+
+  claim if old @turn is not none and not old @backoff.is_waiting {
+    @turn is not none and not @backoff.is_waiting and not result
+  }
+
+  @prepare(now, flows, access)
+  @backoff.sense(now, is_busy)
+  @backoff.take_turn(now)
+}
+
+// How a backoff may change in one microsecond, in which its station `starts` to send or doesn't.
+spec fn follows(was: Backoff, next: Backoff, now: Int, starts: Bool) -> Bool {
+  is_due = not was.is_busy and was.runs_out_at() == now
+  resumed_end = now + was.difs_us + was.count_at(now) * was.slot_us
+  next.slot_us == was.slot_us
+    and next.difs_us == was.difs_us
+    and (next.is_busy or next.idle_since == if was.is_busy { now } else { was.idle_since })
+    and (not starts or (not was.is_busy and now >= was.idle_since + was.difs_us))
+    and if was.is_waiting {
+      next.count_at(now) == was.count_at(now)
+        and next.is_waiting == not starts
+        and (next.is_busy
+          or next.runs_out_at() == if was.is_busy { resumed_end } else { was.runs_out_at() })
+        and if starts { is_due } else { not is_due or next.is_busy }
+    }
+}
+
 fn Sender.rotate(edit self) {
+  claim identical(self, Sender { ..old self, flows: @flows })
+
   if @flows.pop_front() is some(flow) { @flows.push_back(flow) }
 }
 
 type Network { access: Access, channel: Channel, senders: List<Sender>, flows: List<Flow> }
 
+// Whether each station's backoff knows what the station senses, and none counts during its own
+// exchange.
+spec fn Network.is_listening(self) -> Bool {
+  @channel.is_current(@channel.now) and @has_turns() and every station, sender in @senders {
+    sender.backoff.is_busy == @channel.senses_busy(station)
+  }
+}
+
+// Whether there's a sender for each station, and each exchange is part of a turn.
+spec fn Network.has_turns(self) -> Bool {
+  @senders.size == @channel.station_count() and every station, sender in @senders {
+    if @channel.has_exchange(station) { sender.turn is not none and not sender.backoff.is_waiting }
+  }
+}
+
 // Each station and each flow has its own random numbers, so other retry settings meet the same
 // traffic.
 fn Network.new(scenario: Scenario) -> Network {
-  claim result.channel.is_current(result.channel.now)
+  claim result.is_listening() and result.channel.now == 0
 
   access = scenario.access
   difs_us = access.sifs_us + 2 * access.slot_us
@@ -64,20 +123,110 @@ fn Network.new(scenario: Scenario) -> Network {
 // counted, and its frame is still queued.
 pub fn run<E>(scenario: Scenario, observe: fn(Attempt) fails E) -> List<Flow> {
   end = scenario.duration_us()
-  var network = Network(scenario), now = 0
+  var network = Network(scenario), now = 0, attempts = List<Attempt>()
   loop {
-    invariant network.channel.is_current(network.channel.now)
+    invariant network.is_listening() and network.skips_nothing_before(now)
 
-    for edit flow in network.flows { flow.admit(now) }
-    for exchange in network.channel.advance(now) { observe(network.finish(exchange)) }
+    network.step(now, edit attempts)
+    for attempt in attempts { observe(attempt) }
+    attempts.clear()
     if now == end { return network.flows }
-    network.contend(now)
     now = network.next_change(end)
   }
 }
 
+// Whether it can jump to this time without missing a change in the channel or the end of a count.
+spec fn Network.skips_nothing_before(self, time: Int) -> Bool {
+  @channel.has_no_change_before(time) and every sender in @senders {
+    if sender.backoff.is_waiting and not sender.backoff.is_busy {
+      time <= sender.backoff.runs_out_at()
+    }
+  }
+}
+
+// Jumps to `now`, and does all that happens then. Adds the attempts that end to `attempts`.
+fn Network.step(edit self, now: Int, edit attempts: List<Attempt>) {
+  proved require @is_listening() and @skips_nothing_before(now)
+  claim @is_listening() and @channel.now == now and @senders.size == old @senders.size
+
+  // A count freezes while its station senses a busy channel. Once that's over, it goes on from
+  // where it stopped, after a full pause.
+  claim every station, was in old @senders {
+    backoff = @senders[station].backoff
+    frozen = was.backoff.count_at(old @channel.now)
+    if was.backoff.is_waiting and (old @channel).senses_busy(station) {
+      backoff.is_waiting
+        and backoff.count_at(now) == frozen
+        and (@channel.senses_busy(station)
+          or backoff.runs_out_at() == now + backoff.difs_us + frozen * backoff.slot_us)
+    }
+  }
+
+  // Silence doesn't disturb a count, and what it has counted is kept when the channel turns busy.
+  claim every station, was in old @senders {
+    backoff = @senders[station].backoff
+    if was.backoff.is_waiting and not (old @channel).senses_busy(station) {
+      backoff.count_at(now) == was.backoff.count_at(now)
+        and (@channel.senses_busy(station) or backoff.runs_out_at() == was.backoff.runs_out_at())
+    }
+  }
+
+  // A station sends only when its count runs out, and then it does unless the channel turns busy.
+  claim every station, was in old @senders {
+    if was.backoff.is_waiting {
+      is_due = not (old @channel).senses_busy(station) and was.backoff.runs_out_at() == now
+      @senders[station].backoff.is_waiting == not @channel.has_exchange(station)
+        and if @channel.has_exchange(station) {
+          is_due
+        } else {
+          not is_due or @channel.senses_busy(station)
+        }
+    }
+  }
+
+  // Whatever it drew, it starts only after it has sensed a full pause of silence.
+  claim every station, was in old @senders {
+    if @channel.has_exchange(station) and not (old @channel).has_exchange(station) {
+      not (old @channel).senses_busy(station)
+        and now >= was.backoff.idle_since + was.backoff.difs_us
+    }
+  }
+
+  claim every station, was in old @senders {
+    silent_since = if (old @channel).senses_busy(station) { now } else { was.backoff.idle_since }
+    @channel.senses_busy(station) or @senders[station].backoff.idle_since == silent_since
+  }
+
+  // What each station sensed at the last step has held for every microsecond since.
+  prove every time in @channel.now..now { @channel.is_current(time) }
+
+  for edit flow in @flows { flow.admit(now) }
+  ended = @channel.advance(now)
+  spec advanced = @channel
+  for exchange in ended {
+    invariant identical(@channel, advanced) and @senders.size == old @senders.size and @has_turns()
+    invariant every station, sender in @senders {
+      was = (old @senders)[station]
+      identical(sender.backoff, was.backoff)
+    }
+
+    attempts.push(@finish(exchange))
+  }
+
+  @contend(now)
+}
+
 fn Network.finish(edit self, exchange: Exchange) -> Attempt {
-  claim identical(@channel, old @channel)
+  proved require every station, sender in @senders {
+    if station == exchange.frame.sender { not sender.backoff.is_waiting }
+  }
+
+  claim identical(@channel, old @channel) and @senders.size == old @senders.size
+  claim every station, sender in @senders {
+    was = (old @senders)[station]
+    identical(sender.backoff, was.backoff)
+      and (station == exchange.frame.sender or sender.turn == was.turn)
+  }
 
   edit sender = @senders[exchange.frame.sender]
   turn = sender.turn.take() else panic("an exchange is part of a turn")
@@ -90,22 +239,36 @@ fn Network.finish(edit self, exchange: Exchange) -> Attempt {
 
 // Has every station listen, and lets those whose count has run out send.
 fn Network.contend(edit self, now: Int) {
-  proved require @channel.is_current(@channel.now)
-  claim @channel.is_current(@channel.now)
+  proved require @channel.is_current(@channel.now) and @has_turns()
+  claim @is_listening() and @channel.now == old @channel.now and @senders.size == old @senders.size
+  claim every station, was in old @senders {
+    starts = @channel.has_exchange(station) and not (old @channel).has_exchange(station)
+    follows(was.backoff, @senders[station].backoff, now, starts)
+  }
 
   var frames = List<Frame>()
   for station, edit sender in @senders {
     invariant every frame in frames {
-      frame.sender < station
+      0 <= frame.sender < station
         and @channel.has_station(frame.sender)
         and not @channel.senses_busy(frame.sender)
     }
 
     invariant every i in 0..frames.size, j in 0..i { frames[j].sender != frames[i].sender }
+    invariant every i, was in old @senders {
+      if i >= station {
+        identical(@senders[i], was)
+      } else {
+        starts = any frame in frames { frame.sender == i }
+        follows(was.backoff, @senders[i].backoff, now, starts)
+          and @senders[i].backoff.is_busy == @channel.senses_busy(i)
+          and if starts or @channel.has_exchange(i) {
+            @senders[i].turn is not none and not @senders[i].backoff.is_waiting
+          }
+      }
+    }
 
-    sender.prepare(now, @flows, @access)
-    sender.backoff.sense(now, @channel.is_busy(station))
-    if sender.backoff.take_turn(now) {
+    if sender.listen(now, @channel.is_busy(station), @flows, @access) {
       flow = @flows[sender.turn?.flow else panic("a countdown is part of a turn")]
       frames.push(Frame {
         sender: station,
@@ -118,10 +281,27 @@ fn Network.contend(edit self, now: Int) {
 
   if frames.is_empty() { return }
   @channel.send(frames)
-  for station, edit sender in @senders { sender.backoff.sense(now, @channel.is_busy(station)) }
+  spec decided = @senders
+  for station, edit sender in @senders {
+    invariant every i, was in decided {
+      if i >= station {
+        identical(@senders[i], was)
+      } else {
+        starts = any frame in frames { frame.sender == i }
+        follows((old @senders)[i].backoff, @senders[i].backoff, now, starts)
+          and @senders[i].backoff.is_busy == @channel.senses_busy(i)
+          and @senders[i].turn == was.turn
+          and @senders[i].backoff.is_waiting == was.backoff.is_waiting
+      }
+    }
+
+    sender.backoff.sense(now, @channel.is_busy(station))
+  }
 }
 
 fn Network.next_change(self, end: Int) -> Int {
+  claim result <= end and @skips_nothing_before(result)
+
   var next = min(end, @channel.next_change() else end)
   for sender in @senders {
     if sender.backoff.due() is some(time) { next = min(next, time) }
