@@ -229,16 +229,38 @@ pub fn Channel.next_change(self) -> Int? {
 // The senders whose exchanges spoiled this one's data or acknowledgment, and that didn't hear it or
 // weren't heard by its sender. Stations that do hear each other only collide by starting together.
 pub fn Channel.hidden_culprits(self, exchange: Exchange) -> List<Int> {
+  // A station is named exactly if it was to blame, and one of the two didn't hear the other.
+  spec reception = exchange.ack_reception else exchange.data_reception
+  claim if reception is not some(:collided(_)) { result.is_empty() }
+  claim if reception is some(:collided(blamed)) {
+    every station: Int {
+      result.has(station) == any other in blamed {
+        other.station == station and not @heard_each_other(exchange.origin(), other)
+      }
+    }
+  }
+
   some(:collided(culprits)) = (exchange.ack_reception else exchange.data_reception) else return []
   sender = exchange.frame.sender
   var hidden = List<Int>()
-  for other in culprits {
+  for at, other in culprits {
+    invariant every station: Int {
+      hidden.has(station) == any each in culprits[..at] {
+        each.station == station and not @heard_each_other(exchange.origin(), each)
+      }
+    }
+
     is_mutual = @links.is_heard(sender, other.station, exchange.start)
       and @links.is_heard(other.station, sender, other.start)
     if not is_mutual { hidden.push_unique(other.station) }
   }
 
   hidden
+}
+
+spec fn Channel.heard_each_other(self, first: Origin, second: Origin) -> Bool {
+  @links.is_heard(first.station, second.station, first.start)
+    and @links.is_heard(second.station, first.station, second.start)
 }
 
 // Starts all the data frames of this microsecond. They go together, since none of their senders can

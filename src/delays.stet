@@ -3,7 +3,7 @@
 pub type Delays {
   counts: Map<Int, Int> = Map(),  // by delay, rounded up to three significant digits
   total: i128 = 0,
-  count: Int = 0,
+  pub readonly count: Int = 0,
   longest: Int = 0,
 }
 

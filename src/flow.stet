@@ -63,6 +63,24 @@ pub fn Flow.admit(edit self, now: Int) {
 }
 
 pub fn Flow.record(edit self, exchange: Exchange) {
+  spec has_arrived = exchange.data_reception is some(:decoded)
+  spec is_acknowledged = has_arrived and exchange.ack_reception is some(:decoded)
+
+  // Only a frame that arrived is delivered or a duplicate, and only a delivery has a delay.
+  claim @ledger.delivered + @ledger.duplicates
+    == old @ledger.delivered + old @ledger.duplicates + Int(has_arrived)
+  claim @delays.count - old @delays.count == @ledger.delivered - old @ledger.delivered
+
+  // The sender can't tell a lost acknowledgment from a lost frame. It retries if it may, and
+  // doesn't speed up.
+  claim (@ledger.head_number == old @ledger.head_number)
+    == (not is_acknowledged and old @ledger.failures < @ledger.retry_limit)
+  claim if is_acknowledged {
+    @rate_control.step >= old @rate_control.step
+  } else {
+    @rate_control.step <= old @rate_control.step
+  }
+
   @rate_control.record(exchange.outcome() is :acknowledged)
   if @ledger.record(exchange.outcome()) is some(offered_at) {
     @delays.add(exchange.data_end - offered_at)

@@ -66,6 +66,12 @@ pub FlowReport is Json { writes_null = true }
 pub StationReport is Json { writes_null = true }
 
 type FlowTally { attempts: Attempts = Attempts {}, airtime_us: Int = 0, rate_sum: F64 = 0.0 }
+  claim @attempts.total
+    == @attempts.acknowledged
+      + @attempts.too_weak
+      + @attempts.collided
+      + @attempts.hidden
+      + @attempts.ack_lost
 
 type Tally {
   flows: List<FlowTally>,
@@ -96,7 +102,9 @@ fn Tally.add(edit self, attempt: Attempt) {
   }
 }
 
-pub fn measure(scenario: Scenario) -> Report {
+// It can't reach a clock or the system's random numbers, so a scenario always gives the same
+// report.
+pub fn measure(scenario: Scenario) -> Report uses nothing {
   var tally = Tally {
     flows: List.filled(scenario.traffic.size, FlowTally {}),
     station_airtime_us: List.filled(scenario.stations.size, 0),
@@ -153,7 +161,7 @@ fn hidden_station(
 }
 
 fn flow_report(flow: Flow, tally: FlowTally, run_us: Int, all_airtime_us: Int) -> FlowReport {
-  // The report accounts for every frame, and shows the ledger's own count of deliveries.
+  // The report accounts for every frame, and shows the ledger's own counts.
   claim result.frames.offered
     == result.frames.delivered
       + result.frames.dropped_queue_full
@@ -161,6 +169,9 @@ fn flow_report(flow: Flow, tally: FlowTally, run_us: Int, all_airtime_us: Int) -
       + result.frames.queued
   claim result.frames.offered == flow.ledger.offered
     and result.frames.delivered == flow.ledger.delivered
+    and result.frames.dropped_queue_full == flow.ledger.dropped_queue_full
+    and result.frames.dropped_retry_limit == flow.ledger.dropped_retry_limit
+    and result.frames.duplicates == flow.ledger.duplicates
 
   ledger = flow.ledger
   FlowReport {
