@@ -243,13 +243,7 @@ pub fn Channel.hidden_culprits(self, exchange: Exchange) -> List<Int> {
   some(:collided(culprits)) = (exchange.ack_reception else exchange.data_reception) else return []
   sender = exchange.frame.sender
   var hidden = List<Int>()
-  for at, other in culprits {
-    invariant every station: Int {
-      hidden.has(station) == any each in culprits[..at] {
-        each.station == station and not @heard_each_other(exchange.origin(), each)
-      }
-    }
-
+  for other in culprits {
     is_mutual = @links.is_heard(sender, other.station, exchange.start)
       and @links.is_heard(other.station, sender, other.start)
     if not is_mutual { hidden.push_unique(other.station) }
@@ -285,19 +279,7 @@ pub fn Channel.send(edit self, frames: [Frame]) {
   }
 
   for at, frame in frames {
-    invariant every station in 0..@station_count() {
-      if (old self).senses_busy(station) { @senses_busy(station) }
-    }
-
-    invariant @now == old @now and @is_current(@now)
     invariant @has_added(old self, frames[..at])
-    invariant identical(@links, old @links)
-      and @sense_mw == old @sense_mw
-      and @station_count() == (old self).station_count()
-    invariant every station: Int {
-      @has_exchange(station)
-        == ((old self).has_exchange(station) or any i in 0..at { frames[i].sender == station })
-    }
 
     @begin_data(frame)
   }
@@ -378,7 +360,6 @@ fn Channel.finish_signals(edit self) {
   }
 
   for i in 0..@ongoing.size {
-    invariant @has_plans_of(old self)
     invariant every j, each in @ongoing {
       each.is_current(@now)
         or if j < i { each.is_over(@now) or each.must_answer(@now) } else { each.is_due(@now) }
@@ -402,7 +383,6 @@ fn Channel.begin_acks(edit self) {
   claim every each in @ongoing { each.is_current(@now) or each.is_over(@now) }
 
   for i in 0..@ongoing.size {
-    invariant @has_plans_of(old self)
     invariant every j, each in @ongoing {
       each.is_current(@now) or each.is_over(@now) or (j >= i and each.must_answer(@now))
     }

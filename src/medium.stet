@@ -184,9 +184,7 @@ fn Medium.culprits(self, victim: Int) -> List<Origin> {
 
   others.sort_by(other => -other.0)
   var culprits = List<Origin>(), blamed = 0.0
-  for at, (power, origin) in others {
-    invariant culprits.size == at and (at > 0 or blamed == 0.0)
-
+  for (power, origin) in others {
     if blamed > signal.bearable_mw and power <= signal.bearable_mw { break }
     culprits.push(origin)
     blamed += power
@@ -204,8 +202,6 @@ proof fn falls_without(signals: [Signal], gone: Int, station: Int, skipped: Int)
   earlier = signals[..signals.size - 1]
   if gone < earlier.size {
     falls_without(earlier, gone, station, skipped)
-    prove identical(signals.without(gone)[..earlier.size - 1], earlier.without(gone))
-    prove identical(signals.without(gone)[earlier.size - 1], signals[earlier.size])
     adding_keeps_order(
       total_power(earlier.without(gone), station, skipped),
       total_power(earlier, station, if skipped < gone { skipped } else { skipped + 1 }),

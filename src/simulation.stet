@@ -125,6 +125,7 @@ pub fn run<E>(scenario: Scenario, observe: fn(Attempt) fails E) -> List<Flow> {
   end = scenario.duration_us()
   var network = Network(scenario), now = 0, attempts = List<Attempt>()
   loop {
+    // This is what carries the claims of `step` through a whole run.
     invariant network.is_listening() and network.skips_nothing_before(now)
 
     network.step(now, edit attempts)
@@ -202,16 +203,7 @@ fn Network.step(edit self, now: Int, edit attempts: List<Attempt>) {
 
   for edit flow in @flows { flow.admit(now) }
   ended = @channel.advance(now)
-  spec advanced = @channel
-  for exchange in ended {
-    invariant identical(@channel, advanced) and @senders.size == old @senders.size and @has_turns()
-    invariant every station, sender in @senders {
-      was = (old @senders)[station]
-      identical(sender.backoff, was.backoff)
-    }
-
-    attempts.push(@finish(exchange))
-  }
+  for exchange in ended { attempts.push(@finish(exchange)) }
 
   @contend(now)
 }
@@ -254,7 +246,6 @@ fn Network.contend(edit self, now: Int) {
         and not @channel.senses_busy(frame.sender)
     }
 
-    invariant every i in 0..frames.size, j in 0..i { frames[j].sender != frames[i].sender }
     invariant every i, was in old @senders {
       if i >= station {
         identical(@senders[i], was)
