@@ -38,6 +38,12 @@ diff first out
 
 expect_exit 0 "$PROGRAM" "$examples/slow-device.json"
 expect_text out 'No hidden pairs collided.'
+grep -Eq '^router -> old tablet .* (78\.[5-9]|79\.[0-4])%$' out \
+  || { echo "README.md says that the tablet takes 79% of the airtime: $(cat out)"; exit 1; }
+
+# The comparison that README.md shows is what the program prints.
+expect_exit 0 "$PROGRAM" "$examples/hidden.json" -r 1 -r 6 -r 12
+sed -n '/^    Retries /,/^$/s/^    //p' "$examples/../README.md" | diff - out
 
 expect_exit 2 "$PROGRAM" missing
 expect_text err 'no such file or folder'
