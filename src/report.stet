@@ -172,6 +172,7 @@ fn flow_report(flow: Flow, tally: FlowTally, run_us: Int, all_airtime_us: Int) -
     and result.frames.dropped_queue_full == flow.ledger.dropped_queue_full
     and result.frames.dropped_retry_limit == flow.ledger.dropped_retry_limit
     and result.frames.duplicates == flow.ledger.duplicates
+  claim result.attempts == tally.attempts
 
   ledger = flow.ledger
   FlowReport {

@@ -53,6 +53,15 @@ fn Sender.listen(edit self, now: Int, is_busy: Bool, flows: [Flow], access: Acce
     @turn is not none and not @backoff.is_waiting and not result
   }
 
+  // A new count begins at what was drawn, so only a draw of 0 can send at once.
+  claim if old @turn is none and @turn is some(turn) {
+    if result {
+      turn.slots == 0
+    } else {
+      @backoff.is_waiting and @backoff.count_at(now) == turn.slots
+    }
+  }
+
   @prepare(now, flows, access)
   @backoff.sense(now, is_busy)
   @backoff.take_turn(now)
