@@ -38,14 +38,17 @@ SPEC.md is a short brief. These were decided without the owner, and each changes
 - A frame arrives if it has at least its rate's `min_snr_db` from start to end. The stronger of two
   frames can survive, whichever began first.
 - A station can't receive while it sends, or take a second frame while it's about to answer one.
+  That frame's loss is blamed on the one that it answers.
 - A collision is blamed on the strongest interferers that together were enough, and on any other that
   was enough alone. That's judged in each microsecond in which a signal begins, once all of them
   have. An acknowledgment's interference is blamed on the sender of the frame it answers.
+  Of two interferers that are exactly as strong, the one that began first counts as the stronger.
 - A pair's fade is the same in both directions. A frame keeps the fade that it started in.
 - Distances under a meter count as a meter. A station that's exactly on a wall is on its right side,
   looking from `from` to `to`.
 - Each flow has its own queue and its own rate. A station serves its flows in turn, a frame each, and
-  finishes a frame's retries before it moves on. A full queue drops the newest frame.
+  finishes a frame's retries before it moves on. A full queue drops the newest frame, even if it
+  comes in the microsecond in which another one leaves.
 - A flow with no `mbps` is offered its next frame when its sender is done with the last one.
 - A flow starts at the fastest rate that its unfaded signal supports, or else the slowest. If the
   first attempt after a step up fails, it steps back at once.

@@ -67,21 +67,45 @@ number of stations.
   share of the attempts. The worst 99% delay is `-` if some flow had frames and delivered none.
 
 ## What's proved, and what's tested
-Proved, for every input:
-- No station starts a data frame while the channel counts as busy for it. Working out whether it's
-  busy, from the signals in the air, is only tested.
-- A backoff count stays the same from when it's told that the channel is busy until it's told that
-  it's idle, and then waits a full pause before it goes on. That it's told at the right moments is
-  only tested.
-- Each flow's offered frames equal those delivered, dropped and still queued, both during the run
-  and in the report's numbers. Printing them is only tested.
-- No frame is counted as delivered twice, whatever happens to its acknowledgments. Its sender keeps
-  it until it's acknowledged or has used exactly its retries.
-- A rate moves one step at a time, never up after a failure and never down after a success.
+Proved, for every run that doesn't panic:
+- **No station starts a data frame while it senses a busy channel.** Busy means that it sent, heard
+  or received the data frame of an exchange that isn't over, or that the signals in the air add up
+  to `sense_dbm`. Those signals are exactly the data frames and acknowledgments under way. So no
+  exchange begins during one whose frame its sender heard, unless they begin in the same
+  microsecond. Each link's level, converting it to milliwatts, and how long a frame lasts are only
+  tested.
+- **A backoff count freezes while its station senses a busy channel,** at every step of the
+  simulation, and no step jumps over a change in the channel. The count goes on from where it
+  stopped after a full pause. The station sends when it runs out and no sooner, unless the channel
+  turns busy just then. When a count is drawn, what's drawn, and the lengths of a slot and the pause
+  are only tested.
+- **Each flow's offered frames equal those delivered, dropped and still queued,** both during the
+  run and in the report's numbers. When frames are offered, and printing the numbers, are only
+  tested.
+- **No frame is counted as delivered twice,** whatever happens to its acknowledgments. Its sender
+  keeps it until it's acknowledged or has used exactly its retries. That an exchange is credited to
+  the right flow is only tested.
+- **A signal is decoded exactly if the sum of the others stays within what it can bear,** from its
+  start to its end. Working out what it can bear from `min_snr_db` and the noise, and passing that
+  verdict on to the exchange, are only tested.
+- **A station that's blamed for a collision counts as hidden exactly if one of the two didn't hear
+  the other.** Who is blamed, whether each heard the other, and adding up the pairs are only tested.
+- A rate moves one step at a time, never up after a lost frame or acknowledgment, and never down
+  after a success. When it moves is only tested.
+- A flow's kinds of attempts add up to its total. Which kind each one is, is only tested.
 
-Only tested: path loss, walls, fading, interference, hidden pairs, throughput, delay, airtime, and
-that a seed repeats its run. src/audit.tests replays random networks one microsecond at a time, and
-checks each start, countdown, reception and hidden pair. Collision rates are compared with Bianchi's
-analysis of 802.11. Nothing has been compared with real hardware.
+The compiler checks that a run uses no clock, file or outside randomness, so a scenario and its seed
+always give the same report.
 
-Checked at run time: the ranges of the scenario's values, and indexes and overflow.
+Only tested, besides the above: path loss, walls, fading, arrivals, the order of a station's flows,
+throughput, delay, airtime, the tables, and that a run ends.
+- src/audit.tests replays random networks one microsecond at a time, and checks each draw, countdown,
+  start and reception, who is blamed, and who was hidden.
+- src/recount.tests keeps a plain list of every frame in such networks, and works out again each
+  queue, turn and rate, and every result in the report.
+- Both take levels and arrival times from the program. Those have tests of their own.
+- Collision rates are compared with Bianchi's analysis of 802.11. Nothing has been compared with
+  real hardware.
+
+Checked at run time: the ranges of the scenario's values, indexes and overflow, and that time never
+goes back, no power is negative and no frame takes under a microsecond.
