@@ -41,3 +41,85 @@ test "a partition separates two stations that hang on the same outer wall" {
   walls = room(square()) + [wall(point(5, 0), point(5, 10))]
   expect walls_between(point(2, y), point(8, y), walls) == 1
 }
+
+// On so small a grid, many stations are on walls and in corners, and many paths touch them.
+type Grid = Int where -2 <= it <= 2
+
+fn grid() -> List<(Int, Int)> { List.filled_by(49, i => (i % 7 - 3, i / 7 - 3)) }
+
+// Checks the number of walls between each two places on the grid.
+fn check_grid(walls: [Wall], is_right: fn((Int, Int), (Int, Int), Int) -> Bool) {
+  places = grid()
+  counts = wall_counts(places.map(((x, y)) => point(x, y)), walls)
+  for i, a in places {
+    for j, b in places { expect is_right(a, b, counts[i][j]) }
+  }
+}
+
+// A wall that runs right across the floor, and is drawn in two pieces.
+data Divider { at: Grid, joint: Grid, runs_east: Bool, is_reversed: Bool }
+
+fn Divider.pieces(self) -> List<Wall> {
+  steps: List<Int> = if @is_reversed { [9, @joint, -9] } else { [-9, @joint, 9] }
+  points = steps.map(step => if @runs_east { point(step, @at) } else { point(@at, step) })
+  [wall(points[0], points[1]), wall(points[1], points[2])]
+}
+
+fn Divider.has_on_its_left(self, place: (Int, Int)) -> Bool {
+  leftward = if @runs_east { place.1 - @at } else { @at - place.0 }
+  if @is_reversed { leftward < 0 } else { leftward > 0 }
+}
+
+test "a path crosses exactly the walls that have its stations on different sides" (
+  drawn: [Divider; 4],
+) {
+  // Of two that are in the same place, the first decides which side a station is on.
+  deciders = drawn.map(divider => {
+    drawn.first_where(other => other.at == divider.at and other.runs_east == divider.runs_east)
+      else divider
+  })
+
+  check_grid(drawn.flat_map(divider => divider.pieces()), (a, b, count) => {
+    count == deciders.count(divider => divider.has_on_its_left(a) != divider.has_on_its_left(b))
+  })
+}
+
+// This is positive if the way from a through b to c turns left.
+fn turn(a: (Int, Int), b: (Int, Int), c: (Int, Int)) -> Int {
+  (b.0 - a.0) * (c.1 - b.1) - (b.1 - a.1) * (c.0 - b.0)
+}
+
+test "a room with slanted walls has no gaps" (xs: [Grid; 3], ys: [Grid; 3]) {
+  corners: List<(Int, Int)> = List.filled_by(3, i => (Int(xs[i]), Int(ys[i])))
+  winding = turn(corners[0], corners[1], corners[2])
+  if winding == 0 { return }
+
+  check_grid(room(corners.map(((x, y)) => point(x, y))), (a, b, count) => {
+    // If the walls go counterclockwise, a station that's on one is outside.
+    inside = [a, b].count(place => [0, 1, 2].all(i => {
+      (turn(corners[i], corners[(i + 1) % 3], place) > 0) == (winding > 0)
+    }))
+
+    if inside == 0 { count is 0 | 2 } else { count == 2 - inside }
+  })
+}
+
+test "a station is on just one side of a closed wall, however that's drawn" (
+  xs: [Grid; 5],
+  ys: [Grid; 5],
+  is_reversed: [Bool; 5],
+) {
+  loop_of_walls = room(List.filled_by(5, i => point(xs[i], ys[i])))
+  walls = List
+    .filled_by(5, i => {
+      piece = loop_of_walls[i]
+      if is_reversed[i] { wall(piece.to, piece.from) } else { piece }
+    })
+    .filter(piece => piece.from != piece.to)
+
+  // The first place is outside, so any other is inside if it's an odd number of walls away.
+  counts = wall_counts(grid().map(((x, y)) => point(x, y)), walls)
+  for a, row in counts {
+    for b, count in row { expect count % 2 == (counts[0][a] + counts[0][b]) % 2 }
+  }
+}
