@@ -42,6 +42,17 @@ test "a partition separates two stations that hang on the same outer wall" {
   expect walls_between(point(2, y), point(8, y), walls) == 1
 }
 
+test "a station that's on a slanted wall is on its right, at decimal positions too" {
+  tenths = each(1..40)
+  place = Point { x: F64(tenths) / 10.0, y: F64(40 - tenths) / 10.0 }
+  expect walls_between(place, point(0, 0), [wall(point(0, 4), point(4, 0))]) == 0
+}
+
+test "a wall that's in line with two stations, but beyond them, isn't between them" {
+  beyond = wall(Point { x: 3.5, y: 6.5 }, Point { x: 8.4, y: 1.6 })
+  expect walls_between(Point { x: 0.1, y: 9.9 }, Point { x: 2.8, y: 7.2 }, [beyond]) == 0
+}
+
 // On so small a grid, many stations are on walls and in corners, and many paths touch them.
 type Grid = Int where -2 <= it <= 2
 
