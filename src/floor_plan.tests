@@ -134,3 +134,23 @@ test "a station is on just one side of a closed wall, however that's drawn" (
     for b, count in row { expect count % 2 == (counts[0][a] + counts[0][b]) % 2 }
   }
 }
+
+type Offset = Int where -999_000_000 <= it <= 999_000_000
+type Spacing = Int where 100 <= it <= 5000
+
+test "a plan has the same walls between its stations if it's moved and scaled" (
+  xs: [Grid; 4],
+  ys: [Grid; 4],
+  east_mm: Offset,
+  north_mm: Offset,
+  spacing_mm: Spacing,
+) {
+  places = grid().map(((x, y)) => point(x, y))
+  corners = List.filled_by(4, i => point(xs[i], ys[i]))
+  [moved_places, moved_corners] = [places, corners].map(points => points.map(at => Point {
+    x: (F64(east_mm) + F64(spacing_mm) * at.x) / 1000.0,
+    y: (F64(north_mm) + F64(spacing_mm) * at.y) / 1000.0,
+  })) else panic("there are two")
+
+  expect wall_counts(moved_places, room(moved_corners)) == wall_counts(places, room(corners))
+}
