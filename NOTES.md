@@ -44,8 +44,11 @@ SPEC.md is a short brief. These were decided without the owner, and each changes
   have. An acknowledgment's interference is blamed on the sender of the frame it answers.
   Of two interferers that are exactly as strong, the one that began first counts as the stronger.
 - A pair's fade is the same in both directions. A frame keeps the fade that it started in.
-- Distances under a meter count as a meter. A station that's exactly on a wall is on its right side,
-  looking from `from` to `to`.
+- Distances under a meter count as a meter.
+- A station that's exactly on a wall is on its right side, looking from `from` to `to`. That holds in
+  a corner too. If it can't be on the right of all the walls that it's on, the earlier ones decide.
+- A path that exactly meets the end of a wall passes just north of it, or just west if it runs due
+  north. So one that grazes the corner of a room crosses both walls or neither.
 - Each flow has its own queue and its own rate. A station serves its flows in turn, a frame each, and
   finishes a frame's retries before it moves on. A full queue drops the newest frame, even if it
   comes in the microsecond in which another one leaves.

@@ -1,6 +1,5 @@
-// Which walls lie between two stations.
 import ./links { Links }
-import ./scenario { Point, Radio, Scenario, Station, Wall }
+import ./scenario { Radio, Station }
 
 fn point(x: Int, y: Int) -> Point { Point { x: F64(x), y: F64(y) } }
 fn wall(from: Point, to: Point) -> Wall { Wall { from, to, loss_db: 1.0 } }
@@ -153,4 +152,10 @@ test "a plan has the same walls between its stations if it's moved and scaled" (
   })) else panic("there are two")
 
   expect wall_counts(moved_places, room(moved_corners)) == wall_counts(places, room(corners))
+}
+
+test "a room can reach the ends of the range of positions" {
+  corners = square().map(at => Point { x: at.x * 200_000.0 - 1e6, y: at.y * 200_000.0 - 1e6 })
+  expect walls_between(corners[0], corners[2], room(corners)) == 0
+  expect walls_between(corners[0], corners[2], room(corners.reversed())) == 2
 }

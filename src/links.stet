@@ -1,6 +1,7 @@
 // How strongly each station's signal reaches each of the others.
 import random
-import ./scenario { Point, Radio, Scenario, Station, Wall }
+import ./floor_plan { FloorPlan }
+import ./scenario { Radio, Scenario }
 
 pub type Links {
   mean_dbm: List<List<F64>>,  // by sender, and then by listener
@@ -10,8 +11,11 @@ pub type Links {
 
 pub fn Links.new(scenario: Scenario) -> Links {
   count = scenario.stations.size
-  mean_dbm =
-    List.filled_by(count, from => List.filled_by(count, to => unfaded_level(scenario, from, to)))
+  plan = FloorPlan(scenario)
+  mean_dbm = List.filled_by(
+    count,
+    from => List.filled_by(count, to => unfaded_level(scenario, plan, from, to)),
+  )
   Links { mean_dbm, seed: scenario.seed, radio: scenario.radio }
 }
 
@@ -35,37 +39,13 @@ pub fn Links.is_heard(self, from: Int, to: Int, time_us: Int) -> Bool {
   @level(from, to, time_us) >= @radio.sense_dbm
 }
 
-pub fn unfaded_level(scenario: Scenario, from: Int, to: Int) -> F64 {
+// The log-distance model, which only holds from its reference distance of a meter outward.
+pub fn unfaded_level(scenario: Scenario, plan: FloorPlan, from: Int, to: Int) -> F64 {
   sender = scenario.stations[from]
   listener = scenario.stations[to]
-  sender.power_dbm
-    - path_loss_db(position(sender), position(listener), scenario.walls, scenario.radio)
+  meters = max((sender.x - listener.x).hypot(sender.y - listener.y), 1.0)
+  loss_db = scenario.radio.loss_at_1m_db + 10.0 * scenario.radio.loss_exponent * meters.log10()
+  sender.power_dbm - loss_db - plan.loss_db(from, to)
 }
 
 pub fn milliwatts(dbm: F64) -> F64 { F64(10).pow(dbm / 10.0) }
-
-fn position(station: Station) -> Point { Point { x: station.x, y: station.y } }
-
-// The log-distance model, which only holds from its reference distance of a meter outward.
-fn path_loss_db(a: Point, b: Point, walls: [Wall], radio: Radio) -> F64 {
-  meters = max((a.x - b.x).hypot(a.y - b.y), 1.0)
-  var loss = radio.loss_at_1m_db + 10.0 * radio.loss_exponent * meters.log10()
-  for wall in walls {
-    if crosses(a, b, wall) { loss += wall.loss_db }
-  }
-
-  loss
-}
-
-// A point that's exactly on a line counts as being on its right. So a path through the joint of two
-// pieces of a wall crosses just one of them.
-fn crosses(a: Point, b: Point, wall: Wall) -> Bool {
-  // Which side is the right mustn't depend on who's sending.
-  (start, end) = if a.x < b.x or (a.x == b.x and a.y < b.y) { (a, b) } else { (b, a) }
-  is_left(wall.from, start, end) != is_left(wall.to, start, end)
-    and is_left(start, wall.from, wall.to) != is_left(end, wall.from, wall.to)
-}
-
-fn is_left(point: Point, from: Point, to: Point) -> Bool {
-  (to.x - from.x) * (point.y - from.y) > (to.y - from.y) * (point.x - from.x)
-}

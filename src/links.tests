@@ -1,7 +1,14 @@
 import ./rooms { in_a_row }
+import ./scenario { Point, Station, Wall }
 
 fn point(x: Int, y: Int) -> Point { Point { x: F64(x), y: F64(y) } }
 fn wall(from: Point, to: Point) -> Wall { Wall { from, to, loss_db: 5.0 } }
+
+fn path_loss_db(a: Point, b: Point, walls: [Wall], model: Radio) -> F64 {
+  stations = [a, b].map(place => Station { name: "", x: place.x, y: place.y, power_dbm: 0.0 })
+  scenario = Scenario { stations, walls: copy walls, traffic: [], rates: [], radio: model }
+  -Links(scenario).mean_level(0, 1)
+}
 
 const radio = Radio { loss_at_1m_db: 40.0, loss_exponent: 3.0 }
 

@@ -1,6 +1,7 @@
 // Runs a scenario, and adds up what happened.
 import json { Json }
 import ./delays { Delays }
+import ./floor_plan { FloorPlan }
 import ./flow { Flow }
 import ./links { unfaded_level }
 import ./scenario { Scenario }
@@ -139,9 +140,10 @@ pub fn measure(scenario: Scenario) -> Report uses nothing {
 fn hidden_pairs(scenario: Scenario, losses: Map<(Int, Int), Int>) -> List<HiddenPair> {
   var places = losses.keys().map(((a, b)) => (min(a, b), max(a, b))).sorted()
   places.dedup()
+  plan = FloorPlan(scenario)
   pairs = places.map(((a, b)) => HiddenPair {
-    first: hidden_station(scenario, losses, a, b),
-    second: hidden_station(scenario, losses, b, a),
+    first: hidden_station(scenario, plan, losses, a, b),
+    second: hidden_station(scenario, plan, losses, b, a),
   })
 
   pairs.sorted_by(pair => -(pair.first.attempts_lost + pair.second.attempts_lost))
@@ -149,6 +151,7 @@ fn hidden_pairs(scenario: Scenario, losses: Map<(Int, Int), Int>) -> List<Hidden
 
 fn hidden_station(
   scenario: Scenario,
+  plan: FloorPlan,
   losses: Map<(Int, Int), Int>,
   station: Int,
   other: Int,
@@ -156,7 +159,7 @@ fn hidden_station(
   HiddenStation {
     name: scenario.stations[station].name,
     attempts_lost: losses.get((station, other)) else 0,
-    hears_dbm: unfaded_level(scenario, other, station),
+    hears_dbm: unfaded_level(scenario, plan, other, station),
   }
 }
 
