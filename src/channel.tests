@@ -1,4 +1,4 @@
-import ./rooms { fast, in_a_row, slow }
+import ./rooms { behind_walls, fast, in_a_row, slow }
 import ./scenario { Radio }
 
 // At the slow rate this takes 200 us, and its acknowledgment is in the air from 216 to 255.
@@ -139,4 +139,29 @@ test "whether two stations heard each other is judged by the fade that each one'
   }
 
   expect channel.hidden_culprits(exchange).is_empty() == (start == loud and other_start == loud)
+}
+
+test "a signal with exactly the required quality arrives, if the levels are decimals too" {
+  // 10 - 46.7 - 30 - 8.4 is -75.1 dBm, which is 15.9 dB above the noise.
+  var scenario = behind_walls([8.4])
+  scenario.stations[0].power_dbm = 10.0
+  var channel = Channel(scenario)
+  channel.send([frame(0, 1, Rate { mbps: 6.0, min_snr_db: 15.9 })])
+  expect channel.run_until(1000)[0].data_reception == :decoded
+}
+
+test "a signal at exactly the sensing level is heard, if the losses are decimals too" {
+  // 3.6 - 46.7 - 30 - 8.9 is -82 dBm.
+  var scenario = behind_walls([8.9])
+  scenario.stations[0].power_dbm = 3.6
+  var channel = Channel(scenario)
+  channel.send([frame(0, 1)])
+  expect channel.is_busy(1)
+}
+
+test "a frame that fills a whole number of microseconds isn't rounded up" {
+  // With its header, it has 10,392 bits, which is 240 times 43.3.
+  var channel = Channel(in_a_row([0, 10]))
+  channel.send([Frame { ..frame(0, 1, Rate { mbps: 43.3, min_snr_db: 9.0 }), bytes: 1263 }])
+  expect channel.run_until(1000)[0].data_end == 20 + 240
 }

@@ -1,5 +1,5 @@
 // Scenarios with round numbers, for the tests of other modules.
-import ./scenario { Radio, Rate, Scenario, Station, Traffic }
+import ./scenario { Point, Radio, Rate, Scenario, Station, Traffic, Wall }
 
 pub const slow = Rate { mbps: 6.0, min_snr_db: 9.0 }
 pub const fast = Rate { mbps: 54.0, min_snr_db: 26.0 }
@@ -19,3 +19,12 @@ pub fn in_a_row(places: [Int], take traffic: List<Traffic> = []) -> Scenario {
 
 // A flow whose sender always has a frame.
 pub fn flood(from: Int, to: Int) -> Traffic { Traffic { from: "{from}", to: "{to}" } }
+
+// Two stations with these walls between them. The 10 m alone take 46.7 + 30 dB.
+pub fn behind_walls(losses_db: [F64]) -> Scenario {
+  walls = losses_db.map(loss_db => {
+    Wall { from: Point { x: 0.5, y: -1.0 }, to: Point { x: 0.5, y: 1.0 }, loss_db }
+  })
+
+  Scenario { ..in_a_row([0, 10], [flood(0, 1)]), walls, radio: Radio { fading_db: 0.0 } }
+}
