@@ -1,0 +1,77 @@
+// A scenario's numbers are decimals, which floats don't hold exactly. These tests work each limit
+// out in whole hundredths, and try it exactly and a hundredth beyond.
+import ./channel { Channel, Frame }
+import ./rooms { behind_walls, in_a_row }
+import ./scenario { Radio, Rate, Scenario }
+import ./simulation { Attempt }
+
+type Hundredths = Int where 0 <= it <= 4000
+
+fn decimal(hundredths: Int) -> F64 { F64(hundredths) / 100.0 }
+
+data Link { power: Hundredths, loss_at_1m: Hundredths, walls: [Hundredths; 2], noise: Hundredths }
+
+fn Link.level(self) -> Int { @power - @loss_at_1m - 3000 - @walls[0] - @walls[1] }
+fn Link.snr(self) -> Int { @level() - (@noise - 12_000) }
+
+fn Link.scenario(self) -> Scenario {
+  var scenario = behind_walls(@walls.map(loss => decimal(loss)))
+  scenario.seconds = 0.003
+  scenario.stations[0].power_dbm = decimal(@power)
+  scenario.radio = Radio {
+    ..scenario.radio,
+    loss_at_1m_db: decimal(@loss_at_1m),
+    noise_dbm: decimal(@noise - 12_000),
+  }
+
+  scenario
+}
+
+fn first_attempt(scenario: Scenario) -> Attempt {
+  var attempts = List<Attempt>()
+  _ = simulation.run(scenario, attempt => attempts.push(attempt))
+  attempts[0]
+}
+
+test "a signal is heard exactly if it reaches the sensing level" (link: Link) {
+  for shortfall in 0..=1 {
+    var scenario = link.scenario()
+    scenario.radio.sense_dbm = decimal(link.level() + shortfall)
+    var channel = Channel(scenario)
+    channel.send([Frame { sender: 0, receiver: 1, bytes: 1, rate: scenario.rates[0] }])
+    expect channel.is_busy(1) == (shortfall == 0)
+    expect channel.links.is_heard(0, 1, 0) == (shortfall == 0)
+  }
+}
+
+test "a frame arrives exactly if its signal is good enough" (link: Link) {
+  for shortfall in 0..=1 {
+    rates: List<Rate> = [Rate { mbps: 6.0, min_snr_db: decimal(link.snr() + shortfall) }]
+    reception = first_attempt(Scenario { ..link.scenario(), rates }).exchange.data_reception
+    expect reception == if shortfall == 0 { :decoded } else { :too_weak }
+  }
+}
+
+test "a flow starts at a rate exactly if its signal is good enough" (link: Link) {
+  for shortfall in 0..=1 {
+    var scenario = link.scenario()
+    scenario.rates[0].min_snr_db = -200.0
+    scenario.rates[1].min_snr_db = decimal(link.snr() + shortfall)
+    expect first_attempt(scenario).exchange.frame.rate == scenario.rates[1 - shortfall]
+  }
+}
+
+test "a frame lasts for just the microseconds that its bits need" {
+  var scenario = in_a_row([0, 10])
+  scenario.access.header_bytes = 0
+  for hundredths in 1..=6000 {
+    // This many bytes take exactly 2,400 us.
+    for extra in 0..=1 {
+      bytes = 3 * hundredths + extra
+      var channel = Channel(scenario)
+      rate = Rate { mbps: decimal(hundredths), min_snr_db: 0.0 }
+      channel.send([Frame { sender: 0, receiver: 1, bytes, rate }])
+      expect channel.next_change() == 20 + (800 * bytes).ceil_div(hundredths)
+    }
+  }
+}
