@@ -44,6 +44,8 @@ SPEC.md is a short brief. These were decided without the owner, and each changes
   have. An acknowledgment's interference is blamed on the sender of the frame it answers.
   Of two interferers that are exactly as strong, the one that began first counts as the stronger.
 - A pair's fade is the same in both directions. A frame keeps the fade that it started in.
+- Positions, rates and levels before fading count to nine decimal places, so a limit that's met
+  exactly on paper is met.
 - Distances under a meter count as a meter.
 - A station that's exactly on a wall is on its right side, looking from `from` to `to`. That holds in
   a corner too. If it can't be on the right of all the walls that it's on, the earlier ones decide.

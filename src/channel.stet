@@ -3,7 +3,7 @@
 part proofs/channel
 
 import ./ledger { Outcome }
-import ./links { Links, milliwatts }
+import ./links { Links, difference_db, milliwatts }
 import ./medium { Medium, Origin, Power, Reception, Signal, total_power }
 import ./scenario { Access, Rate, Scenario }
 
@@ -457,8 +457,9 @@ fn Channel.finish_ack(edit self, i: Int) {
 }
 
 fn Channel.airtime(self, bytes: Int, rate: Rate) -> Airtime {
-  bits_us = (F64(8 * bytes) / rate.mbps).ceil().to_int() else panic("sizes and rates have ranges")
-  @access.preamble_us + bits_us
+  // Dividing by a float could leave a whole number just too high, and so add a microsecond.
+  billionths = (rate.mbps * 1e9).round().to_int() else panic("rates have a range")
+  @access.preamble_us + (8 * bytes * 1_000_000_000).ceil_div(billionths)
 }
 
 fn Channel.signal(self, origin: Origin, from: Int, to: Int, rate: Rate) -> Signal {
@@ -469,6 +470,6 @@ fn Channel.signal(self, origin: Origin, from: Int, to: Int, rate: Rate) -> Signa
     if station == from { F64.infinity() } else { milliwatts(@links.level(from, station, @now)) }
   })
 
-  bearable_mw = milliwatts(@links.level(from, to, @now) - rate.min_snr_db) - @noise_mw
+  bearable_mw = milliwatts(difference_db(@links.level(from, to, @now), rate.min_snr_db)) - @noise_mw
   Signal { origin, to, power_mw, bearable_mw }
 }

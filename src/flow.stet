@@ -4,7 +4,7 @@ import ./arrivals { Source }
 import ./channel { Exchange }
 import ./delays { Delays }
 import ./ledger { Ledger }
-import ./links { Links }
+import ./links { Links, difference_db }
 import ./rate_control { RateControl }
 import ./scenario { Rate, Scenario, Traffic }
 
@@ -27,7 +27,7 @@ pub fn Flow.new(scenario: Scenario, links: Links, traffic: Traffic, take rng: Rn
   })
 
   // Starting at the best rate for a quiet channel keeps a slow climb out of the results.
-  snr_db = links.mean_level(sender, receiver) - scenario.radio.noise_dbm
+  snr_db = difference_db(links.mean_level(sender, receiver), scenario.radio.noise_dbm)
   first_step = rates.find_last_where(rate => rate.min_snr_db <= snr_db) else 0
   access = scenario.access
   Flow {

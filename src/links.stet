@@ -45,7 +45,11 @@ pub fn unfaded_level(scenario: Scenario, plan: FloorPlan, from: Int, to: Int) ->
   listener = scenario.stations[to]
   meters = max((sender.x - listener.x).hypot(sender.y - listener.y), 1.0)
   loss_db = scenario.radio.loss_at_1m_db + 10.0 * scenario.radio.loss_exponent * meters.log10()
-  sender.power_dbm - loss_db - plan.loss_db(from, to)
+  difference_db(sender.power_dbm, loss_db + plan.loss_db(from, to))
 }
+
+// Subtracts to nine places. That drops what floats get wrong about decimals, so a level that meets
+// a limit on paper meets it here too.
+pub fn difference_db(a: F64, b: F64) -> F64 { ((a - b) * 1e9).round() / 1e9 }
 
 pub fn milliwatts(dbm: F64) -> F64 { F64(10).pow(dbm / 10.0) }
