@@ -120,6 +120,18 @@ test "the blame doesn't depend on the order of frames that start together" {
   expect channel.hidden_culprits(spoiled).is_empty()
 }
 
+test "two neighbors that are mirror images of each other are both named" {
+  // Station 2 spoils the frame together with either station 3 or station 4.
+  var scenario = in_a_row([30, 0, -100, -105, 105, -101, -106, 106])
+  scenario.radio.noise_dbm = -110.0
+  scenario.radio.sense_dbm = -70.0
+  var channel = Channel(scenario)
+  victim = frame(0, 1, Rate { mbps: 6.0, min_snr_db: 13.0 })
+  (west, east) = (frame(3, 6), frame(4, 7))
+  channel.send(each([victim, frame(2, 5), west, east], [victim, frame(2, 5), east, west]))
+  expect channel.hidden_culprits(channel.run_until(1000)[0]).sorted() == [2, 3, 4]
+}
+
 test "whether two stations heard each other is judged by the fade that each one's frame began in" {
   // Unfaded, stations 0 and 1 are right at the sensing level.
   var scenario = in_a_row([0, 10])
