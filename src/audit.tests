@@ -267,8 +267,7 @@ fn Replay.interferers(self, index: Int, to: Int, time: Int) -> List<(Origin, F64
 }
 
 // Whenever a signal begins and the interference is too much, each interferer is to blame if it's
-// enough alone, or if the stronger ones aren't. Of two that are equally strong, either may count as
-// the stronger.
+// enough alone, or if the stronger ones aren't.
 fn Replay.check_blame(self, index: Int) {
   burst = @bursts[index]
   exchange = @attempts[burst.attempt].exchange
@@ -284,20 +283,18 @@ fn Replay.check_blame(self, index: Int) {
   if @is_clear(index, to, rate.min_snr_db) { return }  // Its receiver was about to answer another.
 
   bearable = linear(burst.dbm[to] - rate.min_snr_db) - linear(@scenario.radio.noise_dbm)
-  var possible = List<Origin>()
+  var expected = List<Origin>()
   for time in burst.start..burst.end {
     if not @on_air[time].any(other => @bursts[other].start == time) { continue }
     others = @interferers(index, to, time)
     if others.sum(other => other.1) <= bearable { continue }
     for (origin, power) in others {
       stronger = others.filter(other => other.1 > power).sum(other => other.1)
-      ahead = others.filter(other => other.1 >= power and other.0 != origin).sum(other => other.1)
-      if power > bearable or stronger <= bearable { possible.push(origin) }
-      if power > bearable or ahead <= bearable { expect culprits.has(origin) }
+      if power > bearable or stronger <= bearable { expected.push_unique(origin) }
     }
   }
 
-  expect culprits.all(culprit => possible.has(culprit))
+  expect culprits.size == expected.size and expected.all(origin => culprits.has(origin))
 }
 
 fn audit(scenario: Scenario) {

@@ -27,6 +27,23 @@ test "interferers that only add up to what's bearable need one more to share the
   expect reception_among([6.0, 4.0, 1.0, 0.5]) == :collided([origin(2), origin(3), origin(4)])
 }
 
+type Strength = Int where 1 <= it <= 6
+
+test "whether an interferer is blamed depends on its strength, and not its place" (
+  strengths: [Strength; 6],
+) {
+  :collided(culprits) = reception_among(strengths.map(it => F64(it))) else {
+    expect strengths.sum(it => Int(it)) <= 10
+    return
+  }
+
+  for i, strength in strengths {
+    for j, other in strengths {
+      if other >= strength and culprits.has(origin(i + 2)) { expect culprits.has(origin(j + 2)) }
+    }
+  }
+}
+
 test "a station can't receive while it sends" {
   expect reception_among([F64.infinity()]) == :collided([origin(2)])
 }
