@@ -42,7 +42,7 @@ SPEC.md is a short brief. These were decided without the owner, and each changes
 - A collision is blamed on the strongest interferers that together were enough, and on any other that
   was enough alone. That's judged in each microsecond in which a signal begins, once all of them
   have. An acknowledgment's interference is blamed on the sender of the frame it answers.
-  Of two interferers that are exactly as strong, the one that began first counts as the stronger.
+  Interferers that are exactly as strong are blamed together or not at all.
 - A pair's fade is the same in both directions. A frame keeps the fade that it started in.
 - Positions, rates and levels before fading count to nine decimal places, so a limit that's met
   exactly on paper is met.

@@ -165,8 +165,9 @@ fn Medium.is_drowned(self, victim: Int) -> Bool {
   0.0 <= signal.bearable_mw < interference
 }
 
-// Blames the strongest interferers until they add up to the damage, and any other that would have
-// been enough alone. That leaves out the faint ones that just happened to be in the air.
+// Blames the strongest interferers until they add up to the damage, and any other that's as strong
+// as one of those or would have been enough alone. That leaves out the faint ones that just
+// happened to be in the air.
 fn Medium.culprits(self, victim: Int) -> List<Origin> {
   claim if @flights.size > 1 and 0.0 <= @flights[victim].signal.bearable_mw {
     not result.is_empty()
@@ -183,11 +184,12 @@ fn Medium.culprits(self, victim: Int) -> List<Origin> {
   }
 
   others.sort_by(other => -other.0)
-  var culprits = List<Origin>(), blamed = 0.0
+  var culprits = List<Origin>(), blamed = 0.0, weakest = F64.infinity()
   for (power, origin) in others {
-    if blamed > signal.bearable_mw and power <= signal.bearable_mw { break }
+    if blamed > signal.bearable_mw and power <= signal.bearable_mw and power < weakest { break }
     culprits.push(origin)
     blamed += power
+    weakest = power
   }
 
   culprits
