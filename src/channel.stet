@@ -155,7 +155,9 @@ spec fn received_mw(links: Links, from: Int, station: Int, start: Int) -> F64 {
 spec fn Channel.is_signal_of(self, signal: Signal, exchange: Exchange, is_ack: Bool) -> Bool {
   from = if is_ack { exchange.frame.receiver } else { exchange.frame.sender }
   start = if is_ack { exchange.ack_start } else { exchange.start }
+  to = if is_ack { exchange.frame.sender } else { exchange.frame.receiver }
   signal.origin == exchange.origin()
+    and signal.to == to
     and is_sent_by(@links, signal.power_mw, @station_count(), from, start)
 }
 
@@ -464,6 +466,7 @@ fn Channel.airtime(self, bytes: Int, rate: Rate) -> Airtime {
 
 fn Channel.signal(self, origin: Origin, from: Int, to: Int, rate: Rate) -> Signal {
   claim result.origin == origin
+    and result.to == to
     and is_sent_by(@links, result.power_mw, @station_count(), from, @now)
 
   power_mw: List<Power> = List.filled_by(@reserved_until.size, station => {

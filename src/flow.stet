@@ -20,6 +20,9 @@ pub type Flow {
 }
 
 pub fn Flow.new(scenario: Scenario, links: Links, traffic: Traffic, take rng: Rng) -> Flow {
+  claim result.ledger.retry_limit == scenario.access.retry_limit
+    and result.ledger.capacity == scenario.access.queue_frames
+
   sender = scenario.find_station(traffic.from) else panic("names are checked as they're read")
   receiver = scenario.find_station(traffic.to) else panic("names are checked as they're read")
   rates = scenario.rates.filter(rate => {

@@ -31,6 +31,9 @@ pub type Ledger {
 
   claim @last_received < @head_number or (@last_received == @head_number and @queue.size > 0)
   claim @queue.size <= @capacity and @failures <= @retry_limit
+  claim every method {
+    @capacity == old @capacity and @retry_limit == old @retry_limit
+  }
 
 pub fn Ledger.new(capacity: Size, retry_limit: Size) -> Ledger { Ledger { capacity, retry_limit } }
 

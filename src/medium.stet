@@ -78,6 +78,11 @@ pub fn Medium.begin(edit self, take signal: Signal) {
   claim identical(@signals(), (old self).signals() + [old signal])
   claim identical(@flights, old @flights + [Flight { signal: old signal }])
 
+  // It never lowers what a station senses.
+  claim every station: Int {
+    total_power((old self).signals(), station, -1) <= total_power(@signals(), station, -1)
+  }
+
   @flights.push(Flight { signal })
   @is_judged = false
 }
