@@ -9,7 +9,8 @@ import ./scenario { RetryLimit, Scenario, Seconds }
 import ./sweep { Sweep }
 import ./tables
 
-// Simulates wireless stations that contend for one channel. Repeat an option to compare its values.
+// Simulates wireless stations that contend for one channel. Repeat -r, --cw-min, --cw-max or --seed
+// to compare their values.
 data Options {
   file: cli.FileOrDash,           // the scenario, in JSON, or - for standard input
   retry_limit: List<RetryLimit>,  // the most retries of one frame
