@@ -6,13 +6,21 @@ SPEC.md is a short brief. These were decided without the owner, and each changes
 - **What if two stations start in the same microsecond?** Neither can sense the other yet, so both
   send. That's how stations that do hear each other collide.
 - **What is a frame that arrived, but whose acknowledgments were all lost?** It's delivered, and not
-  dropped, although its sender gave up on it.
+  dropped, although its sender gave up on it. So a link that loses every acknowledgment shows 0%
+  under `gave up`, where real firmware would count each frame as failed.
 - **Which standard is simplified?** 802.11's basic access, with 802.11a's timing as the default.
   There's no RTS/CTS, aggregation or beacon, and there's one channel.
 - **Which rate adaptation?** Auto Rate Fallback. It takes collisions for a weak signal, so in a
-  crowd it sinks to slow rates. A maker's own algorithm may do better.
+  crowd it sinks to slow rates: 20 busy stations in one room get 4 Mb/s in all, and 24 if their
+  rates are held. A maker's own algorithm may do better.
 - **Is a pair hidden if only one of them can't hear the other, or only during a fade?** Yes. It's
   judged for each collision.
+- **Should a frame that a station can decode make its channel busy?** Not if it's below `sense_dbm`,
+  though on a real radio it would. That matters once a rate needs less than `sense_dbm` minus
+  `noise_dbm`, which is 9 dB by default. With a rate that needs 4 dB, two stations that talk to each
+  other at -84 dBm are named as a hidden pair and get 0.9 Mb/s. Sensing at -87 dBm, they get 5.2.
+- **Should dropped frames count in the delay?** They don't, so a low retry limit looks quick. In
+  examples/hidden.json, `-r 0` has a worst 99% delay of 2 ms, since it gives up 98% of its frames.
 
 ## Rules that must always hold
 1. A station never starts sending data while it senses a busy channel.

@@ -83,11 +83,12 @@ Proved, for every run that doesn't panic:
   run and in the report's numbers. When frames are offered, and printing the numbers, are only
   tested.
 - **No frame is counted as delivered twice,** whatever happens to its acknowledgments. Its sender
-  keeps it until it's acknowledged or has used exactly its retries. That an exchange is credited to
-  the right flow is only tested.
-- **A signal is decoded exactly if the sum of the others stays within what it can bear,** from its
-  start to its end. Working out what it can bear from `min_snr_db` and the noise, and passing that
-  verdict on to the exchange, are only tested.
+  keeps it until it's acknowledged or has used exactly the scenario's `retry_limit`. That an
+  exchange is credited to the right flow, and that `-r` sets that limit, are only tested.
+- **A signal is decoded exactly if the sum of the others at its receiver stays within what it can
+  bear,** from its start to its end. The frame is still lost if that receiver is about to answer
+  another. That exception, working out what a signal can bear from `min_snr_db` and the noise, and
+  passing the verdict on to the exchange, are only tested.
 - **A station that's blamed for a collision counts as hidden exactly if one of the two didn't hear
   the other.** Who is blamed, whether each heard the other, and adding up the pairs are only tested.
 - A rate moves one step at a time, never up after a lost frame or acknowledgment, and never down
@@ -104,6 +105,8 @@ throughput, delay, airtime, the tables, and that a run ends.
 - src/recount.tests keeps a plain list of every frame in such networks, and works out again each
   queue, turn and rate, and every result in the report.
 - Both take levels and arrival times from the program. Those have tests of their own.
+- src/floor_plan.tests draws rooms, and checks that they have no gaps wherever the stations stand.
+- src/decimals.tests meets each limit exactly, with decimal levels and rates.
 - Collision rates are compared with Bianchi's analysis of 802.11. Nothing has been compared with
   real hardware.
 
