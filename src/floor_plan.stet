@@ -26,7 +26,12 @@ pub fn FloorPlan.loss_db(self, first: Int, second: Int) -> F64 {
   // Which side of the path is its left mustn't depend on who's sending.
   (a, b) = (@spots[first], @spots[second])
   path = if (a.x, a.y) < (b.x, b.y) { Line { from: a, to: b } } else { Line { from: b, to: a } }
-  @walls.sum(((line, loss_db)) => if path.crosses(line) { loss_db } else { 0.0 })
+  var total_db = 0.0
+  for (line, loss_db) in @walls {
+    if path.crosses(line) { total_db += loss_db }
+  }
+
+  total_db
 }
 
 fn Spot.new(x: Meters, y: Meters) -> Spot { Spot { x: nanometers(x), y: nanometers(y) } }
