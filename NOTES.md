@@ -1,38 +1,42 @@
 # Notes
 
 ## Open questions
-SPEC.md is a short brief. These were decided without the owner, and each changes the numbers.
+The RTS/CTS ticket left these ties open. It settled the earlier questions, which are now rules below.
 
-- **What if two stations start in the same microsecond?** Neither can sense the other yet, so both
-  send. That's how stations that do hear each other collide.
-- **What is a frame that arrived, but whose acknowledgments were all lost?** It's delivered, and not
-  dropped, although its sender gave up on it. So a link that loses every acknowledgment shows 0%
-  under `gave up`, where real firmware would count each frame as failed.
-- **Which standard is simplified?** 802.11's basic access, with 802.11a's timing as the default.
-  There's no RTS/CTS, aggregation or beacon, and there's one channel.
-- **Which rate adaptation?** Auto Rate Fallback. It takes collisions for a weak signal, so in a
-  crowd it sinks to slow rates: 20 busy stations in one room get 4 Mb/s in all, and 24 if their
-  rates are held. A maker's own algorithm may do better.
-- **Is a pair hidden if only one of them can't hear the other, or only during a fade?** Yes. It's
-  judged for each collision.
-- **Should a frame that a station can decode make its channel busy?** Not if it's below `sense_dbm`,
-  though on a real radio it would. That matters once a rate needs less than `sense_dbm` minus
-  `noise_dbm`, which is 9 dB by default. With a rate that needs 4 dB, two stations that talk to each
-  other at -84 dBm are named as a hidden pair and get 0.9 Mb/s. Sensing at -87 dBm, they get 5.2.
-- **Should dropped frames count in the delay?** They don't, so a low retry limit looks quick. In
-  examples/hidden.json, `-r 0` has a worst 99% delay of 2 ms, since it gives up 98% of its frames.
+- **Is a station that begins a CTS or an acknowledgment in the same microsecond as another's CTS
+  "sending as the CTS begins"?** Yes, so it misses that reservation. One whose data or RTS is due
+  then isn't: it hears the CTS, and holds back.
+- **Which frame does a receiver take if an RTS and a data frame end together, and both are clear?**
+  The data. That takes a rate whose `min_snr_db` is 0 or less.
+- **Is a CTS lost if the RTS's sender is about to answer another frame?** No, just as an
+  acknowledgment isn't. The data still needs a free channel.
 
 ## Rules that must always hold
-1. A station never starts sending data while it senses a busy channel.
+1. A station never starts an RTS or data while it senses a busy channel, a CTS's reservation
+   included.
 2. Its backoff count freezes while the channel is busy, and then goes on from where it stopped.
-3. Every frame is delivered, dropped or still queued, and only one of those.
+3. Every frame is delivered, dropped or still queued, and only one of those. Whichever retry limit
+   ends a frame, it's counted once, and one that arrived stays delivered.
 4. A lost acknowledgment can cause a retry, but never counts as a second delivery.
 5. A frame only arrives if its signal stays far enough above the noise and the sum of everything
    that overlaps it.
 6. A collision between stations that both heard each other is never blamed on a hidden pair.
 7. The same scenario and seed give the same report.
+8. Protected data goes only after its own CTS arrived.
+9. Where no frame is protected, the RTS settings change no result.
 
 ## Other rules
+- The model is 802.11's basic access and RTS/CTS, with 802.11a's timing as the default. There's no
+  aggregation or beacon, and there's one channel.
+- Two stations that start in the same microsecond can't sense each other yet, so both send.
+- Within a microsecond, endings come first, then CTSs and acknowledgments begin, and then data and
+  RTSs begin together.
+- A frame that arrived is delivered even if its sender gave up on it. So a link that loses every
+  acknowledgment shows 0% under `gave up`.
+- Dropped frames don't count in the delay, so a low retry limit looks quick.
+- Auto Rate Fallback takes collisions of data for a weak signal, so in a crowd it sinks to slow rates.
+- A pair is hidden even if only one of them can't hear the other, or only during a fade. That's
+  judged for each collision, by each attempt's first frame.
 - Time moves in whole microseconds. A frame's length is rounded up, and signals take no time to travel.
 - A flow can offer at most one frame a microsecond, on average. More is refused.
 - Every attempt draws a backoff, even on a channel that has long been idle. It starts at the next
@@ -45,11 +49,11 @@ SPEC.md is a short brief. These were decided without the owner, and each changes
   without listening first. It interferes and can be lost like any other frame.
 - A frame arrives if it has at least its rate's `min_snr_db` from start to end. The stronger of two
   frames can survive, whichever began first.
-- A station can't receive while it sends, or take a second frame while it's about to answer one.
+- A station can't receive while it sends, or take an RTS or data while it's about to answer either.
   That frame's loss is blamed on the one that it answers.
 - A collision is blamed on the strongest interferers that together were enough, and on any other that
   was enough alone. That's judged in each microsecond in which a signal begins, once all of them
-  have. An acknowledgment's interference is blamed on the sender of the frame it answers.
+  have. A CTS's or an acknowledgment's interference is blamed on the sender of the frame it answers.
   Interferers that are exactly as strong are blamed together or not at all.
 - A pair's fade is the same in both directions. A frame keeps the fade that it started in.
 - Positions, rates and levels before fading count to nine decimal places, so a limit that's met
@@ -67,3 +71,21 @@ SPEC.md is a short brief. These were decided without the owner, and each changes
   first attempt after a step up fails, it steps back at once.
 - An attempt that's cut off by the end of the run isn't counted anywhere, and its frame is still
   queued unless an earlier copy arrived.
+
+### RTS/CTS
+- A protected attempt draws one backoff, and sends a 20-byte RTS. A 14-byte CTS, the data and the
+  acknowledgment follow, each after `sifs_us`. RTS and CTS have a preamble and no header, go at the
+  table's slowest rate, and fade, interfere and get lost like any frame.
+- A station that sends or hears an RTS, or decodes one meant for it, senses a busy channel until the
+  data is due.
+- The receiver answers an RTS that arrives, unless it senses a busy channel as the RTS ends. For this
+  decision alone, other stations' RTSs that have ended don't count. It doesn't listen again.
+- A third station that hears the CTS senses a busy channel until the acknowledgment's planned end,
+  even if no data follows. One that's sending as the CTS begins misses this reservation.
+- When due, the data goes only if the CTS arrived and the sender senses a free channel. Otherwise the
+  attempt ends then, as `RTS failed`.
+- A frame is given up once its failed RTSs exceed `rts_retry_limit`, or its unacknowledged data frames
+  exceed `retry_limit`. Neither count resets the other, and both widen the window.
+- A failed RTS leaves rate adaptation untouched, so the first data after a step up is still its trial.
+- A spoiled RTS or CTS counts toward hidden pairs. An RTS that arrived and wasn't answered doesn't.
+- `access.rts_retry_limit` alone doesn't add the RTS columns to the tables.
