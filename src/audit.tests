@@ -90,7 +90,7 @@ type Replay {
   in_exchange: List<List<Int>>,  // the data bursts whose exchange isn't over, for each microsecond
 }
 
-fn has_arrived(attempt: Attempt) -> Bool { attempt.exchange.data_reception == :decoded }
+fn has_arrived(attempt: Attempt) -> Bool { attempt.exchange.frame_reception == :decoded }
 fn linear(db: F64) -> F64 { (db / 10.0 * F64(10).ln()).exp() }
 
 fn Replay.new(scenario: Scenario, attempts: [Attempt]) -> Replay {
@@ -100,10 +100,10 @@ fn Replay.new(scenario: Scenario, attempts: [Attempt]) -> Replay {
   for i, attempt in attempts {
     exchange = attempt.exchange
     for time in exchange.start..exchange.end { in_exchange[time].push(bursts.size) }
-    var spans: List<(Int, Int, Int)> = [(exchange.frame.sender, exchange.start, exchange.data_end)]
+    var spans: List<(Int, Int, Int)> = [(exchange.frame.sender, exchange.start, exchange.frame_end)]
     if has_arrived(attempt) {
       spans.push(
-        (exchange.frame.receiver, exchange.data_end + scenario.access.sifs_us, exchange.end)
+        (exchange.frame.receiver, exchange.frame_end + scenario.access.sifs_us, exchange.end)
       )
     }
 
@@ -199,7 +199,7 @@ fn Replay.check_receptions(self) {
     frame = exchange.frame
     if not burst.is_data {
       is_clear = @is_clear(index, frame.sender, @scenario.rates[0].min_snr_db)
-      expect (exchange.ack_reception == :decoded) == is_clear
+      expect (exchange.answer_reception == :decoded) == is_clear
       continue
     }
 
@@ -212,7 +212,7 @@ fn Replay.check_receptions(self) {
     })
 
     is_clear = @is_clear(index, frame.receiver, frame.rate.min_snr_db)
-    expect (exchange.data_reception == :decoded) == (is_clear and not is_about_to_answer)
+    expect (exchange.frame_reception == :decoded) == (is_clear and not is_about_to_answer)
   }
 }
 
@@ -236,7 +236,7 @@ fn Replay.check_hidden_pairs(self) {
       })
     }
 
-    if (attempt.exchange.ack_reception else attempt.exchange.data_reception)
+    if (attempt.exchange.answer_reception else attempt.exchange.frame_reception)
         is some(:collided(culprits)) {
       expect culprits.all(
         other => other.start == mine.start or attempt.hidden_culprits.has(other.station)
@@ -272,9 +272,9 @@ fn Replay.check_blame(self, index: Int) {
   burst = @bursts[index]
   exchange = @attempts[burst.attempt].exchange
   (to, rate, reception) = if burst.is_data {
-    (exchange.frame.receiver, exchange.frame.rate, exchange.data_reception)
+    (exchange.frame.receiver, exchange.frame.rate, exchange.frame_reception)
   } else {
-    (exchange.frame.sender, @scenario.rates[0], exchange.ack_reception)
+    (exchange.frame.sender, @scenario.rates[0], exchange.answer_reception)
   }
 
   expect (reception == :too_weak) == (burst.dbm[to] - @scenario.radio.noise_dbm < rate.min_snr_db)
@@ -322,7 +322,7 @@ fn audit(scenario: Scenario) {
       tries += 1
       if has_arrived(attempt) and copies == 0 { delivered += 1 }
       if has_arrived(attempt) { copies += 1 }
-      if attempt.exchange.ack_reception == :decoded or tries > scenario.access.retry_limit {
+      if attempt.exchange.answer_reception == :decoded or tries > scenario.access.retry_limit {
         if copies == 0 { dropped += 1 }
         (frames, tries, copies) = (frames + 1, 0, 0)
       }

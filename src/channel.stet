@@ -19,16 +19,16 @@ type Stage = sending | gap | answering | awaiting_timeout
 pub data Exchange {
   frame: Frame,
   start: Int,
-  data_end: Int,
-  ack_start: Int,
+  frame_end: Int,
+  answer_start: Int,
   end: Int,
-  data_reception: Reception? = none,
-  ack_reception: Reception? = none,  // This stays none if the data didn't arrive.
+  frame_reception: Reception? = none,
+  answer_reception: Reception? = none,  // This stays none if the data didn't arrive.
 }
 
 pub fn Exchange.outcome(self) -> Outcome {
-  if @data_reception is not some(:decoded) { return :data_lost }
-  if @ack_reception is some(:decoded) { :acknowledged } else { :ack_lost }
+  if @frame_reception is not some(:decoded) { return :data_lost }
+  if @answer_reception is some(:decoded) { :acknowledged } else { :ack_lost }
 }
 
 fn Exchange.origin(self) -> Origin { Origin { station: @frame.sender, start: @start } }
@@ -36,30 +36,32 @@ fn Exchange.origin(self) -> Origin { Origin { station: @frame.sender, start: @st
 type Ongoing { exchange: Exchange, stage: Stage = :sending }
 
 spec fn Ongoing.is_in_air(self) -> Bool {
-  @stage is :sending or (@stage is :answering and @exchange.ack_reception is none)
+  @stage is :sending or (@stage is :answering and @exchange.answer_reception is none)
 }
 
 // Whether its stage is the one that it has at this time.
 spec fn Ongoing.is_current(self, time: Int) -> Bool {
   // Then it's in the air exactly during its data frame and, if that arrived, its acknowledgment.
   claim if result and @is_in_order() {
-    is_data_time = @exchange.start <= time < @exchange.data_end
-    is_ack_time = @exchange.ack_start <= time < @exchange.end
-    @is_in_air() == (is_data_time or (is_ack_time and @exchange.data_reception is some(:decoded)))
+    is_frame_time = @exchange.start <= time < @exchange.frame_end
+    is_answer_time = @exchange.answer_start <= time < @exchange.end
+    @is_in_air()
+      == (is_frame_time or (is_answer_time and @exchange.frame_reception is some(:decoded)))
   }
 
   match @stage {
-    :sending => @exchange.start <= time < @exchange.data_end
-    :gap => @exchange.data_end <= time < @exchange.ack_start
-    :answering => @exchange.ack_start <= time < @exchange.end and @exchange.ack_reception is none
-    :awaiting_timeout => @exchange.data_end <= time < @exchange.end
+    :sending => @exchange.start <= time < @exchange.frame_end
+    :gap => @exchange.frame_end <= time < @exchange.answer_start
+    :answering =>
+      @exchange.answer_start <= time < @exchange.end and @exchange.answer_reception is none
+    :awaiting_timeout => @exchange.frame_end <= time < @exchange.end
   }
 }
 
 fn Ongoing.stage_end(self) -> Int {
   match @stage {
-    :sending => @exchange.data_end
-    :gap => @exchange.ack_start
+    :sending => @exchange.frame_end
+    :gap => @exchange.answer_start
     :answering | :awaiting_timeout => @exchange.end
   }
 }
@@ -67,7 +69,7 @@ fn Ongoing.stage_end(self) -> Int {
 pub type Channel {
   pub readonly links: Links,
   access: Access,
-  ack_rate: Rate,
+  control_rate: Rate,
   noise_mw: F64,
   sense_mw: Threshold,
   pub readonly now: Int = 0,
@@ -137,7 +139,7 @@ pub spec fn Channel.senses_busy(self, station: Int) -> Bool {
 spec fn Channel.knows_of(self, station: Int, exchange: Exchange) -> Bool {
   station == exchange.frame.sender
     or @hears(station, exchange)
-    or (station == exchange.frame.receiver and exchange.data_reception is some(:decoded))
+    or (station == exchange.frame.receiver and exchange.frame_reception is some(:decoded))
 }
 
 spec fn Channel.hears(self, station: Int, exchange: Exchange) -> Bool {
@@ -152,10 +154,10 @@ spec fn received_mw(links: Links, from: Int, station: Int, start: Int) -> F64 {
 }
 
 // Whether a signal is this exchange's data frame, or else its acknowledgment, at every station.
-spec fn Channel.is_signal_of(self, signal: Signal, exchange: Exchange, is_ack: Bool) -> Bool {
-  from = if is_ack { exchange.frame.receiver } else { exchange.frame.sender }
-  start = if is_ack { exchange.ack_start } else { exchange.start }
-  to = if is_ack { exchange.frame.sender } else { exchange.frame.receiver }
+spec fn Channel.is_signal_of(self, signal: Signal, exchange: Exchange, is_answer: Bool) -> Bool {
+  from = if is_answer { exchange.frame.receiver } else { exchange.frame.sender }
+  start = if is_answer { exchange.answer_start } else { exchange.start }
+  to = if is_answer { exchange.frame.sender } else { exchange.frame.receiver }
   signal.origin == exchange.origin()
     and signal.to == to
     and is_sent_by(@links, signal.power_mw, @station_count(), from, start)
@@ -194,7 +196,7 @@ pub fn Channel.new(scenario: Scenario) -> Channel {
   Channel {
     links: Links(scenario),
     access: scenario.access,
-    ack_rate: scenario.rates[0],
+    control_rate: scenario.rates[0],
     noise_mw: milliwatts(scenario.radio.noise_dbm),
     sense_mw: milliwatts(scenario.radio.sense_dbm),
     reserved_until: List.filled(scenario.stations.size, 0),
@@ -232,7 +234,7 @@ pub fn Channel.next_change(self) -> Int? {
 // weren't heard by its sender. Stations that do hear each other only collide by starting together.
 pub fn Channel.hidden_culprits(self, exchange: Exchange) -> List<Int> {
   // A station is named exactly if it was to blame, and one of the two didn't hear the other.
-  spec reception = exchange.ack_reception else exchange.data_reception
+  spec reception = exchange.answer_reception else exchange.frame_reception
   claim if reception is not some(:collided(_)) { result.is_empty() }
   claim if reception is some(:collided(blamed)) {
     every station: Int {
@@ -242,7 +244,8 @@ pub fn Channel.hidden_culprits(self, exchange: Exchange) -> List<Int> {
     }
   }
 
-  some(:collided(culprits)) = (exchange.ack_reception else exchange.data_reception) else return []
+  some(:collided(culprits)) =
+    (exchange.answer_reception else exchange.frame_reception) else return []
   sender = exchange.frame.sender
   var hidden = List<Int>()
   for other in culprits {
@@ -283,11 +286,11 @@ pub fn Channel.send(edit self, frames: [Frame]) {
   for at, frame in frames {
     invariant @has_added(old self, frames[..at])
 
-    @begin_data(frame)
+    @begin_frame(frame)
   }
 }
 
-fn Channel.begin_data(edit self, frame: Frame) {
+fn Channel.begin_frame(edit self, frame: Frame) {
   proved require @has_station(frame.sender) and not @has_exchange(frame.sender)
   proved require every each in @ongoing {
     each.exchange.start == @now
@@ -304,10 +307,10 @@ fn Channel.begin_data(edit self, frame: Frame) {
     if (old self).senses_busy(station) { @senses_busy(station) }
   }
 
-  data_end = @now + @airtime(@access.header_bytes + frame.bytes, frame.rate)
-  ack_start = data_end + @access.sifs_us
-  end = ack_start + @airtime(ack_bytes, @ack_rate)
-  exchange = Exchange { frame, start: @now, data_end, ack_start, end }
+  frame_end = @now + @airtime(@access.header_bytes + frame.bytes, frame.rate)
+  answer_start = frame_end + @access.sifs_us
+  end = answer_start + @airtime(ack_bytes, @control_rate)
+  exchange = Exchange { frame, start: @now, frame_end, answer_start, end }
   signal = @signal(exchange.origin(), frame.sender, frame.receiver, frame.rate)
   reserve_listeners(edit @reserved_until, signal.power_mw, @sense_mw, end)
   @medium.begin(signal)
@@ -350,7 +353,7 @@ pub fn Channel.advance(edit self, now: Int) -> List<Exchange> {
 
   // Signals end before others begin, so that two that only touch don't interfere.
   @finish_signals()
-  @begin_acks()
+  @begin_answers()
   @remove_ended()
 }
 
@@ -369,14 +372,14 @@ fn Channel.finish_signals(edit self) {
 
     if @ongoing[i].stage_end() != @now { continue }
     match @ongoing[i].stage {
-      :sending => @finish_data(i)
-      :answering => @finish_ack(i)
+      :sending => @finish_frame(i)
+      :answering => @finish_answer(i)
       :gap | :awaiting_timeout => {}
     }
   }
 }
 
-fn Channel.begin_acks(edit self) {
+fn Channel.begin_answers(edit self) {
   proved require every each in @ongoing {
     each.is_current(@now) or each.is_over(@now) or each.must_answer(@now)
   }
@@ -389,7 +392,7 @@ fn Channel.begin_acks(edit self) {
       each.is_current(@now) or each.is_over(@now) or (j >= i and each.must_answer(@now))
     }
 
-    if @ongoing[i].stage is :gap and @ongoing[i].stage_end() == @now { @begin_ack(i) }
+    if @ongoing[i].stage is :gap and @ongoing[i].stage_end() == @now { @begin_answer(i) }
   }
 }
 
@@ -413,7 +416,7 @@ fn Channel.remove_ended(edit self) -> List<Exchange> {
   ended
 }
 
-fn Channel.finish_data(edit self, i: Int) {
+fn Channel.finish_frame(edit self, i: Int) {
   proved require 0 <= i < @ongoing.size and @ongoing[i].stage is :sending
   claim @differs_only_at(old self, i) and @ongoing[i].stage is :gap | :awaiting_timeout
 
@@ -433,21 +436,21 @@ fn Channel.finish_data(edit self, i: Int) {
   }
 
   @ongoing[i].stage = if reception is :decoded { :gap } else { :awaiting_timeout }
-  @ongoing[i].exchange.data_reception = reception
+  @ongoing[i].exchange.frame_reception = reception
 }
 
-fn Channel.begin_ack(edit self, i: Int) {
+fn Channel.begin_answer(edit self, i: Int) {
   proved require 0 <= i < @ongoing.size and @ongoing[i].stage is :gap
-  proved require @ongoing[i].exchange.ack_start == @now
+  proved require @ongoing[i].exchange.answer_start == @now
   claim @differs_only_at(old self, i) and @ongoing[i].is_current(@now)
 
   exchange = @ongoing[i].exchange
-  signal = @signal(exchange.origin(), exchange.frame.receiver, exchange.frame.sender, @ack_rate)
+  signal = @signal(exchange.origin(), exchange.frame.receiver, exchange.frame.sender, @control_rate)
   @medium.begin(signal)
   @ongoing[i].stage = :answering
 }
 
-fn Channel.finish_ack(edit self, i: Int) {
+fn Channel.finish_answer(edit self, i: Int) {
   proved require 0 <= i < @ongoing.size
     and @ongoing[i].stage is :answering
     and @ongoing[i].is_in_air()
@@ -455,7 +458,7 @@ fn Channel.finish_ack(edit self, i: Int) {
     and @ongoing[i].stage is :answering
     and not @ongoing[i].is_in_air()
 
-  @ongoing[i].exchange.ack_reception = @medium.finish(@ongoing[i].exchange.origin())
+  @ongoing[i].exchange.answer_reception = @medium.finish(@ongoing[i].exchange.origin())
 }
 
 fn Channel.airtime(self, bytes: Int, rate: Rate) -> Airtime {

@@ -16,14 +16,14 @@ test "a frame is acknowledged after a short gap" {
   var channel = Channel(in_a_row([0, 10]))
   channel.send([frame(0, 1)])
   [exchange] = channel.run_until(1000) else panic("one exchange")
-  expect (exchange.data_end, exchange.ack_start, exchange.end) == (200, 216, 255)
+  expect (exchange.frame_end, exchange.answer_start, exchange.end) == (200, 216, 255)
   expect exchange.outcome() == :acknowledged
 }
 
 test "a fast rate needs a stronger signal" {
   var channel = Channel(in_a_row([0, 50]))
   channel.send([frame(0, 1, fast)])
-  expect channel.run_until(1000)[0].data_reception == :too_weak
+  expect channel.run_until(1000)[0].frame_reception == :too_weak
   channel.send([frame(0, 1, slow)])
   expect channel.run_until(2000)[0].outcome() == :acknowledged
 }
@@ -74,7 +74,7 @@ test "frames from both sides collide at the receiver" {
   channel.send([frame(1, 0)])
   _ = channel.run_until(199)
   channel.send([frame(2, 0)])
-  expect channel.run_until(1000).map(exchange => exchange.data_reception) == [
+  expect channel.run_until(1000).map(exchange => exchange.frame_reception) == [
     :collided([Origin { station: 2, start: 199 }]),
     :collided([Origin { station: 1, start: 0 }]),
   ]
@@ -86,10 +86,10 @@ test "a frame that begins as another ends doesn't spoil it" {
   _ = channel.run_until(200)
   channel.send([frame(2, 0)])
   first = channel.run_until(1000)[0]
-  expect first.data_reception == :decoded
+  expect first.frame_reception == :decoded
 
   // It does overlap the acknowledgment, which it leaves with 7.5 dB of the 9 that it needs.
-  expect first.ack_reception == :collided([Origin { station: 2, start: 200 }])
+  expect first.answer_reception == :collided([Origin { station: 2, start: 200 }])
 }
 
 test "a quiet receiver's acknowledgment is lost" {
@@ -106,7 +106,7 @@ test "a receiver only answers one of two frames that are both clear enough" {
   channel.send([frame(1, 0, robust), frame(2, 0, robust)])
   ended = channel.run_until(1000)
   expect ended.map(exchange => exchange.outcome()) == [:acknowledged, :data_lost]
-  expect ended[1].data_reception == :collided([Origin { station: 1, start: 0 }])
+  expect ended[1].frame_reception == :collided([Origin { station: 1, start: 0 }])
 }
 
 test "the blame doesn't depend on the order of frames that start together" {
@@ -116,7 +116,7 @@ test "the blame doesn't depend on the order of frames that start together" {
   (victim, loud, faint, other_faint) = (frame(4, 0), frame(1, 7), frame(2, 5), frame(3, 6))
   channel.send(each([victim, loud, faint, other_faint], [victim, faint, other_faint, loud]))
   spoiled = channel.run_until(1000)[0]
-  expect spoiled.data_reception == :collided([Origin { station: 1, start: 0 }])
+  expect spoiled.frame_reception == :collided([Origin { station: 1, start: 0 }])
   expect channel.hidden_culprits(spoiled).is_empty()
 }
 
@@ -144,10 +144,10 @@ test "whether two stations heard each other is judged by the fade that each one'
   exchange = Exchange {
     frame: frame(0, 1),
     start,
-    data_end: start + 200,
-    ack_start: start + 216,
+    frame_end: start + 200,
+    answer_start: start + 216,
     end: start + 255,
-    data_reception: :collided([Origin { station: 1, start: other_start }]),
+    frame_reception: :collided([Origin { station: 1, start: other_start }]),
   }
 
   expect channel.hidden_culprits(exchange).is_empty() == (start == loud and other_start == loud)
@@ -159,7 +159,7 @@ test "a signal with exactly the required quality arrives, if the levels are deci
   scenario.stations[0].power_dbm = 10.0
   var channel = Channel(scenario)
   channel.send([frame(0, 1, Rate { mbps: 6.0, min_snr_db: 15.9 })])
-  expect channel.run_until(1000)[0].data_reception == :decoded
+  expect channel.run_until(1000)[0].frame_reception == :decoded
 }
 
 test "a signal at exactly the sensing level is heard, if the losses are decimals too" {
@@ -175,5 +175,5 @@ test "a frame that fills a whole number of microseconds isn't rounded up" {
   // With its header, it has 10,392 bits, which is 240 times 43.3.
   var channel = Channel(in_a_row([0, 10]))
   channel.send([Frame { ..frame(0, 1, Rate { mbps: 43.3, min_snr_db: 9.0 }), bytes: 1263 }])
-  expect channel.run_until(1000)[0].data_end == 20 + 240
+  expect channel.run_until(1000)[0].frame_end == 20 + 240
 }

@@ -47,7 +47,7 @@ test "a signal is heard exactly if it reaches the sensing level" (link: Link) {
 test "a frame arrives exactly if its signal is good enough" (link: Link) {
   for shortfall in 0..=1 {
     rates: List<Rate> = [Rate { mbps: 6.0, min_snr_db: decimal(link.snr() + shortfall) }]
-    reception = first_attempt(Scenario { ..link.scenario(), rates }).exchange.data_reception
+    reception = first_attempt(Scenario { ..link.scenario(), rates }).exchange.frame_reception
     expect reception == if shortfall == 0 { :decoded } else { :too_weak }
   }
 }

@@ -66,8 +66,8 @@ pub fn Flow.admit(edit self, now: Int) {
 }
 
 pub fn Flow.record(edit self, exchange: Exchange) {
-  spec has_arrived = exchange.data_reception is some(:decoded)
-  spec is_acknowledged = has_arrived and exchange.ack_reception is some(:decoded)
+  spec has_arrived = exchange.frame_reception is some(:decoded)
+  spec is_acknowledged = has_arrived and exchange.answer_reception is some(:decoded)
 
   // Only a frame that arrived is delivered or a duplicate, and only a delivery has a delay.
   claim @ledger.delivered + @ledger.duplicates
@@ -86,6 +86,6 @@ pub fn Flow.record(edit self, exchange: Exchange) {
 
   @rate_control.record(exchange.outcome() is :acknowledged)
   if @ledger.record(exchange.outcome()) is some(offered_at) {
-    @delays.add(exchange.data_end - offered_at)
+    @delays.add(exchange.frame_end - offered_at)
   }
 }

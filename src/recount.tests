@@ -94,11 +94,14 @@ fn Book.adapt_rate(edit self, scenario: Scenario, is_acknowledged: Bool) {
 
 // Returns whether the sender is done with the frame.
 fn Book.record(edit self, scenario: Scenario, attempt: Attempt) -> Bool {
-  is_acknowledged = attempt.exchange.ack_reception == :decoded
+  is_acknowledged = attempt.exchange.answer_reception == :decoded
   @adapt_rate(scenario, is_acknowledged)
   edit frame = @frames[@queue[0]]
   frame.tries += 1
-  if attempt.exchange.data_reception == :decoded { frame.arrivals.push(attempt.exchange.data_end) }
+  if attempt.exchange.frame_reception == :decoded {
+    frame.arrivals.push(attempt.exchange.frame_end)
+  }
+
   if not is_acknowledged and frame.tries <= scenario.access.retry_limit { return false }
   frame.fate = :done
   @queue.remove(0)
@@ -155,18 +158,18 @@ fn serve(scenario: Scenario, station: Int, attempts: [Attempt], edit books: List
   expect next == attempts.size
 }
 
-fn has_arrived(attempt: Attempt) -> Bool { attempt.exchange.data_reception == :decoded }
+fn has_arrived(attempt: Attempt) -> Bool { attempt.exchange.frame_reception == :decoded }
 
 fn count_attempts(attempts: [Attempt]) -> Attempts {
   answered = attempts.filter(has_arrived)
-  collided = attempts.filter(attempt => attempt.exchange.data_reception is some(:collided(_)))
+  collided = attempts.filter(attempt => attempt.exchange.frame_reception is some(:collided(_)))
   Attempts {
     total: attempts.size,
-    acknowledged: answered.count(attempt => attempt.exchange.ack_reception == :decoded),
-    too_weak: attempts.count(attempt => attempt.exchange.data_reception == :too_weak),
+    acknowledged: answered.count(attempt => attempt.exchange.answer_reception == :decoded),
+    too_weak: attempts.count(attempt => attempt.exchange.frame_reception == :too_weak),
     collided: collided.count(attempt => attempt.hidden_culprits.size == 0),
     hidden: collided.count(attempt => attempt.hidden_culprits.size > 0),
-    ack_lost: answered.count(attempt => attempt.exchange.ack_reception != :decoded),
+    ack_lost: answered.count(attempt => attempt.exchange.answer_reception != :decoded),
   }
 }
 

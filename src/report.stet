@@ -82,8 +82,8 @@ type Tally {
 
 fn Tally.add(edit self, attempt: Attempt) {
   exchange = attempt.exchange
-  data_us = exchange.data_end - exchange.start
-  ack_us = if exchange.ack_reception is none { 0 } else { exchange.end - exchange.ack_start }
+  data_us = exchange.frame_end - exchange.start
+  ack_us = if exchange.answer_reception is none { 0 } else { exchange.end - exchange.answer_start }
   @station_airtime_us[exchange.frame.sender] += data_us
   @station_airtime_us[exchange.frame.receiver] += ack_us
   for culprit in attempt.hidden_culprits {
@@ -97,7 +97,7 @@ fn Tally.add(edit self, attempt: Attempt) {
   match exchange.outcome() {
     :acknowledged => flow.attempts.acknowledged += 1
     :ack_lost => flow.attempts.ack_lost += 1
-    :data_lost if exchange.data_reception is some(:too_weak) => flow.attempts.too_weak += 1
+    :data_lost if exchange.frame_reception is some(:too_weak) => flow.attempts.too_weak += 1
     :data_lost if attempt.hidden_culprits.is_empty() => flow.attempts.collided += 1
     :data_lost => flow.attempts.hidden += 1
   }

@@ -86,7 +86,7 @@ test "a frame's delay includes its wait while the sender was occupied" {
   [first, second] = attempts_in(scenario) else panic("there's time for two")
   second_offered_at = first.turn.ready_at + 1000
   expect flows_after(scenario)[0].delays.percentile(100)
-    == second.exchange.data_end - second_offered_at
+    == second.exchange.frame_end - second_offered_at
 }
 
 test "a seed repeats its run, and another seed doesn't" {

@@ -2,10 +2,10 @@
 part of channel
 
 spec fn Ongoing.is_in_order(self) -> Bool {
-  @exchange.start < @exchange.data_end < @exchange.ack_start < @exchange.end
-    and (@stage is :sending) == (@exchange.data_reception is none)
-    and (@stage is :gap | :answering) == (@exchange.data_reception is some(:decoded))
-    and (@stage is :answering or @exchange.ack_reception is none)
+  @exchange.start < @exchange.frame_end < @exchange.answer_start < @exchange.end
+    and (@stage is :sending) == (@exchange.frame_reception is none)
+    and (@stage is :gap | :answering) == (@exchange.frame_reception is some(:decoded))
+    and (@stage is :answering or @exchange.answer_reception is none)
 }
 
 // Whether it has kept the exchanges that it had, and begun one for each frame.
@@ -36,8 +36,8 @@ spec fn Channel.has_plan(self, exchange: Exchange) -> Bool {
 spec fn Exchange.has_plan_of(self, other: Exchange) -> Bool {
   identical(@frame, other.frame)
     and @start == other.start
-    and @data_end == other.data_end
-    and @ack_start == other.ack_start
+    and @frame_end == other.frame_end
+    and @answer_start == other.answer_start
     and @end == other.end
 }
 
@@ -54,11 +54,11 @@ spec fn Channel.differs_only_at(self, before: Channel, i: Int) -> Bool {
 
 // These say how far `advance` has got with an exchange whose stage ends at `now`.
 spec fn Ongoing.is_due(self, now: Int) -> Bool {
-  now == @stage_end() and @exchange.ack_reception is none
+  now == @stage_end() and @exchange.answer_reception is none
 }
 
 spec fn Ongoing.is_over(self, now: Int) -> Bool { @exchange.end == now and not @is_in_air() }
 
 spec fn Ongoing.must_answer(self, now: Int) -> Bool {
-  @stage is :gap and @exchange.ack_start == now
+  @stage is :gap and @exchange.answer_start == now
 }
