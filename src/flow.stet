@@ -21,6 +21,7 @@ pub type Flow {
 
 pub fn Flow.new(scenario: Scenario, links: Links, traffic: Traffic, take rng: Rng) -> Flow {
   claim result.ledger.retry_limit == scenario.access.retry_limit
+    and result.ledger.rts_retry_limit == scenario.access.rts_retry_limit
     and result.ledger.capacity == scenario.access.queue_frames
 
   sender = scenario.find_station(traffic.from) else panic("names are checked as they're read")
@@ -37,7 +38,7 @@ pub fn Flow.new(scenario: Scenario, links: Links, traffic: Traffic, take rng: Rn
     traffic,
     sender,
     receiver,
-    ledger: Ledger(access.queue_frames, access.retry_limit),
+    ledger: Ledger(access.queue_frames, access.retry_limit, access.rts_retry_limit),
     rates,
     rate_control: RateControl(
       first_step,

@@ -4,8 +4,10 @@
 pub type Ledger {
   pub readonly capacity: Size,
   pub readonly retry_limit: Size,
+  pub readonly rts_retry_limit: Size,
   pub readonly queue: Deque<Int> = Deque(),  // when each frame was offered
-  pub readonly failures: Size = 0,           // unacknowledged attempts at the head of the queue
+  pub readonly failures: Size = 0,           // the head of the queue's unacknowledged data frames
+  pub readonly rts_failures: Size = 0,       // and its failed RTSs
   pub readonly head_number: Size = 0,
   last_received: Int = -1,
   pub readonly offered: Size = 0,
@@ -30,12 +32,19 @@ pub type Ledger {
   claim @last_received == (@deliveries.last() else -1)
 
   claim @last_received < @head_number or (@last_received == @head_number and @queue.size > 0)
-  claim @queue.size <= @capacity and @failures <= @retry_limit
+  claim @queue.size <= @capacity and @failures <= @retry_limit and @rts_failures <= @rts_retry_limit
   claim every method {
-    @capacity == old @capacity and @retry_limit == old @retry_limit
+    @capacity == old @capacity
+      and @retry_limit == old @retry_limit
+      and @rts_retry_limit == old @rts_retry_limit
   }
 
-pub fn Ledger.new(capacity: Size, retry_limit: Size) -> Ledger { Ledger { capacity, retry_limit } }
+pub fn Ledger.new(capacity: Size, retry_limit: Size, rts_retry_limit: Size) -> Ledger {
+  Ledger { capacity, retry_limit, rts_retry_limit }
+}
+
+// The attempts that the head of the queue has had, of both kinds.
+pub fn Ledger.retries(self) -> Size { @failures + @rts_failures }
 
 // A frame that has arrived is delivered, even while its sender holds on to it for a retry.
 pub fn Ledger.queued(self) -> Size {
@@ -53,7 +62,7 @@ pub fn Ledger.offer(edit self, now: Int) {
 }
 
 // What came of one attempt to send a frame.
-pub type Outcome = acknowledged | ack_lost | data_lost
+pub type Outcome = acknowledged | ack_lost | data_lost | rts_failed
 
 // Records an attempt at the head of the queue. If that delivered the frame, returns the time when
 // it was offered.
@@ -61,22 +70,27 @@ pub fn Ledger.record(edit self, outcome: Outcome) -> Int? {
   require @queue.size > 0
 
   // The first copy that arrives is a delivery, and the others are duplicates.
-  spec has_arrived = outcome is not :data_lost
+  spec has_arrived = outcome is :acknowledged | :ack_lost
   spec is_new = not (old @deliveries).has(old @head_number)
   claim (result is not none) == (has_arrived and is_new)
   claim @delivered == old @delivered + Int(has_arrived and is_new)
   claim @duplicates == old @duplicates + Int(has_arrived and not is_new)
 
-  // The sender keeps trying until it's acknowledged or has used all its retries, and no longer.
-  spec is_done = outcome is :acknowledged or old @failures == old @retry_limit
+  // The sender keeps trying until it's acknowledged or has passed either limit, and no longer.
+  // Neither count resets the other.
+  spec failures = old @failures + Int(outcome is :ack_lost | :data_lost)
+  spec rts_failures = old @rts_failures + Int(outcome is :rts_failed)
+  spec is_done =
+    outcome is :acknowledged or failures > old @retry_limit or rts_failures > old @rts_retry_limit
   claim @queue.size == old @queue.size - Int(is_done)
   claim @head_number == old @head_number + Int(is_done)
-  claim @failures == if is_done { 0 } else { old @failures + 1 }
+  claim @failures == if is_done { 0 } else { failures }
+  claim @rts_failures == if is_done { 0 } else { rts_failures }
   claim @dropped_retry_limit
     == old @dropped_retry_limit + Int(is_done and not has_arrived and is_new)
 
   var offered_at: Int? = none
-  if outcome is not :data_lost {
+  if outcome is :acknowledged | :ack_lost {
     if @last_received == @head_number {
       @duplicates += 1
     } else {
@@ -87,11 +101,20 @@ pub fn Ledger.record(edit self, outcome: Outcome) -> Int? {
     }
   }
 
-  if outcome is :acknowledged or @failures == @retry_limit {
+  is_last_try = if outcome is :rts_failed {
+    @rts_failures == @rts_retry_limit
+  } else {
+    @failures == @retry_limit
+  }
+
+  if outcome is :acknowledged or is_last_try {
     if @last_received != @head_number { @dropped_retry_limit += 1 }
     @queue.pop_front()
     @head_number += 1
     @failures = 0
+    @rts_failures = 0
+  } else if outcome is :rts_failed {
+    @rts_failures += 1
   } else {
     @failures += 1
   }

@@ -50,6 +50,7 @@ pub data Attempts {
   collided: Int = 0,  // with stations that started at the same time
   hidden: Int = 0,    // collided with at least one hidden station
   ack_lost: Int = 0,
+  rts_failed: Int = 0,  // sent no data
 }
 
 pub data StationReport { name: Text, on_air_share: F64, airtime_share: F64? }
@@ -73,6 +74,7 @@ type FlowTally { attempts: Attempts = Attempts {}, airtime_us: Int = 0, rate_sum
       + @attempts.collided
       + @attempts.hidden
       + @attempts.ack_lost
+      + @attempts.rts_failed
 
 type Tally {
   flows: List<FlowTally>,
@@ -100,6 +102,7 @@ fn Tally.add(edit self, attempt: Attempt) {
     :data_lost if exchange.frame_reception is some(:too_weak) => flow.attempts.too_weak += 1
     :data_lost if attempt.hidden_culprits.is_empty() => flow.attempts.collided += 1
     :data_lost => flow.attempts.hidden += 1
+    :rts_failed => flow.attempts.rts_failed += 1
   }
 }
 

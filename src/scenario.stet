@@ -65,6 +65,7 @@ pub data Radio is Json {
 
 pub data Access is Json {
   retry_limit: RetryLimit = 6,
+  rts_retry_limit: RetryLimit = 6,
   cw_min: Window = 15,
   cw_max: Window = 1023,
   rate_up_after: Streak = 10,

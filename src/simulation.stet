@@ -31,12 +31,12 @@ fn Sender.prepare(edit self, now: Int, flows: [Flow], access: Access) {
   if @turn is not none or not @flows.any(flow => flows[flow].has_frame()) { return }
   while not flows[@flows[0]].has_frame() { @rotate() }
   ledger = flows[@flows[0]].ledger
-  slots = @rng.between(0, window_after(ledger.failures, access.cw_min, access.cw_max))
+  slots = @rng.between(0, window_after(ledger.retries(), access.cw_min, access.cw_max))
   @backoff.begin(now, slots)
   @turn = Turn {
     flow: @flows[0],
     frame_number: ledger.head_number,
-    retry: ledger.failures,
+    retry: ledger.retries(),
     ready_at: now,
     slots,
   }
