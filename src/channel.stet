@@ -1,5 +1,6 @@
-// The shared channel. It carries exchanges: a data frame, a short gap, and then the time for an
-// acknowledgment, which is only sent if the frame arrived. Times are in microseconds.
+// The shared channel. It carries exchanges: a frame, a short gap, and then the time for an answer,
+// which is only sent if the frame arrived. Data is answered by an acknowledgment, and an RTS by a
+// CTS, so a protected attempt takes two exchanges. Times are in microseconds.
 part proofs/channel
 
 import ./ledger { Outcome }
@@ -7,62 +8,112 @@ import ./links { Links, difference_db, milliwatts }
 import ./medium { Medium, Origin, Power, Reception, Signal, total_power }
 import ./scenario { Access, Rate, Scenario }
 
-const ack_bytes = 14
+const rts_bytes = 20
+const answer_bytes = 14  // a CTS or an acknowledgment
 
 type Threshold = F64 where it > 0.0
 type Airtime = Int where it >= 1
 
-pub data Frame { sender: Int, receiver: Int, bytes: Int, rate: Rate }
+// An RTS has the bytes and the rate of the data that it asks to send.
+pub data Frame { sender: Int, receiver: Int, bytes: Int, rate: Rate, kind: Kind = :plain }
 
-type Stage = sending | gap | answering | awaiting_timeout
+// Data is plain if no RTS came before it.
+pub type Kind = plain | rts | cleared(Handshake)
+
+// An RTS whose CTS arrived. Only `Exchange.cleared_data` makes one.
+pub type Handshake {
+  pub readonly sender: Int,
+  pub readonly start: Int,
+  pub readonly end: Int,  // when the data is due
+  pub readonly rts_us: Int,
+  pub readonly cts_us: Int,
+}
+
+// A frame is only `deciding` for part of the microsecond in which it ends.
+type Stage = sending | deciding | gap | answering | waiting
 
 pub data Exchange {
   frame: Frame,
   start: Int,
   frame_end: Int,
   answer_start: Int,
-  end: Int,
+  answer_end: Int,
+  end: Int,  // An RTS's exchange goes on until the data is due.
   frame_reception: Reception? = none,
-  answer_reception: Reception? = none,  // This stays none if the data didn't arrive.
+  answer_reception: Reception? = none,  // This stays none if no answer is sent.
 }
 
+// What came of an attempt that ends with this exchange.
 pub fn Exchange.outcome(self) -> Outcome {
+  if @frame.kind is :rts { return :rts_failed }
   if @frame_reception is not some(:decoded) { return :data_lost }
   if @answer_reception is some(:decoded) { :acknowledged } else { :ack_lost }
 }
 
-fn Exchange.origin(self) -> Origin { Origin { station: @frame.sender, start: @start } }
+// The data frame that may follow this exchange.
+pub fn Exchange.cleared_data(self) -> Frame? {
+  // There's one exactly if this was its RTS, and the CTS arrived.
+  claim (result is not none) == (@frame.kind is :rts and @answer_reception is some(:decoded))
+  claim if result is some(frame) {
+    identical(frame, Frame { ..@frame, kind: frame.kind })
+      and frame.kind is :cleared(handshake)
+      and handshake.sender == @frame.sender
+      and handshake.end == @end
+  }
+
+  if @frame.kind is not :rts or @answer_reception is not some(:decoded) { return none }
+  handshake = Handshake {
+    sender: @frame.sender,
+    start: @start,
+    end: @end,
+    rts_us: @frame_end - @start,
+    cts_us: @answer_end - @answer_start,
+  }
+
+  Frame { ..@frame, kind: :cleared(handshake) }
+}
+
+fn Exchange.origin(self) -> Origin {
+  start = if @frame.kind is :cleared(handshake) { handshake.start } else { @start }
+  Origin { station: @frame.sender, start }
+}
 
 type Ongoing { exchange: Exchange, stage: Stage = :sending }
 
-spec fn Ongoing.is_in_air(self) -> Bool {
-  @stage is :sending or (@stage is :answering and @exchange.answer_reception is none)
+spec fn Ongoing.is_in_air(self) -> Bool { @stage is :sending | :answering }
+
+// Whether its receiver has chosen to answer.
+spec fn Ongoing.is_answered(self) -> Bool {
+  @stage is :gap | :answering or @exchange.answer_reception is not none
 }
 
 // Whether its stage is the one that it has at this time.
 spec fn Ongoing.is_current(self, time: Int) -> Bool {
-  // Then it's in the air exactly during its data frame and, if that arrived, its acknowledgment.
+  // Then it's in the air exactly during its frame and its answer. Data is answered if it arrived.
   claim if result and @is_in_order() {
     is_frame_time = @exchange.start <= time < @exchange.frame_end
-    is_answer_time = @exchange.answer_start <= time < @exchange.end
-    @is_in_air()
-      == (is_frame_time or (is_answer_time and @exchange.frame_reception is some(:decoded)))
+    is_answer_time = @exchange.answer_start <= time < @exchange.answer_end
+    has_answer = @exchange.frame_reception is some(:decoded)
+      and (@exchange.frame.kind is not :rts or @is_answered())
+    @is_in_air() == (is_frame_time or (is_answer_time and has_answer))
   }
 
   match @stage {
     :sending => @exchange.start <= time < @exchange.frame_end
+    :deciding => false
     :gap => @exchange.frame_end <= time < @exchange.answer_start
-    :answering =>
-      @exchange.answer_start <= time < @exchange.end and @exchange.answer_reception is none
-    :awaiting_timeout => @exchange.frame_end <= time < @exchange.end
+    :answering => @exchange.answer_start <= time < @exchange.answer_end
+    :waiting if @is_answered() => @exchange.answer_end <= time < @exchange.end
+    :waiting => @exchange.frame_end <= time < @exchange.end
   }
 }
 
 fn Ongoing.stage_end(self) -> Int {
   match @stage {
-    :sending => @exchange.frame_end
+    :sending | :deciding => @exchange.frame_end
     :gap => @exchange.answer_start
-    :answering | :awaiting_timeout => @exchange.end
+    :answering => @exchange.answer_end
+    :waiting => @exchange.end
   }
 }
 
@@ -77,15 +128,14 @@ pub type Channel {
   ongoing: List<Ongoing> = [],
 
   // For each station, the end of the last exchange that it knows of. It keeps quiet until then,
-  // even if it can't hear the acknowledgment.
+  // even if it can't hear the answer.
   reserved_until: List<Int>,
 }
   claim every each in @ongoing {
     each.is_in_order() and @has_station(each.exchange.frame.sender)
   }
 
-  // No exchange begins during one whose data frame its sender heard, except in the same
-  // microsecond.
+  // No exchange begins during one whose frame its sender heard, except in the same microsecond.
   claim every first in @ongoing, second in @ongoing {
     if first.exchange.start < second.exchange.start {
       not @hears(second.exchange.frame.sender, first.exchange)
@@ -135,7 +185,17 @@ pub spec fn Channel.senses_busy(self, station: Int) -> Bool {
     or total_power(@medium.signals(), station, -1) >= @sense_mw
 }
 
-// It knows of an exchange if it sent the data frame, heard it, or decoded it as its receiver.
+// When it decides whether to answer an RTS, other stations' RTSs that have ended don't count.
+spec fn Channel.must_not_answer(self, station: Int) -> Bool {
+  (any each in @ongoing {
+    is_ignored = each.exchange.frame.kind is :rts
+      and each.exchange.frame.sender != station
+      and each.exchange.frame_end <= @now
+    @now < each.exchange.end and @knows_of(station, each.exchange) and not is_ignored
+  }) or total_power(@medium.signals(), station, -1) >= @sense_mw
+}
+
+// It knows of an exchange if it sent the frame, heard it, or decoded it as its receiver.
 spec fn Channel.knows_of(self, station: Int, exchange: Exchange) -> Bool {
   station == exchange.frame.sender
     or @hears(station, exchange)
@@ -153,7 +213,7 @@ spec fn received_mw(links: Links, from: Int, station: Int, start: Int) -> F64 {
   milliwatts(links.level(from, station, start))
 }
 
-// Whether a signal is this exchange's data frame, or else its acknowledgment, at every station.
+// Whether a signal is this exchange's frame, or else its answer, at every station.
 spec fn Channel.is_signal_of(self, signal: Signal, exchange: Exchange, is_answer: Bool) -> Bool {
   from = if is_answer { exchange.frame.receiver } else { exchange.frame.sender }
   start = if is_answer { exchange.answer_start } else { exchange.start }
@@ -230,8 +290,8 @@ pub fn Channel.next_change(self) -> Int? {
   @ongoing.min_by(each => each.stage_end())?.stage_end()
 }
 
-// The senders whose exchanges spoiled this one's data or acknowledgment, and that didn't hear it or
-// weren't heard by its sender. Stations that do hear each other only collide by starting together.
+// The senders whose exchanges spoiled this one's frame or answer, and that didn't hear it or
+// weren't heard by its sender. That goes by the first frame of each one's attempt.
 pub fn Channel.hidden_culprits(self, exchange: Exchange) -> List<Int> {
   // A station is named exactly if it was to blame, and one of the two didn't hear the other.
   spec reception = exchange.answer_reception else exchange.frame_reception
@@ -249,7 +309,7 @@ pub fn Channel.hidden_culprits(self, exchange: Exchange) -> List<Int> {
   sender = exchange.frame.sender
   var hidden = List<Int>()
   for other in culprits {
-    is_mutual = @links.is_heard(sender, other.station, exchange.start)
+    is_mutual = @links.is_heard(sender, other.station, exchange.origin().start)
       and @links.is_heard(other.station, sender, other.start)
     if not is_mutual { hidden.push_unique(other.station) }
   }
@@ -262,10 +322,10 @@ spec fn Channel.heard_each_other(self, first: Origin, second: Origin) -> Bool {
     and @links.is_heard(second.station, first.station, second.start)
 }
 
-// Starts all the data frames of this microsecond. They go together, since none of their senders can
-// sense the others in time.
+// Starts all the RTSs and data of this microsecond. They go together, since none of their senders
+// can sense the others in time.
 pub fn Channel.send(edit self, frames: [Frame]) {
-  // A station never starts sending data while it senses a busy channel.
+  // A station never starts an RTS or data while it senses a busy channel.
   proved require every frame in frames {
     @has_station(frame.sender) and not @senses_busy(frame.sender)
   }
@@ -307,14 +367,27 @@ fn Channel.begin_frame(edit self, frame: Frame) {
     if (old self).senses_busy(station) { @senses_busy(station) }
   }
 
-  frame_end = @now + @airtime(@access.header_bytes + frame.bytes, frame.rate)
-  answer_start = frame_end + @access.sifs_us
-  end = answer_start + @airtime(ack_bytes, @control_rate)
-  exchange = Exchange { frame, start: @now, frame_end, answer_start, end }
-  signal = @signal(exchange.origin(), frame.sender, frame.receiver, frame.rate)
-  reserve_listeners(edit @reserved_until, signal.power_mw, @sense_mw, end)
+  exchange = @plan(frame)
+  rate = if frame.kind is :rts { @control_rate } else { frame.rate }
+  signal = @signal(exchange.origin(), frame.sender, frame.receiver, rate)
+  reserve_listeners(edit @reserved_until, signal.power_mw, @sense_mw, exchange.end)
   @medium.begin(signal)
   @ongoing.push(Ongoing { exchange })
+}
+
+// The times of an exchange that begins now.
+fn Channel.plan(self, frame: Frame) -> Exchange {
+  claim identical(result.frame, frame) and result.start == @now
+  claim Ongoing { exchange: result }.is_in_order()
+
+  is_rts = frame.kind is :rts
+  data_us = @airtime(@access.header_bytes + frame.bytes, frame.rate)
+  answer_us = @airtime(answer_bytes, @control_rate)
+  frame_end = @now + if is_rts { @airtime(rts_bytes, @control_rate) } else { data_us }
+  answer_start = frame_end + @access.sifs_us
+  answer_end = answer_start + answer_us
+  end = if is_rts { answer_end + @access.sifs_us } else { answer_end }
+  Exchange { frame, start: @now, frame_end, answer_start, answer_end, end }
 }
 
 fn reserve_listeners(edit reserved_until: List<Int>, power_mw: [Power], sense_mw: F64, end: Int) {
@@ -353,6 +426,7 @@ pub fn Channel.advance(edit self, now: Int) -> List<Exchange> {
 
   // Signals end before others begin, so that two that only touch don't interfere.
   @finish_signals()
+  @receive_requests()
   @begin_answers()
   @remove_ended()
 }
@@ -360,30 +434,41 @@ pub fn Channel.advance(edit self, now: Int) -> List<Exchange> {
 fn Channel.finish_signals(edit self) {
   proved require every each in @ongoing { each.is_current(@now) or each.is_due(@now) }
   claim @has_plans_of(old self)
-  claim every each in @ongoing {
-    each.is_current(@now) or each.is_over(@now) or each.must_answer(@now)
-  }
+  claim every each in @ongoing { each.is_settled(@now) or each.must_decide(@now) }
 
   for i in 0..@ongoing.size {
     invariant every j, each in @ongoing {
       each.is_current(@now)
-        or if j < i { each.is_over(@now) or each.must_answer(@now) } else { each.is_due(@now) }
+        or if j < i { each.is_settled(@now) or each.must_decide(@now) } else { each.is_due(@now) }
     }
 
     if @ongoing[i].stage_end() != @now { continue }
     match @ongoing[i].stage {
       :sending => @finish_frame(i)
       :answering => @finish_answer(i)
-      :gap | :awaiting_timeout => {}
+      :deciding | :gap | :waiting => {}
     }
   }
 }
 
-fn Channel.begin_answers(edit self) {
-  proved require every each in @ongoing {
-    each.is_current(@now) or each.is_over(@now) or each.must_answer(@now)
-  }
+// The answer to an RTS depends on what its receiver senses, so it waits until all of this
+// microsecond's signals have ended.
+fn Channel.receive_requests(edit self) {
+  proved require every each in @ongoing { each.is_settled(@now) or each.must_decide(@now) }
+  claim @has_plans_of(old self)
+  claim every each in @ongoing { each.is_settled(@now) }
 
+  for i in 0..@ongoing.size {
+    invariant every j, each in @ongoing {
+      each.is_settled(@now) or (j >= i and each.must_decide(@now))
+    }
+
+    if @ongoing[i].stage is :deciding { @receive(i, :decoded) }
+  }
+}
+
+fn Channel.begin_answers(edit self) {
+  proved require every each in @ongoing { each.is_settled(@now) }
   claim @has_plans_of(old self)
   claim every each in @ongoing { each.is_current(@now) or each.is_over(@now) }
 
@@ -418,10 +503,29 @@ fn Channel.remove_ended(edit self) -> List<Exchange> {
 
 fn Channel.finish_frame(edit self, i: Int) {
   proved require 0 <= i < @ongoing.size and @ongoing[i].stage is :sending
-  claim @differs_only_at(old self, i) and @ongoing[i].stage is :gap | :awaiting_timeout
+  proved require @ongoing[i].exchange.frame_end == @now
+  claim @differs_only_at(old self, i)
+  claim @ongoing[i].is_current(@now) or @ongoing[i].must_decide(@now)
+
+  reception = @medium.finish(@ongoing[i].exchange.origin())
+  @ongoing[i].stage = :deciding
+  if @ongoing[i].exchange.frame.kind is not :rts or reception is not :decoded {
+    @receive(i, reception)
+  }
+}
+
+// Has the receiver take a frame that has just ended, and decide whether to answer it.
+fn Channel.receive(edit self, i: Int, take reception: Reception) {
+  proved require 0 <= i < @ongoing.size and @ongoing[i].must_decide(@now)
+  claim @differs_only_at(old self, i) and @ongoing[i].is_current(@now)
+
+  // An RTS that arrives is answered unless its receiver senses a busy channel. Data always is.
+  claim @ongoing[i].is_answered()
+    == (@ongoing[i].exchange.frame_reception is some(:decoded)
+      and not (@ongoing[i].exchange.frame.kind is :rts
+        and (old self).must_not_answer(@ongoing[i].exchange.frame.receiver)))
 
   receiver = @ongoing[i].exchange.frame.receiver
-  var reception = @medium.finish(@ongoing[i].exchange.origin())
 
   // A receiver that's about to answer one frame can't take another.
   if reception is :decoded
@@ -431,12 +535,27 @@ fn Channel.finish_frame(edit self, i: Int) {
     reception = :collided([answered.exchange.origin()])
   }
 
+  is_answered =
+    reception is :decoded and (@ongoing[i].exchange.frame.kind is not :rts or @may_answer(receiver))
   if reception is :decoded {
     @reserved_until[receiver] = max(@reserved_until[receiver], @ongoing[i].exchange.end)
   }
 
-  @ongoing[i].stage = if reception is :decoded { :gap } else { :awaiting_timeout }
+  @ongoing[i].stage = if is_answered { :gap } else { :waiting }
   @ongoing[i].exchange.frame_reception = reception
+}
+
+fn Channel.may_answer(self, station: Int) -> Bool {
+  claim result == not @must_not_answer(station)
+
+  @medium.energy_at(station) < @sense_mw and @ongoing.all(each => {
+    exchange = each.exchange
+    if exchange.end <= @now { return true }
+    if exchange.frame.sender == station { return false }
+    if exchange.frame.kind is :rts and exchange.frame_end <= @now { return true }
+    has_decoded = exchange.frame.receiver == station and exchange.frame_reception is some(:decoded)
+    not has_decoded and @power_at(station, exchange.frame.sender, exchange.start) < @sense_mw
+  })
 }
 
 fn Channel.begin_answer(edit self, i: Int) {
@@ -451,14 +570,13 @@ fn Channel.begin_answer(edit self, i: Int) {
 }
 
 fn Channel.finish_answer(edit self, i: Int) {
-  proved require 0 <= i < @ongoing.size
-    and @ongoing[i].stage is :answering
-    and @ongoing[i].is_in_air()
+  proved require 0 <= i < @ongoing.size and @ongoing[i].stage is :answering
+  proved require @ongoing[i].exchange.answer_end == @now
   claim @differs_only_at(old self, i)
-    and @ongoing[i].stage is :answering
-    and not @ongoing[i].is_in_air()
+  claim @ongoing[i].is_current(@now) or @ongoing[i].is_over(@now)
 
   @ongoing[i].exchange.answer_reception = @medium.finish(@ongoing[i].exchange.origin())
+  @ongoing[i].stage = :waiting
 }
 
 fn Channel.airtime(self, bytes: Int, rate: Rate) -> Airtime {
@@ -472,10 +590,14 @@ fn Channel.signal(self, origin: Origin, from: Int, to: Int, rate: Rate) -> Signa
     and result.to == to
     and is_sent_by(@links, result.power_mw, @station_count(), from, @now)
 
-  power_mw: List<Power> = List.filled_by(@reserved_until.size, station => {
-    if station == from { F64.infinity() } else { milliwatts(@links.level(from, station, @now)) }
-  })
-
+  power_mw: List<Power> =
+    List.filled_by(@reserved_until.size, station => @power_at(station, from, @now))
   bearable_mw = milliwatts(difference_db(@links.level(from, to, @now), rate.min_snr_db)) - @noise_mw
   Signal { origin, to, power_mw, bearable_mw }
+}
+
+fn Channel.power_at(self, station: Int, from: Int, start: Int) -> Power {
+  claim result == received_mw(@links, from, station, start)
+
+  if station == from { F64.infinity() } else { milliwatts(@links.level(from, station, start)) }
 }

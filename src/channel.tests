@@ -146,6 +146,7 @@ test "whether two stations heard each other is judged by the fade that each one'
     start,
     frame_end: start + 200,
     answer_start: start + 216,
+    answer_end: start + 255,
     end: start + 255,
     frame_reception: :collided([Origin { station: 1, start: other_start }]),
   }
@@ -176,4 +177,118 @@ test "a frame that fills a whole number of microseconds isn't rounded up" {
   var channel = Channel(in_a_row([0, 10]))
   channel.send([Frame { ..frame(0, 1, Rate { mbps: 43.3, min_snr_db: 9.0 }), bytes: 1263 }])
   expect channel.run_until(1000)[0].frame_end == 20 + 240
+}
+
+// An RTS takes 47 us, its CTS is in the air from 63 to 102, and the data is due at 118.
+fn rts(sender: Int, receiver: Int, rate: Rate = slow) -> Frame {
+  Frame { ..frame(sender, receiver, rate), kind: :rts }
+}
+
+// Runs until every exchange is over, and returns this sender's.
+fn Channel.result_for(edit self, sender: Int) -> Exchange {
+  @run_until(@now + 1000).first_where(exchange => exchange.frame.sender == sender)
+    else panic("it sent nothing")
+}
+
+test "an RTS and its CTS go at the slowest rate, and then the data is due" {
+  var channel = Channel(in_a_row([0, 60]))
+  channel.send([rts(0, 1, fast)])
+  [asked] = channel.run_until(118) else panic("one exchange")
+  expect (asked.frame_end, asked.answer_start, asked.answer_end, asked.end) == (47, 63, 102, 118)
+  channel.send([asked.cleared_data() else panic("the CTS arrived")])
+  sent = channel.result_for(0)
+  expect (sent.frame_end, sent.frame_reception) == (158, :too_weak)
+}
+
+test "no data is cleared if the RTS or the CTS is lost" {
+  var scenario = in_a_row([0, 60])
+  quiet = each(0, 1)
+  scenario.stations[quiet].power_dbm = 0.0
+  var channel = Channel(scenario)
+  channel.send([rts(0, 1)])
+  asked = channel.result_for(0)
+  expect asked.answer_reception == if quiet == 0 { none } else { some(:too_weak) }
+  expect asked.cleared_data() is none and (asked.end, asked.outcome()) == (118, :rts_failed)
+}
+
+test "whoever sends or hears an RTS, or decodes one that's meant for it, waits until the data is due" {
+  // Station 1 can decode the RTS and not hear it. So could station 3, but it isn't meant for it.
+  var scenario = in_a_row([0, 60, -10, -60])
+  scenario.radio.sense_dbm = -70.0
+  var channel = Channel(scenario)
+  channel.send([rts(0, 1)])
+  var busy = List<List<Int>>()
+  for time in [46, 47, 117, 118] {
+    _ = channel.run_until(time)
+    busy.push([0, 1, 2, 3].filter(station => channel.is_busy(station)))
+  }
+
+  expect busy == [[0, 2], [0, 1, 2], [0, 1, 2], []]
+}
+
+test "a receiver doesn't answer an RTS that ends during an exchange that it heard" {
+  // Station 1 hears station 2, whose exchange lasts until 255 and isn't answered.
+  var channel = Channel(in_a_row([-10, 0, 75, 500]))
+  channel.send([frame(2, 3)])
+  rts_end = each(100, 254, 255)
+  _ = channel.run_until(rts_end - 47)
+  channel.send([rts(0, 1)])
+  asked = channel.result_for(0)
+  expect asked.frame_reception == :decoded
+  expect (asked.answer_reception is none) == (rts_end < 255)
+}
+
+test "another station's RTS only stops an answer while it's in the air" {
+  var channel = Channel(in_a_row([-10, 0, 75, 500]))
+  lead = each(-1, 0, 1, 47)
+  for (time, request) in [(100, rts(0, 1)), (100 - lead, rts(2, 3))].sorted_by(it => it.0) {
+    _ = channel.run_until(time)
+    channel.send([request])
+  }
+
+  expect (channel.result_for(0).answer_reception is none) == (lead < 0)
+}
+
+test "a receiver doesn't answer an RTS while it waits for a CTS of its own" {
+  var scenario = in_a_row([-60, 0, 500])
+  scenario.stations[1].power_dbm = 0.0
+  var channel = Channel(scenario)
+  channel.send([rts(1, 2)])
+  rts_end = each(117, 118)
+  _ = channel.run_until(rts_end - 47)
+  channel.send([rts(0, 1)])
+  expect (channel.result_for(0).answer_reception is none) == (rts_end < 118)
+}
+
+test "a receiver doesn't listen again before its CTS" {
+  var channel = Channel(in_a_row([-10, 0, 75, 500]))
+  channel.send([rts(0, 1)])
+  _ = channel.run_until(50)
+  channel.send([frame(2, 3)])
+  expect channel.result_for(0).answer_reception == :decoded
+}
+
+test "of two clear frames that end together, a receiver takes data before an RTS, or else the first" {
+  var scenario = in_a_row([0, -10, 10])
+  scenario.rates[0].min_snr_db = -5.0
+  var channel = Channel(scenario)
+  other = each(rts(2, 0), Frame {
+    sender: 2,
+    receiver: 0,
+    bytes: 4,
+    rate: Rate { mbps: 12.0, min_snr_db: -5.0 },
+  })
+
+  channel.send([rts(1, 0), other])
+  (taken, lost) = if other.kind is :rts { (1, 2) } else { (2, 1) }
+  expect channel.result_for(lost).frame_reception
+    == :collided([Origin { station: taken, start: 0 }])
+}
+
+test "a spoiled CTS is put down to a hidden station, and what a CTS spoils to the RTS's sender" {
+  var channel = Channel(in_a_row([0, 60, -85, -20]))
+  channel.send([rts(0, 1)])
+  _ = channel.run_until(50)
+  channel.send([frame(2, 3)])
+  expect channel.run_until(1000).map(exchange => channel.hidden_culprits(exchange)) == [[2], [0]]
 }

@@ -1,6 +1,6 @@
 // The signals that are in the air, and what they do to each other.
 
-// The exchange that a signal belongs to: who sent its data frame, and when.
+// The attempt that a signal belongs to: who sent its first frame, and when.
 pub data Origin { station: Int, start: Int }
 
 pub type Power = F64 where it >= 0.0

@@ -2,10 +2,18 @@
 part of channel
 
 spec fn Ongoing.is_in_order(self) -> Bool {
-  @exchange.start < @exchange.frame_end < @exchange.answer_start < @exchange.end
-    and (@stage is :sending) == (@exchange.frame_reception is none)
-    and (@stage is :gap | :answering) == (@exchange.frame_reception is some(:decoded))
-    and (@stage is :answering or @exchange.answer_reception is none)
+  @exchange.start
+      < @exchange.frame_end
+      < @exchange.answer_start
+      < @exchange.answer_end
+      <= @exchange.end
+    and (@stage is :sending | :deciding) == (@exchange.frame_reception is none)
+    and (@stage is :waiting or @exchange.answer_reception is none)
+    and if @exchange.frame_reception is some(:decoded) {
+      @is_answered() or @exchange.frame.kind is :rts
+    } else {
+      not @is_answered()
+    }
 }
 
 // Whether it has kept the exchanges that it had, and begun one for each frame.
@@ -38,6 +46,7 @@ spec fn Exchange.has_plan_of(self, other: Exchange) -> Bool {
     and @start == other.start
     and @frame_end == other.frame_end
     and @answer_start == other.answer_start
+    and @answer_end == other.answer_end
     and @end == other.end
 }
 
@@ -53,11 +62,17 @@ spec fn Channel.differs_only_at(self, before: Channel, i: Int) -> Bool {
 }
 
 // These say how far `advance` has got with an exchange whose stage ends at `now`.
-spec fn Ongoing.is_due(self, now: Int) -> Bool {
-  now == @stage_end() and @exchange.answer_reception is none
+spec fn Ongoing.is_due(self, now: Int) -> Bool { now == @stage_end() }
+
+spec fn Ongoing.must_decide(self, now: Int) -> Bool {
+  @stage is :deciding and @exchange.frame_end == now
 }
 
-spec fn Ongoing.is_over(self, now: Int) -> Bool { @exchange.end == now and not @is_in_air() }
+spec fn Ongoing.is_settled(self, now: Int) -> Bool {
+  @is_current(now) or @is_over(now) or @must_answer(now)
+}
+
+spec fn Ongoing.is_over(self, now: Int) -> Bool { @exchange.end == now and @stage is :waiting }
 
 spec fn Ongoing.must_answer(self, now: Int) -> Bool {
   @stage is :gap and @exchange.answer_start == now
