@@ -38,7 +38,8 @@ pub data Exchange {
   frame_end: Int,
   answer_start: Int,
   answer_end: Int,
-  end: Int,  // An RTS's exchange goes on until the data is due.
+  end: Int,          // An RTS's exchange goes on until the data is due.
+  attempt_end: Int,  // the planned end of the data's acknowledgment
   frame_reception: Reception? = none,
   answer_reception: Reception? = none,  // This stays none if no answer is sent.
 }
@@ -117,6 +118,14 @@ fn Ongoing.stage_end(self) -> Int {
   }
 }
 
+fn Ongoing.transmitter(self) -> Int? {
+  match @stage {
+    :sending => @exchange.frame.sender
+    :answering => @exchange.frame.receiver
+    :deciding | :gap | :waiting => none
+  }
+}
+
 pub type Channel {
   pub readonly links: Links,
   access: Access,
@@ -130,7 +139,12 @@ pub type Channel {
   // For each station, the end of the last exchange that it knows of. It keeps quiet until then,
   // even if it can't hear the answer.
   reserved_until: List<Int>,
+
+  // For each station, the end of the last reservation that a CTS has put on it. That outlasts the
+  // CTS's own exchange, and holds even if no data follows.
+  cts_until: List<Int>,
 }
+  claim @cts_until.size == @reserved_until.size
   claim every each in @ongoing {
     each.is_in_order() and @has_station(each.exchange.frame.sender)
   }
@@ -147,7 +161,7 @@ pub type Channel {
     if i != j { first.exchange.frame.sender != second.exchange.frame.sender }
   }
 
-  // A station is held back by every exchange that it knows of, and by nothing else.
+  // `reserved_until` holds a station back for every exchange that it knows of, and nothing else.
   claim every station, until in @reserved_until, each in @ongoing {
     if @knows_of(station, each.exchange) { each.exchange.end <= until }
   }
@@ -178,11 +192,48 @@ pub type Channel {
       and @station_count() == (old self).station_count()
   }
 
-// A station senses a busy channel if it knows of an exchange that isn't over, or if all the signals
-// in the air add up to the sensing level.
+// A station senses a busy channel if it knows of an exchange that isn't over, if it's under a CTS's
+// reservation, or if all the signals in the air add up to the sensing level.
 pub spec fn Channel.senses_busy(self, station: Int) -> Bool {
   (any each in @ongoing { @knows_of(station, each.exchange) })
+    or @is_under_cts(station)
     or total_power(@medium.signals(), station, -1) >= @sense_mw
+}
+
+spec fn Channel.is_under_cts(self, station: Int) -> Bool {
+  @cts_until.get(station) is some(until) and @now < until
+}
+
+// Whether this exchange's CTS begins now, and a third station hears it and isn't sending.
+spec fn Channel.reserves(self, each: Ongoing, station: Int) -> Bool {
+  frame = each.exchange.frame
+  frame.kind is :rts
+    and each.stage is :answering
+    and each.exchange.answer_start == @now
+    and station != frame.sender
+    and station != frame.receiver
+    and received_mw(@links, frame.receiver, station, @now) >= @sense_mw
+    and not @is_sending(station)
+}
+
+spec fn Channel.is_sending(self, station: Int) -> Bool {
+  any each in @ongoing {
+    (each.stage is :sending and each.exchange.frame.sender == station)
+      or (each.stage is :answering and each.exchange.frame.receiver == station)
+  }
+}
+
+// Whether each station's reservation is the longest of the one it had and those that begin now.
+spec fn Channel.has_reservations(self, before: [Int]) -> Bool {
+  @cts_until.size == before.size and every station, until in @cts_until {
+    until >= before[station]
+      and (every each in @ongoing {
+        if @reserves(each, station) { until >= each.exchange.attempt_end }
+      })
+      and (until == before[station] or any each in @ongoing {
+        @reserves(each, station) and until == each.exchange.attempt_end
+      })
+  }
 }
 
 // When it decides whether to answer an RTS, other stations' RTSs that have ended don't count.
@@ -192,7 +243,9 @@ spec fn Channel.must_not_answer(self, station: Int) -> Bool {
       and each.exchange.frame.sender != station
       and each.exchange.frame_end <= @now
     @now < each.exchange.end and @knows_of(station, each.exchange) and not is_ignored
-  }) or total_power(@medium.signals(), station, -1) >= @sense_mw
+  })
+    or @is_under_cts(station)
+    or total_power(@medium.signals(), station, -1) >= @sense_mw
 }
 
 // It knows of an exchange if it sent the frame, heard it, or decoded it as its receiver.
@@ -235,13 +288,15 @@ pub spec fn Channel.has_exchange(self, sender: Int) -> Bool {
   any each in @ongoing { each.exchange.frame.sender == sender }
 }
 
-// Whether every exchange is at the stage that it has at this time.
+// Whether every exchange is at the stage that it has at this time, and no reservation has run out.
 pub spec fn Channel.is_current(self, time: Int) -> Bool {
-  every each in @ongoing { each.is_current(time) }
+  (every each in @ongoing { each.is_current(time) })
+    and every until in @cts_until { until <= @now or time < until }
 }
 
 pub spec fn Channel.has_no_change_before(self, time: Int) -> Bool {
-  every each in @ongoing { time <= each.stage_end() }
+  (every each in @ongoing { time <= each.stage_end() })
+    and every until in @cts_until { until <= @now or time <= until }
 }
 
 pub fn Channel.new(scenario: Scenario) -> Channel {
@@ -260,6 +315,7 @@ pub fn Channel.new(scenario: Scenario) -> Channel {
     noise_mw: milliwatts(scenario.radio.noise_dbm),
     sense_mw: milliwatts(scenario.radio.sense_dbm),
     reserved_until: List.filled(scenario.stations.size, 0),
+    cts_until: List.filled(scenario.stations.size, 0),
   }
 }
 
@@ -272,14 +328,15 @@ pub fn Channel.is_busy(self, station: Int) -> Bool {
     if signal.power_at(station) >= @sense_mw { result }
   }
 
-  @reserved_until[station] > @now or @medium.energy_at(station) >= @sense_mw
+  max(@reserved_until[station], @cts_until[station]) > @now
+    or @medium.energy_at(station) >= @sense_mw
 }
 
 pub fn Channel.next_change(self) -> Int? {
-  claim (result is none) == @ongoing.is_empty()
+  claim (result is none) == (@ongoing.is_empty() and every until in @cts_until { until <= @now })
   claim if result is some(time) { @has_no_change_before(time) }
   claim if result is some(time) {
-    any each in @ongoing { time == each.stage_end() }
+    @cts_until.has(time) or any each in @ongoing { time == each.stage_end() }
   }
 
   // Nothing begins or ends before then.
@@ -287,7 +344,12 @@ pub fn Channel.next_change(self) -> Int? {
     next > @now and every time in @now..next { @is_current(time) }
   }
 
-  @ongoing.min_by(each => each.stage_end())?.stage_end()
+  var next = @ongoing.min_by(each => each.stage_end())?.stage_end()
+  for until in @cts_until {
+    if until > @now { next = min(next else until, until) }
+  }
+
+  next
 }
 
 // The senders whose exchanges spoiled this one's frame or answer, and that didn't hear it or
@@ -387,7 +449,8 @@ fn Channel.plan(self, frame: Frame) -> Exchange {
   answer_start = frame_end + @access.sifs_us
   answer_end = answer_start + answer_us
   end = if is_rts { answer_end + @access.sifs_us } else { answer_end }
-  Exchange { frame, start: @now, frame_end, answer_start, answer_end, end }
+  attempt_end = if is_rts { end + data_us + @access.sifs_us + answer_us } else { end }
+  Exchange { frame, start: @now, frame_end, answer_start, answer_end, end, attempt_end }
 }
 
 fn reserve_listeners(edit reserved_until: List<Int>, power_mw: [Power], sense_mw: F64, end: Int) {
@@ -421,6 +484,9 @@ pub fn Channel.advance(edit self, now: Int) -> List<Exchange> {
   claim every each in result { each.end == now and (old self).has_plan(each) }
   claim every each in @ongoing { (old self).has_plan(each.exchange) }
 
+  // A CTS holds back the third stations that hear it, until the acknowledgment's planned end.
+  claim @has_reservations(old @cts_until)
+
   if now > @now { @medium.judge() }
   @now = now
 
@@ -428,7 +494,9 @@ pub fn Channel.advance(edit self, now: Int) -> List<Exchange> {
   @finish_signals()
   @receive_requests()
   @begin_answers()
-  @remove_ended()
+  ended = @remove_ended()
+  @reserve_for_ctss()
+  ended
 }
 
 fn Channel.finish_signals(edit self) {
@@ -501,6 +569,33 @@ fn Channel.remove_ended(edit self) -> List<Exchange> {
   ended
 }
 
+// This waits until all of the microsecond's answers have begun, since their senders miss a CTS.
+fn Channel.reserve_for_ctss(edit self) {
+  claim identical(self, Channel { ..old self, cts_until: @cts_until })
+  claim @has_reservations(old @cts_until)
+
+  for each in @ongoing {
+    exchange = each.exchange
+    if exchange.frame.kind is not :rts
+        or each.stage is not :answering
+        or exchange.answer_start != @now {
+      continue
+    }
+
+    for station in 0..@cts_until.size {
+      if @takes_cts(station, exchange.frame) {
+        @cts_until[station] = max(@cts_until[station], exchange.attempt_end)
+      }
+    }
+  }
+}
+
+fn Channel.takes_cts(self, station: Int, rts: Frame) -> Bool {
+  station != rts.sender
+    and @power_at(station, rts.receiver, @now) >= @sense_mw
+    and not @ongoing.any(each => each.transmitter() == station)
+}
+
 fn Channel.finish_frame(edit self, i: Int) {
   proved require 0 <= i < @ongoing.size and @ongoing[i].stage is :sending
   proved require @ongoing[i].exchange.frame_end == @now
@@ -548,7 +643,8 @@ fn Channel.receive(edit self, i: Int, take reception: Reception) {
 fn Channel.may_answer(self, station: Int) -> Bool {
   claim result == not @must_not_answer(station)
 
-  @medium.energy_at(station) < @sense_mw and @ongoing.all(each => {
+  if @cts_until[station] > @now or @medium.energy_at(station) >= @sense_mw { return false }
+  @ongoing.all(each => {
     exchange = each.exchange
     if exchange.end <= @now { return true }
     if exchange.frame.sender == station { return false }

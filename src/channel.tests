@@ -148,6 +148,7 @@ test "whether two stations heard each other is judged by the fade that each one'
     answer_start: start + 216,
     answer_end: start + 255,
     end: start + 255,
+    attempt_end: start + 255,
     frame_reception: :collided([Origin { station: 1, start: other_start }]),
   }
 
@@ -291,4 +292,49 @@ test "a spoiled CTS is put down to a hidden station, and what a CTS spoils to th
   _ = channel.run_until(50)
   channel.send([frame(2, 3)])
   expect channel.run_until(1000).map(exchange => channel.hidden_culprits(exchange)) == [[2], [0]]
+}
+
+test "a third station that hears a CTS waits for the acknowledgment's planned end, even with no data" {
+  // Station 2 hears only the CTS, and station 3 only the RTS.
+  var channel = Channel(in_a_row([0, 60, 120, -60]))
+  channel.send([rts(0, 1)])
+  var busy = List<List<Int>>()
+  for time in [62, 63, 118, 372] {
+    _ = channel.run_until(time)
+    busy.push([0, 1, 2, 3].filter(station => channel.is_busy(station)))
+  }
+
+  expect busy == [[0, 1, 3], [0, 1, 2, 3], [2], [2]]
+  expect channel.next_change() == 118 + 255
+  _ = channel.advance(118 + 255)
+  expect not channel.is_busy(2) and channel.next_change() is none
+}
+
+test "a station that's sending as a CTS begins misses its reservation" {
+  // The CTS begins at 63. Station 2 hears it, but is too quiet for its RTS to be heard.
+  var scenario = in_a_row([0, 60, 120, 500])
+  scenario.stations[2].power_dbm = -20.0
+  var channel = Channel(scenario)
+  channel.send([rts(0, 1)])
+  rts_end = each(63, 64)
+  _ = channel.run_until(rts_end - 47)
+  channel.send([rts(2, 3)])
+  _ = channel.run_until(300)
+  expect channel.is_busy(2) == (rts_end == 63)
+}
+
+test "two stations whose CTSs begin together miss each other's" {
+  var channel = Channel(in_a_row([-10, 0, 75, 85]))
+  channel.send(each([rts(0, 1), rts(3, 2)], [rts(3, 2), rts(0, 1)]))
+  expect channel.run_until(118).all(exchange => exchange.cleared_data() is not none)
+  expect channel.next_change() is none
+}
+
+test "a receiver that's under a CTS's reservation doesn't answer an RTS" {
+  var channel = Channel(in_a_row([0, 60, 120, 180]))
+  channel.send([rts(0, 1)])
+  rts_end = each(372, 373)
+  _ = channel.run_until(rts_end - 47)
+  channel.send([rts(3, 2)])
+  expect (channel.result_for(3).answer_reception is none) == (rts_end < 373)
 }

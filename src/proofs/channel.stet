@@ -32,6 +32,7 @@ spec fn Channel.has_plans_of(self, before: Channel) -> Bool {
   @now == before.now
     and identical(@links, before.links)
     and @sense_mw == before.sense_mw
+    and @cts_until == before.cts_until
     and @station_count() == before.station_count()
     and @ongoing.size == before.ongoing.size
     and every i, each in @ongoing { each.exchange.has_plan_of(before.ongoing[i].exchange) }
@@ -48,17 +49,21 @@ spec fn Exchange.has_plan_of(self, other: Exchange) -> Bool {
     and @answer_start == other.answer_start
     and @answer_end == other.answer_end
     and @end == other.end
+    and @attempt_end == other.attempt_end
 }
 
 // Whether only the exchange at `i` has changed, and it has kept its frame and its times.
 spec fn Channel.differs_only_at(self, before: Channel, i: Int) -> Bool {
-  @now == before.now and @ongoing.size == before.ongoing.size and every j, each in @ongoing {
-    if j == i {
-      each.exchange.has_plan_of(before.ongoing[j].exchange)
-    } else {
-      identical(each, before.ongoing[j])
+  @now == before.now
+    and @cts_until == before.cts_until
+    and @ongoing.size == before.ongoing.size
+    and every j, each in @ongoing {
+      if j == i {
+        each.exchange.has_plan_of(before.ongoing[j].exchange)
+      } else {
+        identical(each, before.ongoing[j])
+      }
     }
-  }
 }
 
 // These say how far `advance` has got with an exchange whose stage ends at `now`.
