@@ -6,10 +6,10 @@ part proofs/channel
 import ./ledger { Outcome }
 import ./links { Links, difference_db, milliwatts }
 import ./medium { Medium, Origin, Power, Reception, Signal, total_power }
-import ./scenario { Access, Rate, Scenario }
+import ./scenario { Access, Rate, RtsBytes, Scenario }
 
-const rts_bytes = 20
-const answer_bytes = 14  // a CTS or an acknowledgment
+const request_bytes = 20  // an RTS
+const answer_bytes = 14   // a CTS or an acknowledgment
 
 type Threshold = F64 where it > 0.0
 type Airtime = Int where it >= 1
@@ -130,6 +130,7 @@ pub type Channel {
   pub readonly links: Links,
   access: Access,
   control_rate: Rate,
+  rts_bytes: List<RtsBytes?>,  // by sender
   noise_mw: F64,
   sense_mw: Threshold,
   pub readonly now: Int = 0,
@@ -189,6 +190,7 @@ pub type Channel {
   claim every method {
     identical(@links, old @links)
       and @sense_mw == old @sense_mw
+      and @rts_bytes == old @rts_bytes
       and @station_count() == (old self).station_count()
   }
 
@@ -281,6 +283,19 @@ spec fn is_sent_by(links: Links, power_mw: [Power], stations: Int, from: Int, st
     and every station, power in power_mw { power == received_mw(links, from, station, start) }
 }
 
+pub spec fn Channel.protects(self, sender: Int, bytes: Int) -> Bool {
+  0 <= sender < @rts_bytes.size and @rts_bytes[sender] is some(most) and bytes > most
+}
+
+// Protected data goes only after its own CTS arrived, and just when it's due.
+pub spec fn Channel.allows(self, frame: Frame) -> Bool {
+  match frame.kind {
+    :plain => not @protects(frame.sender, frame.bytes)
+    :rts => true
+    :cleared(handshake) => handshake.sender == frame.sender and handshake.end == @now
+  }
+}
+
 pub spec fn Channel.station_count(self) -> Int { @reserved_until.size }
 pub spec fn Channel.has_station(self, station: Int) -> Bool { 0 <= station < @station_count() }
 
@@ -304,6 +319,11 @@ pub fn Channel.new(scenario: Scenario) -> Channel {
     and result.is_current(0)
     and result.station_count() == scenario.stations.size
   claim result.sense_mw == milliwatts(scenario.radio.sense_dbm)
+  claim every i, station in scenario.stations, bytes: Int {
+    result.protects(i, bytes)
+      == ((station.rts_bytes else scenario.access.rts_bytes) is some(most) and bytes > most)
+  }
+
   claim every station: Int {
     not result.senses_busy(station) and not result.has_exchange(station)
   }
@@ -312,11 +332,19 @@ pub fn Channel.new(scenario: Scenario) -> Channel {
     links: Links(scenario),
     access: scenario.access,
     control_rate: scenario.rates[0],
+    rts_bytes: scenario.stations.map(station => station.rts_bytes else scenario.access.rts_bytes),
     noise_mw: milliwatts(scenario.radio.noise_dbm),
     sense_mw: milliwatts(scenario.radio.sense_dbm),
     reserved_until: List.filled(scenario.stations.size, 0),
     cts_until: List.filled(scenario.stations.size, 0),
   }
+}
+
+// What an attempt to send this payload begins with.
+pub fn Channel.first_kind(self, sender: Int, bytes: Int) -> Kind {
+  claim result == if @protects(sender, bytes) { :rts } else { :plain }
+
+  if @rts_bytes[sender] is some(most) and bytes > most { :rts } else { :plain }
 }
 
 pub fn Channel.is_busy(self, station: Int) -> Bool {
@@ -392,6 +420,7 @@ pub fn Channel.send(edit self, frames: [Frame]) {
     @has_station(frame.sender) and not @senses_busy(frame.sender)
   }
 
+  proved require every frame in frames { @allows(frame) }
   proved require every i in 0..frames.size, j in 0..i { frames[j].sender != frames[i].sender }
   proved require @is_current(@now)
   claim @now == old @now and @is_current(@now) and @has_added(old self, frames)
@@ -445,7 +474,7 @@ fn Channel.plan(self, frame: Frame) -> Exchange {
   is_rts = frame.kind is :rts
   data_us = @airtime(@access.header_bytes + frame.bytes, frame.rate)
   answer_us = @airtime(answer_bytes, @control_rate)
-  frame_end = @now + if is_rts { @airtime(rts_bytes, @control_rate) } else { data_us }
+  frame_end = @now + if is_rts { @airtime(request_bytes, @control_rate) } else { data_us }
   answer_start = frame_end + @access.sifs_us
   answer_end = answer_start + answer_us
   end = if is_rts { answer_end + @access.sifs_us } else { answer_end }

@@ -67,7 +67,8 @@ pub fn Flow.admit(edit self, now: Int) {
 }
 
 pub fn Flow.record(edit self, exchange: Exchange) {
-  spec has_arrived = exchange.frame_reception is some(:decoded)
+  spec is_rts = exchange.frame.kind is :rts
+  spec has_arrived = not is_rts and exchange.frame_reception is some(:decoded)
   spec is_acknowledged = has_arrived and exchange.answer_reception is some(:decoded)
 
   // Only a frame that arrived is delivered or a duplicate, and only a delivery has a delay.
@@ -78,15 +79,22 @@ pub fn Flow.record(edit self, exchange: Exchange) {
   // The sender can't tell a lost acknowledgment from a lost frame. It retries if it may, and
   // doesn't speed up.
   claim (@ledger.head_number == old @ledger.head_number)
-    == (not is_acknowledged and old @ledger.failures < @ledger.retry_limit)
+    == if is_rts {
+      old @ledger.rts_failures < @ledger.rts_retry_limit
+    } else {
+      not is_acknowledged and old @ledger.failures < @ledger.retry_limit
+    }
+
   claim if is_acknowledged {
     @rate_control.step >= old @rate_control.step
   } else {
     @rate_control.step <= old @rate_control.step
   }
 
-  @rate_control.record(exchange.outcome() is :acknowledged)
-  if @ledger.record(exchange.outcome()) is some(offered_at) {
-    @delays.add(exchange.frame_end - offered_at)
-  }
+  // A failed RTS says nothing about the data's rate.
+  claim if is_rts { identical(@rate_control, old @rate_control) }
+
+  outcome = exchange.outcome()
+  if outcome is not :rts_failed { @rate_control.record(outcome is :acknowledged) }
+  if @ledger.record(outcome) is some(offered_at) { @delays.add(exchange.frame_end - offered_at) }
 }

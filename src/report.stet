@@ -25,7 +25,7 @@ pub data FlowReport {
   offered_mbps: F64?,
   throughput_mbps: F64,
   mean_rate_mbps: F64?,
-  airtime_share: F64?,  // its data and acknowledgments, out of all the time spent sending
+  airtime_share: F64?,  // its frames and their answers, out of all the time spent sending
   delay_ms: DelayReport?,
   frames: Frames,
   attempts: Attempts,
@@ -47,7 +47,7 @@ pub data Attempts {
   total: Int = 0,
   acknowledged: Int = 0,
   too_weak: Int = 0,
-  collided: Int = 0,  // with stations that started at the same time
+  collided: Int = 0,  // only with stations that weren't hidden
   hidden: Int = 0,    // collided with at least one hidden station
   ack_lost: Int = 0,
   rts_failed: Int = 0,  // sent no data
@@ -84,17 +84,27 @@ type Tally {
 
 fn Tally.add(edit self, attempt: Attempt) {
   exchange = attempt.exchange
-  data_us = exchange.frame_end - exchange.start
-  ack_us = if exchange.answer_reception is none { 0 } else { exchange.end - exchange.answer_start }
-  @station_airtime_us[exchange.frame.sender] += data_us
-  @station_airtime_us[exchange.frame.receiver] += ack_us
+  var sender_us = exchange.frame_end - exchange.start
+  var receiver_us = if exchange.answer_reception is none {
+    0
+  } else {
+    exchange.answer_end - exchange.answer_start
+  }
+
+  if exchange.frame.kind is :cleared(handshake) {
+    sender_us += handshake.rts_us
+    receiver_us += handshake.cts_us
+  }
+
+  @station_airtime_us[exchange.frame.sender] += sender_us
+  @station_airtime_us[exchange.frame.receiver] += receiver_us
   for culprit in attempt.hidden_culprits {
     @hidden_losses.increment((exchange.frame.sender, culprit))
   }
 
   edit flow = @flows[attempt.turn.flow]
-  flow.airtime_us += data_us + ack_us
-  flow.rate_sum += exchange.frame.rate.mbps
+  flow.airtime_us += sender_us + receiver_us
+  if exchange.frame.kind is not :rts { flow.rate_sum += exchange.frame.rate.mbps }
   flow.attempts.total += 1
   match exchange.outcome() {
     :acknowledged => flow.attempts.acknowledged += 1
@@ -186,7 +196,7 @@ fn flow_report(flow: Flow, tally: FlowTally, run_us: Int, all_airtime_us: Int) -
     to: flow.traffic.to,
     offered_mbps: flow.traffic.mbps,
     throughput_mbps: F64(ledger.delivered) * F64(8 * flow.traffic.bytes) / F64(run_us),
-    mean_rate_mbps: per(tally.rate_sum, tally.attempts.total),
+    mean_rate_mbps: per(tally.rate_sum, tally.attempts.total - tally.attempts.rts_failed),
     airtime_share: per(F64(tally.airtime_us), all_airtime_us),
     delay_ms: delay_report(flow.delays),
     frames: Frames {

@@ -147,3 +147,38 @@ test "other retry settings meet the same traffic" {
   scenario.access.cw_min = each(0, 1023)
   expect measure(scenario).flows[0].frames.offered == offered
 }
+
+test "RTS and CTS are airtime for their flow and their senders, and a failed RTS has no rate" {
+  // A protected attempt takes 47 + 16 + 39 + 16 us more, and a failed one takes 34 + 118 in all.
+  var scenario = clockwork([0, 10, 500], [flood(0, 1), flood(2, 0)])
+  scenario.seconds = 0.00407
+  scenario.access.rts_bytes = 0
+  report = measure(scenario)
+  expect report.flows.map(each => each.attempts)
+    == [Attempts { total: 10, acknowledged: 10 }, Attempts { total: 26, rts_failed: 26 }]
+  expect report.flows.map(each => each.mean_rate_mbps) == [some(6.0), none]
+  expect report.flows.map(each => each.airtime_share) == [3250.0 / 4472.0, 1222.0 / 4472.0]
+  expect report.stations.map(each => each.on_air_share)
+    == [2470.0 / 4070.0, 780.0 / 4070.0, 1222.0 / 4070.0]
+}
+
+test "hidden neighbors whose RTSs collide are named, though the attempts only count as failed RTSs" {
+  var scenario = clockwork([0, -50, 50], [flood(1, 0), flood(2, 0)])
+  scenario.access.rts_bytes = 0
+  report = measure(scenario)
+  expect report.flows.all(flow => flow.attempts == Attempts { total: 19, rts_failed: 19 })
+  expect report.hidden_pairs.map(pair => (pair.first.attempts_lost, pair.second.attempts_lost))
+    == [(19, 19)]
+}
+
+test "a threshold that protects no frame changes no result" {
+  var scenario = in_a_row([0, -50, 50], [flood(1, 0), flood(2, 0)])
+  scenario.radio.fading_db = 3.0
+  before = measure(scenario)
+  scenario.access.rts_bytes = 1500
+  scenario.access.rts_retry_limit = 0
+  scenario.stations[0].rts_bytes = 0
+  after = measure(scenario)
+  expect (after.flows, after.stations, after.hidden_pairs)
+    == (before.flows, before.stations, before.hidden_pairs)
+}

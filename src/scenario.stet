@@ -14,6 +14,7 @@ pub type Mbps = F64 where 0.001 <= it <= 100_000.0, "must be 0.001 to 100000"
 pub type Micros = Int where 0 <= it <= 1_000_000
 pub type Overhead = Int where 0 <= it <= 10_000_000
 pub type Payload = Int where 1 <= it <= 10_000_000
+pub type RtsBytes = Int where 0 <= it <= 10_000_000
 pub type QueueSize = Int where 1 <= it <= 1_000_000
 pub type Streak = Int where 1 <= it <= 1_000_000
 pub type RetryLimit = Int where 0 <= it <= 1_000_000
@@ -39,6 +40,7 @@ pub data Station is Json {
   y: Meters,
   power_dbm: Level = 15.0,
   max_mbps: Mbps? = none,
+  rts_bytes: RtsBytes? = none,  // in place of the one in `Access`
 }
 
 pub fn Station.supports(self, rate: Rate) -> Bool { rate.mbps <= (@max_mbps else rate.mbps) }
@@ -65,6 +67,7 @@ pub data Radio is Json {
 
 pub data Access is Json {
   retry_limit: RetryLimit = 6,
+  rts_bytes: RtsBytes? = none,  // A frame with a larger payload is protected by RTS/CTS.
   rts_retry_limit: RetryLimit = 6,
   cw_min: Window = 15,
   cw_max: Window = 1023,

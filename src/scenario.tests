@@ -59,23 +59,25 @@ test "a run lasts for the nearest whole microsecond" {
 }
 
 test complaint {
-  `"from": "路由器"`, `"from": "radio"`  => `traffic[0].from: no station is named "radio"`
-  `"x": 4.5`, `"x": 4.5, "max_mbps": 6`  => "accepted"
-  `"cw_min"`, `"cwmin"`                  => "access.cwmin: line 6: cwmin isn't allowed here. Did you mean cw_min?"
-  `"cw_min": 7`, `"cw_min": 2000`        => "access.cw_min: is above cw_max"
-  `"cw_min": 7`, `"slot_us": 0`          => "access.slot_us: must be 1 to 1000000"
-  `"cw_min": 7`, `"rts_retry_limit": -1` => "access.rts_retry_limit: must be 0 to 1000000"
-  `"x": 4.5`, `"x": 1e30`                => "stations[1].x: must be -1000000 to 1000000"
-  `"loss_db": 6`, `"loss_db": -6`        => "walls[0].loss_db: must be 0 to 1000"
-  `"y": -5`, `"y": 5`                    => "walls[0]: has no length"
-  `"name": "tv"`, `"name": "路由器"`     => `stations[1].name: "路由器" is used twice`
-  `"name": "tv"`, `"name": " "`          => "stations[1].name: can't be blank or have control characters"
-  `"name": "tv"`, `"name": "t\nv"`       => "stations[1].name: can't be blank or have control characters"
-  `"to": "tv"`, `"to": "radio"`          => `traffic[0].to: no station is named "radio"`
-  `"to": "tv"`, `"to": "路由器"`         => "traffic[0]: goes from a station to itself"
-  `"x": 4.5`, `"x": 4.5, "max_mbps": 5`  => "stations[1].max_mbps: is below the slowest rate"
-  `"mbps": 54`, `"mbps": 6`              => "rates[1].mbps: 6 is listed twice"
-  `"mbps": 8`, `"mbps": 8000`            => "accepted"
+  `"from": "路由器"`, `"from": "radio"`   => `traffic[0].from: no station is named "radio"`
+  `"x": 4.5`, `"x": 4.5, "max_mbps": 6`   => "accepted"
+  `"cw_min"`, `"cwmin"`                   => "access.cwmin: line 6: cwmin isn't allowed here. Did you mean cw_min?"
+  `"cw_min": 7`, `"cw_min": 2000`         => "access.cw_min: is above cw_max"
+  `"cw_min": 7`, `"slot_us": 0`           => "access.slot_us: must be 1 to 1000000"
+  `"cw_min": 7`, `"rts_retry_limit": -1`  => "access.rts_retry_limit: must be 0 to 1000000"
+  `"cw_min": 7`, `"rts_bytes": 10000001`  => "access.rts_bytes: must be 0 to 10000000"
+  `"x": 4.5`, `"x": 4.5, "rts_bytes": -1` => "stations[1].rts_bytes: must be 0 to 10000000"
+  `"x": 4.5`, `"x": 1e30`                 => "stations[1].x: must be -1000000 to 1000000"
+  `"loss_db": 6`, `"loss_db": -6`         => "walls[0].loss_db: must be 0 to 1000"
+  `"y": -5`, `"y": 5`                     => "walls[0]: has no length"
+  `"name": "tv"`, `"name": "路由器"`      => `stations[1].name: "路由器" is used twice`
+  `"name": "tv"`, `"name": " "`           => "stations[1].name: can't be blank or have control characters"
+  `"name": "tv"`, `"name": "t\nv"`        => "stations[1].name: can't be blank or have control characters"
+  `"to": "tv"`, `"to": "radio"`           => `traffic[0].to: no station is named "radio"`
+  `"to": "tv"`, `"to": "路由器"`          => "traffic[0]: goes from a station to itself"
+  `"x": 4.5`, `"x": 4.5, "max_mbps": 5`   => "stations[1].max_mbps: is below the slowest rate"
+  `"mbps": 54`, `"mbps": 6`               => "rates[1].mbps: 6 is listed twice"
+  `"mbps": 8`, `"mbps": 8000`             => "accepted"
 }
 
 test "traffic can't come faster than the clock ticks" {

@@ -6,8 +6,10 @@ import ./channel { Channel, Exchange, Frame }
 import ./flow { Flow }
 import ./scenario { Access, Scenario }
 
-// A station's turn at the channel, from the draw of its backoff to the end of the exchange.
+// A station's turn at the channel, from the draw of its backoff to the end of its last exchange.
 pub data Turn { flow: Int, frame_number: Int, retry: Int, ready_at: Int, slots: Int }
+
+// `exchange` is the data's, or the RTS's if no data was sent.
 pub data Attempt { turn: Turn, exchange: Exchange, hidden_culprits: List<Int> }
 
 type Sender {
@@ -212,9 +214,16 @@ fn Network.step(edit self, now: Int, edit attempts: List<Attempt>) {
 
   for edit flow in @flows { flow.admit(now) }
   ended = @channel.advance(now)
-  for exchange in ended { attempts.push(@finish(exchange)) }
+  var cleared = List<Frame>()
+  for exchange in ended {
+    if exchange.cleared_data() is some(frame) and not @channel.is_busy(frame.sender) {
+      cleared.push(frame)
+    } else {
+      attempts.push(@finish(exchange))
+    }
+  }
 
-  @contend(now)
+  @contend(now, cleared)
 }
 
 fn Network.finish(edit self, exchange: Exchange) -> Attempt {
@@ -238,8 +247,9 @@ fn Network.finish(edit self, exchange: Exchange) -> Attempt {
   Attempt { turn, exchange, hidden_culprits: @channel.hidden_culprits(exchange) }
 }
 
-// Has every station listen, and lets those whose count has run out send.
-fn Network.contend(edit self, now: Int) {
+// Has every station listen, and lets those whose count has run out send, together with the data
+// that's been cleared.
+fn Network.contend(edit self, now: Int, cleared: [Frame]) {
   proved require @channel.is_current(@channel.now) and @has_turns()
   claim @is_listening() and @channel.now == old @channel.now and @senders.size == old @senders.size
   claim every station, was in old @senders {
@@ -247,7 +257,7 @@ fn Network.contend(edit self, now: Int) {
     follows(was.backoff, @senders[station].backoff, now, starts)
   }
 
-  var frames = List<Frame>()
+  var frames = copy cleared
   for station, edit sender in @senders {
     invariant every frame in frames {
       0 <= frame.sender < station
@@ -275,6 +285,7 @@ fn Network.contend(edit self, now: Int) {
         receiver: flow.receiver,
         bytes: flow.traffic.bytes,
         rate: flow.rate(),
+        kind: @channel.first_kind(station, flow.traffic.bytes),
       })
     }
   }

@@ -1,5 +1,5 @@
 import ./rooms { flood, in_a_row, slow }
-import ./scenario { Traffic }
+import ./scenario { Access, Traffic }
 
 fn flows_after(scenario: Scenario) -> List<Flow> {
   run(scenario, _ => {})
@@ -93,6 +93,37 @@ test "a seed repeats its run, and another seed doesn't" {
   scenario = slow_row([0, 10, 20], [flood(1, 0), flood(2, 0)])
   expect attempts_in(scenario) == attempts_in(scenario)
   expect attempts_in(scenario) != attempts_in(Scenario { ..scenario, seed: 2 })
+}
+
+test "a frame is protected if it's larger than its sender's rts_bytes, or else the scenario's" {
+  var scenario = slow_row([0, 10], [flood(0, 1)])
+  scenario.seconds = 0.01
+  scenario.access.rts_bytes = each(none, some(1499), some(1500))
+  scenario.stations[0].rts_bytes = each(none, some(1499), some(1500))
+  scenario.stations[1].rts_bytes = 0
+  is_protected = (scenario.stations[0].rts_bytes else scenario.access.rts_bytes) == 1499
+  expect (attempts_in(scenario)[0].exchange.frame.kind is :cleared(_)) == is_protected
+}
+
+test "failed RTSs widen the window and end a frame at their own limit, but don't change the rate" {
+  var scenario = in_a_row([0, 10], [flood(0, 1)])
+  scenario.stations[1].power_dbm = -20.0
+  scenario.access = Access { retry_limit: 0, rts_bytes: 0, rts_retry_limit: 3 }
+  attempts = attempts_in(scenario)
+  expect attempts[..6].map(attempt => attempt.turn.retry) == [0, 1, 2, 3, 0, 1]
+  expect attempts.any(attempt => attempt.turn.slots >= 64)
+  expect attempts.all(attempt => attempt.exchange.frame.rate.mbps == 54.0)
+  ledger = flows_after(scenario)[0].ledger
+  expect ledger.delivered == 0 and ledger.dropped_retry_limit == attempts.size / 4
+}
+
+test "data whose CTS arrived isn't sent if its sender senses a busy channel by then" {
+  // The two start together, and station 0 hears station 2's long frame.
+  var scenario = slow_row([0, -10, 75, 85], [flood(0, 1), flood(2, 3)])
+  scenario.access.cw_min = 0
+  scenario.stations[0].rts_bytes = 0
+  first = attempts_in(scenario)[0].exchange
+  expect (first.answer_reception, first.outcome(), first.end) == (:decoded, :rts_failed, 34 + 118)
 }
 
 // From G. Bianchi, "Performance Analysis of the IEEE 802.11 Distributed Coordination Function"
