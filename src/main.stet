@@ -6,19 +6,21 @@ import system
 import ./backoff { Window }
 import ./report
 import ./scenario { RetryLimit, Scenario, Seconds }
-import ./sweep { Sweep }
+import ./sweep { RtsSetting, Sweep }
 import ./tables
 
-// Simulates wireless stations that contend for one channel. Repeat -r, --cw-min, --cw-max or --seed
-// to compare their values.
+// Simulates wireless stations that contend for one channel. Repeat -r, --cw-min, --cw-max,
+// --rts-bytes, --rts-retry-limit or --seed to compare their values.
 data Options {
-  file: cli.FileOrDash,           // the scenario, in JSON, or - for standard input
-  retry_limit: List<RetryLimit>,  // the most retries of one frame
-  cw_min: List<Window>,           // the most backoff slots for a first attempt
-  cw_max: List<Window>,           // the most backoff slots for any retry
-  seed: List<Int>,                // chooses the random numbers
-  seconds: Seconds?,              // how much time to simulate
-  as_json: Bool,                  // print every run's full report, as a JSON list
+  file: cli.FileOrDash,               // the scenario, in JSON, or - for standard input
+  retry_limit: List<RetryLimit>,      // the most retries of one frame's data
+  cw_min: List<Window>,               // the most backoff slots for a first attempt
+  cw_max: List<Window>,               // the most backoff slots for any retry
+  rts_bytes: List<RtsSetting>,        // use RTS/CTS for payloads over N bytes, or off
+  rts_retry_limit: List<RetryLimit>,  // the most retries of one frame's RTS
+  seed: List<Int>,                    // chooses the random numbers
+  seconds: Seconds?,                  // how much time to simulate
+  as_json: Bool,                      // print every run's full report, as a JSON list
 }
 
 Options is cli.Cli {
@@ -26,6 +28,8 @@ Options is cli.Cli {
   retry_limit as "-r --retry-limit N"
   cw_min as "--cw-min N"
   cw_max as "--cw-max N"
+  rts_bytes as "--rts-bytes N"
+  rts_retry_limit as "--rts-retry-limit N"
   seed as "--seed N"
   as_json as "--json"
 }
@@ -48,6 +52,8 @@ fn plan_runs(options: Options) -> List<Scenario> {
     retry_limits: options.retry_limit,
     cw_mins: options.cw_min,
     cw_maxes: options.cw_max,
+    rts_settings: options.rts_bytes,
+    rts_retry_limits: options.rts_retry_limit,
     seeds: options.seed,
   }
 

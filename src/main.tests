@@ -117,6 +117,38 @@ test "JSON has a full report for each run" with scenarios {
   })
 }
 
+test "JSON always has the RTS settings and the failed RTSs" with scenarios {
+  with_tool(() => {
+    printed = run_command("room.json --json").stdout.words().list().join(" ")
+    expect printed.contains(
+      `"cw_max": 0, "rts_bytes": null, "rts_retry_limit": 6, "throughput_mbps"`
+    )
+    expect printed.contains(`"ack_lost": 0, "rts_failed": 0 }`)
+
+    options = "--rts-bytes 98 --rts-bytes off --rts-retry-limit 2"
+    runs = json.decode_strict<List<report.Report>>(
+      run_command("- --json {options}", input: hidden).stdout
+    )
+    expect runs.map(
+      each => (each.rts_bytes, each.rts_retry_limit, each.flows[0].attempts.rts_failed)
+    ) == [(some(98), 2, 19), (none, 2, 0)]
+  })
+}
+
+test "bad RTS options are refused" with scenarios {
+  with_tool(() => {
+    for bad in ["-1", "10000001", "1.5", "on", "OFF"] {
+      expect run_command("room.json --rts-bytes {bad}").exit_code == 2
+    }
+
+    for bad in ["-1", "1000001", "off"] {
+      expect run_command("room.json --rts-retry-limit {bad}").exit_code == 2
+    }
+
+    expect run_command("room.json --rts-bytes 10000000 --rts-retry-limit 1000000").exit_code == 0
+  })
+}
+
 test "says what's wrong with its input" with scenarios {
   with_tool(() => {
     expect run_command("x") == refusal(`"x": no such file or folder`)

@@ -13,6 +13,8 @@ pub data Report {
   retry_limit: Int,
   cw_min: Int,
   cw_max: Int,
+  rts_bytes: Int?,  // A station may have its own.
+  rts_retry_limit: Int,
   throughput_mbps: F64,
   flows: List<FlowReport>,
   stations: List<StationReport>,
@@ -143,6 +145,8 @@ pub fn measure(scenario: Scenario) -> Report uses nothing {
     retry_limit: scenario.access.retry_limit,
     cw_min: scenario.access.cw_min,
     cw_max: scenario.access.cw_max,
+    rts_bytes: scenario.access.rts_bytes,
+    rts_retry_limit: scenario.access.rts_retry_limit,
     throughput_mbps: flows.sum(flow => flow.throughput_mbps),
     flows,
     stations,

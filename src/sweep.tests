@@ -27,3 +27,18 @@ test "a window that's inside out is refused" {
     message: "cw_min 2047 is above cw_max 1023",
   }
 }
+
+test "the RTS settings vary between the window and the seed" {
+  var base = in_a_row([0])
+  base.access.rts_bytes = 9
+  rts_settings: List<RtsSetting> = [RtsSetting { bytes: none }, RtsSetting { bytes: 5 }]
+  variants =
+    Sweep { cw_maxes: [31, 63], rts_settings, rts_retry_limits: [3, 1], seeds: [7, 8] }.apply(base)
+  expect variants.size == 16
+  for i, each in variants {
+    expect (each.access.cw_max, each.access.rts_bytes, each.access.rts_retry_limit, each.seed)
+      == ([31, 63][i / 8], rts_settings[i / 4 % 2].bytes, [3, 1][i / 2 % 2], [7, 8][i % 2])
+  }
+
+  expect Sweep { rts_retry_limits: [3] }.apply(base)[0].access.rts_bytes == 9
+}

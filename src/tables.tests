@@ -86,6 +86,8 @@ const home = Report {
   retry_limit: 6,
   cw_min: 15,
   cw_max: 1023,
+  rts_bytes: none,
+  rts_retry_limit: 4,
   throughput_mbps: 12.5,
   flows: [video, camera, backup],
   stations: [
