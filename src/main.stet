@@ -7,7 +7,7 @@ import ./backoff { Window }
 import ./report
 import ./scenario { RetryLimit, Scenario, Seconds }
 import ./sweep { RtsSetting, Sweep }
-import ./tables
+import ./tables { RtsUse }
 
 // Simulates wireless stations that contend for one channel. Repeat -r, --cw-min, --cw-max,
 // --rts-bytes, --rts-retry-limit or --seed to compare their values.
@@ -45,8 +45,7 @@ fn load(options: Options) -> Scenario {
   scenario.read(source) catch e { fail Failure.bad_input("{options.file.text()}: {e.message}") }
 }
 
-fn plan_runs(options: Options) -> List<Scenario> {
-  var base = load(options)
+fn plan_runs(options: Options, take base: Scenario) -> List<Scenario> {
   if options.seconds is some(seconds) { base.seconds = seconds }
   settings = Sweep {
     retry_limits: options.retry_limit,
@@ -60,14 +59,22 @@ fn plan_runs(options: Options) -> List<Scenario> {
   settings.apply(base) catch e { fail Failure.bad_input(e.message) }
 }
 
+fn rts_use(options: Options, base: Scenario) -> RtsUse {
+  if base.stations.any(station => station.rts_bytes is not none) { return :by_station }
+  has_option = not options.rts_bytes.is_empty() or not options.rts_retry_limit.is_empty()
+  if has_option or base.access.rts_bytes is not none { :mentioned } else { :unmentioned }
+}
+
 fn run(options: Options) {
-  reports = plan_runs(options).map(each => report.measure(each))
+  base = load(options)
+  rts = rts_use(options, base)
+  reports = plan_runs(options, base).map(each => report.measure(each))
   output = if options.as_json {
     json.pretty(json.encode(reports)) + "\n"
   } else if reports is [only] {
-    tables.describe(only)
+    tables.describe(only, rts)
   } else {
-    tables.compare(reports)
+    tables.compare(reports, rts)
   }
 
   io.with_stdout(print => print(output)) catch e {

@@ -135,6 +135,31 @@ test "JSON always has the RTS settings and the failed RTSs" with scenarios {
   })
 }
 
+test "the tables show RTS/CTS if rts_bytes or either option is given" with scenarios {
+  in_access = clockwork.replace(`"cw_min"`, `"rts_bytes": 500, "cw_min"`)
+  in_station = clockwork.replace(`"y": 4`, `"y": 4, "rts_bytes": 0`)
+  only_a_limit = clockwork.replace(`"cw_min"`, `"rts_retry_limit": 2, "cw_min"`)
+  cases: List<(Text, Text, Text)> = [
+    (clockwork, "--rts-bytes off", "off, RTS retries 6"),
+    (clockwork, "--rts-retry-limit 6", "off, RTS retries 6"),
+    (only_a_limit, "--rts-bytes 99", "99, RTS retries 2"),
+    (in_access, "", "500, RTS retries 6"),
+    (in_access, "--rts-bytes off", "off, RTS retries 6"),
+    (in_station, "", "by station, RTS retries 6"),
+    (in_station, "--rts-bytes off", "by station, RTS retries 6"),
+    (in_station, "--rts-bytes 99", "99, RTS retries 6"),
+  ]
+
+  with_tool(() => {
+    expect run_command("-", input: only_a_limit) == CommandResult { stdout: clockwork_report }
+    for (input, options, shown) in cases {
+      printed = run_command("- {options}", input: input).stdout
+      expect printed.contains("window 0 to 0, RTS bytes {shown}: 2.74 Mb/s")
+      expect printed.contains("ack lost  RTS failed  duplicates")
+    }
+  })
+}
+
 test "bad RTS options are refused" with scenarios {
   with_tool(() => {
     for bad in ["-1", "10000001", "1.5", "on", "OFF"] {

@@ -2,16 +2,36 @@
 import unicode { Align }
 import ./report { FlowReport, Report }
 
-pub fn describe(report: Report) -> Text {
+// Whether the user has mentioned RTS/CTS, without which the tables leave it out. It's `by_station`
+// if any station has its own `rts_bytes`.
+pub type RtsUse = unmentioned | mentioned | by_station
+
+fn RtsUse.if_shown<T>(self, take cells: List<T>) -> List<T> {
+  if self is :unmentioned { [] } else { cells }
+}
+
+fn rts_bytes(report: Report, rts: RtsUse) -> Text {
+  if report.rts_bytes is some(bytes) { return "{bytes}" }
+  if rts is :by_station { "by station" } else { "off" }
+}
+
+pub fn describe(report: Report, rts: RtsUse = :unmentioned) -> Text {
+  rts_settings = if rts is :unmentioned {
+    ""
+  } else {
+    ", RTS bytes {rts_bytes(report, rts)}, RTS retries {report.rts_retry_limit}"
+  }
+
   heading =
     "{report.seconds.without_exponent()} s, seed {report.seed}, retry limit {report.retry_limit}, "
-      + "window {report.cw_min} to {report.cw_max}: {report.throughput_mbps.to_fixed(2)} Mb/s in all\n"
+      + "window {report.cw_min} to {report.cw_max}{rts_settings}: "
+      + "{report.throughput_mbps.to_fixed(2)} Mb/s in all\n"
   sections: List<Text> = [
     heading,
     throughput(report),
     delay(report),
     frames(report),
-    attempts(report),
+    attempts(report, rts),
     airtime(report),
     hidden_pairs(report),
   ]
@@ -20,25 +40,28 @@ pub fn describe(report: Report) -> Text {
 }
 
 // One row for each run.
-pub fn compare(reports: [Report]) -> Text {
-  titles = [
-    "Retries", "window", "seed", "Mb/s", "slowest flow", "worst 99% (ms)", "gave up", "queue full",
-    "hidden",
-  ]
+pub fn compare(reports: [Report], rts: RtsUse = :unmentioned) -> Text {
+  titles: List<Str> = ["Retries", "window"]
+    + rts.if_shown(["RTS bytes", "RTS retries"])
+    + ["seed", "Mb/s", "slowest flow", "worst 99% (ms)", "gave up", "queue full", "hidden"]
+    + rts.if_shown(["RTS failed"])
   layout(titles, reports.map(report => {
     flows = report.flows
     offered = flows.sum(flow => flow.frames.offered)
-    [
-      "{report.retry_limit}",
-      "{report.cw_min}-{report.cw_max}",
-      "{report.seed}",
-      report.throughput_mbps.to_fixed(2),
-      fixed(flows.min_by(flow => flow.throughput_mbps)?.throughput_mbps, 2),
-      fixed(worst_p99(flows), 2),
-      percent_of(flows.sum(flow => flow.frames.dropped_retry_limit), offered),
-      percent_of(flows.sum(flow => flow.frames.dropped_queue_full), offered),
-      percent_of(flows.sum(flow => flow.attempts.hidden), flows.sum(flow => flow.attempts.total)),
-    ]
+    tried = flows.sum(flow => flow.attempts.total)
+    settings = ["{report.retry_limit}", "{report.cw_min}-{report.cw_max}"]
+      + rts.if_shown([rts_bytes(report, rts), "{report.rts_retry_limit}"])
+    settings
+      + [
+        "{report.seed}",
+        report.throughput_mbps.to_fixed(2),
+        fixed(flows.min_by(flow => flow.throughput_mbps)?.throughput_mbps, 2),
+        fixed(worst_p99(flows), 2),
+        percent_of(flows.sum(flow => flow.frames.dropped_retry_limit), offered),
+        percent_of(flows.sum(flow => flow.frames.dropped_queue_full), offered),
+        percent_of(flows.sum(flow => flow.attempts.hidden), tried),
+      ]
+      + rts.if_shown([percent_of(flows.sum(flow => flow.attempts.rts_failed), tried)])
   }))
 }
 
@@ -81,19 +104,26 @@ fn frames(report: Report) -> Text {
   ]))
 }
 
-fn attempts(report: Report) -> Text {
-  titles = [
-    "Attempts", "total", "acked", "too weak", "collided", "hidden", "ack lost", "duplicates",
-  ]
-  by_flow(report, titles, flow => counts([
-    flow.attempts.total,
-    flow.attempts.acknowledged,
-    flow.attempts.too_weak,
-    flow.attempts.collided,
-    flow.attempts.hidden,
-    flow.attempts.ack_lost,
-    flow.frames.duplicates,
-  ]))
+fn attempts(report: Report, rts: RtsUse) -> Text {
+  titles: List<Str> = ["Attempts", "total", "acked", "too weak", "collided", "hidden", "ack lost"]
+    + rts.if_shown(["RTS failed"])
+    + ["duplicates"]
+  by_flow(
+    report,
+    titles,
+    flow => counts(
+      [
+        flow.attempts.total,
+        flow.attempts.acknowledged,
+        flow.attempts.too_weak,
+        flow.attempts.collided,
+        flow.attempts.hidden,
+        flow.attempts.ack_lost,
+      ]
+        + rts.if_shown([flow.attempts.rts_failed])
+        + [flow.frames.duplicates]
+    ),
+  )
 }
 
 fn airtime(report: Report) -> Text {

@@ -156,6 +156,25 @@ test "a comparison shows the slowest flow and the worst delay, wherever they're 
   expect compare([Report { ..home, flows }]) == home_comparison
 }
 
+// Of 1,000 attempts, 150 were hidden and 100 sent no data.
+const rts_comparison = `
+  Retries   window   RTS bytes  RTS retries  seed   Mb/s  slowest flow  worst 99% (ms)  gave up  queue full  hidden  RTS failed
+  6        15-1023  by station            4    42  12.50          7.25           20.00     4.4%        7.1%   15.0%       10.0%
+  6        15-1023         500            4    42  12.50          7.25           20.00     4.4%        7.1%   15.0%       10.0%
+
+  `
+
+test "the RTS figures are under their own titles" {
+  flow = FlowReport {
+    ..video,
+    attempts: Attempts { ..video.attempts, total: 1000, rts_failed: 100 },
+  }
+
+  report = Report { ..home, flows: [flow] }
+  expect compare([report, Report { ..report, rts_bytes: 500 }], :by_station) == rts_comparison
+  expect attempts(report, :mentioned).lines()[1].words().list()[8..] == ["17", "100", "12"]
+}
+
 // A flow that was offered these frames, and didn't get as far as an attempt.
 fn waiting(offered: Int) -> FlowReport {
   FlowReport {
