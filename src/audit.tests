@@ -2,15 +2,14 @@
 // NOTES.md. It takes signal levels from Links, and shares no other code with the simulation.
 import random
 import ./links { Links }
-import ./medium { Origin }
+import ./medium { Origin, Reception }
 import ./scenario { Access, Point, Radio, Rate, Scenario, Station, Traffic, Wall }
 import ./simulation { Attempt }
 
 const run_us = 12_000
 const longest_exchange_us = 20 + 134 + 16 + 20 + 19  // 100 bytes at 6 Mb/s, the gap and the answer
 
-// Attempts that are cut off by the end of the run aren't reported, so the audit stops before them.
-const horizon_us = run_us - longest_exchange_us
+const longest_handshake_us = 20 + 27 + 16 + 20 + 19 + 16
 
 // A small, busy network in which some stations are out of each other's range. Its frames and
 // slots are short, so that events often fall in the same microsecond.
@@ -80,62 +79,206 @@ fn crowded_scenario(seed: Int) -> Scenario {
   scenario
 }
 
-data Burst { attempt: Int, is_data: Bool, from: Int, start: Int, end: Int, dbm: List<F64> }
+// The same network, with RTS/CTS for some or all of its frames. Sometimes the gap is longer than an
+// RTS, or a frame can be decoded well below the sensing level.
+pub fn with_rts(take scenario: Scenario) -> Scenario {
+  var rng = random.stream(scenario.seed, 2000)
+  scenario.access.rts_bytes = if rng.chance(0.5) { 0 } else { rng.between(0, 100) }
+  scenario.access.rts_retry_limit = rng.between(0, 4)
+  for edit station in scenario.stations {
+    if rng.chance(0.2) { station.rts_bytes = rng.between(0, 100) }
+  }
+
+  if rng.chance(0.3) { scenario.radio.sense_dbm = F64(rng.between(-90, -70)) }
+  if rng.chance(0.3) { scenario.rates[0].mbps = 23.0 }
+  scenario
+}
+
+pub fn is_protected(scenario: Scenario, attempt: Attempt) -> Bool {
+  frame = attempt.exchange.frame
+  threshold = scenario.stations[frame.sender].rts_bytes else scenario.access.rts_bytes
+  threshold is some(bytes) and bytes < frame.bytes
+}
+
+pub fn airtime(scenario: Scenario, bytes: Int, rate: Rate) -> Int {
+  bits_per_us = rate.mbps.to_int() else panic("these rates are whole numbers")
+  scenario.access.preamble_us + (8 * bytes).ceil_div(bits_per_us)
+}
+
+pub fn has_sent_data(attempt: Attempt) -> Bool { attempt.exchange.frame.kind is not :rts }
+
+pub fn has_arrived(attempt: Attempt) -> Bool {
+  has_sent_data(attempt) and attempt.exchange.frame_reception == :decoded
+}
+
+pub fn is_acknowledged(attempt: Attempt) -> Bool {
+  has_arrived(attempt) and attempt.exchange.answer_reception == :decoded
+}
+
+fn first_start(attempt: Attempt) -> Int {
+  if attempt.exchange.frame.kind is :cleared(handshake) {
+    handshake.start
+  } else {
+    attempt.exchange.start
+  }
+}
+
+table Role | is_answer: Bool {
+  rts      | false
+  cts      | true
+  payload  | false
+  ack      | true
+}
+
+// One transmission. Those who know of it keep quiet until `holds_until`.
+data Burst {
+  attempt: Int,
+  role: Role,
+  from: Int,
+  to: Int,
+  rate: Rate,
+  start: Int,
+  end: Int,
+  holds_until: Int,
+  reception: Reception,
+  is_answered: Bool,
+  dbm: List<F64>,
+}
+
+// Lays out an attempt from its start and the rules, and takes only its receptions from the run.
+fn bursts_of(scenario: Scenario, links: Links, index: Int, attempt: Attempt) -> List<Burst> {
+  exchange = attempt.exchange
+  (frame, slowest, gap) = (exchange.frame, scenario.rates[0], scenario.access.sifs_us)
+  var steps = List<(Role, Reception?)>()
+  expect is_protected(scenario, attempt) == (frame.kind is not :plain)
+  if frame.kind is :cleared(_) { steps = [(:rts, :decoded), (:cts, :decoded)] }
+  steps.push((if has_sent_data(attempt) { :payload } else { :rts }, exchange.frame_reception))
+  steps.push((if has_sent_data(attempt) { :ack } else { :cts }, exchange.answer_reception))
+
+  data_us = airtime(scenario, scenario.access.header_bytes + frame.bytes, frame.rate)
+  (rts_us, answer_us) = (airtime(scenario, 20, slowest), airtime(scenario, 14, slowest))
+  var bursts = List<Burst>(), start = first_start(attempt)
+  data_due = if frame.kind is :plain { start } else { start + rts_us + gap + answer_us + gap }
+  planned_end = data_due + data_us + gap + answer_us
+  expect exchange.end == if has_sent_data(attempt) { planned_end } else { data_due }
+  for i, (role, verdict) in steps {
+    reception = verdict else break
+    (from, to) = if role.is_answer {
+      (frame.receiver, frame.sender)
+    } else {
+      (frame.sender, frame.receiver)
+    }
+
+    (rate, micros, holds_until) = match role {
+      :rts => (slowest, rts_us, data_due)
+      :cts => (slowest, answer_us, planned_end)
+      :payload => (frame.rate, data_us, planned_end)
+      :ack => (slowest, answer_us, start)
+    }
+
+    bursts.push(Burst {
+      attempt: index,
+      role,
+      from,
+      to,
+      rate,
+      start,
+      end: start + micros,
+      holds_until,
+      reception,
+      is_answered: not role.is_answer and steps[i + 1].1 is not none,
+      dbm: List.filled_by(scenario.stations.size, station => links.level(from, station, start)),
+    })
+
+    start += micros + gap
+  }
+
+  bursts
+}
 
 type Replay {
   scenario: Scenario,
   attempts: List<Attempt>,
   bursts: List<Burst>,
-  on_air: List<List<Int>>,       // the bursts, for each microsecond
-  in_exchange: List<List<Int>>,  // the data bursts whose exchange isn't over, for each microsecond
+  on_air: List<List<Int>>,   // the bursts, for each microsecond
+  holding: List<List<Int>>,  // the bursts that may keep a station quiet, for each microsecond
+
+  // Attempts that are cut off by the end of the run aren't reported, so the audit stops before
+  // them.
+  horizon_us: Int,
 }
 
-fn has_arrived(attempt: Attempt) -> Bool { attempt.exchange.frame_reception == :decoded }
 fn linear(db: F64) -> F64 { (db / 10.0 * F64(10).ln()).exp() }
 
-fn Replay.new(scenario: Scenario, attempts: [Attempt]) -> Replay {
+fn Replay.new(scenario: Scenario, attempts: [Attempt], horizon_us: Int) -> Replay {
   links = Links(scenario)
   var bursts = List<Burst>()
-  var on_air = List.filled(run_us, List<Int>()), in_exchange = List.filled(run_us, List<Int>())
+  var on_air = List.filled(run_us, List<Int>()), holding = List.filled(run_us, List<Int>())
   for i, attempt in attempts {
-    exchange = attempt.exchange
-    for time in exchange.start..exchange.end { in_exchange[time].push(bursts.size) }
-    var spans: List<(Int, Int, Int)> = [(exchange.frame.sender, exchange.start, exchange.frame_end)]
-    if has_arrived(attempt) {
-      spans.push(
-        (exchange.frame.receiver, exchange.frame_end + scenario.access.sifs_us, exchange.end)
-      )
-    }
-
-    for (from, start, end) in spans {
-      for time in start..end { on_air[time].push(bursts.size) }
-      dbm = List.filled_by(scenario.stations.size, to => links.level(from, to, start))
-      bursts.push(Burst { attempt: i, is_data: start == exchange.start, from, start, end, dbm })
+    for burst in bursts_of(scenario, links, i, attempt) {
+      for time in burst.start..burst.end { on_air[time].push(bursts.size) }
+      for time in burst.start..min(burst.holds_until, run_us) { holding[time].push(bursts.size) }
+      bursts.push(burst)
     }
   }
 
-  Replay { scenario, attempts: copy attempts, bursts, on_air, in_exchange }
+  Replay { scenario, attempts: copy attempts, bursts, on_air, holding, horizon_us }
 }
 
-// As it decides whether to send, a station can't yet sense data that begins in that microsecond.
-fn Replay.is_busy(self, station: Int, time: Int, is_deciding: Bool) -> Bool {
+// Within a microsecond, receivers decide on RTSs once the endings are over, and senders decide once
+// the answers have begun.
+type Phase = answering | sending | afterward
+
+fn Burst.has_begun(self, time: Int, phase: Phase) -> Bool {
+  @start < time or phase is :afterward or (phase is :sending and @role.is_answer)
+}
+
+fn Replay.is_busy(self, station: Int, time: Int, phase: Phase) -> Bool {
   threshold = @scenario.radio.sense_dbm
   var energy = 0.0
   for i in @on_air[time] {
+    if @bursts[i].has_begun(time, phase) { energy += linear(@bursts[i].dbm[station]) }
+  }
+
+  energy >= linear(threshold) or @holding[time].any(i => {
     burst = @bursts[i]
-    if not (is_deciding and burst.is_data and burst.start == time) {
-      energy += linear(burst.dbm[station])
+    hears = burst.dbm[station] >= threshold
+    if not burst.has_begun(time, phase) { return false }
+    if burst.role is :cts {
+      return hears and station != burst.to and not @is_sending(station, burst.start)
+    }
+
+    if burst.from == station { return true }
+    if phase is :answering and burst.role is :rts and burst.end <= time { return false }
+    hears or (burst.to == station and burst.reception is :decoded and burst.end <= time)
+  })
+}
+
+fn Replay.is_sending(self, station: Int, time: Int) -> Bool {
+  @on_air[time].any(i => @bursts[i].from == station and @bursts[i].has_begun(time, :sending))
+}
+
+// Data that arrives is answered, and so is an RTS unless its receiver is busy. Protected data goes
+// exactly if its CTS arrived and its sender is free.
+fn Replay.check_decisions(self) {
+  for burst in @bursts {
+    has_come = burst.reception is :decoded
+    if burst.role is :payload { expect burst.is_answered == has_come }
+    data_due = burst.end + @scenario.access.sifs_us
+    if data_due >= @horizon_us { continue }
+    match burst.role {
+      :rts =>
+        expect burst.is_answered == (has_come and not @is_busy(burst.to, burst.end, :answering))
+      :cts => expect has_sent_data(@attempts[burst.attempt])
+        == (has_come and not @is_busy(burst.to, data_due, :sending))
+      :payload | :ack => {}
     }
   }
 
-  energy >= linear(threshold) or @in_exchange[time].any(i => {
-    burst = @bursts[i]
-    attempt = @attempts[burst.attempt]
-    is_answering =
-      attempt.exchange.frame.receiver == station and has_arrived(attempt) and time >= burst.end
-    knows = burst.from == station or burst.dbm[station] >= threshold or is_answering
-    knows and not (is_deciding and burst.start == time)
-  })
+  // Whatever the rules, a radio sends one thing at a time.
+  for bursts in @on_air {
+    expect Set.of(bursts.map(i => @bursts[i].from)).size == bursts.size
+  }
 }
 
 // Each attempt has to start at the first slot boundary at which the channel is idle and the station
@@ -165,15 +308,15 @@ fn Replay.check_countdowns(self, station: Int) {
   }
 
   var next = 0, quiet = 0, counted = 0
-  for time in 0..horizon_us {
+  for time in 0..@horizon_us {
     attempt = attempts.get(next) else return
     is_boundary = quiet >= pause and (quiet - pause) % slot == 0
     if is_boundary and quiet > pause and time - slot >= attempt.turn.ready_at { counted += 1 }
     is_due = is_boundary and time >= attempt.turn.ready_at and counted >= attempt.turn.slots
-    starts = is_due and not @is_busy(station, time, is_deciding: true)
-    expect starts == (attempt.exchange.start == time)
+    starts = is_due and not @is_busy(station, time, :sending)
+    expect starts == (first_start(attempt) == time)
     if starts { (next, counted) = (next + 1, 0) }
-    quiet = if @is_busy(station, time, is_deciding: false) { 0 } else { quiet + 1 }
+    quiet = if @is_busy(station, time, :afterward) { 0 } else { quiet + 1 }
   }
 }
 
@@ -194,36 +337,29 @@ fn Replay.is_clear(self, index: Int, to: Int, min_snr_db: F64) -> Bool {
 
 fn Replay.check_receptions(self) {
   for index, burst in @bursts {
-    if burst.end > horizon_us { continue }
-    exchange = @attempts[burst.attempt].exchange
-    frame = exchange.frame
-    if not burst.is_data {
-      is_clear = @is_clear(index, frame.sender, @scenario.rates[0].min_snr_db)
-      expect (exchange.answer_reception == :decoded) == is_clear
-      continue
-    }
-
-    is_about_to_answer = @in_exchange[burst.end].any(i => {
-      other = @attempts[@bursts[i].attempt]
+    if burst.end > @horizon_us { continue }
+    is_about_to_answer = not burst.role.is_answer and @holding[burst.end].any(i => {
+      other = @bursts[i]
       i != index
-        and other.exchange.frame.receiver == frame.receiver
-        and has_arrived(other)
-        and @bursts[i].end <= burst.end <= @bursts[i].end + @scenario.access.sifs_us
+        and other.to == burst.to
+        and other.is_answered
+        and other.end <= burst.end <= other.end + @scenario.access.sifs_us
     })
 
-    is_clear = @is_clear(index, frame.receiver, frame.rate.min_snr_db)
-    expect (exchange.frame_reception == :decoded) == (is_clear and not is_about_to_answer)
+    is_clear = @is_clear(index, burst.to, burst.rate.min_snr_db)
+    expect (burst.reception is :decoded) == (is_clear and not is_about_to_answer)
   }
 }
 
-// A loss is only put down to a hidden station if their exchanges overlapped and one didn't hear the
-// other. A collision with no hidden station needs two exchanges that started together.
+// A loss is only put down to a hidden station if their attempts overlapped and one didn't hear the
+// other's first frame. A collision with no hidden station needs two attempts that started together,
+// or a later one that heard only an RTS.
 fn Replay.check_hidden_pairs(self) {
   threshold = @scenario.radio.sense_dbm
-  frames = @bursts.filter(burst => burst.is_data)
+  frames = @bursts.filter(burst => burst.start == first_start(@attempts[burst.attempt]))
   for mine in frames {
     attempt = @attempts[mine.attempt]
-    if attempt.exchange.end > horizon_us { continue }
+    if attempt.exchange.end > @horizon_us { continue }
     overlapping = frames.filter(other => {
       other.from != mine.from
         and other.start < attempt.exchange.end
@@ -238,9 +374,15 @@ fn Replay.check_hidden_pairs(self) {
 
     if (attempt.exchange.answer_reception else attempt.exchange.frame_reception)
         is some(:collided(culprits)) {
-      expect culprits.all(
-        other => other.start == mine.start or attempt.hidden_culprits.has(other.station)
-      )
+      for origin in culprits {
+        other = overlapping.first_where(
+          it => it.from == origin.station and it.start == origin.start
+        ) else panic("a culprit's attempt overlaps its victim's")
+        earlier = if other.start < mine.start { other.role } else { mine.role }
+        expect other.start == mine.start
+          or earlier is :rts
+          or attempt.hidden_culprits.has(other.from)
+      }
 
       // The hidden ones are exactly those that were to blame and out of earshot, once each.
       var hidden = overlapping
@@ -260,9 +402,9 @@ fn Replay.check_hidden_pairs(self) {
 fn Replay.interferers(self, index: Int, to: Int, time: Int) -> List<(Origin, F64)> {
   @on_air[time].filter(other => other != index).map(other => {
     burst = @bursts[other]
-    exchange = @attempts[burst.attempt].exchange
+    attempt = @attempts[burst.attempt]
     power = if burst.from == to { F64.infinity() } else { linear(burst.dbm[to]) }
-    (Origin { station: exchange.frame.sender, start: exchange.start }, power)
+    (Origin { station: attempt.exchange.frame.sender, start: first_start(attempt) }, power)
   })
 }
 
@@ -270,15 +412,9 @@ fn Replay.interferers(self, index: Int, to: Int, time: Int) -> List<(Origin, F64
 // enough alone, or if the stronger ones aren't.
 fn Replay.check_blame(self, index: Int) {
   burst = @bursts[index]
-  exchange = @attempts[burst.attempt].exchange
-  (to, rate, reception) = if burst.is_data {
-    (exchange.frame.receiver, exchange.frame.rate, exchange.frame_reception)
-  } else {
-    (exchange.frame.sender, @scenario.rates[0], exchange.answer_reception)
-  }
-
+  (to, rate, reception) = (burst.to, burst.rate, burst.reception)
   expect (reception == :too_weak) == (burst.dbm[to] - @scenario.radio.noise_dbm < rate.min_snr_db)
-  some(:collided(culprits)) = reception else return
+  :collided(culprits) = reception else return
   expect not culprits.is_empty()
   if @is_clear(index, to, rate.min_snr_db) { return }  // Its receiver was about to answer another.
 
@@ -301,20 +437,21 @@ fn audit(scenario: Scenario) {
   var attempts = List<Attempt>()
   flows = simulation.run(scenario, attempt => attempts.push(attempt))
   expect not attempts.is_empty()
-  expect attempts.all(
-    attempt => attempt.exchange.end - attempt.exchange.start <= longest_exchange_us
-  )
+  longest_us = longest_exchange_us
+    + if scenario.access.rts_bytes is none { 0 } else { longest_handshake_us }
+  expect attempts.all(attempt => attempt.exchange.end - first_start(attempt) <= longest_us)
 
-  replay = Replay(scenario, attempts)
+  replay = Replay(scenario, attempts, horizon_us: run_us - longest_us)
   for station in 0..scenario.stations.size { replay.check_countdowns(station) }
+  replay.check_decisions()
   replay.check_receptions()
   replay.check_hidden_pairs()
   for index, burst in replay.bursts {
-    if burst.end <= horizon_us { replay.check_blame(index) }
+    if burst.end <= replay.horizon_us { replay.check_blame(index) }
   }
 
   for i, flow in flows {
-    var frames = 0, tries = 0, copies = 0, delivered = 0, dropped = 0
+    var frames = 0, tries = 0, failed_rts = 0, copies = 0, delivered = 0, dropped = 0
     for attempt in attempts.filter(attempt => attempt.turn.flow == i) {
       expect (attempt.turn.frame_number, attempt.turn.retry) == (frames, tries)
       expect attempt.turn.slots < (scenario.access.cw_min + 1) << tries
@@ -322,9 +459,12 @@ fn audit(scenario: Scenario) {
       tries += 1
       if has_arrived(attempt) and copies == 0 { delivered += 1 }
       if has_arrived(attempt) { copies += 1 }
-      if attempt.exchange.answer_reception == :decoded or tries > scenario.access.retry_limit {
+      if not has_sent_data(attempt) { failed_rts += 1 }
+      if is_acknowledged(attempt)
+          or tries - failed_rts > scenario.access.retry_limit
+          or failed_rts > scenario.access.rts_retry_limit {
         if copies == 0 { dropped += 1 }
-        (frames, tries, copies) = (frames + 1, 0, 0)
+        (frames, tries, failed_rts, copies) = (frames + 1, 0, 0, 0)
       }
     }
 
@@ -345,6 +485,21 @@ test "any network follows the rules at every microsecond" (seed: u32) {
 test "crowded networks follow the rules at every microsecond" {
   set_time_limit(120s)
   audit(crowded_scenario(each(0..4)))
+}
+
+test "forty networks with RTS/CTS follow the rules at every microsecond" {
+  set_time_limit(120s)
+  audit(with_rts(random_scenario(each(0..40))))
+}
+
+test "any network with RTS/CTS follows the rules at every microsecond" (seed: u32) {
+  set_time_limit(120s)
+  audit(with_rts(random_scenario(seed)))
+}
+
+test "crowded networks with RTS/CTS follow the rules at every microsecond" {
+  set_time_limit(120s)
+  audit(with_rts(crowded_scenario(each(0..8))))
 }
 
 test "a frame that ends just as its receiver begins to answer another" {
