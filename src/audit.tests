@@ -90,7 +90,10 @@ pub fn with_rts(take scenario: Scenario) -> Scenario {
   }
 
   if rng.chance(0.3) { scenario.radio.sense_dbm = F64(rng.between(-90, -70)) }
-  if rng.chance(0.3) { scenario.rates[0].mbps = 23.0 }
+  if rng.chance(0.3) and scenario.stations.all(station => station.max_mbps is none) {
+    scenario.rates[0].mbps = 23.0
+  }
+
   scenario
 }
 

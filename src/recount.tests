@@ -4,7 +4,7 @@
 // other code with the simulation or the report.
 import random
 import ./arrivals { Source }
-import ./audit { random_scenario }
+import ./audit { airtime, has_arrived, has_sent_data, is_protected, random_scenario, with_rts }
 import ./links { Links }
 import ./report { Attempts, FlowReport, Frames, HiddenPair, HiddenStation, Report, StationReport }
 import ./scenario { Rate, Scenario }
@@ -32,7 +32,13 @@ fn varied_scenario(seed: Int) -> Scenario {
 type Fate = waiting | queue_full | done
 
 // One frame, from when it was offered. `arrivals` has the time when each of its copies arrived.
-data Entry { offered_at: Int, fate: Fate, tries: Int = 0, arrivals: List<Int> = [] }
+data Entry {
+  offered_at: Int,
+  fate: Fate,
+  tries: Int = 0,
+  failed_rts: Int = 0,
+  arrivals: List<Int> = [],
+}
 
 // One flow, with every frame that it has had.
 type Book {
@@ -94,15 +100,14 @@ fn Book.adapt_rate(edit self, scenario: Scenario, is_acknowledged: Bool) {
 
 // Returns whether the sender is done with the frame.
 fn Book.record(edit self, scenario: Scenario, attempt: Attempt) -> Bool {
-  is_acknowledged = attempt.exchange.answer_reception == :decoded
-  @adapt_rate(scenario, is_acknowledged)
+  is_acknowledged = audit.is_acknowledged(attempt)
+  if has_sent_data(attempt) { @adapt_rate(scenario, is_acknowledged) }
   edit frame = @frames[@queue[0]]
-  frame.tries += 1
-  if attempt.exchange.frame_reception == :decoded {
-    frame.arrivals.push(attempt.exchange.frame_end)
-  }
-
-  if not is_acknowledged and frame.tries <= scenario.access.retry_limit { return false }
+  if has_sent_data(attempt) { frame.tries += 1 } else { frame.failed_rts += 1 }
+  if has_arrived(attempt) { frame.arrivals.push(attempt.exchange.frame_end) }
+  may_retry = frame.tries <= scenario.access.retry_limit
+    and frame.failed_rts <= scenario.access.rts_retry_limit
+  if not is_acknowledged and may_retry { return false }
   frame.fate = :done
   @queue.remove(0)
   true
@@ -158,22 +163,22 @@ fn serve(scenario: Scenario, station: Int, attempts: [Attempt], edit books: List
   expect next == attempts.size
 }
 
-fn has_arrived(attempt: Attempt) -> Bool { attempt.exchange.frame_reception == :decoded }
-
 fn count_attempts(attempts: [Attempt]) -> Attempts {
   answered = attempts.filter(has_arrived)
-  collided = attempts.filter(attempt => attempt.exchange.frame_reception is some(:collided(_)))
+  sent = attempts.filter(has_sent_data)
+  collided = sent.filter(attempt => attempt.exchange.frame_reception is some(:collided(_)))
   Attempts {
     total: attempts.size,
     acknowledged: answered.count(attempt => attempt.exchange.answer_reception == :decoded),
-    too_weak: attempts.count(attempt => attempt.exchange.frame_reception == :too_weak),
+    too_weak: sent.count(attempt => attempt.exchange.frame_reception == :too_weak),
     collided: collided.count(attempt => attempt.hidden_culprits.size == 0),
     hidden: collided.count(attempt => attempt.hidden_culprits.size > 0),
     ack_lost: answered.count(attempt => attempt.exchange.answer_reception != :decoded),
+    rts_failed: attempts.size - sent.size,
   }
 }
 
-// One transmission. Every frame that arrives is answered, whether or not the answer gets through.
+// One transmission. All data that arrives is answered, whether or not the answer gets through.
 data Use { flow: Int, station: Int, micros: Int }
 
 fn uses_of_the_air(scenario: Scenario, attempts: [Attempt]) -> List<Use> {
@@ -181,6 +186,23 @@ fn uses_of_the_air(scenario: Scenario, attempts: [Attempt]) -> List<Use> {
   var all = List<Use>()
   for attempt in attempts {
     (flow, frame) = (attempt.turn.flow, attempt.exchange.frame)
+    if is_protected(scenario, attempt) {
+      all.push(Use {
+        flow,
+        station: frame.sender,
+        micros: airtime(scenario, 20, scenario.rates[0]),
+      })
+
+      if has_sent_data(attempt) or attempt.exchange.answer_reception is not none {
+        all.push(Use {
+          flow,
+          station: frame.receiver,
+          micros: airtime(scenario, 14, scenario.rates[0]),
+        })
+      }
+    }
+
+    if not has_sent_data(attempt) { continue }
     data_us = airtime(scenario, access.header_bytes + frame.bytes, frame.rate)
     all.push(Use { flow, station: frame.sender, micros: data_us })
     if has_arrived(attempt) {
@@ -193,11 +215,6 @@ fn uses_of_the_air(scenario: Scenario, attempts: [Attempt]) -> List<Use> {
   }
 
   all
-}
-
-fn airtime(scenario: Scenario, bytes: Int, rate: Rate) -> Int {
-  bits_per_us = rate.mbps.to_int() else panic("these rates are whole numbers")
-  scenario.access.preamble_us + (8 * bytes).ceil_div(bits_per_us)
 }
 
 fn share(all: [Use], is_mine: fn(Use) -> Bool) -> F64? {
@@ -263,8 +280,9 @@ fn recount(scenario: Scenario) {
 
     mine = attempts.filter(attempt => attempt.turn.flow == i)
     expect flow.attempts == count_attempts(mine)
-    rate_sum = mine.sum(attempt => attempt.exchange.frame.rate.mbps)
-    expect flow.mean_rate_mbps == if mine.is_empty() { none } else { rate_sum / F64(mine.size) }
+    sent = mine.filter(has_sent_data)
+    rate_sum = sent.sum(attempt => attempt.exchange.frame.rate.mbps)
+    expect flow.mean_rate_mbps == if sent.is_empty() { none } else { rate_sum / F64(sent.size) }
     expect flow.airtime_share == share(air, it => it.flow == i)
   }
 
@@ -286,4 +304,14 @@ test "the reports of twenty networks agree with a recount" {
 test "any network's report agrees with a recount" (seed: u32) {
   set_time_limit(120s)
   recount(varied_scenario(seed))
+}
+
+test "the reports of twenty networks with RTS/CTS agree with a recount" {
+  set_time_limit(120s)
+  recount(with_rts(varied_scenario(each(0..20))))
+}
+
+test "any network's report with RTS/CTS agrees with a recount" (seed: u32) {
+  set_time_limit(120s)
+  recount(with_rts(varied_scenario(seed)))
 }
