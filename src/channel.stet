@@ -144,8 +144,10 @@ pub type Channel {
   // For each station, the end of the last reservation that a CTS has put on it. That outlasts the
   // CTS's own exchange, and holds even if no data follows.
   cts_until: List<Int>,
+  last_cts_until: Int = 0,  // After this, there's no need to look at that list.
 }
   claim @cts_until.size == @reserved_until.size
+  claim every until in @cts_until { until <= @last_cts_until }
   claim every each in @ongoing {
     each.is_in_order() and @has_station(each.exchange.frame.sender)
   }
@@ -356,7 +358,8 @@ pub fn Channel.is_busy(self, station: Int) -> Bool {
     if signal.power_at(station) >= @sense_mw { result }
   }
 
-  max(@reserved_until[station], @cts_until[station]) > @now
+  @reserved_until[station] > @now
+    or (@last_cts_until > @now and @cts_until[station] > @now)
     or @medium.energy_at(station) >= @sense_mw
 }
 
@@ -373,6 +376,7 @@ pub fn Channel.next_change(self) -> Int? {
   }
 
   var next = @ongoing.min_by(each => each.stage_end())?.stage_end()
+  if @last_cts_until <= @now { return next }
   for until in @cts_until {
     if until > @now { next = min(next else until, until) }
   }
@@ -600,7 +604,12 @@ fn Channel.remove_ended(edit self) -> List<Exchange> {
 
 // This waits until all of the microsecond's answers have begun, since their senders miss a CTS.
 fn Channel.reserve_for_ctss(edit self) {
-  claim identical(self, Channel { ..old self, cts_until: @cts_until })
+  claim identical(self, Channel {
+    ..old self,
+    cts_until: @cts_until,
+    last_cts_until: @last_cts_until,
+  })
+
   claim @has_reservations(old @cts_until)
 
   for each in @ongoing {
@@ -611,6 +620,7 @@ fn Channel.reserve_for_ctss(edit self) {
       continue
     }
 
+    @last_cts_until = max(@last_cts_until, exchange.attempt_end)
     for station in 0..@cts_until.size {
       if @takes_cts(station, exchange.frame) {
         @cts_until[station] = max(@cts_until[station], exchange.attempt_end)
