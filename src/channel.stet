@@ -428,6 +428,7 @@ pub fn Channel.send(edit self, frames: [Frame]) {
   proved require every i in 0..frames.size, j in 0..i { frames[j].sender != frames[i].sender }
   proved require @is_current(@now)
   claim @now == old @now and @is_current(@now) and @has_added(old self, frames)
+  claim @cts_until == old @cts_until
   claim every station: Int {
     @has_exchange(station)
       == ((old self).has_exchange(station) or any frame in frames { frame.sender == station })
@@ -453,6 +454,7 @@ fn Channel.begin_frame(edit self, frame: Frame) {
   }
 
   claim @now == old @now and @ongoing.size == old @ongoing.size + 1
+  claim @cts_until == old @cts_until
   claim identical(@ongoing[..old @ongoing.size], old @ongoing)
   claim @ongoing.last() is some(added)
     and identical(added.exchange.frame, frame)

@@ -215,7 +215,18 @@ fn Network.step(edit self, now: Int, edit attempts: List<Attempt>) {
   for edit flow in @flows { flow.admit(now) }
   ended = @channel.advance(now)
   var cleared = List<Frame>()
-  for exchange in ended {
+  for at, exchange in ended {
+    invariant @may_send(cleared)
+    invariant every frame in cleared {
+      any each in ended[..at] { each.frame.sender == frame.sender }
+    }
+
+    invariant every station, sender in @senders {
+      was = (old @senders)[station]
+      identical(sender.backoff, was.backoff)
+        and (sender.turn == was.turn or any each in ended[..at] { each.frame.sender == station })
+    }
+
     if exchange.cleared_data() is some(frame) and not @channel.is_busy(frame.sender) {
       cleared.push(frame)
     } else {
@@ -247,32 +258,47 @@ fn Network.finish(edit self, exchange: Exchange) -> Attempt {
   Attempt { turn, exchange, hidden_culprits: @channel.hidden_culprits(exchange) }
 }
 
+// Whether these frames may begin now, each as part of its own sender's turn.
+spec fn Network.may_send(self, frames: [Frame]) -> Bool {
+  (every i in 0..frames.size, j in 0..i { frames[j].sender != frames[i].sender })
+    and every frame in frames {
+      0 <= frame.sender < @senders.size
+        and not @channel.senses_busy(frame.sender)
+        and @channel.allows(frame)
+        and @senders[frame.sender].turn is not none
+        and not @senders[frame.sender].backoff.is_waiting
+    }
+}
+
+spec fn has_sender(frames: [Frame], station: Int) -> Bool {
+  any frame in frames { frame.sender == station }
+}
+
 // Has every station listen, and lets those whose count has run out send, together with the data
 // that's been cleared.
 fn Network.contend(edit self, now: Int, cleared: [Frame]) {
-  proved require @channel.is_current(@channel.now) and @has_turns()
+  proved require @channel.is_current(@channel.now) and @has_turns() and @may_send(cleared)
   claim @is_listening() and @channel.now == old @channel.now and @senders.size == old @senders.size
   claim every station, was in old @senders {
-    starts = @channel.has_exchange(station) and not (old @channel).has_exchange(station)
+    starts = @channel.has_exchange(station)
+      and not (old @channel).has_exchange(station)
+      and not has_sender(cleared, station)
     follows(was.backoff, @senders[station].backoff, now, starts)
   }
 
   var frames = copy cleared
   for station, edit sender in @senders {
-    invariant every frame in frames {
-      0 <= frame.sender < station
-        and @channel.has_station(frame.sender)
-        and not @channel.senses_busy(frame.sender)
-    }
+    invariant @may_send(frames)
+    invariant every frame in frames { frame.sender < station or has_sender(cleared, frame.sender) }
 
     invariant every i, was in old @senders {
       if i >= station {
         identical(@senders[i], was)
       } else {
-        starts = any frame in frames { frame.sender == i }
+        starts = has_sender(frames, i) and not has_sender(cleared, i)
         follows(was.backoff, @senders[i].backoff, now, starts)
           and @senders[i].backoff.is_busy == @channel.senses_busy(i)
-          and if starts or @channel.has_exchange(i) {
+          and if @channel.has_exchange(i) {
             @senders[i].turn is not none and not @senders[i].backoff.is_waiting
           }
       }
@@ -298,7 +324,7 @@ fn Network.contend(edit self, now: Int, cleared: [Frame]) {
       if i >= station {
         identical(@senders[i], was)
       } else {
-        starts = any frame in frames { frame.sender == i }
+        starts = has_sender(frames, i) and not has_sender(cleared, i)
         follows((old @senders)[i].backoff, @senders[i].backoff, now, starts)
           and @senders[i].backoff.is_busy == @channel.senses_busy(i)
           and @senders[i].turn == was.turn
