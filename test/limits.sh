@@ -32,6 +32,8 @@ awk 'BEGIN {
 "$PROGRAM" floor.json --seconds 0.1 > out
 expect_balanced 800
 grep -q '^Hidden pairs' out
+"$PROGRAM" floor.json --seconds 0.1 --rts-bytes 0 > out
+expect_balanced 800
 
 cat > largest.json <<'END'
 {
@@ -54,6 +56,8 @@ cat > largest.json <<'END'
 END
 "$PROGRAM" largest.json > out
 expect_balanced 2
+"$PROGRAM" largest.json --rts-bytes 9999999 --rts-retry-limit 1000000 > out
+expect_balanced 2
 
 cat > smallest.json <<'END'
 {
@@ -67,4 +71,6 @@ cat > smallest.json <<'END'
 }
 END
 "$PROGRAM" smallest.json > out
+expect_balanced 2
+"$PROGRAM" smallest.json --rts-bytes 0 --rts-retry-limit 0 > out
 expect_balanced 2
