@@ -34,7 +34,8 @@ The RTS/CTS ticket left these ties open. It settled the earlier questions, which
 - A frame that arrived is delivered even if its sender gave up on it. So a link that loses every
   acknowledgment shows 0% under `gave up`.
 - Dropped frames don't count in the delay, so a low retry limit looks quick.
-- Auto Rate Fallback takes collisions of data for a weak signal, so in a crowd it sinks to slow rates.
+- Auto Rate Fallback takes collisions of data for a weak signal, so in a crowd it sinks to slow
+  rates.
 - A pair is hidden even if only one of them can't hear the other, or only during a fade. That's
   judged for each collision, by each attempt's first frame.
 - Time moves in whole microseconds. A frame's length is rounded up, and signals take no time to travel.
@@ -84,8 +85,9 @@ The RTS/CTS ticket left these ties open. It settled the earlier questions, which
   even if no data follows. One that's sending as the CTS begins misses this reservation.
 - When due, the data goes only if the CTS arrived and the sender senses a free channel. Otherwise the
   attempt ends then, as `RTS failed`.
-- A frame is given up once its failed RTSs exceed `rts_retry_limit`, or its unacknowledged data frames
-  exceed `retry_limit`. Neither count resets the other, and both widen the window.
-- A failed RTS leaves rate adaptation untouched, so the first data after a step up is still its trial.
+- A frame is given up once its failed RTSs exceed `rts_retry_limit`, or its unacknowledged data
+  frames exceed `retry_limit`. Neither count resets the other, and both widen the window.
+- A failed RTS leaves rate adaptation untouched, so the first data after a step up is still its
+  trial.
 - A spoiled RTS or CTS counts toward hidden pairs. An RTS that arrived and wasn't answered doesn't.
 - `access.rts_retry_limit` alone doesn't add the RTS columns to the tables.

@@ -17,6 +17,14 @@ them to get a row for each combination. All the rows with one seed meet the same
     6        15-1023     1  1.00          0.49         1790.00    13.8%       63.1%   86.6%
     12       15-1023     1  1.83          0.90         1660.00     3.6%       57.3%   73.2%
 
+To try RTS/CTS, use `--rts-bytes` (a number or `off`) and `--rts-retry-limit`, which repeat in the
+same way. A station's own `rts_bytes` overrides the option.
+
+    $ tmp/airtime examples/hidden.json --rts-bytes off --rts-bytes 500
+    Retries   window  RTS bytes  RTS retries  seed   Mb/s  slowest flow  worst 99% (ms)  gave up  queue full  hidden  RTS failed
+    6        15-1023        off            6     1   1.00          0.49         1790.00    13.8%       63.1%   86.6%        0.0%
+    6        15-1023        500            6     1  14.32          3.94          226.00     0.4%        0.0%    0.8%       18.0%
+
 `--seconds` sets how long to simulate, `--json` prints every run's full report, and `-` reads the
 scenario from standard input. It exits with 2 for bad input, and 3 if it can't write its output.
 
@@ -29,6 +37,7 @@ A scenario is JSON, like those in examples/. A field with no default is required
 | **`stations`**: `name`, `x`, `y` | | A position in meters |
 | `power_dbm` | 15 | Transmit power |
 | `max_mbps` | no limit | The fastest rate that it can send or receive |
+| `rts_bytes` | as in `access` | For what it sends, in place of `access.rts_bytes` and `--rts-bytes` |
 | **`walls`**: `from`, `to`, `loss_db` | no walls | The two ends, each `{"x": …, "y": …}`, and the loss in crossing it |
 | **`traffic`**: `from`, `to` | | A flow between two stations, by name |
 | `mbps` | always has a frame | The offered load |
@@ -36,43 +45,60 @@ A scenario is JSON, like those in examples/. A field with no default is required
 | `arrivals` | `"steady"` | Or `"random"`, for Poisson arrivals |
 | **`rates`**: `mbps`, `min_snr_db` | | A data rate, and how far its signal must be above noise plus interference |
 | **`radio`**: `noise_dbm` | -91 | The noise floor |
-| `sense_dbm` | -82 | The received power at which the channel is busy |
+| `sense_dbm` | -82 | The received power at which the channel is busy. It alone decides what's heard, so lower it for a radio that defers to everything it can decode |
 | `loss_at_1m_db`, `loss_exponent` | 46.7, 3 | Log-distance path loss |
 | `fading_db`, `fading_ms` | 3, 20 | The standard deviation of each link's log-normal fading, and how long a fade lasts |
-| **`access`**: `retry_limit` | 6 | Retries after a frame's first attempt |
-| `cw_min`, `cw_max` | 15, 1023 | The backoff is 0 to this many slots. It goes 15, 31, 63… with each retry |
+| **`access`**: `retry_limit` | 6 | A frame is given up once its unacknowledged data frames exceed this |
+| `rts_bytes` | off | A frame with a larger payload is protected by RTS/CTS. 0 to 10000000 |
+| `rts_retry_limit` | 6 | A frame is also given up once its failed RTSs exceed this |
+| `cw_min`, `cw_max` | 15, 1023 | The backoff is 0 to this many slots. It goes 15, 31, 63… with each retry of either kind |
 | `rate_up_after`, `rate_down_after` | 10, 2 | The successes or failures in a row that change the rate by a step (ARF) |
 | `queue_frames` | 100 | The size of each flow's queue |
 | `slot_us`, `sifs_us` | 9, 16 | The pause before a countdown (DIFS) is `sifs_us` plus two slots |
 | `preamble_us`, `header_bytes` | 20, 36 | Each frame's overhead |
 
 NOTES.md has the finer points of the model. On one core, ten simulated seconds take about 0.01 s for
-a home, 7 s for 200 busy stations and 4 minutes for 1,000. Memory grows with the square of the
-number of stations.
+a home, 7 s for 200 busy stations and 4 minutes for 1,000. RTS/CTS can take three times as long.
+Memory grows with the square of the number of stations.
 
 ## Reading the report
-- **Throughput** counts delivered payload. The mean rate is the average over attempts.
+- **Throughput** counts delivered payload. The mean rate is the average over attempts that sent data.
 - **Delay** runs from when a frame is offered until its first copy has arrived. Dropped frames have
   none. The median and the 99% figure are rounded up by at most 1%.
-- **Frames** are delivered, dropped (`queue full`, or `gave up` at the retry limit) or still queued.
+- **Frames** are delivered, dropped (`queue full`, or `gave up` at either retry limit) or still
+  queued.
 - **Attempts** are `acked`, `too weak` even without interference, `collided` with a station that
-  started in the same slot, lost to a `hidden` station, or received with the `ack lost`.
-  `duplicates` are the extra copies that the receiver threw away.
-- **Airtime share** divides up all the time spent transmitting. A flow's includes its
+  wasn't hidden, lost to a `hidden` station, or received with the `ack lost`. One that sent no data
+  is `RTS failed`, whatever the cause. `duplicates` are the extra copies that the receiver threw
+  away.
+- **Airtime share** divides up all the time spent transmitting. A flow's includes its RTSs, CTSs and
   acknowledgments, and a station's is what it sent itself. `of the run` is out of the simulated
   time, so it can add up to over 100% when transmissions overlap.
-- **Hidden pairs** shows how many attempts each lost to the other, counting spoiled acknowledgments,
-  and their levels before fading. A pair whose levels are above `sense_dbm` was hidden only in fades.
-- In a comparison, `gave up` and `queue full` are shares of the offered frames, and `hidden` is a
-  share of the attempts. The worst 99% delay is `-` if some flow had frames and delivered none.
+- **Hidden pairs** shows how many attempts each lost to the other, counting spoiled RTSs, CTSs and
+  acknowledgments, and their levels before fading. A pair whose levels are above `sense_dbm` was
+  hidden only in fades.
+- In a comparison, `gave up` and `queue full` are shares of the offered frames, and `hidden` and
+  `RTS failed` are shares of the attempts. The worst 99% delay is `-` if some flow had frames and
+  delivered none.
+- The tables show RTS/CTS only if `rts_bytes` or either option is given, and JSON always does.
+  `RTS bytes` is the run's `access` value. With none it's `off`, or `by station` if any station has
+  its own.
 
 ## What's proved, and what's tested
 Proved, for every run that doesn't panic:
-- **No station starts a data frame while it senses a busy channel.** Busy means that it sent, heard
-  or received the data frame of an exchange that isn't over, or that the signals in the air add up
-  to `sense_dbm`. Those signals are exactly the data frames and acknowledgments under way. So no
-  exchange begins during one whose frame its sender heard, unless they begin in the same
-  microsecond. Each link's level, converting it to milliwatts, and how long a frame lasts are only
+- **No station starts an RTS or data while it senses a busy channel.** Busy means that it sent, heard
+  or received the RTS or data of an exchange that isn't over, that it's under a CTS's reservation, or
+  that the signals in the air add up to `sense_dbm`. Those signals are exactly the frames and answers
+  under way. So no exchange begins during one whose frame its sender heard, unless they begin in the
+  same microsecond. Each link's level, converting it to milliwatts, and how long a frame or an
+  exchange lasts are only tested.
+- **Data that's larger than its sender's `rts_bytes` goes only after its own CTS arrived,** just as
+  that RTS's exchange ends. That it does go then if the channel is free, that other frames go without
+  an RTS, and that `--rts-bytes` sets the threshold, are only tested.
+- **A CTS reserves the channel at exactly the third stations that hear it and aren't sending,** and
+  no reservation is cut short. Working out the acknowledgment's planned end is only tested.
+- An RTS that arrives is answered exactly if its receiver senses a free channel, leaving out other
+  stations' RTSs that have ended. That it decides after that microsecond's other endings is only
   tested.
 - **A backoff count freezes while its station senses a busy channel,** at every step of the
   simulation, and no step jumps over a change in the channel. The count goes on from where it
@@ -83,25 +109,28 @@ Proved, for every run that doesn't panic:
   run and in the report's numbers. When frames are offered, and printing the numbers, are only
   tested.
 - **No frame is counted as delivered twice,** whatever happens to its acknowledgments. Its sender
-  keeps it until it's acknowledged or has used exactly the scenario's `retry_limit`. That an
-  exchange is credited to the right flow, and that `-r` sets that limit, are only tested.
+  keeps it until it's acknowledged or has just passed the scenario's `retry_limit` or
+  `rts_retry_limit`, and neither count resets the other. That an exchange is credited to the right
+  flow, and that the options set those limits, are only tested.
 - **A signal is decoded exactly if the sum of the others at its receiver stays within what it can
   bear,** from its start to its end. The frame is still lost if that receiver is about to answer
   another. That exception, working out what a signal can bear from `min_snr_db` and the noise, and
   passing the verdict on to the exchange, are only tested.
 - **A station that's blamed for a collision counts as hidden exactly if one of the two didn't hear
-  the other.** Who is blamed, whether each heard the other, and adding up the pairs are only tested.
+  the other.** Who is blamed, whether each heard the other's first frame, and adding up the pairs are
+  only tested.
 - A rate moves one step at a time, never up after a lost frame or acknowledgment, and never down
-  after a success. When it moves is only tested.
+  after a success. A failed RTS leaves rate adaptation untouched. When it moves is only tested.
 - A flow's kinds of attempts add up to its total. Which kind each one is, is only tested.
 
 The compiler checks that a run uses no clock, file or outside randomness, so a scenario and its seed
 always give the same report.
 
 Only tested, besides the above: path loss, walls, fading, arrivals, the order of a station's flows,
-throughput, delay, airtime, the tables, and that a run ends.
-- src/audit.tests replays random networks one microsecond at a time, and checks each draw, countdown,
-  start and reception, who is blamed, and who was hidden.
+throughput, delay, airtime, the tables, that a run ends, and that the RTS settings change nothing
+where no frame is protected.
+- src/audit.tests replays random networks, with and without RTS/CTS, one microsecond at a time. It
+  checks each draw, countdown, start, reception and answer, who is blamed, and who was hidden.
 - src/recount.tests keeps a plain list of every frame in such networks, and works out again each
   queue, turn and rate, and every result in the report.
 - Both take levels and arrival times from the program. Those have tests of their own.

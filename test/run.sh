@@ -41,9 +41,11 @@ expect_text out 'No hidden pairs collided.'
 grep -Eq '^router -> old tablet .* (78\.[5-9]|79\.[0-4])%$' out \
   || { echo "README.md says that the tablet takes 79% of the airtime: $(cat out)"; exit 1; }
 
-# The comparison that README.md shows is what the program prints.
-expect_exit 0 "$PROGRAM" "$examples/hidden.json" -r 1 -r 6 -r 12
-sed -n '/^    Retries /,/^$/s/^    //p' "$examples/../README.md" | diff - out
+# The comparisons that README.md shows are what the program prints.
+for options in '-r 1 -r 6 -r 12' '--rts-bytes off --rts-bytes 500'; do
+  expect_exit 0 "$PROGRAM" "$examples/hidden.json" $options
+  sed -n "/hidden.json $options\$/,/^\$/s/^    //p" "$examples/../README.md" | sed 1d | diff - out
+done
 
 expect_exit 2 "$PROGRAM" missing
 expect_text err 'no such file or folder'
