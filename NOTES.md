@@ -1,22 +1,19 @@
 # Notes
 
 ## Open questions
-The RTS/CTS ticket left these ties open. It settled the earlier questions, which are now rules below.
+The lifetime ticket left these open. It settled the earlier questions, which are now rules below.
 
-- **Is a station that begins a CTS or an acknowledgment in the same microsecond as another's CTS
-  "sending as the CTS begins"?** Yes, so it misses that reservation. One whose data or RTS is due
-  then isn't: it hears the CTS, and holds back.
-- **Which frame does a receiver take if an RTS and a data frame end together, and both are clear?**
-  The data. That takes a rate whose `min_snr_db` is 0 or less.
-- **Is a CTS lost if the RTS's sender is about to answer another frame?** No, just as an
-  acknowledgment isn't. The data still needs a free channel.
+- **Does a frame count as `expired` if it arrived, lost its acknowledgment and then ran out of
+  time?** No. Its sender discards it in place of a retry, but it stays delivered, by rule 3.
+- **Is a flow's turn kept for it if expiry has left its queue empty when that turn comes?** No. It's
+  passed over, like any flow with nothing to send.
 
 ## Rules that must always hold
 1. A station never starts an RTS or data while it senses a busy channel, a CTS's reservation
    included.
 2. Its backoff count freezes while the channel is busy, and then goes on from where it stopped.
-3. Every frame is delivered, dropped or still queued, and only one of those. Whichever retry limit
-   ends a frame, it's counted once, and one that arrived stays delivered.
+3. Every frame is delivered, dropped or still queued, and only one of those. Whether a retry limit or
+   its lifetime ends a frame, it's counted once, and one that arrived stays delivered.
 4. A lost acknowledgment can cause a retry, but never counts as a second delivery.
 5. A frame only arrives if its signal stays far enough above the noise and the sum of everything
    that overlaps it.
@@ -24,6 +21,8 @@ The RTS/CTS ticket left these ties open. It settled the earlier questions, which
 7. The same scenario and seed give the same report.
 8. Protected data goes only after its own CTS arrived.
 9. Where no frame is protected, the RTS settings change no result.
+10. No backoff is drawn for a frame whose time has run out, and no frame expires early.
+11. Nothing expires in a flow with no lifetime. Where no flow has one, lifetimes change no result.
 
 ## Other rules
 - The model is 802.11's basic access and RTS/CTS, with 802.11a's timing as the default. There's no
@@ -33,7 +32,7 @@ The RTS/CTS ticket left these ties open. It settled the earlier questions, which
   RTSs begin together.
 - A frame that arrived is delivered even if its sender gave up on it. So a link that loses every
   acknowledgment shows 0% under `gave up`.
-- Dropped frames don't count in the delay, so a low retry limit looks quick.
+- Dropped frames don't count in the delay, so a low retry limit or a short lifetime looks quick.
 - Auto Rate Fallback takes collisions of data for a weak signal, so in a crowd it sinks to slow
   rates.
 - A pair is hidden even if only one of them can't hear the other, or only during a fade. That's
@@ -82,7 +81,13 @@ The RTS/CTS ticket left these ties open. It settled the earlier questions, which
 - The receiver answers an RTS that arrives, unless it senses a busy channel as the RTS ends. For this
   decision alone, other stations' RTSs that have ended don't count. It doesn't listen again.
 - A third station that hears the CTS senses a busy channel until the acknowledgment's planned end,
-  even if no data follows. One that's sending as the CTS begins misses this reservation.
+  even if no data follows. One that's sending as the CTS begins misses this reservation. That
+  includes one that begins a CTS or an acknowledgment in the same microsecond. One whose data or RTS
+  is due then hears the CTS, and holds back.
+- If an RTS and a data frame end together, and both are clear, the receiver takes the data. That
+  takes a rate whose `min_snr_db` is 0 or less.
+- A CTS isn't lost because the RTS's sender is about to answer another frame, just as an
+  acknowledgment isn't.
 - When due, the data goes only if the CTS arrived and the sender senses a free channel. Otherwise the
   attempt ends then, as `RTS failed`.
 - A frame is given up once its failed RTSs exceed `rts_retry_limit`, or its unacknowledged data
@@ -91,3 +96,15 @@ The RTS/CTS ticket left these ties open. It settled the earlier questions, which
   trial.
 - A spoiled RTS or CTS counts toward hidden pairs. An RTS that arrived and wasn't answered doesn't.
 - `access.rts_retry_limit` alone doesn't add the RTS columns to the tables.
+
+### Lifetimes
+- A frame's time runs out exactly `lifetime_ms` after it was offered. It then leaves its queue,
+  wherever it stands, even in the run's last microsecond. It makes no room for a frame that comes in
+  the same microsecond.
+- An attempt isn't interrupted once its backoff is drawn. Its frame keeps its place in the queue, and
+  doesn't expire if the run ends first.
+- If an attempt ends unacknowledged and within both retry limits, and the frame's time has run out by
+  then, it expires in place of a retry. Its station moves on as it does after giving up.
+- A frame that expires while waiting doesn't cost its flow a turn.
+- Expiry itself leaves rate adaptation alone. A failed attempt before it counts as usual.
+- A flow with no `mbps` is offered its next frame as the last one expires.
