@@ -1,19 +1,25 @@
 // The account of one flow's frames at both ends: the sender's queue, and the receiver's memory of
 // the last frame that it took. Frames are numbered from 0 as they reach the head of the queue.
+// Times are in microseconds.
+
+pub type Lifetime = Int where it >= 1
 
 pub type Ledger {
   pub readonly capacity: Size,
   pub readonly retry_limit: Size,
   pub readonly rts_retry_limit: Size,
+  pub readonly lifetime_us: Lifetime?,
   pub readonly queue: Deque<Int> = Deque(),  // when each frame was offered
   pub readonly failures: Size = 0,           // the head of the queue's unacknowledged data frames
   pub readonly rts_failures: Size = 0,       // and its failed RTSs
+  pub readonly is_attempting: Bool = false,  // The head is in an attempt, and the rest are waiting.
   pub readonly head_number: Size = 0,
   last_received: Int = -1,
   pub readonly offered: Size = 0,
   pub readonly delivered: Size = 0,
   pub readonly dropped_queue_full: Size = 0,
   pub readonly dropped_retry_limit: Size = 0,
+  pub readonly dropped_expired: Size = 0,
   pub readonly duplicates: Size = 0,
   deliveries: ProofOnly<List<Int>> = proof_only([]),  // the number of each delivered frame
 }
@@ -22,6 +28,7 @@ pub type Ledger {
     == @delivered
       + @dropped_queue_full
       + @dropped_retry_limit
+      + @dropped_expired
       + @queue.size
       - Int(@last_received == @head_number)
 
@@ -33,14 +40,21 @@ pub type Ledger {
 
   claim @last_received < @head_number or (@last_received == @head_number and @queue.size > 0)
   claim @queue.size <= @capacity and @failures <= @retry_limit and @rts_failures <= @rts_retry_limit
+  claim if @is_attempting { @queue.size > 0 }
   claim every method {
     @capacity == old @capacity
       and @retry_limit == old @retry_limit
       and @rts_retry_limit == old @rts_retry_limit
+      and @lifetime_us == old @lifetime_us
   }
 
-pub fn Ledger.new(capacity: Size, retry_limit: Size, rts_retry_limit: Size) -> Ledger {
-  Ledger { capacity, retry_limit, rts_retry_limit }
+pub fn Ledger.new(
+  capacity: Size,
+  retry_limit: Size,
+  rts_retry_limit: Size,
+  lifetime_us: Lifetime? = none,
+) -> Ledger {
+  Ledger { capacity, retry_limit, rts_retry_limit, lifetime_us }
 }
 
 // The attempts that the head of the queue has had, of both kinds.
@@ -48,7 +62,8 @@ pub fn Ledger.retries(self) -> Size { @failures + @rts_failures }
 
 // A frame that has arrived is delivered, even while its sender holds on to it for a retry.
 pub fn Ledger.queued(self) -> Size {
-  claim @offered == @delivered + @dropped_queue_full + @dropped_retry_limit + result
+  claim @offered
+    == @delivered + @dropped_queue_full + @dropped_retry_limit + @dropped_expired + result
 
   @queue.size - Int(@last_received == @head_number)
 }
@@ -59,6 +74,33 @@ pub fn Ledger.offer(edit self, now: Int) {
 
   @offered += 1
   if @queue.size < @capacity { @queue.push_back(now) } else { @dropped_queue_full += 1 }
+}
+
+// When the time of the oldest waiting frame runs out.
+pub fn Ledger.next_expiry(self) -> Int? {
+  lifetime_us = try @lifetime_us
+  (try @queue.get(Int(@is_attempting))) + lifetime_us
+}
+
+// Discards the waiting frames whose time has run out by `now`. One that arrived stays delivered.
+pub fn Ledger.expire(edit self, now: Int) {
+  while @next_expiry() is some(time) and time <= now {
+    if @is_attempting {
+      // The head takes the second frame's place, so that a long queue needn't move up.
+      @queue.set(1, @queue[0])
+      @queue.pop_front()
+      @dropped_expired += 1
+    } else {
+      @remove_head(:expired)
+    }
+  }
+}
+
+// Keeps the head of the queue from expiring, until its attempt is recorded.
+pub fn Ledger.begin_attempt(edit self) {
+  require @queue.size > 0 and not @is_attempting
+
+  @is_attempting = true
 }
 
 // What came of one attempt to send a frame.
@@ -89,6 +131,7 @@ pub fn Ledger.record(edit self, outcome: Outcome) -> Int? {
   claim @dropped_retry_limit
     == old @dropped_retry_limit + Int(is_done and not has_arrived and is_new)
 
+  @is_attempting = false
   var offered_at: Int? = none
   if outcome is :acknowledged | :ack_lost {
     if @last_received == @head_number {
@@ -108,11 +151,7 @@ pub fn Ledger.record(edit self, outcome: Outcome) -> Int? {
   }
 
   if outcome is :acknowledged or is_last_try {
-    if @last_received != @head_number { @dropped_retry_limit += 1 }
-    @queue.pop_front()
-    @head_number += 1
-    @failures = 0
-    @rts_failures = 0
+    @remove_head(:finished)
   } else if outcome is :rts_failed {
     @rts_failures += 1
   } else {
@@ -120,4 +159,23 @@ pub fn Ledger.record(edit self, outcome: Outcome) -> Int? {
   }
 
   offered_at
+}
+
+// A frame is finished once it's acknowledged or past a retry limit.
+type Departure = finished | expired
+
+fn Ledger.remove_head(edit self, departure: Departure) {
+  proved require @queue.size > 0 and not @is_attempting
+
+  if @last_received != @head_number {
+    match departure {
+      :finished => @dropped_retry_limit += 1
+      :expired => @dropped_expired += 1
+    }
+  }
+
+  @queue.pop_front()
+  @head_number += 1
+  @failures = 0
+  @rts_failures = 0
 }
