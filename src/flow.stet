@@ -38,7 +38,12 @@ pub fn Flow.new(scenario: Scenario, links: Links, traffic: Traffic, take rng: Rn
     traffic,
     sender,
     receiver,
-    ledger: Ledger(access.queue_frames, access.retry_limit, access.rts_retry_limit),
+    ledger: Ledger(
+      access.queue_frames,
+      access.retry_limit,
+      access.rts_retry_limit,
+      traffic.lifetime_ms.map(ms => 1000 * ms),
+    ),
     rates,
     rate_control: RateControl(
       first_step,
@@ -54,17 +59,28 @@ pub fn Flow.rate(self) -> Rate { @rates[@rate_control.step] }
 pub fn Flow.has_frame(self) -> Bool { not @ledger.queue.is_empty() }
 pub fn Flow.next_arrival(self) -> Int? { @source?.next_time() }
 
-// Offers the frames that have come by `now`.
+// Offers the frames that have come by `now`, and expires the waiting ones whose time has run out,
+// in the order in which those things happened.
 pub fn Flow.admit(edit self, now: Int) {
   if edit @source is some(source) {
     while source.next_time() <= now {
+      @ledger.expire(source.next_time() - 1)  // One that leaves as it comes makes no room for it.
       @ledger.offer(source.next_time())
       source.step()
     }
-  } else if not @has_frame() {
-    @ledger.offer(now)
+
+    @ledger.expire(now)
+  } else {
+    while @ledger.next_expiry() is some(time) and time <= now {
+      @ledger.expire(time)
+      @ledger.offer(time)
+    }
+
+    if not @has_frame() { @ledger.offer(now) }
   }
 }
+
+pub fn Flow.begin_attempt(edit self) { @ledger.begin_attempt() }
 
 pub fn Flow.record(edit self, exchange: Exchange) {
   spec is_rts = exchange.frame.kind is :rts
@@ -76,14 +92,16 @@ pub fn Flow.record(edit self, exchange: Exchange) {
     == old @ledger.delivered + old @ledger.duplicates + Int(has_arrived)
   claim @delays.count - old @delays.count == @ledger.delivered - old @ledger.delivered
 
-  // The sender can't tell a lost acknowledgment from a lost frame. It retries if it may, and
-  // doesn't speed up.
+  // The sender can't tell a lost acknowledgment from a lost frame. It retries if it may and the
+  // frame has time left, and doesn't speed up.
+  spec may_retry = if is_rts {
+    old @ledger.rts_failures < old @ledger.rts_retry_limit
+  } else {
+    not is_acknowledged and old @ledger.failures < old @ledger.retry_limit
+  }
+
   claim (@ledger.head_number == old @ledger.head_number)
-    == if is_rts {
-      old @ledger.rts_failures < @ledger.rts_retry_limit
-    } else {
-      not is_acknowledged and old @ledger.failures < @ledger.retry_limit
-    }
+    == (may_retry and not @ledger.has_run_out((old @ledger).queue[0], exchange.end))
 
   claim if is_acknowledged {
     @rate_control.step >= old @rate_control.step
@@ -97,4 +115,5 @@ pub fn Flow.record(edit self, exchange: Exchange) {
   outcome = exchange.outcome()
   if outcome is not :rts_failed { @rate_control.record(outcome is :acknowledged) }
   if @ledger.record(outcome) is some(offered_at) { @delays.add(exchange.frame_end - offered_at) }
+  @ledger.expire(exchange.end)
 }

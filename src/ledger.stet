@@ -76,6 +76,10 @@ pub fn Ledger.offer(edit self, now: Int) {
   if @queue.size < @capacity { @queue.push_back(now) } else { @dropped_queue_full += 1 }
 }
 
+pub spec fn Ledger.has_run_out(self, offered_at: Int, now: Int) -> Bool {
+  @lifetime_us is some(lifetime_us) and now - offered_at >= lifetime_us
+}
+
 // When the time of the oldest waiting frame runs out.
 pub fn Ledger.next_expiry(self) -> Int? {
   lifetime_us = try @lifetime_us

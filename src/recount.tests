@@ -119,6 +119,7 @@ fn Book.counts(self) -> Frames {
     delivered: @frames.count(frame => not frame.arrivals.is_empty()),
     dropped_queue_full: @frames.count(frame => frame.fate is :queue_full),
     dropped_retry_limit: @frames.count(frame => frame.fate is :done and frame.arrivals.is_empty()),
+    dropped_expired: 0,
     queued: @frames.count(frame => frame.fate is :waiting and frame.arrivals.is_empty()),
     duplicates: @frames.sum(frame => max(frame.arrivals.size - 1, 0)),
   }

@@ -40,6 +40,7 @@ pub data Frames {
   delivered: Int,
   dropped_queue_full: Int,
   dropped_retry_limit: Int,
+  dropped_expired: Int,
   queued: Int,
   duplicates: Int,
 }
@@ -186,11 +187,13 @@ fn flow_report(flow: Flow, tally: FlowTally, run_us: Int, all_airtime_us: Int) -
     == result.frames.delivered
       + result.frames.dropped_queue_full
       + result.frames.dropped_retry_limit
+      + result.frames.dropped_expired
       + result.frames.queued
   claim result.frames.offered == flow.ledger.offered
     and result.frames.delivered == flow.ledger.delivered
     and result.frames.dropped_queue_full == flow.ledger.dropped_queue_full
     and result.frames.dropped_retry_limit == flow.ledger.dropped_retry_limit
+    and result.frames.dropped_expired == flow.ledger.dropped_expired
     and result.frames.duplicates == flow.ledger.duplicates
   claim result.attempts == tally.attempts
 
@@ -208,6 +211,7 @@ fn flow_report(flow: Flow, tally: FlowTally, run_us: Int, all_airtime_us: Int) -
       delivered: ledger.delivered,
       dropped_queue_full: ledger.dropped_queue_full,
       dropped_retry_limit: ledger.dropped_retry_limit,
+      dropped_expired: ledger.dropped_expired,
       queued: ledger.queued(),
       duplicates: ledger.duplicates,
     },

@@ -10,6 +10,7 @@ pub type Loss = F64 where 0.0 <= it <= 1000.0, "must be 0 to 1000"
 pub type Exponent = F64 where 0.0 <= it <= 10.0, "must be 0 to 10"
 pub type Spread = F64 where 0.0 <= it <= 100.0, "must be 0 to 100"
 pub type FadingPeriod = Int where 1 <= it <= 1_000_000_000
+pub type LifetimeMs = Int where 1 <= it <= 1_000_000_000
 pub type Mbps = F64 where 0.001 <= it <= 100_000.0, "must be 0.001 to 100000"
 pub type Micros = Int where 0 <= it <= 1_000_000
 pub type Overhead = Int where 0 <= it <= 10_000_000
@@ -52,6 +53,7 @@ pub data Traffic is Json {
   mbps: Mbps? = none,
   bytes: Payload = 1500,
   arrivals: Arrivals = :steady,
+  lifetime_ms: LifetimeMs? = none,
 }
 
 pub type Arrivals = steady | random

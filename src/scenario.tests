@@ -80,6 +80,19 @@ test complaint {
   `"mbps": 8`, `"mbps": 8000`             => "accepted"
 }
 
+test "a lifetime is a whole number from 1 to 1000000000" {
+  field = `"lifetime_ms"`
+  expect complaint(`"mbps": 8`, "{field}: {each(1, 1_000_000_000)}") == "accepted"
+  for bad in [-1, 0, 1_000_000_001] {
+    expect complaint(`"mbps": 8`, "{field}: {bad}")
+      == "traffic[0].lifetime_ms: must be 1 to 1000000000"
+  }
+
+  for bad in ["1.5", "1e30", `"5"`, "true"] {
+    expect complaint(`"mbps": 8`, "{field}: {bad}").starts_with("traffic[0].lifetime_ms: ")
+  }
+}
+
 test "traffic can't come faster than the clock ticks" {
   expect complaint(`"mbps": 8`, `"mbps": 8001`).starts_with("traffic[0].mbps: is more than a frame")
 }

@@ -21,7 +21,7 @@ type Sender {
   claim if @backoff.is_waiting { @turn is not none }
 
 // Draws a backoff for the next frame, if there is one.
-fn Sender.prepare(edit self, now: Int, flows: [Flow], access: Access) {
+fn Sender.prepare(edit self, now: Int, edit flows: [Flow], access: Access) {
   // A backoff is never drawn again during a turn.
   claim if old @turn is not none { identical(self, old self) }
   claim @backoff.is_busy == old @backoff.is_busy and @backoff.idle_since == old @backoff.idle_since
@@ -32,6 +32,7 @@ fn Sender.prepare(edit self, now: Int, flows: [Flow], access: Access) {
 
   if @turn is not none or not @flows.any(flow => flows[flow].has_frame()) { return }
   while not flows[@flows[0]].has_frame() { @rotate() }
+  flows[@flows[0]].begin_attempt()
   ledger = flows[@flows[0]].ledger
   slots = @rng.between(0, window_after(ledger.retries(), access.cw_min, access.cw_max))
   @backoff.begin(now, slots)
@@ -45,7 +46,7 @@ fn Sender.prepare(edit self, now: Int, flows: [Flow], access: Access) {
 }
 
 // Returns whether the station starts to send.
-fn Sender.listen(edit self, now: Int, is_busy: Bool, flows: [Flow], access: Access) -> Bool {
+fn Sender.listen(edit self, now: Int, is_busy: Bool, edit flows: [Flow], access: Access) -> Bool {
   claim follows(old @backoff, @backoff, now, result) and @backoff.is_busy == is_busy
   claim if result {
     not is_busy and @turn is not none and not @backoff.is_waiting
@@ -64,7 +65,7 @@ fn Sender.listen(edit self, now: Int, is_busy: Bool, flows: [Flow], access: Acce
     }
   }
 
-  @prepare(now, flows, access)
+  @prepare(now, edit flows, access)
   @backoff.sense(now, is_busy)
   @backoff.take_turn(now)
 }
@@ -304,7 +305,7 @@ fn Network.contend(edit self, now: Int, cleared: [Frame]) {
       }
     }
 
-    if sender.listen(now, @channel.is_busy(station), @flows, @access) {
+    if sender.listen(now, @channel.is_busy(station), edit @flows, @access) {
       flow = @flows[sender.turn?.flow else panic("a countdown is part of a turn")]
       frames.push(Frame {
         sender: station,
@@ -344,7 +345,8 @@ fn Network.next_change(self, end: Int) -> Int {
     if sender.backoff.due() is some(time) { next = min(next, time) }
   }
 
-  // A frame that comes while its sender is occupied changes nothing yet, and is admitted later.
+  // A frame that comes or expires while its sender is occupied changes nothing yet, and `admit`
+  // catches up with it later. A sender that isn't occupied has no frames to expire.
   for flow in @flows {
     if @senders[flow.sender].turn is none and flow.next_arrival() is some(time) {
       next = min(next, time)

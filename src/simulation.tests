@@ -126,6 +126,62 @@ test "data whose CTS arrived isn't sent if its sender senses a busy channel by t
   expect (first.answer_reception, first.outcome(), first.end) == (:decoded, :rts_failed, 34 + 118)
 }
 
+// Station 1 is out of range, and station 2 is near. There's no backoff, so an attempt at 1500 bytes
+// takes 2,157 us with its pause, and one at 632 bytes takes 1,000 us.
+fn clockwork(run_us: Int, take traffic: List<Traffic>) -> Scenario {
+  Scenario {
+    ..slow_row([0, 500, 10], traffic),
+    seconds: F64(run_us) / 1e6,
+    access: Access { cw_min: 0, cw_max: 0 },
+  }
+}
+
+test "a frame whose time runs out just as its attempt ends isn't retried" {
+  scenario = clockwork(4000, [Traffic { ..flood(0, 1), bytes: 632, lifetime_ms: 2 }])
+  expect attempts_in(scenario).map(attempt => (attempt.exchange.end, attempt.turn.retry))
+    == [(1000, 0), (2000, 1), (3000, 0), (4000, 1)]
+  expect flows_after(scenario)[0].ledger.dropped_expired == 2
+}
+
+test "a waiting frame expires in the run's last microsecond, and one in an attempt doesn't" {
+  run_us = each(1999, 2000)
+  brief = Traffic { ..flood(0, 2), lifetime_ms: 1 }
+  expect flows_after(clockwork(run_us, [brief, brief]))
+      .map(flow => (flow.ledger.dropped_expired, flow.ledger.queued()))
+    == [(0, 1), (run_us / 1000, 1)]
+}
+
+test "a frame doesn't expire during its backoff, or between its CTS and its data" {
+  var scenario = clockwork(5000, [Traffic { ..flood(0, 2), lifetime_ms: 1 }])
+  scenario.access.slot_us = 1000
+  scenario.access.rts_bytes = each(none, some(0))
+  ledger = flows_after(scenario)[0].ledger
+  expect (ledger.delivered, ledger.dropped_expired) == (1, 0)
+}
+
+test "a frame that's past a retry limit and out of time is given up" {
+  var scenario = clockwork(5000, [Traffic { ..flood(0, 1), lifetime_ms: 1 }])
+  scenario.access = Access { ..scenario.access, slot_us: 1400, retry_limit: 0, rts_retry_limit: 0 }
+  scenario.access.rts_bytes = each(none, some(0))
+  ledger = flows_after(scenario)[0].ledger
+  expect (ledger.dropped_retry_limit, ledger.dropped_expired) == (1, 0)
+}
+
+test "expiry after an attempt ends a flow's turn, and expiry while waiting doesn't" {
+  brief = Traffic { ..flood(0, 1), lifetime_ms: 1 }
+  attempts = attempts_in(clockwork(13_000, [brief, brief, Traffic { ..brief, mbps: 24.0 }]))
+  expect attempts.map(attempt => attempt.turn.flow) == [0, 1, 2, 0, 1, 2]
+}
+
+test "a frame that arrived and ran out of time is delivered, and only its attempt affects the rate" {
+  var scenario = in_a_row([0, 10], [Traffic { ..flood(0, 1), bytes: 10_000, lifetime_ms: 1 }])
+  scenario.stations[1].power_dbm = -20.0
+  attempts = attempts_in(scenario)
+  expect attempts[..3].map(attempt => attempt.exchange.frame.rate.mbps) == [54.0, 54.0, 6.0]
+  ledger = flows_after(scenario)[0].ledger
+  expect (ledger.delivered, ledger.duplicates, ledger.dropped_expired) == (attempts.size, 0, 0)
+}
+
 // From G. Bianchi, "Performance Analysis of the IEEE 802.11 Distributed Coordination Function"
 // (2000): the chance that an attempt collides, for a window that doubles from 16 to 1024.
 fn bianchi_collision_chance(stations: Int) -> F64 {

@@ -14,6 +14,7 @@ const video = FlowReport {
     delivered: 610,
     dropped_queue_full: 50,
     dropped_retry_limit: 31,
+    dropped_expired: 0,
     queued: 9,
     duplicates: 12,
   },
@@ -41,6 +42,7 @@ const camera = FlowReport {
     delivered: 125,
     dropped_queue_full: 21,
     dropped_retry_limit: 47,
+    dropped_expired: 0,
     queued: 7,
     duplicates: 3,
   },
@@ -67,6 +69,7 @@ const backup = FlowReport {
     delivered: 345,
     dropped_queue_full: 0,
     dropped_retry_limit: 4,
+    dropped_expired: 0,
     queued: 1,
     duplicates: 6,
   },
@@ -188,6 +191,7 @@ fn waiting(offered: Int) -> FlowReport {
       delivered: 0,
       dropped_queue_full: 0,
       dropped_retry_limit: 0,
+      dropped_expired: 0,
       queued: offered,
       duplicates: 0,
     },
