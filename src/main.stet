@@ -68,13 +68,14 @@ fn rts_use(options: Options, base: Scenario) -> RtsUse {
 fn run(options: Options) {
   base = load(options)
   rts = rts_use(options, base)
+  has_lifetime = base.traffic.any(traffic => traffic.lifetime_ms is not none)
   reports = plan_runs(options, base).map(each => report.measure(each))
   output = if options.as_json {
     json.pretty(json.encode(reports)) + "\n"
   } else if reports is [only] {
-    tables.describe(only, rts)
+    tables.describe(only, rts, has_lifetime)
   } else {
-    tables.compare(reports, rts)
+    tables.compare(reports, rts, has_lifetime)
   }
 
   io.with_stdout(print => print(output)) catch e {

@@ -160,6 +160,20 @@ test "the tables show RTS/CTS if rts_bytes or either option is given" with scena
   })
 }
 
+test "the tables show expired frames if a flow has a lifetime, and JSON always does"
+    with scenarios {
+  long_lived = clockwork.replace(`"bytes"`, `"lifetime_ms": 1000000000, "bytes"`)
+  with_tool(() => {
+    expect run_command("-", input: long_lived).stdout.contains("gave up  expired  still queued")
+    printed = run_command("room.json --json").stdout
+    expect printed.words()
+      .list()
+      .join(" ")
+      .contains(`"dropped_retry_limit": 0, "dropped_expired": 0, "queued"`)
+    expect run_command("- --json", input: long_lived).stdout == printed
+  })
+}
+
 test "bad RTS options are refused" with scenarios {
   with_tool(() => {
     for bad in ["-1", "10000001", "1.5", "on", "OFF"] {

@@ -7,7 +7,11 @@ import ./report { FlowReport, Report }
 pub type RtsUse = unmentioned | mentioned | by_station
 
 fn RtsUse.if_shown<T>(self, take cells: List<T>) -> List<T> {
-  if self is :unmentioned { [] } else { cells }
+  only_if(self is not :unmentioned, cells)
+}
+
+fn only_if<T>(is_shown: Bool, take cells: List<T>) -> List<T> {
+  if is_shown { cells } else { [] }
 }
 
 fn rts_bytes(report: Report, rts: RtsUse) -> Text {
@@ -15,7 +19,7 @@ fn rts_bytes(report: Report, rts: RtsUse) -> Text {
   if rts is :by_station { "by station" } else { "off" }
 }
 
-pub fn describe(report: Report, rts: RtsUse = :unmentioned) -> Text {
+pub fn describe(report: Report, rts: RtsUse = :unmentioned, has_lifetime: Bool = false) -> Text {
   rts_settings = if rts is :unmentioned {
     ""
   } else {
@@ -30,7 +34,7 @@ pub fn describe(report: Report, rts: RtsUse = :unmentioned) -> Text {
     heading,
     throughput(report),
     delay(report),
-    frames(report),
+    frames(report, has_lifetime),
     attempts(report, rts),
     airtime(report),
     hidden_pairs(report),
@@ -40,14 +44,17 @@ pub fn describe(report: Report, rts: RtsUse = :unmentioned) -> Text {
 }
 
 // One row for each run.
-pub fn compare(reports: [Report], rts: RtsUse = :unmentioned) -> Text {
+pub fn compare(reports: [Report], rts: RtsUse = :unmentioned, has_lifetime: Bool = false) -> Text {
   titles: List<Str> = ["Retries", "window"]
     + rts.if_shown(["RTS bytes", "RTS retries"])
-    + ["seed", "Mb/s", "slowest flow", "worst 99% (ms)", "gave up", "queue full", "hidden"]
+    + ["seed", "Mb/s", "slowest flow", "worst 99% (ms)", "gave up", "queue full"]
+    + only_if(has_lifetime, ["expired"])
+    + ["hidden"]
     + rts.if_shown(["RTS failed"])
   layout(titles, reports.map(report => {
     flows = report.flows
     offered = flows.sum(flow => flow.frames.offered)
+    expired = flows.sum(flow => flow.frames.dropped_expired)
     tried = flows.sum(flow => flow.attempts.total)
     settings = ["{report.retry_limit}", "{report.cw_min}-{report.cw_max}"]
       + rts.if_shown([rts_bytes(report, rts), "{report.rts_retry_limit}"])
@@ -59,8 +66,9 @@ pub fn compare(reports: [Report], rts: RtsUse = :unmentioned) -> Text {
         fixed(worst_p99(flows), 2),
         percent_of(flows.sum(flow => flow.frames.dropped_retry_limit), offered),
         percent_of(flows.sum(flow => flow.frames.dropped_queue_full), offered),
-        percent_of(flows.sum(flow => flow.attempts.hidden), tried),
       ]
+      + only_if(has_lifetime, [percent_of(expired, offered)])
+      + [percent_of(flows.sum(flow => flow.attempts.hidden), tried)]
       + rts.if_shown([percent_of(flows.sum(flow => flow.attempts.rts_failed), tried)])
   }))
 }
@@ -93,15 +101,24 @@ fn delay(report: Report) -> Text {
   ])
 }
 
-fn frames(report: Report) -> Text {
-  titles = ["Frames", "offered", "delivered", "queue full", "gave up", "still queued"]
-  by_flow(report, titles, flow => counts([
-    flow.frames.offered,
-    flow.frames.delivered,
-    flow.frames.dropped_queue_full,
-    flow.frames.dropped_retry_limit,
-    flow.frames.queued,
-  ]))
+fn frames(report: Report, has_lifetime: Bool) -> Text {
+  titles: List<Str> = ["Frames", "offered", "delivered", "queue full", "gave up"]
+    + only_if(has_lifetime, ["expired"])
+    + ["still queued"]
+  by_flow(
+    report,
+    titles,
+    flow => counts(
+      [
+        flow.frames.offered,
+        flow.frames.delivered,
+        flow.frames.dropped_queue_full,
+        flow.frames.dropped_retry_limit,
+      ]
+        + only_if(has_lifetime, [flow.frames.dropped_expired])
+        + [flow.frames.queued]
+    ),
+  )
 }
 
 fn attempts(report: Report, rts: RtsUse) -> Text {

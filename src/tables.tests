@@ -178,6 +178,31 @@ test "the RTS figures are under their own titles" {
   expect attempts(report, :mentioned).lines()[1].words().list()[8..] == ["17", "100", "12"]
 }
 
+// Of 1,000 frames, 100 expired.
+const lifetime_comparison = `
+  Retries   window  seed   Mb/s  slowest flow  worst 99% (ms)  gave up  queue full  expired  hidden
+  6        15-1023    42  12.50          1.50           33.00     7.8%        7.1%    10.0%   36.7%
+
+  `
+
+const lifetime_frames = `
+  Frames            offered  delivered  queue full  gave up  expired  still queued
+  router -> tv          700        610          50       31        0             9
+  camera -> router      300        125          21       47      100             7
+
+  `
+
+test "the expired frames are under their own title" {
+  live = FlowReport {
+    ..camera,
+    frames: Frames { ..camera.frames, offered: 300, dropped_expired: 100 },
+  }
+
+  report = Report { ..home, flows: [video, live] }
+  expect compare([report], has_lifetime: true) == lifetime_comparison
+  expect frames(report, has_lifetime: true) == lifetime_frames
+}
+
 // A flow that was offered these frames, and didn't get as far as an attempt.
 fn waiting(offered: Int) -> FlowReport {
   FlowReport {
