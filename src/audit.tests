@@ -97,6 +97,19 @@ pub fn with_rts(take scenario: Scenario) -> Scenario {
   scenario
 }
 
+// The same network, with short lifetimes on most flows. Its queues are longer and its frames get
+// more retries, so that they live long enough to expire.
+pub fn with_lifetimes(take scenario: Scenario) -> Scenario {
+  var rng = random.stream(scenario.seed, 3000)
+  scenario.access.retry_limit = rng.between(0, 10)
+  scenario.access.queue_frames = rng.between(1, 12)
+  for edit traffic in scenario.traffic {
+    if rng.chance(0.8) { traffic.lifetime_ms = rng.between(1, 3) }
+  }
+
+  scenario
+}
+
 pub fn is_protected(scenario: Scenario, attempt: Attempt) -> Bool {
   frame = attempt.exchange.frame
   threshold = scenario.stations[frame.sender].rts_bytes else scenario.access.rts_bytes
@@ -454,6 +467,8 @@ fn audit(scenario: Scenario) {
   }
 
   for i, flow in flows {
+    // With a lifetime, retries depend on when each frame was offered, so recount.tests checks them.
+    if flow.traffic.lifetime_ms is not none { continue }
     var frames = 0, tries = 0, failed_rts = 0, copies = 0, delivered = 0, dropped = 0
     for attempt in attempts.filter(attempt => attempt.turn.flow == i) {
       expect (attempt.turn.frame_number, attempt.turn.retry) == (frames, tries)
@@ -503,6 +518,12 @@ test "any network with RTS/CTS follows the rules at every microsecond" (seed: u3
 test "crowded networks with RTS/CTS follow the rules at every microsecond" {
   set_time_limit(120s)
   audit(with_rts(crowded_scenario(each(0..8))))
+}
+
+test "networks with lifetimes follow the rules at every microsecond" {
+  set_time_limit(120s)
+  scenario = with_lifetimes(random_scenario(each(0..10)))
+  audit(each(scenario, with_rts(scenario)))
 }
 
 test "a frame that ends just as its receiver begins to answer another" {

@@ -4,7 +4,9 @@
 // other code with the simulation or the report.
 import random
 import ./arrivals { Source }
-import ./audit { airtime, has_arrived, has_sent_data, is_protected, random_scenario, with_rts }
+import ./audit {
+  airtime, has_arrived, has_sent_data, is_protected, random_scenario, with_lifetimes, with_rts,
+}
 import ./links { Links }
 import ./report { Attempts, FlowReport, Frames, HiddenPair, HiddenStation, Report, StationReport }
 import ./scenario { Rate, Scenario }
@@ -29,7 +31,7 @@ fn varied_scenario(seed: Int) -> Scenario {
   scenario
 }
 
-type Fate = waiting | queue_full | done
+type Fate = waiting | queue_full | expired | done
 
 // One frame, from when it was offered. `arrivals` has the time when each of its copies arrived.
 data Entry {
@@ -45,6 +47,7 @@ type Book {
   sender: Int,
   receiver: Int,
   source: Source?,
+  lifetime_ms: Int?,
   rates: List<Rate>,
   step: Int,
   since_step: List<Bool> = [],  // whether each attempt at this rate was acknowledged
@@ -65,6 +68,7 @@ fn Book.new(scenario: Scenario, flow: Int) -> Book {
     sender,
     receiver,
     source: traffic.mbps.map(mbps => Source(mbps, traffic.bytes, traffic.arrivals, rng)),
+    lifetime_ms: traffic.lifetime_ms,
     rates,
     step: max(rates.count(rate => rate.min_snr_db <= snr_db) - 1, 0),
   }
@@ -80,6 +84,18 @@ fn Book.offer_arrivals(edit self, time: Int, capacity: Int) {
   while @source?.next_time() == time {
     @offer(time, capacity)
     if edit @source is some(source) { source.step() }
+  }
+}
+
+fn Book.is_too_old(self, place: Int, time: Int) -> Bool {
+  @lifetime_ms is some(ms) and (time - @frames[@queue[place]].offered_at) / 1000 >= ms
+}
+
+fn Book.expire_waiting(edit self, time: Int, is_in_attempt: Bool) {
+  for place in reverse Int(is_in_attempt)..@queue.size {
+    if not @is_too_old(place, time) { continue }
+    @frames[@queue[place]].fate = :expired
+    @queue.remove(place)
   }
 }
 
@@ -102,13 +118,14 @@ fn Book.adapt_rate(edit self, scenario: Scenario, is_acknowledged: Bool) {
 fn Book.record(edit self, scenario: Scenario, attempt: Attempt) -> Bool {
   is_acknowledged = audit.is_acknowledged(attempt)
   if has_sent_data(attempt) { @adapt_rate(scenario, is_acknowledged) }
+  is_too_old = @is_too_old(0, attempt.exchange.end)
   edit frame = @frames[@queue[0]]
   if has_sent_data(attempt) { frame.tries += 1 } else { frame.failed_rts += 1 }
   if has_arrived(attempt) { frame.arrivals.push(attempt.exchange.frame_end) }
   may_retry = frame.tries <= scenario.access.retry_limit
     and frame.failed_rts <= scenario.access.rts_retry_limit
-  if not is_acknowledged and may_retry { return false }
-  frame.fate = :done
+  if not is_acknowledged and may_retry and not is_too_old { return false }
+  frame.fate = if is_acknowledged or not may_retry { :done } else { :expired }
   @queue.remove(0)
   true
 }
@@ -119,7 +136,7 @@ fn Book.counts(self) -> Frames {
     delivered: @frames.count(frame => not frame.arrivals.is_empty()),
     dropped_queue_full: @frames.count(frame => frame.fate is :queue_full),
     dropped_retry_limit: @frames.count(frame => frame.fate is :done and frame.arrivals.is_empty()),
-    dropped_expired: 0,
+    dropped_expired: @frames.count(frame => frame.fate is :expired and frame.arrivals.is_empty()),
     queued: @frames.count(frame => frame.fate is :waiting and frame.arrivals.is_empty()),
     duplicates: @frames.sum(frame => max(frame.arrivals.size - 1, 0)),
   }
@@ -137,6 +154,10 @@ fn serve(scenario: Scenario, station: Int, attempts: [Attempt], edit books: List
   var next = 0, place = 0, is_occupied = false
   for time in 0..=scenario.duration_us() {
     for flow in mine { books[flow].offer_arrivals(time, access.queue_frames) }
+    for flow in mine {
+      books[flow].expire_waiting(time, is_occupied and flow == mine[place])
+    }
+
     if attempts.get(next) is some(attempt) and attempt.exchange.end == time {
       expect is_occupied
       if books[mine[place]].record(scenario, attempt) { place = (place + 1) % mine.size }
@@ -158,6 +179,8 @@ fn serve(scenario: Scenario, station: Int, attempts: [Attempt], edit books: List
       expect (attempt.turn.flow, attempt.turn.ready_at) == (mine[place], time)
       expect (frame.receiver, frame.bytes) == (book.receiver, scenario.traffic[mine[place]].bytes)
       expect frame.rate == book.rates[book.step]
+      head = book.frames[book.queue[0]]
+      expect attempt.turn.retry == head.tries + head.failed_rts and not book.is_too_old(0, time)
     }
   }
 
@@ -315,4 +338,16 @@ test "the reports of twenty networks with RTS/CTS agree with a recount" {
 test "any network's report with RTS/CTS agrees with a recount" (seed: u32) {
   set_time_limit(120s)
   recount(with_rts(varied_scenario(seed)))
+}
+
+test "the reports of twenty networks with lifetimes agree with a recount" {
+  set_time_limit(120s)
+  scenario = with_lifetimes(varied_scenario(each(0..20)))
+  recount(each(scenario, with_rts(scenario)))
+}
+
+test "any network's report with lifetimes agrees with a recount" (seed: u32, has_rts: Bool) {
+  set_time_limit(120s)
+  scenario = with_lifetimes(varied_scenario(seed))
+  recount(if has_rts { with_rts(scenario) } else { scenario })
 }
