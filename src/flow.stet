@@ -62,6 +62,12 @@ pub fn Flow.next_arrival(self) -> Int? { @source?.next_time() }
 // Offers the frames that have come by `now`, and expires the waiting ones whose time has run out,
 // in the order in which those things happened.
 pub fn Flow.admit(edit self, now: Int) {
+  // At most steps, most flows have nothing to do.
+  has_offer = if @next_arrival() is some(time) { time <= now } else { not @has_frame() }
+  if has_offer or (@ledger.next_expiry() is some(time) and time <= now) { @catch_up(now) }
+}
+
+fn Flow.catch_up(edit self, now: Int) {
   if edit @source is some(source) {
     while source.next_time() <= now {
       @ledger.expire(source.next_time() - 1)  // One that leaves as it comes makes no room for it.
