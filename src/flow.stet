@@ -23,6 +23,11 @@ pub fn Flow.new(scenario: Scenario, links: Links, traffic: Traffic, take rng: Rn
   claim result.ledger.retry_limit == scenario.access.retry_limit
     and result.ledger.rts_retry_limit == scenario.access.rts_retry_limit
     and result.ledger.capacity == scenario.access.queue_frames
+  claim if traffic.lifetime_ms is some(ms) {
+    result.ledger.lifetime_us is some(us) and us == 1000 * ms
+  } else {
+    result.ledger.lifetime_us is none
+  }
 
   sender = scenario.find_station(traffic.from) else panic("names are checked as they're read")
   receiver = scenario.find_station(traffic.to) else panic("names are checked as they're read")
@@ -62,12 +67,16 @@ pub fn Flow.next_arrival(self) -> Int? { @source?.next_time() }
 // Offers the frames that have come by `now`, and expires the waiting ones whose time has run out,
 // in the order in which those things happened.
 pub fn Flow.admit(edit self, now: Int) {
+  claim @ledger.is_fresh(now)
+
   // At most steps, most flows have nothing to do.
   has_offer = if @next_arrival() is some(time) { time <= now } else { not @has_frame() }
   if has_offer or (@ledger.next_expiry() is some(time) and time <= now) { @catch_up(now) }
 }
 
 fn Flow.catch_up(edit self, now: Int) {
+  claim @ledger.is_fresh(now)
+
   if edit @source is some(source) {
     while source.next_time() <= now {
       @ledger.expire(source.next_time() - 1)  // One that leaves as it comes makes no room for it.

@@ -41,6 +41,7 @@ pub type Ledger {
   claim @last_received < @head_number or (@last_received == @head_number and @queue.size > 0)
   claim @queue.size <= @capacity and @failures <= @retry_limit and @rts_failures <= @rts_retry_limit
   claim if @is_attempting { @queue.size > 0 }
+  claim every i in 0..@queue.size, j in 0..i { @queue[j] <= @queue[i] }
   claim every method {
     @capacity == old @capacity
       and @retry_limit == old @retry_limit
@@ -69,7 +70,9 @@ pub fn Ledger.queued(self) -> Size {
 }
 
 pub fn Ledger.offer(edit self, now: Int) {
+  require @queue.is_empty() or @queue[@queue.size - 1] <= now
   claim @offered == old @offered + 1 and @delivered == old @delivered
+  claim @dropped_expired == old @dropped_expired
   claim @queue.size == min(old @queue.size + 1, @capacity)
 
   @offered += 1
@@ -80,6 +83,11 @@ pub spec fn Ledger.has_run_out(self, offered_at: Int, now: Int) -> Bool {
   @lifetime_us is some(lifetime_us) and now - offered_at >= lifetime_us
 }
 
+// Whether every waiting frame has time left.
+pub spec fn Ledger.is_fresh(self, now: Int) -> Bool {
+  every i in Int(@is_attempting)..@queue.size { not @has_run_out(@queue[i], now) }
+}
+
 // When the time of the oldest waiting frame runs out.
 pub fn Ledger.next_expiry(self) -> Int? {
   lifetime_us = try @lifetime_us
@@ -88,16 +96,37 @@ pub fn Ledger.next_expiry(self) -> Int? {
 
 // Discards the waiting frames whose time has run out by `now`. One that arrived stays delivered.
 pub fn Ledger.expire(edit self, now: Int) {
+  claim @is_fresh(now) and @has_only_expired(old self, now)
+
   while @next_expiry() is some(time) and time <= now {
+    invariant @has_only_expired(old self, now)
+
     if @is_attempting {
-      // The head takes the second frame's place, so that a long queue needn't move up.
-      @queue.set(1, @queue[0])
-      @queue.pop_front()
+      spec longer = @queue
+      @queue.remove(1)
+      prove @queue[0] == longer[0] and every i in 1..@queue.size { @queue[i] == longer[i + 1] }
       @dropped_expired += 1
     } else {
       @remove_head(:expired)
     }
   }
+}
+
+// Whether the only frames that have left were waiting and out of time. Each counts as expired,
+// unless it had arrived.
+spec fn Ledger.has_only_expired(self, was: Ledger, now: Int) -> Bool {
+  first = Int(was.is_attempting)
+  gone = was.queue.size - @queue.size
+  has_lost_head = first == 0 and gone > 0
+  @is_attempting == was.is_attempting
+    and 0 <= gone <= was.queue.size - first
+    and (every i in first..first + gone { was.has_run_out(was.queue[i], now) })
+    and (every i in 0..@queue.size {
+      @queue[i] == was.queue[if i < first { i } else { i + gone }]
+    })
+    and @head_number == was.head_number + (if has_lost_head { gone } else { 0 })
+    and @dropped_expired
+      == was.dropped_expired + gone - Int(has_lost_head and was.last_received == was.head_number)
 }
 
 // Keeps the head of the queue from expiring, until its attempt is recorded.
@@ -134,6 +163,7 @@ pub fn Ledger.record(edit self, outcome: Outcome) -> Int? {
   claim @rts_failures == if is_done { 0 } else { rts_failures }
   claim @dropped_retry_limit
     == old @dropped_retry_limit + Int(is_done and not has_arrived and is_new)
+  claim @dropped_expired == old @dropped_expired and not @is_attempting
 
   @is_attempting = false
   var offered_at: Int? = none
@@ -170,6 +200,8 @@ type Departure = finished | expired
 
 fn Ledger.remove_head(edit self, departure: Departure) {
   proved require @queue.size > 0 and not @is_attempting
+  claim @queue.size == old @queue.size - 1
+  claim every i in 0..@queue.size { @queue[i] == (old @queue)[i + 1] }
 
   if @last_received != @head_number {
     match departure {
@@ -179,6 +211,7 @@ fn Ledger.remove_head(edit self, departure: Departure) {
   }
 
   @queue.pop_front()
+  prove every i in 0..@queue.size { @queue[i] == (old @queue)[i + 1] }
   @head_number += 1
   @failures = 0
   @rts_failures = 0

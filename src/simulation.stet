@@ -4,6 +4,7 @@ import random { Rng }
 import ./backoff { Backoff, window_after }
 import ./channel { Channel, Exchange, Frame }
 import ./flow { Flow }
+import ./ledger { Ledger }
 import ./scenario { Access, Scenario }
 
 // A station's turn at the channel, from the draw of its backoff to the end of its last exchange.
@@ -20,8 +21,21 @@ type Sender {
 }
   claim if @backoff.is_waiting { @turn is not none }
 
+spec fn are_fresh(flows: [Flow], now: Int) -> Bool {
+  every flow in flows { flow.ledger.is_fresh(now) }
+}
+
 // Draws a backoff for the next frame, if there is one.
 fn Sender.prepare(edit self, now: Int, edit flows: [Flow], access: Access) {
+  proved require are_fresh(flows, now)
+  claim are_fresh(flows, now)
+
+  // The frame that it's drawn for has time left, and is then in an attempt.
+  claim if old @turn is none and @turn is some(turn) {
+    drawn = flows[turn.flow].ledger
+    drawn.is_attempting and not drawn.has_run_out(drawn.queue[0], now)
+  }
+
   // A backoff is never drawn again during a turn.
   claim if old @turn is not none { identical(self, old self) }
   claim @backoff.is_busy == old @backoff.is_busy and @backoff.idle_since == old @backoff.idle_since
@@ -47,6 +61,8 @@ fn Sender.prepare(edit self, now: Int, edit flows: [Flow], access: Access) {
 
 // Returns whether the station starts to send.
 fn Sender.listen(edit self, now: Int, is_busy: Bool, edit flows: [Flow], access: Access) -> Bool {
+  proved require are_fresh(flows, now)
+  claim are_fresh(flows, now)
   claim follows(old @backoff, @backoff, now, result) and @backoff.is_busy == is_busy
   claim if result {
     not is_busy and @turn is not none and not @backoff.is_waiting
@@ -162,6 +178,10 @@ fn Network.step(edit self, now: Int, edit attempts: List<Attempt>) {
   proved require @is_listening() and @skips_nothing_before(now)
   claim @is_listening() and @channel.now == now and @senders.size == old @senders.size
 
+  // No frame goes on waiting once its time has run out, and none expires early.
+  claim are_fresh(@flows, now)
+  claim before Ledger.expire(_, time) { time <= now }
+
   // A count freezes while its station senses a busy channel. Once that's over, it goes on from
   // where it stopped, after a full pause.
   claim every station, was in old @senders {
@@ -217,7 +237,7 @@ fn Network.step(edit self, now: Int, edit attempts: List<Attempt>) {
   ended = @channel.advance(now)
   var cleared = List<Frame>()
   for at, exchange in ended {
-    invariant @may_send(cleared)
+    invariant @may_send(cleared) and are_fresh(@flows, now)
     invariant every frame in cleared {
       any each in ended[..at] { each.frame.sender == frame.sender }
     }
@@ -243,6 +263,7 @@ fn Network.finish(edit self, exchange: Exchange) -> Attempt {
     if station == exchange.frame.sender { not sender.backoff.is_waiting }
   }
 
+  claim if are_fresh(old @flows, exchange.end) { are_fresh(@flows, exchange.end) }
   claim identical(@channel, old @channel) and @senders.size == old @senders.size
   claim every station, sender in @senders {
     was = (old @senders)[station]
@@ -279,6 +300,8 @@ spec fn has_sender(frames: [Frame], station: Int) -> Bool {
 // that's been cleared.
 fn Network.contend(edit self, now: Int, cleared: [Frame]) {
   proved require @channel.is_current(@channel.now) and @has_turns() and @may_send(cleared)
+  proved require are_fresh(@flows, now)
+  claim are_fresh(@flows, now)
   claim @is_listening() and @channel.now == old @channel.now and @senders.size == old @senders.size
   claim every station, was in old @senders {
     starts = @channel.has_exchange(station)
@@ -289,7 +312,7 @@ fn Network.contend(edit self, now: Int, cleared: [Frame]) {
 
   var frames = copy cleared
   for station, edit sender in @senders {
-    invariant @may_send(frames)
+    invariant @may_send(frames) and are_fresh(@flows, now)
     invariant every frame in frames { frame.sender < station or has_sender(cleared, frame.sender) }
 
     invariant every i, was in old @senders {
