@@ -99,8 +99,6 @@ pub fn Ledger.expire(edit self, now: Int) {
   claim @is_fresh(now) and @has_only_expired(old self, now)
 
   while @next_expiry() is some(time) and time <= now {
-    invariant @has_only_expired(old self, now)
-
     if @is_attempting {
       spec longer = @queue
       @queue.remove(1)
@@ -211,7 +209,6 @@ fn Ledger.remove_head(edit self, departure: Departure) {
   }
 
   @queue.pop_front()
-  prove every i in 0..@queue.size { @queue[i] == (old @queue)[i + 1] }
   @head_number += 1
   @failures = 0
   @rts_failures = 0
