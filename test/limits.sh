@@ -8,9 +8,22 @@ expect_balanced() {
   awk -v flows="$1" '
     /^Frames/ { inside = 1; next }
     /^$/ { inside = 0 }
-    inside { rows++; if ($(NF-4) != $(NF-3) + $(NF-2) + $(NF-1) + $NF) { print; bad = 1 } }
+    inside {
+      rows++
+      left = $4
+      for (i = 5; i <= NF; i++) left -= $i
+      if (left != 0) { print; bad = 1 }
+    }
     END { exit bad || rows != flows }
   ' out || { echo "expected $1 flows whose frames add up"; exit 1; }
+}
+
+# Runs a scenario with this lifetime on each of its flows, and any further options.
+run_with_lifetime() {
+  sed "s/\"from\": *\"/\"lifetime_ms\": $2, &/g" "$1" > lifetime.json
+  shift 2
+  "$PROGRAM" lifetime.json "$@" > out
+  grep -q '^Frames.* expired ' out
 }
 
 # A floor of 200 apartments, each with a router, four devices and two walls.
@@ -33,6 +46,8 @@ awk 'BEGIN {
 expect_balanced 800
 grep -q '^Hidden pairs' out
 "$PROGRAM" floor.json --seconds 0.1 --rts-bytes 0 > out
+expect_balanced 800
+run_with_lifetime floor.json 1 --seconds 0.1
 expect_balanced 800
 
 cat > largest.json <<'END'
@@ -58,6 +73,10 @@ END
 expect_balanced 2
 "$PROGRAM" largest.json --rts-bytes 9999999 --rts-retry-limit 1000000 > out
 expect_balanced 2
+run_with_lifetime largest.json 1000000000
+expect_balanced 2
+run_with_lifetime largest.json 1
+expect_balanced 2
 
 cat > smallest.json <<'END'
 {
@@ -73,4 +92,8 @@ END
 "$PROGRAM" smallest.json > out
 expect_balanced 2
 "$PROGRAM" smallest.json --rts-bytes 0 --rts-retry-limit 0 > out
+expect_balanced 2
+
+# Frames expire from a queue of nearly a million, behind the one that's in an attempt.
+run_with_lifetime smallest.json 1000
 expect_balanced 2
