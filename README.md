@@ -25,6 +25,14 @@ same way. A station's own `rts_bytes` overrides the option.
     6        15-1023        off            6     1   1.00          0.49         1790.00    13.8%       63.1%   86.6%        0.0%
     6        15-1023        500            6     1  14.32          3.94          226.00     0.4%        0.0%    0.8%       18.0%
 
+To have a flow discard old frames, give it a `lifetime_ms`. This is the same home, with 50 ms for the
+camera's frames.
+
+    $ tmp/airtime examples/live-camera.json -r 2 -r 12
+    Retries   window  seed  Mb/s  slowest flow  worst 99% (ms)  gave up  queue full  expired  hidden
+    2        15-1023     1  0.19          0.08           51.98    29.6%        0.0%    66.8%   98.2%
+    12       15-1023     1  1.87          0.09           67.98     4.0%        0.0%    51.6%   75.9%
+
 `--seconds` sets how long to simulate, `--json` prints every run's full report, and `-` reads the
 scenario from standard input. It exits with 2 for bad input, and 3 if it can't write its output.
 
@@ -43,6 +51,7 @@ A scenario is JSON, like those in examples/. A field with no default is required
 | `mbps` | always has a frame | The offered load |
 | `bytes` | 1500 | Each frame's payload |
 | `arrivals` | `"steady"` | Or `"random"`, for Poisson arrivals |
+| `lifetime_ms` | nothing expires | How long after it's offered a frame's time runs out. A whole number from 1 to 1000000000 |
 | **`rates`**: `mbps`, `min_snr_db` | | A data rate, and how far its signal must be above noise plus interference |
 | **`radio`**: `noise_dbm` | -91 | The noise floor |
 | `sense_dbm` | -82 | The received power at which the channel is busy. It alone decides what's heard, so lower it for a radio that defers to everything it can decode |
@@ -64,9 +73,10 @@ Memory grows with the square of the number of stations.
 ## Reading the report
 - **Throughput** counts delivered payload. The mean rate is the average over attempts that sent data.
 - **Delay** runs from when a frame is offered until its first copy has arrived. Dropped frames have
-  none. The median and the 99% figure are rounded up by at most 1%.
-- **Frames** are delivered, dropped (`queue full`, or `gave up` at either retry limit) or still
-  queued.
+  none. The median and the 99% figure are rounded up by at most 1%. An attempt isn't interrupted
+  once its backoff is drawn, so a delay can exceed `lifetime_ms`.
+- **Frames** are delivered, dropped (`queue full`, `gave up` at either retry limit, or `expired`) or
+  still queued. One that arrived is delivered, even if its sender later gave up or ran out of time.
 - **Attempts** are `acked`, `too weak` even without interference, `collided` with a station that
   wasn't hidden, lost to a `hidden` station, or received with the `ack lost`. One that sent no data
   is `RTS failed`, whatever the cause. `duplicates` are the extra copies that the receiver threw
@@ -77,9 +87,10 @@ Memory grows with the square of the number of stations.
 - **Hidden pairs** shows how many attempts each lost to the other, counting spoiled RTSs, CTSs and
   acknowledgments, and their levels before fading. A pair whose levels are above `sense_dbm` was
   hidden only in fades.
-- In a comparison, `gave up` and `queue full` are shares of the offered frames, and `hidden` and
-  `RTS failed` are shares of the attempts. The worst 99% delay is `-` if some flow had frames and
-  delivered none.
+- In a comparison, `gave up`, `queue full` and `expired` are shares of the offered frames, and
+  `hidden` and `RTS failed` are shares of the attempts. The worst 99% delay is `-` if some flow had
+  frames and delivered none.
+- The tables show `expired` only if some flow has a lifetime. JSON always has `dropped_expired`.
 - The tables show RTS/CTS only if `rts_bytes` or either option is given, and JSON always does.
   `RTS bytes` is the run's `access` value. With none it's `off`, or `by station` if any station has
   its own.
@@ -109,9 +120,14 @@ Proved, for every run that doesn't panic:
   run and in the report's numbers. When frames are offered, and printing the numbers, are only
   tested.
 - **No frame is counted as delivered twice,** whatever happens to its acknowledgments. Its sender
-  keeps it until it's acknowledged or has just passed the scenario's `retry_limit` or
-  `rts_retry_limit`, and neither count resets the other. That an exchange is credited to the right
+  keeps it until it's acknowledged or out of time, or has just passed the scenario's `retry_limit`
+  or `rts_retry_limit`, and neither count resets the other. That an exchange is credited to the right
   flow, and that the options set those limits, are only tested.
+- **No backoff is drawn for a frame whose time has run out, and no frame expires early** or during
+  its own attempt. At each step of the simulation, the waiting frames that expire are exactly those
+  offered at least `lifetime_ms` ago, and none in a flow with no lifetime. The order of the arrivals
+  and expiries between two steps, which decides whether a frame finds room, is only tested. So is
+  whose turn it is after an expiry.
 - **A signal is decoded exactly if the sum of the others at its receiver stays within what it can
   bear,** from its start to its end. The frame is still lost if that receiver is about to answer
   another. That exception, working out what a signal can bear from `min_snr_db` and the noise, and
@@ -127,10 +143,11 @@ The compiler checks that a run uses no clock, file or outside randomness, so a s
 always give the same report.
 
 Only tested, besides the above: path loss, walls, fading, arrivals, the order of a station's flows,
-throughput, delay, airtime, the tables, that a run ends, and that the RTS settings change nothing
-where no frame is protected.
-- src/audit.tests replays random networks, with and without RTS/CTS, one microsecond at a time. It
-  checks each draw, countdown, start, reception and answer, who is blamed, and who was hidden.
+throughput, delay, airtime, the tables, that a run ends, that the RTS settings change nothing where
+no frame is protected, and that a scenario with no lifetimes gives the numbers that it always did.
+- src/audit.tests replays random networks, with and without RTS/CTS and lifetimes, one microsecond at
+  a time. It checks each draw, countdown, start, reception and answer, who is blamed, and who was
+  hidden.
 - src/recount.tests keeps a plain list of every frame in such networks, and works out again each
   queue, turn and rate, and every result in the report.
 - Both take levels and arrival times from the program. Those have tests of their own.
@@ -140,4 +157,5 @@ where no frame is protected.
   real hardware.
 
 Checked at run time: the ranges of the scenario's values, indexes and overflow, and that time never
-goes back, no power is negative and no frame takes under a microsecond.
+goes back, frames join a queue in order, no frame is in two attempts at once, no power is negative
+and no frame takes under a microsecond.

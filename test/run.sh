@@ -42,9 +42,10 @@ grep -Eq '^router -> old tablet .* (78\.[5-9]|79\.[0-4])%$' out \
   || { echo "README.md says that the tablet takes 79% of the airtime: $(cat out)"; exit 1; }
 
 # The comparisons that README.md shows are what the program prints.
-for options in '-r 1 -r 6 -r 12' '--rts-bytes off --rts-bytes 500'; do
-  expect_exit 0 "$PROGRAM" "$examples/hidden.json" $options
-  sed -n "/hidden.json $options\$/,/^\$/s/^    //p" "$examples/../README.md" | sed 1d | diff - out
+for run in 'hidden.json -r 1 -r 6 -r 12' 'hidden.json --rts-bytes off --rts-bytes 500' \
+  'live-camera.json -r 2 -r 12'; do
+  expect_exit 0 "$PROGRAM" "$examples"/$run
+  sed -n "/$run\$/,/^\$/s/^    //p" "$examples/../README.md" | sed 1d | diff - out
 done
 
 expect_exit 2 "$PROGRAM" missing
