@@ -123,11 +123,11 @@ Proved, for every run that doesn't panic:
   keeps it until it's acknowledged or out of time, or has just passed the scenario's `retry_limit`
   or `rts_retry_limit`, and neither count resets the other. That an exchange is credited to the right
   flow, and that the options set those limits, are only tested.
-- **No backoff is drawn for a frame whose time has run out, and no frame expires early** or during
-  its own attempt. At each step of the simulation, the waiting frames that expire are exactly those
-  offered at least `lifetime_ms` ago, and none in a flow with no lifetime. The order of the arrivals
-  and expiries between two steps, which decides whether a frame finds room, is only tested. So is
-  whose turn it is after an expiry.
+- **No backoff is drawn for a frame whose time has run out, and no frame expires early.** At each
+  step of the simulation, the waiting frames that expire are exactly those offered at least
+  `lifetime_ms` ago, and none in a flow with no lifetime. That a frame is kept for the whole of its
+  attempt, and whose turn it is after an expiry, are only tested. So is the order of the arrivals and
+  expiries between two steps, which decides whether a frame finds room.
 - **A signal is decoded exactly if the sum of the others at its receiver stays within what it can
   bear,** from its start to its end. The frame is still lost if that receiver is about to answer
   another. That exception, working out what a signal can bear from `min_snr_db` and the noise, and
