@@ -95,7 +95,7 @@ pub fn Ledger.next_expiry(self) -> Int? {
 }
 
 // Discards the waiting frames whose time has run out by `now`. One that arrived stays delivered.
-pub fn Ledger.expire(edit self, now: Int) {
+pub inline fn Ledger.expire(edit self, now: Int) {
   claim @is_fresh(now) and @has_only_expired(old self, now)
 
   while @next_expiry() is some(time) and time <= now {
