@@ -96,55 +96,60 @@ Memory grows with the square of the number of stations.
   its own.
 
 ## What's proved, and what's tested
-Proved, for every run that doesn't panic:
-- **No station starts an RTS or data while it senses a busy channel.** Busy means that it sent, heard
-  or received the RTS or data of an exchange that isn't over, that it's under a CTS's reservation, or
-  that the signals in the air add up to `sense_dbm`. Those signals are exactly the frames and answers
-  under way. So no exchange begins during one whose frame its sender heard, unless they begin in the
-  same microsecond. Each link's level, converting it to milliwatts, and how long a frame or an
-  exchange lasts are only tested.
-- **Data that's larger than its sender's `rts_bytes` goes only after its own CTS arrived,** just as
-  that RTS's exchange ends. That it does go then if the channel is free, that other frames go without
-  an RTS, and that `--rts-bytes` sets the threshold, are only tested.
-- **A CTS reserves the channel at exactly the third stations that hear it and aren't sending,** and
-  no reservation is cut short. Working out the acknowledgment's planned end is only tested.
-- An RTS that arrives is answered exactly if its receiver senses a free channel, leaving out other
-  stations' RTSs that have ended. That it decides after that microsecond's other endings is only
-  tested.
-- **A backoff count freezes while its station senses a busy channel,** at every step of the
-  simulation, and no step jumps over a change in the channel. The count goes on from where it
-  stopped after a full pause. The station sends when it runs out and no sooner, unless the channel
-  turns busy just then. When a count is drawn, what's drawn, and the lengths of a slot and the pause
-  are only tested.
-- **Each flow's offered frames equal those delivered, dropped and still queued,** both during the
-  run and in the report's numbers. When frames are offered, and printing the numbers, are only
-  tested.
-- **No frame is counted as delivered twice,** whatever happens to its acknowledgments. Its sender
-  keeps it until it's acknowledged or out of time, or has just passed the scenario's `retry_limit`
-  or `rts_retry_limit`, and neither count resets the other. That an exchange is credited to the right
-  flow, and that the options set those limits, are only tested.
-- **No backoff is drawn for a frame whose time has run out, and no frame expires early.** At each
-  step of the simulation, the waiting frames that expire are exactly those offered at least
-  `lifetime_ms` ago, and none in a flow with no lifetime. That a frame is kept for the whole of its
-  attempt, and whose turn it is after an expiry, are only tested. So is the order of the arrivals and
-  expiries between two steps, which decides whether a frame finds room.
-- **A signal is decoded exactly if the sum of the others at its receiver stays within what it can
-  bear,** from its start to its end. The frame is still lost if that receiver is about to answer
-  another. That exception, working out what a signal can bear from `min_snr_db` and the noise, and
-  passing the verdict on to the exchange, are only tested.
-- **A station that's blamed for a collision counts as hidden exactly if one of the two didn't hear
-  the other.** Who is blamed, whether each heard the other's first frame, and adding up the pairs are
+An *exchange* here is data and the time for its acknowledgment, or an RTS and the time until its data
+is due. These rules are proved for every run that doesn't panic:
+- **No station starts an RTS or data while it senses a busy channel.** The channel is busy during an
+  exchange whose RTS or data the station sent, heard or received, and during a CTS's reservation.
+  It's also busy while the signals in the air add up to `sense_dbm` or more.
+- **A backoff count freezes while the channel is busy.** After a full pause, it goes on from where it
+  stopped. The station sends just as it runs out, unless the channel turns busy then. When a count is
+  drawn, and its size, are only tested.
+- **Data that's larger than its sender's `rts_bytes` goes only after its own CTS arrived,** and only
+  when it's due. That it does go if the channel is free, and that smaller frames skip the RTS, are
   only tested.
-- A rate moves one step at a time, never up after a lost frame or acknowledgment, and never down
-  after a success. A failed RTS leaves rate adaptation untouched. When it moves is only tested.
-- A flow's kinds of attempts add up to its total. Which kind each one is, is only tested.
+- **An RTS that arrives is answered if its receiver senses a free channel, and only then.** Other
+  stations' RTSs that have ended don't count. The case where another signal ends in the same
+  microsecond is only tested.
+- **A CTS reserves the channel at just those third stations that hear it and aren't sending.** No
+  reservation is cut short.
+- **Each flow's offered frames equal those delivered, dropped and still queued,** both during the
+  run and in the report.
+- **No frame is counted as delivered twice,** whatever happens to its acknowledgments.
+- **A sender keeps a frame until it's acknowledged, out of time or past either retry limit.** Neither
+  retry count resets the other.
+- **No backoff is drawn for a frame whose time has run out, and no frame expires early.** Nothing
+  expires in a flow with no lifetime. That a frame is kept until its attempt ends, and whether an
+  expiry makes room for an arrival, are only tested.
+- **A signal survives if the sum of the others at its receiver stays within what it can bear,** from
+  start to end, and only then. That a frame is still lost if its receiver is about to answer another
+  is only tested.
+- **A station that's blamed for a collision is hidden if one of the two didn't hear the other,** and
+  only then. Who is blamed, and who heard whom, are only tested.
+- **Rate adaptation moves a step at a time,** never up after lost data or a lost acknowledgment, and
+  never down after a success. A failed RTS leaves it alone. When it moves, and that data goes at the
+  rate that it chose, are only tested.
+- **A flow's kinds of attempts add up to its total.** Sorting them into kinds is only tested.
+
+Those proofs rely on these jobs, which are only tested:
+- **Levels:** path loss, walls, fading, converting to milliwatts, and working out what a signal can
+  bear. Sums of signals are rounded, so one that meets a limit exactly may fall on either side.
+- **Times:** how long a frame, an exchange, a reservation, a slot or the pause lasts. Also when
+  frames are offered, and noting that time, from which a lifetime is counted.
+- **Results:** that data, an RTS, a CTS or an acknowledgment counts as arrived only if its signal
+  survived, and that each attempt is recorded once, for the right flow.
+- **Settings:** reading the scenario, and applying the options to it.
 
 The compiler checks that a run uses no clock, file or outside randomness, so a scenario and its seed
 always give the same report.
 
-Only tested, besides the above: path loss, walls, fading, arrivals, the order of a station's flows,
-throughput, delay, airtime, the tables, that a run ends, that the RTS settings change nothing where
-no frame is protected, and that a scenario with no lifetimes gives the numbers that it always did.
+These are only tested too:
+- The order in which a station serves its flows, including after an expiry.
+- Throughput, delay, airtime, the hidden pairs' totals, and printing the report.
+- That a run ends.
+- That the RTS settings change nothing where no frame is protected, and that a scenario with no
+  lifetimes gives the numbers that it always did.
+
+The main tests:
 - src/audit.tests replays random networks, with and without RTS/CTS and lifetimes, one microsecond at
   a time. It checks each draw, countdown, start, reception and answer, who is blamed, and who was
   hidden.
