@@ -79,3 +79,57 @@ These are as README.md and NOTES.md say, but could mislead an engineer.
 - **Expiry can cost a flow its turn by emptying its queue** (the second open question). A router with
   a call (0.032 Mb/s, 160 bytes, 20 ms) and a busy flow to a device out of range passes the empty
   call over. 42 of its 250 frames expire on a perfect link.
+
+## 2027-01-07, at 65151f7
+A second look, where the review above didn't go. It found one more bug. The code hasn't changed, so
+the three above are still open.
+
+### What was tried
+- 1,500 networks of 2 to 14 stations, for up to 3 s each. All of these agreed:
+  - each row of a comparison, its JSON, and a run with those settings in the file
+  - the builds from before RTS/CTS and before lifetimes, and this one with those unused
+  - the same plan turned, mirrored and moved, with every level raised alike, its walls and rates
+    shuffled, and an idle station added
+- Shuffling the stations of 3,000 networks with nothing random in them, at the examples' rates.
+  Nothing changed. Stations that mirror each other got equal shares, except as in bug 4.
+- Ten simulated minutes against formulas for one link's throughput, queueing delay and losses in
+  fades, and Poisson counts over 2,000 seeds. They agreed. At light load the delay is up to 30 us
+  under a formula that charges every frame a pause.
+- Speed with low retry limits, RTS/CTS, 1,000 idle stations, 10 MB frames, a million retries and
+  5,000 rows. All were fine. Many walls are slower (see below).
+
+### Bug 4: the order of `stations` decides who gets the channel, if a rate needs under 0 dB
+Such a rate is allowed, and is plausible for a spread-spectrum 1 Mb/s.
+
+```json
+{"stations": [{"name": "router", "x": 0, "y": 0},
+              {"name": "far", "x": -6, "y": 0}, {"name": "near", "x": 5, "y": 0}],
+ "traffic": [{"from": "far", "to": "router"}, {"from": "near", "to": "router"}],
+ "rates": [{"mbps": 1, "min_snr_db": -3}, {"mbps": 54, "min_snr_db": 26}],
+ "radio": {"fading_db": 0}, "access": {"rts_bytes": 0, "cw_min": 3, "cw_max": 7}}
+```
+
+**Right:** Apart from chance, the same shares whichever station is listed first, since it's the same
+network. And `far` shouldn't beat `near`. Neither README.md nor NOTES.md gives the order a meaning.
+
+**Seen:** `far` gets 11.10 Mb/s and `near` gets 4.21. Swap the two in `stations`, and the figures
+swap. On each of seeds 1 to 20, the one listed first gets over 11, and the other under 4.3.
+
+It shows with the default fading and windows too. Put eight busy stations in a ring 5 m from a router,
+add that 1 Mb/s rate to the examples' table, and give `--rts-bytes 0`. Averaged over 20 seeds, their
+throughputs fall steadily down the list, from 2.68 to 1.26 Mb/s.
+
+### For the owner to decide
+- **With steady flows, one seed can miss a hidden pair, and a longer run hardly helps.** Give both
+  flows of examples/hidden.json 0.5 Mb/s. Seed 1 loses 89% of its attempts to the hidden pair, and
+  seed 2 prints `No hidden pairs collided.` Over 600 s they show 89.1% and 0.0%, where random arrivals
+  give about 53% on each of 12 seeds. Nothing warns that steady flows of one period keep their offset.
+- **A router can send over the data that it has just cleared.** The ticket has a CTS hold back only
+  third stations. Take a 1 Mb/s camera 55 m away, which is decoded (`min_snr_db` 4) but is below
+  `sense_dbm`, while the router sends 10 Mb/s at random to a TV. With RTS/CTS and no fading, the router
+  spoils 1,242 of the 1,643 frames that it cleared.
+- **A comparison can hide what happens to a light flow.** Beside one busy flow, a call that gives up
+  203 of its 500 frames shows as 0.8% under `gave up`. And a sensor that delivers all of its
+  0.004 Mb/s makes `slowest flow` 0.00 in every row, as if it were starved.
+- **Each row of a comparison pays for the walls again.** With 1,000 stations and `--seconds 0.001`,
+  a row takes 5 s with 2,400 walls, and 59 s with 10,000. README.md's times don't mention walls.
