@@ -1,12 +1,7 @@
 # Notes
 
 ## Open questions
-The lifetime ticket left these open. It settled the earlier questions, which are now rules below.
-
-- **Does a frame count as `expired` if it arrived, lost its acknowledgment and then ran out of
-  time?** No. Its sender discards it in place of a retry, but it stays delivered, by rule 3.
-- **Is a flow's turn kept for it if expiry has left its queue empty when that turn comes?** No. It's
-  passed over, like any flow with nothing to send.
+None.
 
 ## Rules that must always hold
 1. A station never starts an RTS or data while it senses a busy channel, a CTS's reservation
@@ -105,6 +100,8 @@ The lifetime ticket left these open. It settled the earlier questions, which are
   doesn't expire if the run ends first.
 - If an attempt ends unacknowledged and within both retry limits, and the frame's time has run out by
   then, it expires in place of a retry. Its station moves on as it does after giving up.
-- A frame that expires while waiting doesn't cost its flow a turn.
+- A frame that arrived, lost its acknowledgment and then ran out of time isn't counted as `expired`.
+- A frame that expires while waiting doesn't cost its flow a turn. But if the queue is empty when
+  that turn comes, the flow is passed over, like any with nothing to send.
 - Expiry itself leaves rate adaptation alone. A failed attempt before it counts as usual.
 - A flow with no `mbps` is offered its next frame as the last one expires.
