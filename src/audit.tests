@@ -3,6 +3,7 @@
 import random
 import ./links { Links }
 import ./medium { Origin, Reception }
+import ./report { HiddenStation, Report }
 import ./scenario { Access, Point, Radio, Rate, Scenario, Station, Traffic, Wall }
 import ./simulation { Attempt }
 
@@ -76,6 +77,29 @@ fn crowded_scenario(seed: Int) -> Scenario {
     List.filled_by(16, i => Traffic { from: "{2 * i}", to: "{2 * i + 1}", bytes: 100 })
   scenario.access.cw_min = 1
   scenario.access.cw_max = 1
+  scenario
+}
+
+// Stations on a small grid, whose frames can survive each other. They have no backoff and few
+// sizes, so they often end together. With no fading many are exactly as strong, and nothing is
+// random.
+fn lockstep_scenario(seed: Int) -> Scenario {
+  var scenario = random_scenario(seed), rng = random.stream(seed, 4000)
+  spacing = rng.between(5, 60)
+  scenario.stations = List.filled_by(6, i => Station {
+    name: "{i}",
+    x: F64(spacing * rng.between(-1, 1)),
+    y: F64(spacing * rng.between(-1, 1)),
+    rts_bytes: if rng.chance(0.5) { 100 } else { none },
+  })
+
+  // At the slowest rate, 20 bytes take as long as an RTS.
+  scenario.traffic = List.filled_by(5, i => {
+    Traffic { from: "{i + 1}", to: "{rng.below(min(i + 1, 2))}", bytes: 20 * rng.between(1, 2) }
+  })
+
+  scenario.rates = [Rate { mbps: 6.0, min_snr_db: F64(rng.between(-15, -1)) }]
+  scenario.access = Access { ..scenario.access, rts_bytes: 0, cw_min: 0, cw_max: 0 }
   scenario
 }
 
@@ -351,19 +375,51 @@ fn Replay.is_clear(self, index: Int, to: Int, min_snr_db: F64) -> Bool {
   true
 }
 
+// The frames that keep a receiver from taking this clear one. That's an earlier one that it's about
+// to answer, or else the strongest of those that end with it, with data before RTSs.
+fn Replay.rivals(self, burst: Burst) -> List<Burst> {
+  if burst.role.is_answer { return [] }
+  answered = @holding[burst.end].map(i => @bursts[i]).filter(other => {
+    other.to == burst.to
+      and other.is_answered
+      and other.end < burst.end <= other.end + @scenario.access.sifs_us
+  })
+
+  if not answered.is_empty() { return answered }
+  var together = @on_air[burst.end - 1]
+    .filter(i => @bursts[i].to == burst.to and @bursts[i].end == burst.end)
+    .filter(
+      i => not @bursts[i].role.is_answer and @is_clear(i, burst.to, @bursts[i].rate.min_snr_db)
+    )
+    .map(i => @bursts[i])
+  if together.any(other => other.role is :payload) {
+    together.retain(other => other.role is :payload)
+  } else if @is_busy(burst.to, burst.end, :answering) {
+    return []
+  }
+
+  strongest = together.map(other => other.dbm[burst.to]).max()
+  together.filter(other => other.dbm[burst.to] == strongest and other.from != burst.from)
+}
+
+fn Replay.origin(self, burst: Burst) -> Origin {
+  attempt = @attempts[burst.attempt]
+  Origin { station: attempt.exchange.frame.sender, start: first_start(attempt) }
+}
+
 fn Replay.check_receptions(self) {
   for index, burst in @bursts {
     if burst.end > @horizon_us { continue }
-    is_about_to_answer = not burst.role.is_answer and @holding[burst.end].any(i => {
-      other = @bursts[i]
-      i != index
-        and other.to == burst.to
-        and other.is_answered
-        and other.end <= burst.end <= other.end + @scenario.access.sifs_us
-    })
+    if not @is_clear(index, burst.to, burst.rate.min_snr_db) {
+      expect burst.reception is not :decoded
+      continue
+    }
 
-    is_clear = @is_clear(index, burst.to, burst.rate.min_snr_db)
-    expect (burst.reception is :decoded) == (is_clear and not is_about_to_answer)
+    rivals = @rivals(burst).map(other => @origin(other))
+    expect (burst.reception is :decoded) == rivals.is_empty()
+    if burst.reception is :collided(culprits) {
+      expect culprits.sorted_by(it => it.station) == rivals.sorted_by(it => it.station)
+    }
   }
 }
 
@@ -418,9 +474,8 @@ fn Replay.check_hidden_pairs(self) {
 fn Replay.interferers(self, index: Int, to: Int, time: Int) -> List<(Origin, F64)> {
   @on_air[time].filter(other => other != index).map(other => {
     burst = @bursts[other]
-    attempt = @attempts[burst.attempt]
     power = if burst.from == to { F64.infinity() } else { linear(burst.dbm[to]) }
-    (Origin { station: attempt.exchange.frame.sender, start: first_start(attempt) }, power)
+    (@origin(burst), power)
   })
 }
 
@@ -432,7 +487,7 @@ fn Replay.check_blame(self, index: Int) {
   expect (reception == :too_weak) == (burst.dbm[to] - @scenario.radio.noise_dbm < rate.min_snr_db)
   :collided(culprits) = reception else return
   expect not culprits.is_empty()
-  if @is_clear(index, to, rate.min_snr_db) { return }  // Its receiver was about to answer another.
+  if @is_clear(index, to, rate.min_snr_db) { return }  // It was lost to a rival.
 
   bearable = linear(burst.dbm[to] - rate.min_snr_db) - linear(@scenario.radio.noise_dbm)
   var expected = List<Origin>()
@@ -530,4 +585,33 @@ test "a frame that ends just as its receiver begins to answer another" {
   var scenario = random_scenario(650832700)
   scenario.radio.fading_db = 0.0
   audit(scenario)
+}
+
+test "networks whose frames end together follow the rules at every microsecond" {
+  set_time_limit(120s)
+  audit(lockstep_scenario(each(0..24)))
+}
+
+// What each station lost to each that was hidden from it, by their names.
+fn hidden_losses(result: Report) -> Map<(Text, Text), HiddenStation> {
+  var losses = Map<(Text, Text), HiddenStation>()
+  for pair in result.hidden_pairs {
+    losses[(pair.first.name, pair.second.name)] = pair.first
+    losses[(pair.second.name, pair.first.name)] = pair.second
+  }
+
+  losses
+}
+
+test "with nothing random, the order of the stations changes nobody's results" (seed: u32) {
+  set_time_limit(120s)
+  var scenario = lockstep_scenario(seed), rng = random.new(seed)
+  scenario.radio.fading_db = 0.0
+  if rng.chance(0.3) { scenario.rates = random_scenario(seed).rates }
+  listed = report.measure(scenario)
+  rng.shuffle(edit scenario.stations)
+  shuffled = report.measure(scenario)
+  expect shuffled.flows == listed.flows
+  expect shuffled.stations.sorted_by(station => station.name) == listed.stations
+  expect hidden_losses(shuffled) == hidden_losses(listed)
 }
