@@ -1,7 +1,9 @@
 # Notes
 
 ## Open questions
-None.
+- **If two clear RTSs end together at a receiver that's too busy to answer, is the weaker one lost?**
+  No. It would answer neither, so both arrive, and neither counts toward hidden pairs. But an RTS
+  that ends with clear data is lost to that data, even if the receiver is busy or the data ties.
 
 ## Rules that must always hold
 1. A station never starts an RTS or data while it senses a busy channel, a CTS's reservation
@@ -18,6 +20,7 @@ None.
 9. Where no frame is protected, the RTS settings change no result.
 10. No backoff is drawn for a frame whose time has run out, and no frame expires early.
 11. Nothing expires in a flow with no lifetime. Where no flow has one, lifetimes change no result.
+12. Apart from which random numbers they get, the order of the stations changes nobody's results.
 
 ## Other rules
 - The model is 802.11's basic access and RTS/CTS, with 802.11a's timing as the default. There's no
@@ -46,6 +49,10 @@ None.
   frames can survive, whichever began first.
 - A station can't receive while it sends, or take an RTS or data while it's about to answer either.
   That frame's loss is blamed on the one that it answers.
+- Of several frames that a receiver would answer and that end in the same microsecond, it takes data
+  before an RTS, and then the strongest there, counting its fade. The others are lost, and blamed on
+  that one. If the strongest are exactly as strong, it takes none, and each loss is blamed on the
+  tied frames other than itself. All that takes a rate whose `min_snr_db` is 0 or less.
 - A collision is blamed on the strongest interferers that together were enough, and on any other that
   was enough alone. That's judged in each microsecond in which a signal begins, once all of them
   have. A CTS's or an acknowledgment's interference is blamed on the sender of the frame it answers.
@@ -79,8 +86,6 @@ None.
   even if no data follows. One that's sending as the CTS begins misses this reservation. That
   includes one that begins a CTS or an acknowledgment in the same microsecond. One whose data or RTS
   is due then hears the CTS, and holds back.
-- If an RTS and a data frame end together, and both are clear, the receiver takes the data. That
-  takes a rate whose `min_snr_db` is 0 or less.
 - A CTS isn't lost because the RTS's sender is about to answer another frame, just as an
   acknowledgment isn't.
 - When due, the data goes only if the CTS arrived and the sender senses a free channel. Otherwise the

@@ -527,7 +527,7 @@ pub fn Channel.advance(edit self, now: Int) -> List<Exchange> {
 
   // Signals end before others begin, so that two that only touch don't interfere.
   @finish_signals()
-  @receive_requests()
+  @receive_clear_frames()
   @begin_answers()
   ended = @remove_ended()
   @reserve_for_ctss()
@@ -554,20 +554,50 @@ fn Channel.finish_signals(edit self) {
   }
 }
 
-// The answer to an RTS depends on what its receiver senses, so it waits until all of this
+// Which frame a receiver takes, and whether it answers an RTS, can only be told once all of this
 // microsecond's signals have ended.
-fn Channel.receive_requests(edit self) {
+fn Channel.receive_clear_frames(edit self) {
   proved require every each in @ongoing { each.is_settled(@now) or each.must_decide(@now) }
   claim @has_plans_of(old self)
   claim every each in @ongoing { each.is_settled(@now) }
 
+  clear =
+    @ongoing.filter_map(each => if each.stage is :deciding { some(each.exchange) } else { none })
   for i in 0..@ongoing.size {
     invariant every j, each in @ongoing {
       each.is_settled(@now) or (j >= i and each.must_decide(@now))
     }
 
-    if @ongoing[i].stage is :deciding { @receive(i, :decoded) }
+    if @ongoing[i].stage is not :deciding { continue }
+    rivals = @rivals(@ongoing[i].exchange, clear)
+    @receive(i, if rivals.is_empty() { :decoded } else { :collided(rivals) })
   }
+}
+
+// What keeps a receiver from taking this frame, which is one of the clear ones that end now.
+fn Channel.rivals(self, exchange: Exchange, clear: [Exchange]) -> List<Origin> {
+  receiver = exchange.frame.receiver
+
+  // A receiver that's about to answer one frame can't take another.
+  if @ongoing.first_where(each => each.stage is :gap and each.exchange.frame.receiver == receiver)
+      is some(answered) {
+    return [answered.exchange.origin()]
+  }
+
+  if clear.count(each => each.frame.receiver == receiver) == 1 { return [] }
+  var choices = clear.filter(each => each.frame.receiver == receiver)
+  if choices.any(each => each.frame.kind is not :rts) {
+    choices.retain(each => each.frame.kind is not :rts)
+  } else if not @may_answer(receiver) {
+    return []  // There's nothing to choose, so they all arrive and go unanswered.
+  }
+
+  levels =
+    choices.map(each => (each.origin(), @links.level(each.frame.sender, receiver, each.start)))
+  strongest = levels.map(((_, level)) => level).max()
+  levels.filter_map(((origin, level)) => {
+    if level == strongest and origin != exchange.origin() { some(origin) } else { none }
+  })
 }
 
 fn Channel.begin_answers(edit self) {
@@ -645,9 +675,7 @@ fn Channel.finish_frame(edit self, i: Int) {
 
   reception = @medium.finish(@ongoing[i].exchange.origin())
   @ongoing[i].stage = :deciding
-  if @ongoing[i].exchange.frame.kind is not :rts or reception is not :decoded {
-    @receive(i, reception)
-  }
+  if reception is not :decoded { @receive(i, reception) }
 }
 
 // Has the receiver take a frame that has just ended, and decide whether to answer it.
@@ -662,15 +690,6 @@ fn Channel.receive(edit self, i: Int, take reception: Reception) {
         and (old self).must_not_answer(@ongoing[i].exchange.frame.receiver)))
 
   receiver = @ongoing[i].exchange.frame.receiver
-
-  // A receiver that's about to answer one frame can't take another.
-  if reception is :decoded
-      and @ongoing.first_where(
-        each => each.stage is :gap and each.exchange.frame.receiver == receiver
-      ) is some(answered) {
-    reception = :collided([answered.exchange.origin()])
-  }
-
   is_answered =
     reception is :decoded and (@ongoing[i].exchange.frame.kind is not :rts or @may_answer(receiver))
   if reception is :decoded {

@@ -100,13 +100,36 @@ test "a quiet receiver's acknowledgment is lost" {
   expect channel.run_until(1000)[0].outcome() == :ack_lost
 }
 
-test "a receiver only answers one of two frames that are both clear enough" {
-  var channel = Channel(in_a_row([0, -10, 10]))
-  robust = Rate { mbps: 6.0, min_snr_db: -5.0 }
+const robust = Rate { mbps: 6.0, min_snr_db: -10.0 }
+
+fn lost_to(stations: [Int]) -> Reception {
+  :collided(stations.map(station => Origin { station, start: 0 }))
+}
+
+// What becomes of frames that start together, when an RTS is as robust as their data.
+fn receptions(places: [Int], frames: [Frame]) -> List<Reception?> {
+  var channel = Channel(Scenario { ..in_a_row(places), rates: [robust] })
+  channel.send(frames)
+  channel.run_until(1000).sorted_by(each => each.frame.sender).map(each => each.frame_reception)
+}
+
+test "a receiver only answers the stronger of two frames that are both clear enough" {
+  var channel = Channel(in_a_row([0, -11, 10]))
   channel.send([frame(1, 0, robust), frame(2, 0, robust)])
   ended = channel.run_until(1000)
-  expect ended.map(exchange => exchange.outcome()) == [:acknowledged, :data_lost]
-  expect ended[1].frame_reception == :collided([Origin { station: 1, start: 0 }])
+  expect ended.map(exchange => exchange.outcome()) == [:data_lost, :acknowledged]
+  expect ended[0].frame_reception == lost_to([2])
+}
+
+test "if the strongest are exactly as strong, every frame is lost to them" {
+  kind = each(Kind.plain, Kind.rts)
+  frames = [1, 2, 3].map(sender => Frame { ..frame(sender, 0, robust), kind })
+  expect receptions([0, -10, 10, 11], frames) == [lost_to([2]), lost_to([1]), lost_to([1, 2])]
+}
+
+test "a stronger frame that's spoiled doesn't keep a receiver from taking a clear one" {
+  expect receptions([0, -10, 11], [frame(1, 0, slow), frame(2, 0, robust)])
+    == [lost_to([2]), :decoded]
 }
 
 test "the blame doesn't depend on the order of frames that start together" {
@@ -269,21 +292,24 @@ test "a receiver doesn't listen again before its CTS" {
   expect channel.result_for(0).answer_reception == :decoded
 }
 
-test "of two clear frames that end together, a receiver takes data before an RTS, or else the first" {
-  var scenario = in_a_row([0, -10, 10])
-  scenario.rates[0].min_snr_db = -5.0
-  var channel = Channel(scenario)
-  other = each(rts(2, 0), Frame {
-    sender: 2,
-    receiver: 0,
-    bytes: 4,
-    rate: Rate { mbps: 12.0, min_snr_db: -5.0 },
-  })
+// Data that takes as long as an RTS.
+fn brief(sender: Int, receiver: Int) -> Frame {
+  Frame { sender, receiver, bytes: 4, rate: Rate { ..robust, mbps: 12.0 } }
+}
 
-  channel.send([rts(1, 0), other])
-  (taken, lost) = if other.kind is :rts { (1, 2) } else { (2, 1) }
-  expect channel.result_for(lost).frame_reception
-    == :collided([Origin { station: taken, start: 0 }])
+test "of clear frames that end together, a receiver takes data before an RTS, and then the strongest" {
+  expect receptions([0, -10, 11], [rts(1, 0), brief(2, 0)]) == [lost_to([2]), :decoded]
+  expect receptions([0, -11, 10], [rts(1, 0), rts(2, 0)]) == [lost_to([2]), :decoded]
+}
+
+test "a receiver doesn't take an RTS in place of data frames that tie" {
+  expect receptions([0, 10, -11, 11], [rts(1, 0), brief(2, 0), brief(3, 0)])
+    == [lost_to([2, 3]), lost_to([3]), lost_to([2])]
+}
+
+test "RTSs that end together all arrive if their receiver is too busy to answer" {
+  expect receptions([0, -10, each(10, 11), 75, 5000], [rts(1, 0), rts(2, 0), frame(3, 4)])
+    == [:decoded, :decoded, :too_weak]
 }
 
 test "a spoiled CTS is put down to a hidden station, and what a CTS spoils to the RTS's sender" {
