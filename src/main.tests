@@ -1007,3 +1007,57 @@ test "fades decide which of the frames that end together is strongest" with scen
     expect run_command("-", input: ring_plan) == CommandResult { stdout: ring_output }
   })
 }
+
+const faint_camera_plan = `
+  {
+    "seconds": 1,
+    "stations": [
+      {"name": "router", "x": 0, "y": 0},
+      {"name": "camera", "x": 55, "y": 0},
+      {"name": "tv", "x": -3, "y": 0}
+    ],
+    "traffic": [
+      {"from": "camera", "to": "router", "mbps": 1},
+      {"from": "router", "to": "tv", "mbps": 10, "arrivals": "random"}
+    ],
+    "rates": [{"mbps": 6, "min_snr_db": 4}, {"mbps": 54, "min_snr_db": 26}],
+    "radio": {"fading_db": 0},
+    "access": {"rts_bytes": 0}
+  }
+  `
+
+const faint_camera_output = `
+  1 s, seed 1, retry limit 6, window 15 to 1023, RTS bytes 0, RTS retries 6: 10.81 Mb/s in all
+
+  Throughput (Mb/s)  offered  delivered  mean rate  airtime share
+  camera -> router      1.00       0.98       10.3          37.8%
+  router -> tv         10.00       9.83       54.0          62.2%
+
+  Delay (ms)        mean  median    99%    max
+  camera -> router  2.76    2.30  13.06  13.06
+  router -> tv      1.06    0.68   3.47   4.28
+
+  Frames            offered  delivered  queue full  gave up  still queued
+  camera -> router       84         82           0        1             1
+  router -> tv          821        819           0        0             2
+
+  Attempts          total  acked  too weak  collided  hidden  ack lost  RTS failed  duplicates
+  camera -> router    159     82         8         0       0         0          69           0
+  router -> tv        819    819         0         0       0         0           0           0
+
+  Airtime  of the run  share
+  router        24.8%  50.5%
+  camera        17.9%  36.4%
+  tv             6.4%  13.0%
+
+  Hidden pairs (A, B)  A lost  B lost  A hears B (dBm)  B hears A (dBm)
+  router, camera            0      69            -83.9            -83.9
+
+  `
+
+test "a router keeps quiet during faint data that it has cleared" with scenarios {
+  with_tool(() => {
+    expect run_command("-", input: faint_camera_plan)
+      == CommandResult { stdout: faint_camera_output }
+  })
+}
