@@ -319,6 +319,17 @@ fn Replay.check_decisions(self) {
   for bursts in @on_air {
     expect Set.of(bursts.map(i => @bursts[i].from)).size == bursts.size
   }
+
+  // And it sends nothing over data that its own CTS cleared, even in that data's first microsecond.
+  for burst in @bursts {
+    if burst.role is not :payload or not is_protected(@scenario, @attempts[burst.attempt]) {
+      continue
+    }
+
+    for time in burst.start..burst.end {
+      expect @on_air[time].all(i => @bursts[i].from != burst.to)
+    }
+  }
 }
 
 // Each attempt has to start at the first slot boundary at which the channel is idle and the station
@@ -614,4 +625,11 @@ test "with nothing random, the order of the stations changes nobody's results" (
   expect shuffled.flows == listed.flows
   expect shuffled.stations.sorted_by(station => station.name) == listed.stations
   expect hidden_losses(shuffled) == hidden_losses(listed)
+}
+
+test "networks that decode far more than they sense follow the rules at every microsecond" {
+  set_time_limit(120s)
+  var scenario = with_rts(random_scenario(each(0..20)))
+  scenario.radio.sense_dbm = -50.0
+  audit(scenario)
 }

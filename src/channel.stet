@@ -159,6 +159,13 @@ pub type Channel {
     }
   }
 
+  // Nor does one begin once data that its sender's own CTS cleared is under way.
+  claim every first in @ongoing, second in @ongoing {
+    if first.exchange.frame.kind is :cleared(_) and first.exchange.start < second.exchange.start {
+      second.exchange.frame.sender != first.exchange.frame.receiver
+    }
+  }
+
   // A station has one exchange at a time.
   claim every i, first in @ongoing, j, second in @ongoing {
     if i != j { first.exchange.frame.sender != second.exchange.frame.sender }
