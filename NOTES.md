@@ -21,6 +21,7 @@
 10. No backoff is drawn for a frame whose time has run out, and no frame expires early.
 11. Nothing expires in a flow with no lifetime. Where no flow has one, lifetimes change no result.
 12. Apart from which random numbers they get, the order of the stations changes nobody's results.
+13. A station never starts an RTS or data during data that its own CTS cleared.
 
 ## Other rules
 - The model is 802.11's basic access and RTS/CTS, with 802.11a's timing as the default. There's no
@@ -40,7 +41,7 @@
 - Every attempt draws a backoff, even on a channel that has long been idle. It starts at the next
   slot boundary, and a slot that's cut short isn't counted.
 - A station senses the sum of all signals, leaving out noise. Being able to decode a signal that's
-  below `sense_dbm` doesn't make the channel busy.
+  below `sense_dbm` doesn't by itself make the channel busy.
 - A station that hears a data frame, or decodes one that's meant for it, treats the channel as busy
   until the time for its acknowledgment is over. This stands in for 802.11's NAV and EIFS.
 - An acknowledgment has 14 bytes and a preamble, goes at the table's slowest rate, and is sent
@@ -90,6 +91,9 @@
   acknowledgment isn't.
 - When due, the data goes only if the CTS arrived and the sender senses a free channel. Otherwise the
   attempt ends then, as `RTS failed`.
+- Once protected data begins, its receiver senses a busy channel until the acknowledgment's planned
+  end, however faint the data is, and whether or not it arrives. A CTS that no data follows doesn't
+  hold its own sender back. Who is hidden from whom still goes by `sense_dbm`.
 - A frame is given up once its failed RTSs exceed `rts_retry_limit`, or its unacknowledged data
   frames exceed `retry_limit`. Neither count resets the other, and both widen the window.
 - A failed RTS leaves rate adaptation untouched, so the first data after a step up is still its

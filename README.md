@@ -99,8 +99,10 @@ Memory grows with the square of the number of stations.
 An *exchange* here is data and the time for its acknowledgment, or an RTS and the time until its data
 is due. These rules are proved for every run that doesn't panic:
 - **No station starts an RTS or data while it senses a busy channel.** The channel is busy during an
-  exchange whose RTS or data the station sent, heard or received, and during a CTS's reservation.
-  It's also busy while the signals in the air add up to `sense_dbm` or more.
+  exchange whose RTS or data the station sent, heard, received or cleared, and during a CTS's
+  reservation. It's also busy while the signals in the air add up to `sense_dbm` or more.
+- **No station starts an RTS or data once data that its own CTS cleared is under way.** That it
+  doesn't start in the same microsecond as that data is only tested.
 - **A backoff count freezes while the channel is busy.** After a full pause, it goes on from where it
   stopped. The station sends just as it runs out, unless the channel turns busy then. When a count is
   drawn, and its size, are only tested.

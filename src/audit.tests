@@ -288,10 +288,14 @@ fn Replay.is_busy(self, station: Int, time: Int, phase: Phase) -> Bool {
       return hears and station != burst.to and not @is_sending(station, burst.start)
     }
 
-    if burst.from == station { return true }
+    if burst.from == station or (burst.to == station and @is_protected_data(burst)) { return true }
     if phase is :answering and burst.role is :rts and burst.end <= time { return false }
     hears or (burst.to == station and burst.reception is :decoded and burst.end <= time)
   })
+}
+
+fn Replay.is_protected_data(self, burst: Burst) -> Bool {
+  burst.role is :payload and is_protected(@scenario, @attempts[burst.attempt])
 }
 
 fn Replay.is_sending(self, station: Int, time: Int) -> Bool {
@@ -322,10 +326,7 @@ fn Replay.check_decisions(self) {
 
   // And it sends nothing over data that its own CTS cleared, even in that data's first microsecond.
   for burst in @bursts {
-    if burst.role is not :payload or not is_protected(@scenario, @attempts[burst.attempt]) {
-      continue
-    }
-
+    if not @is_protected_data(burst) { continue }
     for time in burst.start..burst.end {
       expect @on_air[time].all(i => @bursts[i].from != burst.to)
     }

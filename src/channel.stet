@@ -259,10 +259,11 @@ spec fn Channel.must_not_answer(self, station: Int) -> Bool {
     or total_power(@medium.signals(), station, -1) >= @sense_mw
 }
 
-// It knows of an exchange if it sent the frame, heard it, or decoded it as its receiver.
+// It knows of an exchange if it sent the frame, heard it, or cleared or decoded it as its receiver.
 spec fn Channel.knows_of(self, station: Int, exchange: Exchange) -> Bool {
   station == exchange.frame.sender
     or @hears(station, exchange)
+    or (station == exchange.frame.receiver and exchange.frame.kind is :cleared(_))
     or (station == exchange.frame.receiver and exchange.frame_reception is some(:decoded))
 }
 
@@ -457,7 +458,7 @@ fn Channel.begin_frame(edit self, frame: Frame) {
   proved require @has_station(frame.sender) and not @has_exchange(frame.sender)
   proved require every each in @ongoing {
     each.exchange.start == @now
-      or (each.exchange.start < @now and not @hears(frame.sender, each.exchange))
+      or (each.exchange.start < @now and not @knows_of(frame.sender, each.exchange))
   }
 
   claim @now == old @now and @ongoing.size == old @ongoing.size + 1
@@ -475,6 +476,10 @@ fn Channel.begin_frame(edit self, frame: Frame) {
   rate = if frame.kind is :rts { @control_rate } else { frame.rate }
   signal = @signal(exchange.origin(), frame.sender, frame.receiver, rate)
   reserve_listeners(edit @reserved_until, signal.power_mw, @sense_mw, exchange.end)
+  if frame.kind is :cleared(_) {
+    @reserved_until[frame.receiver] = max(@reserved_until[frame.receiver], exchange.end)
+  }
+
   @medium.begin(signal)
   @ongoing.push(Ongoing { exchange })
 }
@@ -716,8 +721,9 @@ fn Channel.may_answer(self, station: Int) -> Bool {
     if exchange.end <= @now { return true }
     if exchange.frame.sender == station { return false }
     if exchange.frame.kind is :rts and exchange.frame_end <= @now { return true }
-    has_decoded = exchange.frame.receiver == station and exchange.frame_reception is some(:decoded)
-    not has_decoded and @power_at(station, exchange.frame.sender, exchange.start) < @sense_mw
+    is_receiving = exchange.frame.receiver == station
+      and (exchange.frame.kind is :cleared(_) or exchange.frame_reception is some(:decoded))
+    not is_receiving and @power_at(station, exchange.frame.sender, exchange.start) < @sense_mw
   })
 }
 

@@ -364,3 +364,38 @@ test "a receiver that's under a CTS's reservation doesn't answer an RTS" {
   channel.send([rts(3, 2)])
   expect (channel.result_for(3).answer_reception is none) == (rts_end < 373)
 }
+
+// Station 1 has just cleared data from station 0, which it can decode and not hear. It hears
+// station 2, which doesn't hear it.
+fn faintly_cleared(rate: Rate) -> (Channel, Frame) {
+  var scenario = in_a_row([0, 60, 100])
+  scenario.stations[2].power_dbm = 30.0
+  scenario.radio.sense_dbm = -70.0
+  var channel = Channel(scenario)
+  channel.send([rts(0, 1, rate)])
+  cleared = channel.run_until(118)[0].cleared_data() else panic("the CTS arrived")
+  (channel, cleared)
+}
+
+test "the receiver of protected data waits for the acknowledgment's planned end, even if it's lost" {
+  (rate, end, reception) = each((slow, 373, Reception.decoded), (fast, 213, Reception.too_weak))
+  var (channel, cleared) = faintly_cleared(rate)
+  expect not channel.is_busy(1)
+  channel.send([cleared])
+  for time in 118..end {
+    _ = channel.run_until(time)
+    expect channel.is_busy(1)
+  }
+
+  expect channel.run_until(end)[0].frame_reception == reception and not channel.is_busy(1)
+}
+
+test "the receiver of protected data doesn't answer an RTS until that exchange is over" {
+  var (channel, cleared) = faintly_cleared(fast)
+  channel.send([cleared])
+  rts_end = each(212, 213)
+  _ = channel.run_until(rts_end - 47)
+  channel.send([rts(2, 1)])
+  asked = channel.result_for(2)
+  expect asked.frame_reception == :decoded and (asked.answer_reception is none) == (rts_end < 213)
+}
