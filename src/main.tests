@@ -1061,3 +1061,103 @@ test "a router keeps quiet during faint data that it has cleared" with scenarios
       == CommandResult { stdout: faint_camera_output }
   })
 }
+
+const open_end_plan = `
+  {
+    "seconds": 0.1,
+    "stations": [{"name": "router", "x": 0, "y": 0}, {"name": "tv", "x": 10, "y": 10}],
+    "walls": [
+      {"from": {"x": 5, "y": 5}, "to": {"x": 5, "y": -5}, "loss_db": 30},
+      {"from": {"x": 0, "y": -5}, "to": {"x": 0, "y": 15}, "loss_db": 0}
+    ],
+    "traffic": [{"from": "router", "to": "tv"}],
+    "rates": [{"mbps": 54, "min_snr_db": 20}],
+    "radio": {"fading_db": 0}
+  }
+  `
+
+const open_end_output = `
+  0.1 s, seed 1, retry limit 6, window 15 to 1023: 30.72 Mb/s in all
+
+  Throughput (Mb/s)  offered  delivered  mean rate  airtime share
+  router -> tv           max      30.72       54.0         100.0%
+
+  Delay (ms)    mean  median   99%   max
+  router -> tv  0.35    0.35  0.42  0.42
+
+  Frames        offered  delivered  queue full  gave up  still queued
+  router -> tv      257        256           0        0             1
+
+  Attempts      total  acked  too weak  collided  hidden  ack lost  duplicates
+  router -> tv    256    256         0         0       0         0           0
+
+  Airtime  of the run  share
+  router        63.5%  91.5%
+  tv             5.9%   8.5%
+
+  No hidden pairs collided.
+
+  `
+
+test "a path from a router on a wall passes north of another wall's end" with scenarios {
+  with_tool(() => {
+    expect run_command("-", input: open_end_plan) == CommandResult { stdout: open_end_output }
+  })
+}
+
+const closed_end_plan = `
+  {
+    "seconds": 0.1,
+    "stations": [
+      {"name": "router", "x": 0, "y": 0},
+      {"name": "tv", "x": 10, "y": 10},
+      {"name": "desk", "x": 1000, "y": 0},
+      {"name": "printer", "x": 1010, "y": 0}
+    ],
+    "walls": [
+      {"from": {"x": 5, "y": 5}, "to": {"x": 5, "y": 15}, "loss_db": 30},
+      {"from": {"x": 0, "y": -5}, "to": {"x": 0, "y": 15}, "loss_db": 0},
+      {"from": {"x": 995, "y": 0}, "to": {"x": 1015, "y": 0}, "loss_db": 5},
+      {"from": {"x": 1005, "y": 0}, "to": {"x": 1005, "y": -5}, "loss_db": 30}
+    ],
+    "traffic": [{"from": "router", "to": "tv"}, {"from": "desk", "to": "printer"}],
+    "rates": [{"mbps": 54, "min_snr_db": 20}],
+    "radio": {"fading_db": 0}
+  }
+  `
+
+const closed_end_output = `
+  0.1 s, seed 1, retry limit 6, window 15 to 1023: 0.00 Mb/s in all
+
+  Throughput (Mb/s)  offered  delivered  mean rate  airtime share
+  router -> tv           max       0.00       54.0          47.3%
+  desk -> printer        max       0.00       54.0          52.7%
+
+  Delay (ms)       mean  median  99%  max
+  router -> tv        -       -    -    -
+  desk -> printer     -       -    -    -
+
+  Frames           offered  delivered  queue full  gave up  still queued
+  router -> tv           9          0           0        8             1
+  desk -> printer       10          0           0        9             1
+
+  Attempts         total  acked  too weak  collided  hidden  ack lost  duplicates
+  router -> tv        62      0        62         0       0         0           0
+  desk -> printer     69      0        69         0       0         0           0
+
+  Airtime  of the run  share
+  router        15.4%  47.3%
+  tv             0.0%   0.0%
+  desk          17.1%  52.7%
+  printer        0.0%   0.0%
+
+  No hidden pairs collided.
+
+  `
+
+test "a wall north of its end blocks such a path, and one along a wall keeps its side"
+    with scenarios {
+  with_tool(() => {
+    expect run_command("-", input: closed_end_plan) == CommandResult { stdout: closed_end_output }
+  })
+}
