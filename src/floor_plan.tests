@@ -1,3 +1,4 @@
+import arrays
 import ./links { Links }
 import ./scenario { Radio, Station }
 
@@ -97,6 +98,57 @@ test "a path crosses exactly the walls that have its stations on different sides
 // This is positive if the way from a through b to c turns left.
 fn turn(a: (Int, Int), b: (Int, Int), c: (Int, Int)) -> Int {
   (b.0 - a.0) * (c.1 - b.1) - (b.1 - a.1) * (c.0 - b.0)
+}
+
+data Piece { from: (Int, Int), to: (Int, Int) }
+
+fn Piece.wall(self, loss_db: F64) -> Wall {
+  Wall { from: point(@from.0, @from.1), to: point(@to.0, @to.1), loss_db }
+}
+
+fn Piece.has(self, place: (Int, Int)) -> Bool {
+  turn(@from, @to, place) == 0 and (@from <= place <= @to or @to <= place <= @from)
+}
+
+// Whether this path crosses a wall, once it's shifted a little north and far less west.
+fn Piece.crosses_when_shifted(self, other: Piece) -> Bool {
+  [a, b] = arrays.map([@from, @to], ((x, y)) => (10_000 * x - 1, 10_000 * y + 100))
+  [c, d] = arrays.map([other.from, other.to], ((x, y)) => (10_000 * x, 10_000 * y))
+  turn(a, b, c).sign() * turn(a, b, d).sign() < 0
+    and turn(c, d, a).sign() * turn(c, d, b).sign() < 0
+}
+
+test "a path passes north or else west of a wall's end, whatever its stations hang on" (
+  xs: [Grid; 10],
+  ys: [Grid; 10],
+) {
+  pieces = List.filled_by(5, i => Piece { from: (xs[i], ys[i]), to: (xs[i + 5], ys[i + 5]) })
+  (solid, mounts) = (pieces[0], pieces[1..])
+  check_grid([solid.wall(1.0)] + mounts.map(mount => mount.wall(0.0)), (a, b, count) => {
+    path = Piece { from: a, to: b }
+    if count == Int(path.crosses_when_shifted(solid)) { return true }
+
+    // Only these go by the side of its wall that a station is on.
+    solid.has(a) or solid.has(b) or mounts.any(mount => {
+      (mount.has(a) or mount.has(b)) and grid().count(at => mount.has(at) and path.has(at)) > 1
+    })
+  })
+}
+
+test "a path along a wall that a station is on stays on that station's side of it" {
+  mount = Piece { from: (each(-5, 0), 0), to: (each(2, 10, 15), 0) }
+  stub = Piece { from: (5, 0), to: (5, each(-5, 5)) }
+  expect walls_between(point(0, 0), point(10, 0), [mount.wall(0.0), stub.wall(1.0)])
+    == Int(stub.to.1 < 0)
+}
+
+test "a wall that's nearly in line with a path has no gap where the path meets its joint" {
+  mount = Piece { from: (-1, 0), to: (1, 0) }
+  mounted = each(mount, Piece { from: mount.to, to: mount.from }).wall(0.0)
+  (joint, bend) = (point(3, 1), Point { x: 5.0, y: each(1.6666666, 1.6666667) })
+  y = each(-9, 9)
+  walls = [mounted, wall(point(3, y), joint), wall(joint, bend), wall(bend, point(5, -y))]
+  expect walls_between(point(0, 0), point(9, 3), walls) == 1
 }
 
 test "a room with slanted walls has no gaps" (xs: [Grid; 3], ys: [Grid; 3]) {
