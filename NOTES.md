@@ -4,6 +4,8 @@
 - **If two clear RTSs end together at a receiver that's too busy to answer, is the weaker one lost?**
   No. It would answer neither, so both arrive, and neither counts toward hidden pairs. But an RTS
   that ends with clear data is lost to that data, even if the receiver is busy or the data ties.
+- **Should a path that only nearly meets a wall's end go by the paper too?** It doesn't. A station
+  that's on a wall counts as a micrometer off it, which can decide a miss that's closer than that.
 
 ## Rules that must always hold
 1. A station never starts an RTS or data while it senses a busy channel, a CTS's reservation
@@ -64,8 +66,10 @@
 - Distances under a meter count as a meter.
 - A station that's exactly on a wall is on its right side, looking from `from` to `to`. That holds in
   a corner too. If it can't be on the right of all the walls that it's on, the earlier ones decide.
-- A path that exactly meets the end of a wall passes just north of it, or just west if it runs due
-  north. So one that grazes the corner of a room crosses both walls or neither.
+- A path that, on paper, exactly meets a wall's end between its two stations passes just north of
+  it, or just west if it runs due north. So one that grazes the corner of a room crosses both walls
+  or neither. That holds when its stations are on walls too, unless the path runs along one of
+  those. Then it goes straight from the side that one station is on to the other's.
 - Each flow has its own queue and its own rate. A station serves its flows in turn, a frame each, and
   finishes a frame's retries before it moves on. A full queue drops the newest frame, even if it
   comes in the microsecond in which another one leaves.

@@ -9,26 +9,58 @@ type Nanometers = Int where -2_000_000_000_000_000 <= it <= 2_000_000_000_000_00
 data Spot { x: Nanometers, y: Nanometers }
 data Line { from: Spot, to: Spot }
 
+Spot is Ordered  // from west to east, and then from south to north
+
+// Where a station is on paper, the walls that it's on, and where it is once it's moved off them.
+data Place { drawn: Spot, touching: List<Line>, moved: Spot }
+
 pub type FloorPlan {
   walls: List<(Line, F64)>,  // each with its loss
-  spots: List<Spot>,         // by station
+  places: List<Place>,       // by station
 }
 
 pub fn FloorPlan.new(scenario: Scenario) -> FloorPlan {
   walls = scenario.walls.map(wall => (Line(wall), F64(wall.loss_db)))
   lines = walls.map(wall => wall.0)
-  spots = scenario.stations.map(station => Spot(station.x, station.y).moved_off(lines))
-  FloorPlan { walls, spots }
+  places = scenario.stations.map(station => {
+    drawn = Spot(station.x, station.y)
+    touching = lines.filter(wall => wall.has(drawn))
+    Place { drawn, moved: drawn.moved_off(touching), touching }
+  })
+
+  FloorPlan { walls, places }
 }
 
 // What a signal loses in the walls between two stations.
 pub fn FloorPlan.loss_db(self, first: Int, second: Int) -> F64 {
   // Which side of the path is its left mustn't depend on who's sending.
-  (a, b) = (@spots[first], @spots[second])
-  path = if (a.x, a.y) < (b.x, b.y) { Line { from: a, to: b } } else { Line { from: b, to: a } }
+  (a, b) = (@places[first], @places[second])
+  if b.drawn < a.drawn { return @loss_db(second, first) }
+  drawn = Line { from: a.drawn, to: b.drawn }
+  moved = Line { from: a.moved, to: b.moved }
+  path = moved.eastward()
+  if moved == drawn or (a.touching + b.touching).any(wall => drawn.runs_along(wall)) {
+    return @loss_in(wall => path.crosses(wall))
+  }
+
+  // An end that the path meets on paper is on its right, wherever the stations were moved to.
+  @loss_in(wall => {
+    if drawn.is_near(wall) {
+      if drawn.passes_through(wall.from) {
+        return not drawn.passes_through(wall.to) and moved.leftness(wall.to) > 0
+      }
+
+      if drawn.passes_through(wall.to) { return moved.leftness(wall.from) > 0 }
+    }
+
+    path.crosses(wall)
+  })
+}
+
+fn FloorPlan.loss_in(self, is_crossed: fn(Line) -> Bool) -> F64 {
   var total_db = 0.0
   for (line, loss_db) in @walls {
-    if path.crosses(line) { total_db += loss_db }
+    if is_crossed(line) { total_db += loss_db }
   }
 
   total_db
@@ -40,9 +72,7 @@ fn nearest(number: F64) -> Int { number.round().to_int() else panic("positions h
 
 // Moves a spot to the right of the walls that it's on, so that it's in one room for all of its
 // paths. If it can't be on the right of them all, the earlier walls decide.
-fn Spot.moved_off(self, walls: [Line]) -> Spot {
-  touching = walls.filter(wall => wall.has(self))
-
+fn Spot.moved_off(self, touching: [Line]) -> Spot {
   // Whichever corner it belongs in lies between two of these walls.
   var choices = touching.flat_map(a => touching.filter_map(b => @moved_right_of(a, b)))
   for wall in touching {
@@ -78,6 +108,18 @@ fn Line.heading(self) -> (F64, F64) {
 // A line with no length has no sides, and nothing is on it.
 fn Line.has(self, spot: Spot) -> Bool {
   @from != @to and @is_near(Line { from: spot, to: spot }) and @leftness(spot) == 0
+}
+
+// The same line, drawn so that its left is north, or west if it runs due north.
+fn Line.eastward(self) -> Line { Line { from: min(@from, @to), to: max(@from, @to) } }
+
+// Whether the spot is on this eastward line, and between its ends.
+fn Line.passes_through(self, spot: Spot) -> Bool { @leftness(spot) == 0 and @from < spot < @to }
+
+// Whether the two share more than a point.
+fn Line.runs_along(self, other: Line) -> Bool {
+  (a, b) = (@eastward(), other.eastward())
+  a.leftness(b.from) == 0 and a.leftness(b.to) == 0 and max(a.from, b.from) < min(a.to, b.to)
 }
 
 // Most walls are nowhere near a path, which is much quicker to tell.

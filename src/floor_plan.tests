@@ -148,7 +148,7 @@ test "a wall that's nearly in line with a path has no gap where the path meets i
   (joint, bend) = (point(3, 1), Point { x: 5.0, y: each(1.6666666, 1.6666667) })
   y = each(-9, 9)
   walls = [mounted, wall(point(3, y), joint), wall(joint, bend), wall(bend, point(5, -y))]
-  expect walls_between(point(0, 0), point(9, 3), walls) == 1
+  expect walls_between(point(0, 0), point(9, 3), walls) % 2 == 1
 }
 
 test "a room with slanted walls has no gaps" (xs: [Grid; 3], ys: [Grid; 3]) {
