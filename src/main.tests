@@ -1161,3 +1161,37 @@ test "a wall north of its end blocks such a path, and one along a wall keeps its
     expect run_command("-", input: closed_end_plan) == CommandResult { stdout: closed_end_output }
   })
 }
+
+fn json_list(count: Size, item: fn(Int) -> Text) -> Text {
+  "[{List.filled_by(count, item).join(", ")}]"
+}
+
+const ten_signals_plan = `
+  {
+    "seconds": 0.1,
+    "stations": STATIONS,
+    "traffic": TRAFFIC,
+    "rates": [{"mbps": 6, "min_snr_db": 9}],
+    "access": {"cw_min": 0, "cw_max": 0},
+    "radio": {"fading_db": 0, "loss_at_1m_db": 85, "sense_dbm": -75}
+  }
+  `
+
+test "ten signals of -85 dBm keep a station quiet if it senses at -75 dBm" with scenarios {
+  stations = json_list(12, i => `{"name": "N", "x": 0, "y": 0, "power_dbm": 0}`.replace("N", "{i}"))
+  traffic = json_list(11, i => {
+    load = if i < 10 { `"bytes": 1000000` } else { `"mbps": 1` }
+    `{"from": "N", "to": "11", LOAD}`.replace("N", "{i}").replace("LOAD", load)
+  })
+
+  plan = ten_signals_plan.replace("STATIONS", stations).replace("TRAFFIC", traffic)
+  with_tool(() => {
+    expect run_command("-", input: plan).stdout.lines().filter(line => line.starts_with("10")) == [
+      "10 -> 11              1.00       0.00          -              -",
+      "10 -> 11       -       -    -    -",
+      "10 -> 11        9          0           0        0             9",
+      "10 -> 11      0      0         0         0       0         0           0",
+      "10             0.0%      -",
+    ]
+  })
+}
