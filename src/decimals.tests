@@ -1,6 +1,6 @@
 // A scenario's numbers are decimals, which floats don't hold exactly. These tests work each limit
-// out in whole hundredths, and try it exactly and a hundredth beyond.
-import ./channel { Channel, Frame }
+// out in whole hundredths, and try it exactly and a hundredth beyond, or for a sum, a billionth.
+import ./channel { Channel, Exchange, Frame }
 import ./rooms { behind_walls, in_a_row }
 import ./scenario { Radio, Rate, Scenario }
 import ./simulation { Attempt }
@@ -58,6 +58,61 @@ test "a flow starts at a rate exactly if its signal is good enough" (link: Link)
     scenario.rates[0].min_snr_db = -200.0
     scenario.rates[1].min_snr_db = decimal(link.snr() + shortfall)
     expect first_attempt(scenario).exchange.frame.rate == scenario.rates[1 - shortfall]
+  }
+}
+
+// A level that's some billionths of a dB higher.
+fn raised(hundredths: Int, billionths: Int) -> F64 {
+  F64(10_000_000 * hundredths + billionths) / 1e9
+}
+
+// Levels that add up to this one on paper: ten that are 10 dB lower, of which some are split again.
+fn parts_of(level: Int, is_split: [Bool; 2]) -> List<Int> {
+  List.filled(8, level - 1000)
+    + is_split.flat_map(it => if it { List.filled(10, level - 2000) } else { [level - 1000] })
+}
+
+// Stations from 1 on send together to station 0, which gets them at these levels.
+fn sent_together(levels: [Int], radio: Radio, min_snr_db: F64) -> Channel {
+  var scenario = in_a_row(List.filled(levels.size + 1, 0))
+  scenario.radio = Radio { ..radio, loss_at_1m_db: 0.0, fading_db: 0.0 }
+  for i, level in levels { scenario.stations[i + 1].power_dbm = decimal(level) }
+  var channel = Channel(scenario)
+  rate = Rate { mbps: 6.0, min_snr_db }
+  channel.send(List.filled_by(levels.size, i => Frame {
+    sender: i + 1,
+    receiver: 0,
+    bytes: 1,
+    rate,
+  }))
+
+  channel
+}
+
+test "signals make the channel busy exactly if they add up to the sensing level" (
+  drawn: Hundredths,
+  is_split: [Bool; 2],
+) {
+  total = drawn - 10_000
+  for shortfall in 0..=1 {
+    radio = Radio { sense_dbm: raised(total, shortfall) }
+    expect sent_together(parts_of(total, is_split), radio, 9.0).is_busy(0) == (shortfall == 0)
+  }
+}
+
+test "a frame arrives exactly if it's far enough above the noise and interference together" (
+  drawn: Hundredths,
+  snr: Hundredths,
+  is_split: [Bool; 2],
+) {
+  total = drawn - 10_000
+  parts = parts_of(total, is_split)
+  for shortfall in 0..=1 {
+    radio = Radio { noise_dbm: decimal(parts[0]) }
+    var channel = sent_together([total + snr] + parts[1..], radio, raised(snr, shortfall))
+    var ended = List<Exchange>()
+    while channel.next_change() is some(time) { ended += channel.advance(time) }
+    expect (ended[0].frame_reception == :decoded) == (shortfall == 0)
   }
 }
 
