@@ -61,8 +61,9 @@
   have. A CTS's or an acknowledgment's interference is blamed on the sender of the frame it answers.
   Interferers that are exactly as strong are blamed together or not at all.
 - A pair's fade is the same in both directions. A frame keeps the fade that it started in.
-- Positions, rates and levels before fading count to nine decimal places, so a limit that's met
-  exactly on paper is met.
+- Positions, rates, levels before fading and sums of signals in dB count to nine decimal places, so a
+  limit that's met exactly on paper is met. A sum that meets `sense_dbm` makes the channel busy, and
+  a frame that's exactly `min_snr_db` above the noise and interference together survives.
 - Distances under a meter count as a meter.
 - A station that's exactly on a wall is on its right side, looking from `from` to `to`. That holds in
   a corner too. If it can't be on the right of all the walls that it's on, the earlier ones decide.

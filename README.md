@@ -134,7 +134,7 @@ is due. These rules are proved for every run that doesn't panic:
 
 Those proofs rely on these jobs, which are only tested:
 - **Levels:** path loss, walls, fading, converting to milliwatts, and working out what a signal can
-  bear. Sums of signals are rounded, so one that meets a limit exactly may fall on either side.
+  bear. Also that sums count to nine places of a dB, so that a limit that's met on paper is met.
 - **Times:** how long a frame, an exchange, a reservation, a slot or the pause lasts. Also when
   frames are offered, and noting that time, from which a lifetime is counted.
 - **Results:** that data, an RTS, a CTS or an acknowledgment counts as arrived only if its signal
@@ -159,7 +159,7 @@ The main tests:
   queue, turn and rate, and every result in the report.
 - Both take levels and arrival times from the program. Those have tests of their own.
 - src/floor_plan.tests draws rooms, and checks that they have no gaps wherever the stations stand.
-- src/decimals.tests meets each limit exactly, with decimal levels and rates.
+- src/decimals.tests meets each limit exactly, with decimal levels, sums and rates.
 - Collision rates are compared with Bianchi's analysis of 802.11. Nothing has been compared with
   real hardware.
 

@@ -4,7 +4,7 @@
 part proofs/channel
 
 import ./ledger { Outcome }
-import ./links { Links, difference_db, milliwatts }
+import ./links { Links, greatest_sum_mw, least_sum_mw, milliwatts }
 import ./medium { Medium, Origin, Power, Reception, Signal, total_power }
 import ./scenario { Access, Rate, RtsBytes, Scenario }
 
@@ -132,7 +132,8 @@ pub type Channel {
   control_rate: Rate,
   rts_bytes: List<RtsBytes?>,  // by sender
   noise_mw: F64,
-  sense_mw: Threshold,
+  sense_mw: Threshold,  // the least signal that's heard
+  busy_mw: Threshold,   // the least sum of signals that makes the channel busy
   pub readonly now: Int = 0,
   medium: Medium = Medium(),
   ongoing: List<Ongoing> = [],
@@ -146,6 +147,7 @@ pub type Channel {
   cts_until: List<Int>,
   last_cts_until: Int = 0,  // After this, there's no need to look at that list.
 }
+  claim @busy_mw <= @sense_mw
   claim @cts_until.size == @reserved_until.size
   claim every until in @cts_until { until <= @last_cts_until }
   claim every each in @ongoing {
@@ -199,6 +201,7 @@ pub type Channel {
   claim every method {
     identical(@links, old @links)
       and @sense_mw == old @sense_mw
+      and @busy_mw == old @busy_mw
       and @rts_bytes == old @rts_bytes
       and @station_count() == (old self).station_count()
   }
@@ -208,7 +211,7 @@ pub type Channel {
 pub spec fn Channel.senses_busy(self, station: Int) -> Bool {
   (any each in @ongoing { @knows_of(station, each.exchange) })
     or @is_under_cts(station)
-    or total_power(@medium.signals(), station, -1) >= @sense_mw
+    or total_power(@medium.signals(), station, -1) >= @busy_mw
 }
 
 spec fn Channel.is_under_cts(self, station: Int) -> Bool {
@@ -256,7 +259,7 @@ spec fn Channel.must_not_answer(self, station: Int) -> Bool {
     @now < each.exchange.end and @knows_of(station, each.exchange) and not is_ignored
   })
     or @is_under_cts(station)
-    or total_power(@medium.signals(), station, -1) >= @sense_mw
+    or total_power(@medium.signals(), station, -1) >= @busy_mw
 }
 
 // It knows of an exchange if it sent the frame, heard it, or cleared or decoded it as its receiver.
@@ -329,6 +332,7 @@ pub fn Channel.new(scenario: Scenario) -> Channel {
     and result.is_current(0)
     and result.station_count() == scenario.stations.size
   claim result.sense_mw == milliwatts(scenario.radio.sense_dbm)
+  claim result.busy_mw == min(result.sense_mw, least_sum_mw(scenario.radio.sense_dbm))
   claim every i, station in scenario.stations, bytes: Int {
     result.protects(i, bytes)
       == ((station.rts_bytes else scenario.access.rts_bytes) is some(most) and bytes > most)
@@ -338,13 +342,15 @@ pub fn Channel.new(scenario: Scenario) -> Channel {
     not result.senses_busy(station) and not result.has_exchange(station)
   }
 
+  sense_mw = milliwatts(scenario.radio.sense_dbm)
   Channel {
     links: Links(scenario),
     access: scenario.access,
     control_rate: scenario.rates[0],
     rts_bytes: scenario.stations.map(station => station.rts_bytes else scenario.access.rts_bytes),
     noise_mw: milliwatts(scenario.radio.noise_dbm),
-    sense_mw: milliwatts(scenario.radio.sense_dbm),
+    sense_mw,
+    busy_mw: min(sense_mw, least_sum_mw(scenario.radio.sense_dbm)),
     reserved_until: List.filled(scenario.stations.size, 0),
     cts_until: List.filled(scenario.stations.size, 0),
   }
@@ -368,7 +374,7 @@ pub fn Channel.is_busy(self, station: Int) -> Bool {
 
   @reserved_until[station] > @now
     or (@last_cts_until > @now and @cts_until[station] > @now)
-    or @medium.energy_at(station) >= @sense_mw
+    or @medium.energy_at(station) >= @busy_mw
 }
 
 pub fn Channel.next_change(self) -> Int? {
@@ -715,7 +721,7 @@ fn Channel.receive(edit self, i: Int, take reception: Reception) {
 fn Channel.may_answer(self, station: Int) -> Bool {
   claim result == not @must_not_answer(station)
 
-  if @cts_until[station] > @now or @medium.energy_at(station) >= @sense_mw { return false }
+  if @cts_until[station] > @now or @medium.energy_at(station) >= @busy_mw { return false }
   @ongoing.all(each => {
     exchange = each.exchange
     if exchange.end <= @now { return true }
@@ -761,7 +767,7 @@ fn Channel.signal(self, origin: Origin, from: Int, to: Int, rate: Rate) -> Signa
 
   power_mw: List<Power> =
     List.filled_by(@reserved_until.size, station => @power_at(station, from, @now))
-  bearable_mw = milliwatts(difference_db(@links.level(from, to, @now), rate.min_snr_db)) - @noise_mw
+  bearable_mw = greatest_sum_mw(@links.level(from, to, @now), rate.min_snr_db) - @noise_mw
   Signal { origin, to, power_mw, bearable_mw }
 }
 

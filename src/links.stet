@@ -53,3 +53,16 @@ pub fn unfaded_level(scenario: Scenario, plan: FloorPlan, from: Int, to: Int) ->
 pub fn difference_db(a: F64, b: F64) -> F64 { ((a - b) * 1e9).round() / 1e9 }
 
 pub fn milliwatts(dbm: F64) -> F64 { F64(10).pow(dbm / 10.0) }
+
+const half_place_db = 0.5e-9
+
+// Sums count to nine places of a dB too. This is the least that counts as reaching a level.
+pub fn least_sum_mw(dbm: F64) -> F64 {
+  nearest = difference_db(dbm, 0.0)
+  milliwatts(if nearest < dbm { nearest + half_place_db } else { nearest - half_place_db })
+}
+
+// The most noise and interference that leave a signal at this level `snr_db` above them.
+pub fn greatest_sum_mw(dbm: F64, snr_db: F64) -> F64 {
+  milliwatts(difference_db(dbm, snr_db) + half_place_db)
+}
