@@ -1,0 +1,39 @@
+#!/bin/sh
+# Checks that the time that the built program, $PROGRAM, takes on a floor is in step with its
+# attempts. It only compares runs with each other, by processor time, so a slow machine doesn't
+# matter.
+set -e
+set -u
+
+# Writes rows of ten busy pairs to floor.json, given the stations and the meters between pairs.
+lay_out() {
+  awk -v count="$1" -v apart="$2" 'BEGIN {
+    for (i = 0; i < count; i++) {
+      x = int(i / 2) % 10 * apart + i % 2 * 3; y = int(i / 20) * apart
+      stations = stations sprintf(",{\"name\":\"%d\",\"x\":%d,\"y\":%d}", i, x, y)
+      traffic = traffic sprintf(",{\"from\":\"%d\",\"to\":\"%d\"}", i, i + 1 - i % 2 * 2)
+    }
+    split("6 9 12 18 24 36 48 54", mbps); split("9 10 12 14 17 21 25 26", snr)
+    for (i = 1; i <= 8; i++) rates = rates sprintf(",{\"mbps\":%d,\"min_snr_db\":%d}", mbps[i], snr[i])
+    printf "{\"stations\":[%s],\"traffic\":[%s],", substr(stations, 2), substr(traffic, 2)
+    printf "\"rates\":[%s]}\n", substr(rates, 2)
+  }' > floor.json
+}
+
+# Runs floor.json with these options, and prints the nanoseconds that it took for each attempt.
+time_attempts() (
+  "$PROGRAM" floor.json --json "$@" > out
+  times > times
+  awk -F '[ms:]' '
+    FILENAME == "times" { seconds = 60 * $1 + $2 }
+    /"total"/ { attempts += $2 }
+    END { printf "%d\n", 1e9 * seconds / attempts }
+  ' times out
+)
+
+lay_out 200 30
+crowded=$(time_attempts --seconds 2)
+lay_out 200 100
+wide=$(time_attempts --seconds 0.5)
+echo "$wide ns an attempt on a wide floor, and $crowded on a crowded one"
+[ "$wide" -le $((2 * crowded)) ]
