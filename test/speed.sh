@@ -31,9 +31,21 @@ time_attempts() (
   ' times out
 )
 
-lay_out 200 30
-crowded=$(time_attempts --seconds 2)
-lay_out 200 100
-wide=$(time_attempts --seconds 0.5)
-echo "$wide ns an attempt on a wide floor, and $crowded on a crowded one"
-[ "$wide" -le $((2 * crowded)) ]
+# Given the stations, the seconds for a crowded floor and for wider ones, and --rts-bytes.
+compare_floors() {
+  lay_out "$1" 30
+  crowded=$(time_attempts --seconds "$2" --rts-bytes "$4")
+  for apart in 60 100 300; do
+    lay_out "$1" "$apart"
+    wide=$(time_attempts --seconds "$3" --rts-bytes "$4")
+    echo "$1 stations, RTS $4: $wide ns an attempt at $apart m, and $crowded at 30 m"
+    [ "$wide" -le $((2 * crowded)) ] || status=1
+  done
+}
+
+status=0
+for rts in off 0; do
+  compare_floors 200 2 0.5 "$rts"
+  compare_floors 1000 0.2 0.05 "$rts"
+done
+exit "$status"
