@@ -5,7 +5,7 @@ part proofs/channel
 
 import ./ledger { Outcome }
 import ./links { Links, greatest_sum_mw, least_sum_mw, milliwatts }
-import ./medium { Medium, Origin, Power, Reception, Signal, total_power }
+import ./medium { Medium, Origin, Power, Reception, Signal }
 import ./scenario { Access, Rate, RtsBytes, Scenario }
 
 const request_bytes = 20  // an RTS
@@ -133,9 +133,8 @@ pub type Channel {
   rts_bytes: List<RtsBytes?>,  // by sender
   noise_mw: F64,
   sense_mw: Threshold,  // the least signal that's heard
-  busy_mw: Threshold,   // the least sum of signals that makes the channel busy
   pub readonly now: Int = 0,
-  medium: Medium = Medium(),
+  medium: Medium,
   ongoing: List<Ongoing> = [],
 
   // For each station, the end of the last exchange that it knows of. It keeps quiet until then,
@@ -147,7 +146,7 @@ pub type Channel {
   cts_until: List<Int>,
   last_cts_until: Int = 0,  // After this, there's no need to look at that list.
 }
-  claim @busy_mw <= @sense_mw
+  claim @medium.busy_mw <= @sense_mw
   claim @cts_until.size == @reserved_until.size
   claim every until in @cts_until { until <= @last_cts_until }
   claim every each in @ongoing {
@@ -201,7 +200,7 @@ pub type Channel {
   claim every method {
     identical(@links, old @links)
       and @sense_mw == old @sense_mw
-      and @busy_mw == old @busy_mw
+      and @medium.busy_mw == old @medium.busy_mw
       and @rts_bytes == old @rts_bytes
       and @station_count() == (old self).station_count()
   }
@@ -211,7 +210,7 @@ pub type Channel {
 pub spec fn Channel.senses_busy(self, station: Int) -> Bool {
   (any each in @ongoing { @knows_of(station, each.exchange) })
     or @is_under_cts(station)
-    or total_power(@medium.signals(), station, -1) >= @busy_mw
+    or @medium.reaches_limit(station)
 }
 
 spec fn Channel.is_under_cts(self, station: Int) -> Bool {
@@ -259,7 +258,7 @@ spec fn Channel.must_not_answer(self, station: Int) -> Bool {
     @now < each.exchange.end and @knows_of(station, each.exchange) and not is_ignored
   })
     or @is_under_cts(station)
-    or total_power(@medium.signals(), station, -1) >= @busy_mw
+    or @medium.reaches_limit(station)
 }
 
 // It knows of an exchange if it sent the frame, heard it, or cleared or decoded it as its receiver.
@@ -332,7 +331,7 @@ pub fn Channel.new(scenario: Scenario) -> Channel {
     and result.is_current(0)
     and result.station_count() == scenario.stations.size
   claim result.sense_mw == milliwatts(scenario.radio.sense_dbm)
-  claim result.busy_mw == min(result.sense_mw, least_sum_mw(scenario.radio.sense_dbm))
+  claim result.medium.busy_mw == min(result.sense_mw, least_sum_mw(scenario.radio.sense_dbm))
   claim every i, station in scenario.stations, bytes: Int {
     result.protects(i, bytes)
       == ((station.rts_bytes else scenario.access.rts_bytes) is some(most) and bytes > most)
@@ -350,7 +349,7 @@ pub fn Channel.new(scenario: Scenario) -> Channel {
     rts_bytes: scenario.stations.map(station => station.rts_bytes else scenario.access.rts_bytes),
     noise_mw: milliwatts(scenario.radio.noise_dbm),
     sense_mw,
-    busy_mw: min(sense_mw, least_sum_mw(scenario.radio.sense_dbm)),
+    medium: Medium(scenario.stations.size, min(sense_mw, least_sum_mw(scenario.radio.sense_dbm))),
     reserved_until: List.filled(scenario.stations.size, 0),
     cts_until: List.filled(scenario.stations.size, 0),
   }
@@ -374,7 +373,7 @@ pub fn Channel.is_busy(self, station: Int) -> Bool {
 
   @reserved_until[station] > @now
     or (@last_cts_until > @now and @cts_until[station] > @now)
-    or @medium.energy_at(station) >= @busy_mw
+    or @medium.is_busy(station)
 }
 
 pub fn Channel.next_change(self) -> Int? {
@@ -721,7 +720,7 @@ fn Channel.receive(edit self, i: Int, take reception: Reception) {
 fn Channel.may_answer(self, station: Int) -> Bool {
   claim result == not @must_not_answer(station)
 
-  if @cts_until[station] > @now or @medium.energy_at(station) >= @busy_mw { return false }
+  if @cts_until[station] > @now or @medium.is_busy(station) { return false }
   @ongoing.all(each => {
     exchange = each.exchange
     if exchange.end <= @now { return true }

@@ -19,33 +19,58 @@ pub data Signal {
 
 pub type Reception = decoded | too_weak | collided(List<Origin>)
 
-// The power of some signals at a station, added up in order. It can leave out the one at `skipped`.
-pub spec fn total_power(signals: [Signal], station: Int, skipped: Int) -> F64 {
-  claim result >= 0.0
-  claim every i, signal in signals {
-    if i != skipped { signal.power_at(station) <= result }
-  }
+// Powers are added up as shares of the limit that their sum is held to. Those are whole numbers, so
+// a sum doesn't depend on its order, and a signal that ends can be taken out of it exactly. A
+// billionth of a dB is 32,000 shares, and an Int holds the sum of 65,000 signals.
+pub const whole = 1 << 47
+pub type Share = Int where 0 <= it <= whole + 1
 
-  last = signals.last() else return 0.0
-  earlier = total_power(signals[..signals.size - 1], station, skipped)
-  if skipped == signals.size - 1 { earlier } else { earlier + last.power_at(station) }
+pub fn share(power: F64, limit: F64) -> Share {
+  claim (result > whole) == (power > limit)
+  claim if power >= limit { result >= whole }
+
+  if power >= limit { return whole + Int(power > limit) }
+  (power / limit * F64(whole)).to_int(0, whole) else panic("no power is negative")
 }
 
 pub spec fn Signal.power_at(self, station: Int) -> F64 { @power_mw.get(station) else 0.0 }
 
-// Whether a signal is far enough above the noise and the sum of all the others.
-spec fn is_clear(signals: [Signal], at: Int) -> Bool {
-  signals.get(at) is some(signal) and not (signal.bearable_mw < total_power(signals, signal.to, at))
+// The power of some signals at a station, as a share of a limit.
+pub spec fn total_share(signals: [Signal], station: Int, limit: F64) -> Int {
+  signals.sum(signal => share(signal.power_at(station), limit))
 }
 
-type Flight { signal: Signal, culprits: List<Origin> = [] }
+// Whether a signal is far enough above the noise and the sum of all the others.
+spec fn is_clear(signals: [Signal], at: Int) -> Bool {
+  signals.get(at) is some(signal)
+    and total_share(signals.without(at), signal.to, signal.bearable_mw) <= whole
+}
+
+// How much of what the victim can bear this signal takes up.
+fn Signal.harm_to(self, victim: Signal) -> Share { share(@power_mw[victim.to], victim.bearable_mw) }
+
+type Flight {
+  signal: Signal,
+  interference: Int,  // the harm of all the other signals
+  culprits: List<Origin> = [],
+}
 
 spec fn Flight.is_intact(self) -> Bool { @culprits.is_empty() and not (@signal.bearable_mw < 0.0) }
 
 pub type Medium {
+  pub readonly busy_mw: F64,  // the least sum of signals that makes the channel busy
+  sensed: List<Int>,          // for each station, the signals' share of that
   flights: List<Flight> = [],
   is_judged: Bool = true,  // false from when a signal begins until its harm has been worked out
 }
+  // The running totals are never out of date.
+  claim every flight in @flights { flight.signal.power_mw.size == @sensed.size }
+  claim every station, total in @sensed { total == total_share(@signals(), station, @busy_mw) }
+  claim every i, flight in @flights {
+    flight.interference
+      == total_share(@signals().without(i), flight.signal.to, flight.signal.bearable_mw)
+  }
+
   // A signal is only intact while it's clear of everything that overlaps it.
   claim if @is_judged {
     every i, flight in @flights {
@@ -55,35 +80,39 @@ pub type Medium {
 
 pub spec fn Medium.signals(self) -> [Signal] { @flights.map(flight => flight.signal) }
 
-pub fn Medium.new() -> Medium {
-  claim result.signals().is_empty()
+pub fn Medium.new(stations: Size, busy_mw: F64) -> Medium {
+  claim result.signals().is_empty() and identical(result.busy_mw, busy_mw)
 
-  Medium {}
+  Medium { busy_mw, sensed: List.filled(stations, 0) }
 }
 
-pub fn Medium.energy_at(self, station: Int) -> F64 {
-  claim result == total_power(@signals(), station, -1)
+pub spec fn Medium.reaches_limit(self, station: Int) -> Bool {
+  total_share(@signals(), station, @busy_mw) >= whole
+}
 
-  var total = 0.0
-  for at, flight in @flights {
-    invariant total == total_power(@signals()[..at], station, -1)
+pub fn Medium.is_busy(self, station: Int) -> Bool {
+  claim result == @reaches_limit(station)
 
-    total += flight.signal.power_mw[station]
-  }
-
-  total
+  @sensed[station] >= whole
 }
 
 pub fn Medium.begin(edit self, take signal: Signal) {
+  require signal.power_mw.size == @sensed.size
   claim identical(@signals(), (old self).signals() + [old signal])
-  claim identical(@flights, old @flights + [Flight { signal: old signal }])
 
   // It never lowers what a station senses.
   claim every station: Int {
-    total_power((old self).signals(), station, -1) <= total_power(@signals(), station, -1)
+    if (old self).reaches_limit(station) { @reaches_limit(station) }
   }
 
-  @flights.push(Flight { signal })
+  for station, edit total in @sensed { total += share(signal.power_mw[station], @busy_mw) }
+  var interference = 0
+  for edit other in @flights {
+    other.interference += signal.harm_to(other.signal)
+    interference += other.signal.harm_to(signal)
+  }
+
+  @flights.push(Flight { signal, interference })
   @is_judged = false
 }
 
@@ -106,7 +135,7 @@ pub fn Medium.judge(edit self) {
         == ((old @flights)[i].is_intact() and (i >= victim or is_clear(@signals(), i)))
     }
 
-    if @is_drowned(victim) {
+    if @flights[victim].is_drowned() {
       culprits = @culprits(victim)
       @flights[victim].blame(culprits)
     }
@@ -144,88 +173,39 @@ pub fn Medium.finish(edit self, origin: Origin) -> Reception {
   at = @flights.find_where(flight => flight.signal.origin == origin)
     else panic("it isn't in the air")
   flight = @flights.remove(at)
-  prove identical(@signals(), before.without(at))
-  prove every i, other in @signals() {
-    total_power(@signals(), other.to, i)
-      <= total_power(before, other.to, if i < at { i } else { i + 1 })
-  } by {
-    falls_without(before, at, other.to, i)
-  }
-
+  for station, edit total in @sensed { total -= share(flight.signal.power_mw[station], @busy_mw) }
+  for edit other in @flights { other.interference -= flight.signal.harm_to(other.signal) }
   if flight.signal.bearable_mw < 0.0 { return :too_weak }
   if flight.culprits.is_empty() { :decoded } else { :collided(flight.culprits) }
 }
 
-fn Medium.is_drowned(self, victim: Int) -> Bool {
-  claim result == (0.0 <= @flights[victim].signal.bearable_mw and not is_clear(@signals(), victim))
-
-  signal = @flights[victim].signal
-  var interference = 0.0
-  for i, other in @flights {
-    invariant interference == total_power(@signals()[..i], signal.to, victim)
-
-    if i != victim { interference += other.signal.power_mw[signal.to] }
-  }
-
-  0.0 <= signal.bearable_mw < interference
-}
+fn Flight.is_drowned(self) -> Bool { @interference > whole and not (@signal.bearable_mw < 0.0) }
 
 // Blames the strongest interferers until they add up to the damage, and any other that's as strong
 // as one of those or would have been enough alone. That leaves out the faint ones that just
 // happened to be in the air.
 fn Medium.culprits(self, victim: Int) -> List<Origin> {
-  claim if @flights.size > 1 and 0.0 <= @flights[victim].signal.bearable_mw {
-    not result.is_empty()
-  }
+  claim if @flights.size > 1 { not result.is_empty() }
 
   signal = @flights[victim].signal
-  var others = List<(F64, Origin)>()
+  var others = List<(Share, Origin)>()
   for i, other in @flights {
     invariant others.size == i - Int(victim < i)
 
     if i != victim {
-      others.push((other.signal.power_mw[signal.to], other.signal.origin))
+      others.push((other.signal.harm_to(signal), other.signal.origin))
     }
   }
 
+  // All that are enough alone do the same harm.
   others.sort_by(other => -other.0)
-  var culprits = List<Origin>(), blamed = 0.0, weakest = F64.infinity()
-  for (power, origin) in others {
-    if blamed > signal.bearable_mw and power <= signal.bearable_mw and power < weakest { break }
+  var culprits = List<Origin>(), blamed = 0, weakest = 0
+  for (harm, origin) in others {
+    if blamed > whole and harm < weakest { break }
     culprits.push(origin)
-    blamed += power
-    weakest = power
+    blamed += harm
+    weakest = harm
   }
 
   culprits
-}
-
-// Rounding never makes the interference rise when a signal ends.
-proof fn falls_without(signals: [Signal], gone: Int, station: Int, skipped: Int) {
-  require 0 <= gone < signals.size
-  claim total_power(signals.without(gone), station, skipped)
-    <= total_power(signals, station, if skipped < gone { skipped } else { skipped + 1 })
-
-  earlier = signals[..signals.size - 1]
-  if gone < earlier.size {
-    falls_without(earlier, gone, station, skipped)
-    adding_keeps_order(
-      total_power(earlier.without(gone), station, skipped),
-      total_power(earlier, station, if skipped < gone { skipped } else { skipped + 1 }),
-      signals[earlier.size].power_at(station),
-    )
-  } else {
-    prove identical(signals.without(gone), earlier)
-    if skipped >= gone { skips_nothing(earlier, station, skipped) }
-  }
-}
-
-proof fn skips_nothing(signals: [Signal], station: Int, skipped: Int) {
-  require skipped >= signals.size
-  claim total_power(signals, station, skipped) == total_power(signals, station, skipped + 1)
-}
-
-proof fn adding_keeps_order(less: F64, more: F64, power: F64) {
-  require 0.0 <= less <= more and power >= 0.0
-  claim less + power <= more + power
 }

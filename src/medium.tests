@@ -7,7 +7,7 @@ fn signal(station: Int, power: Power, bearable_mw: F64 = 10.0) -> Signal {
 
 // What becomes of station 1's signal, with interferers numbered from 2.
 fn reception_among(powers: [Power]) -> Reception {
-  var medium = Medium()
+  var medium = Medium(1, 128.0)
   medium.begin(signal(1, 100.0))
   for i, power in powers { medium.begin(signal(i + 2, power)) }
   medium.finish(origin(1))
@@ -49,17 +49,17 @@ test "a station can't receive while it sends" {
 }
 
 test "interferers that take turns don't add up" {
-  var medium = Medium()
+  var medium = Medium(1, 128.0)
   medium.begin(signal(1, 100.0))
   medium.begin(signal(2, 6.0))
-  expect medium.energy_at(0) == 106.0
+  expect medium.sensed == [whole / 128 * 106]
   _ = medium.finish(origin(2))
   medium.begin(signal(3, 6.0))
   expect medium.finish(origin(1)) == :decoded
 }
 
 test "a frame stays spoiled after the interferer has gone" {
-  var medium = Medium()
+  var medium = Medium(1, 128.0)
   medium.begin(signal(2, 11.0))
   medium.begin(signal(1, 100.0))
   _ = medium.finish(origin(2))
@@ -67,7 +67,7 @@ test "a frame stays spoiled after the interferer has gone" {
 }
 
 test "a signal that the noise would have drowned anyway isn't a collision" {
-  var medium = Medium()
+  var medium = Medium(1, 128.0)
   medium.begin(signal(1, 1.0, bearable_mw: -0.5))
   medium.begin(signal(2, 50.0))
   expect medium.finish(origin(1)) == :too_weak

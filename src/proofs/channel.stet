@@ -32,7 +32,7 @@ spec fn Channel.has_plans_of(self, before: Channel) -> Bool {
   @now == before.now
     and identical(@links, before.links)
     and @sense_mw == before.sense_mw
-    and @busy_mw == before.busy_mw
+    and @medium.busy_mw == before.medium.busy_mw
     and @rts_bytes == before.rts_bytes
     and @cts_until == before.cts_until
     and @station_count() == before.station_count()
