@@ -53,6 +53,17 @@ type Flight {
   signal: Signal,
   interference: Int,  // the harm of all the other signals
   culprits: List<Origin> = [],
+
+  // The least harm that was last blamed. Fainter signals can come and go without changing who is to
+  // blame, and any other resets this to none.
+  least_blamed: Share? = none,
+}
+  claim if @least_blamed is not none { not @culprits.is_empty() }
+
+// The change is another signal's harm as it begins, and minus that as it ends.
+fn Flight.change_interference(edit self, change: Int) {
+  @interference += change
+  if @least_blamed is some(least) and change.abs() >= least { @least_blamed = none }
 }
 
 spec fn Flight.is_intact(self) -> Bool { @culprits.is_empty() and not (@signal.bearable_mw < 0.0) }
@@ -108,7 +119,7 @@ pub fn Medium.begin(edit self, take signal: Signal) {
   for station, edit total in @sensed { total += share(signal.power_mw[station], @busy_mw) }
   var interference = 0
   for edit other in @flights {
-    other.interference += signal.harm_to(other.signal)
+    other.change_interference(signal.harm_to(other.signal))
     interference += other.signal.harm_to(signal)
   }
 
@@ -135,7 +146,7 @@ pub fn Medium.judge(edit self) {
         == ((old @flights)[i].is_intact() and (i >= victim or is_clear(@signals(), i)))
     }
 
-    if @flights[victim].is_drowned() {
+    if @flights[victim].is_drowned() and @flights[victim].least_blamed is none {
       culprits = @culprits(victim)
       @flights[victim].blame(culprits)
     }
@@ -144,11 +155,14 @@ pub fn Medium.judge(edit self) {
   @is_judged = true
 }
 
-fn Flight.blame(edit self, culprits: [Origin]) {
-  claim identical(@signal, old @signal)
+fn Flight.blame(edit self, culprits: [Interferer]) {
+  claim identical(@signal, old @signal) and @interference == old @interference
   claim @culprits.is_empty() == ((old @culprits).is_empty() and culprits.is_empty())
 
-  for culprit in culprits { @culprits.push_unique(culprit) }
+  for culprit in culprits {
+    @culprits.push_unique(culprit.origin)
+    @least_blamed = culprit.harm
+  }
 }
 
 pub fn Medium.finish(edit self, origin: Origin) -> Reception {
@@ -174,38 +188,44 @@ pub fn Medium.finish(edit self, origin: Origin) -> Reception {
     else panic("it isn't in the air")
   flight = @flights.remove(at)
   for station, edit total in @sensed { total -= share(flight.signal.power_mw[station], @busy_mw) }
-  for edit other in @flights { other.interference -= flight.signal.harm_to(other.signal) }
+  for edit other in @flights {
+    other.change_interference(-flight.signal.harm_to(other.signal))
+  }
+
   if flight.signal.bearable_mw < 0.0 { return :too_weak }
   if flight.culprits.is_empty() { :decoded } else { :collided(flight.culprits) }
 }
 
 fn Flight.is_drowned(self) -> Bool { @interference > whole and not (@signal.bearable_mw < 0.0) }
 
+data Interferer { origin: Origin, harm: Share }
+
 // Blames the strongest interferers until they add up to the damage, and any other that's as strong
 // as one of those or would have been enough alone. That leaves out the faint ones that just
-// happened to be in the air.
-fn Medium.culprits(self, victim: Int) -> List<Origin> {
-  claim if @flights.size > 1 { not result.is_empty() }
+// happened to be in the air. The strongest come first.
+fn Medium.culprits(self, victim: Int) -> List<Interferer> {
+  claim not result.is_empty()
 
-  signal = @flights[victim].signal
-  var others = List<(Share, Origin)>()
+  // Those under this add up to less than the excess, so the rest are enough without them.
+  flight = @flights[victim]
+  faint = (flight.interference - whole) / @flights.size
+  var suspects = List<Interferer>()
   for i, other in @flights {
-    invariant others.size == i - Int(victim < i)
-
-    if i != victim {
-      others.push((other.signal.harm_to(signal), other.signal.origin))
+    harm = other.signal.harm_to(flight.signal)
+    if i != victim and harm >= faint {
+      suspects.push(Interferer { origin: other.signal.origin, harm })
     }
   }
 
-  // All that are enough alone do the same harm.
-  others.sort_by(other => -other.0)
-  var culprits = List<Origin>(), blamed = 0, weakest = 0
-  for (harm, origin) in others {
-    if blamed > whole and harm < weakest { break }
-    culprits.push(origin)
-    blamed += harm
-    weakest = harm
+  // All that are enough alone do the same harm, so they tie.
+  suspects.sort_by(suspect => -suspect.harm)
+  var count = 1, blamed: Int = suspects[0].harm
+  while count < suspects.size
+      and (blamed <= whole or suspects[count].harm == suspects[count - 1].harm) {
+    blamed += suspects[count].harm
+    count += 1
   }
 
-  culprits
+  suspects.truncate(count)
+  suspects
 }

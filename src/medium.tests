@@ -72,3 +72,19 @@ test "a signal that the noise would have drowned anyway isn't a collision" {
   medium.begin(signal(2, 50.0))
   expect medium.finish(origin(1)) == :too_weak
 }
+
+test "faint signals are blamed once they drown a frame without the strong one that hid them" {
+  var medium = Medium(1, 128.0)
+  medium.begin(signal(1, 100.0))
+  for (station, power) in [(2, 50.0), (3, 6.0), (4, 5.0)] {
+    medium.begin(signal(station, power))
+    medium.judge()
+  }
+
+  // That's only judged when another signal begins, however faint.
+  _ = medium.finish(origin(2))
+  has_begun = each(false, true)
+  if has_begun { medium.begin(signal(5, 0.001)) }
+  expect medium.finish(origin(1))
+    == :collided(if has_begun { [origin(2), origin(3), origin(4)] } else { [origin(2)] })
+}
