@@ -126,6 +126,9 @@ fn Ongoing.transmitter(self) -> Int? {
   }
 }
 
+// The power at each station of a transmission that began at `start`.
+data Reach { start: Int, power_mw: Frozen<List<Power>> }
+
 pub type Channel {
   pub readonly links: Links,
   access: Access,
@@ -136,6 +139,9 @@ pub type Channel {
   pub readonly now: Int = 0,
   medium: Medium,
   ongoing: List<Ongoing> = [],
+
+  // For each station, the reach of its last signal, which holds for as long as those fades last.
+  reaches: List<Reach?>,
 
   // For each station, the end of the last exchange that it knows of. It keeps quiet until then,
   // even if it can't hear the answer.
@@ -179,6 +185,12 @@ pub type Channel {
   claim every station, until in @reserved_until {
     until <= @now or any each in @ongoing {
       each.exchange.end == until and @knows_of(station, each.exchange)
+    }
+  }
+
+  claim every from, known in @reaches {
+    if known is some(reach) {
+      is_sent_by(@links, reach.power_mw, @station_count(), from, reach.start)
     }
   }
 
@@ -350,6 +362,7 @@ pub fn Channel.new(scenario: Scenario) -> Channel {
     noise_mw: milliwatts(scenario.radio.noise_dbm),
     sense_mw,
     medium: Medium(scenario.stations.size, min(sense_mw, least_sum_mw(scenario.radio.sense_dbm))),
+    reaches: List.filled(scenario.stations.size, none),
     reserved_until: List.filled(scenario.stations.size, 0),
     cts_until: List.filled(scenario.stations.size, 0),
   }
@@ -759,19 +772,42 @@ fn Channel.airtime(self, bytes: Int, rate: Rate) -> Airtime {
   @access.preamble_us + (8 * bytes * 1_000_000_000).ceil_div(billionths)
 }
 
-fn Channel.signal(self, origin: Origin, from: Int, to: Int, rate: Rate) -> Signal {
+fn Channel.signal(edit self, origin: Origin, from: Int, to: Int, rate: Rate) -> Signal {
   claim result.origin == origin
     and result.to == to
     and is_sent_by(@links, result.power_mw, @station_count(), from, @now)
 
-  power_mw: List<Power> =
-    List.filled_by(@reserved_until.size, station => @power_at(station, from, @now))
+  if @reach(from, @now) is none {
+    @reaches[from] = Reach(@links, @reserved_until.size, from, @now)
+  }
+
+  reach = @reaches[from] else panic("it was just worked out")
   bearable_mw = greatest_sum_mw(@links.level(from, to, @now), rate.min_snr_db) - @noise_mw
-  Signal { origin, to, power_mw, bearable_mw }
+  Signal { origin, to, power_mw: reach.power_mw, bearable_mw }
+}
+
+fn Channel.reach(self, from: Int, start: Int) -> read Reach? {
+  if @reaches[from] is some(reach) and @links.has_same_fades(reach.start, start) { return reach }
+  none
 }
 
 fn Channel.power_at(self, station: Int, from: Int, start: Int) -> Power {
   claim result == received_mw(@links, from, station, start)
 
-  if station == from { F64.infinity() } else { milliwatts(@links.level(from, station, start)) }
+  if @reach(from, start) is some(reach) { return reach.power_mw[station] }
+  faded_power(@links, from, station, start)
+}
+
+fn Reach.new(links: Links, stations: Size, from: Int, start: Int) -> Reach {
+  claim result.start == start and is_sent_by(links, result.power_mw, stations, from, start)
+
+  power_mw: List<Power> =
+    List.filled_by(stations, station => faded_power(links, from, station, start))
+  Reach { start, power_mw: Frozen.of(power_mw) }
+}
+
+inline fn faded_power(links: Links, from: Int, station: Int, start: Int) -> Power {
+  claim result == received_mw(links, from, station, start)
+
+  if station == from { F64.infinity() } else { milliwatts(links.level(from, station, start)) }
 }

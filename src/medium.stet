@@ -11,7 +11,7 @@ pub data Signal {
 
   // The power at each station. It's infinite at the one that's sending, which therefore senses a
   // busy channel and can't receive.
-  power_mw: List<Power>,
+  power_mw: Frozen<List<Power>>,
 
   // The most interference that it survives. This is negative if the noise alone is too much.
   bearable_mw: F64,

@@ -2,7 +2,7 @@ fn origin(station: Int) -> Origin { Origin { station, start: 0 } }
 
 // A signal for station 0, which is the only one that listens in these tests.
 fn signal(station: Int, power: Power, bearable_mw: F64 = 10.0) -> Signal {
-  Signal { origin: origin(station), to: 0, power_mw: [power], bearable_mw }
+  Signal { origin: origin(station), to: 0, power_mw: Frozen.of([power]), bearable_mw }
 }
 
 // What becomes of station 1's signal, with interferers numbered from 2.
