@@ -591,21 +591,28 @@ fn Channel.receive_clear_frames(edit self) {
   claim @has_plans_of(old self)
   claim every each in @ongoing { each.is_settled(@now) }
 
-  clear =
-    @ongoing.filter_map(each => if each.stage is :deciding { some(each.exchange) } else { none })
+  // Mostly there's one at most, and then no list is needed.
+  count = @ongoing.count(each => each.stage is :deciding)
+  if count == 0 { return }
+  together = if count == 1 {
+    List<Ongoing>()
+  } else {
+    @ongoing.filter(each => each.stage is :deciding)
+  }
+
   for i in 0..@ongoing.size {
     invariant every j, each in @ongoing {
       each.is_settled(@now) or (j >= i and each.must_decide(@now))
     }
 
     if @ongoing[i].stage is not :deciding { continue }
-    rivals = @rivals(@ongoing[i].exchange, clear)
+    rivals = @rivals(@ongoing[i].exchange, together)
     @receive(i, if rivals.is_empty() { :decoded } else { :collided(rivals) })
   }
 }
 
-// What keeps a receiver from taking this frame, which is one of the clear ones that end now.
-fn Channel.rivals(self, exchange: Exchange, clear: [Exchange]) -> List<Origin> {
+// What keeps a receiver from taking this clear frame. If several end now, they're in `together`.
+fn Channel.rivals(self, exchange: Exchange, together: [Ongoing]) -> List<Origin> {
   receiver = exchange.frame.receiver
 
   // A receiver that's about to answer one frame can't take another.
@@ -614,8 +621,9 @@ fn Channel.rivals(self, exchange: Exchange, clear: [Exchange]) -> List<Origin> {
     return [answered.exchange.origin()]
   }
 
-  if clear.count(each => each.frame.receiver == receiver) == 1 { return [] }
-  var choices = clear.filter(each => each.frame.receiver == receiver)
+  if together.count(each => each.exchange.frame.receiver == receiver) <= 1 { return [] }
+  var choices =
+    together.filter(each => each.exchange.frame.receiver == receiver).map(each => each.exchange)
   if choices.any(each => each.frame.kind is not :rts) {
     choices.retain(each => each.frame.kind is not :rts)
   } else if not @may_answer(receiver) {
@@ -791,7 +799,7 @@ fn Channel.reach(self, from: Int, start: Int) -> read Reach? {
   none
 }
 
-fn Channel.power_at(self, station: Int, from: Int, start: Int) -> Power {
+inline fn Channel.power_at(self, station: Int, from: Int, start: Int) -> Power {
   claim result == received_mw(@links, from, station, start)
 
   if @reach(from, start) is some(reach) { return reach.power_mw[station] }
