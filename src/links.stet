@@ -12,10 +12,15 @@ pub type Links {
 pub fn Links.new(scenario: Scenario) -> Links {
   count = scenario.stations.size
   plan = FloorPlan(scenario)
-  mean_dbm = List.filled_by(
-    count,
-    from => List.filled_by(count, to => unfaded_level(scenario, plan, from, to)),
-  )
+  var mean_dbm = List.filled(count, List.filled(count, 0.0))
+  for a, first in scenario.stations {
+    for b, second in scenario.stations[..=a] {
+      loss_db = pair_loss_db(scenario, plan, a, b)
+      mean_dbm[a][b] = difference_db(first.power_dbm, loss_db)
+      mean_dbm[b][a] = difference_db(second.power_dbm, loss_db)
+    }
+  }
+
   Links { mean_dbm, seed: scenario.seed, radio: scenario.radio }
 }
 
@@ -46,13 +51,18 @@ pub fn Links.is_heard(self, from: Int, to: Int, time_us: Int) -> Bool {
   @level(from, to, time_us) >= @radio.sense_dbm
 }
 
-// The log-distance model, which only holds from its reference distance of a meter outward.
 pub fn unfaded_level(scenario: Scenario, plan: FloorPlan, from: Int, to: Int) -> F64 {
-  sender = scenario.stations[from]
-  listener = scenario.stations[to]
-  meters = max((sender.x - listener.x).hypot(sender.y - listener.y), 1.0)
+  difference_db(scenario.stations[from].power_dbm, pair_loss_db(scenario, plan, from, to))
+}
+
+// The log-distance model, which only holds from its reference distance of a meter outward, and the
+// walls. The loss is the same both ways.
+fn pair_loss_db(scenario: Scenario, plan: FloorPlan, a: Int, b: Int) -> F64 {
+  first = scenario.stations[a]
+  second = scenario.stations[b]
+  meters = max((first.x - second.x).hypot(first.y - second.y), 1.0)
   loss_db = scenario.radio.loss_at_1m_db + 10.0 * scenario.radio.loss_exponent * meters.log10()
-  difference_db(sender.power_dbm, loss_db + plan.loss_db(from, to))
+  loss_db + plan.loss_db(a, b)
 }
 
 // Subtracts to nine places. That drops what floats get wrong about decimals, so a level that meets
