@@ -126,8 +126,8 @@ fn Ongoing.transmitter(self) -> Int? {
   }
 }
 
-// The power at each station of a transmission that began at `start`.
-data Reach { start: Int, power_mw: Frozen<List<Power>> }
+// The power at each station of a transmission that began in this fading period.
+data Reach { period: Int, power_mw: Frozen<List<Power>> }
 
 pub type Channel {
   pub readonly links: Links,
@@ -190,7 +190,7 @@ pub type Channel {
 
   claim every from, known in @reaches {
     if known is some(reach) {
-      is_sent_by(@links, reach.power_mw, @station_count(), from, reach.start)
+      is_sent_by(@links, reach.power_mw, @station_count(), from, reach.period)
     }
   }
 
@@ -237,7 +237,7 @@ spec fn Channel.reserves(self, each: Ongoing, station: Int) -> Bool {
     and each.exchange.answer_start == @now
     and station != frame.sender
     and station != frame.receiver
-    and received_mw(@links, frame.receiver, station, @now) >= @sense_mw
+    and received_mw(@links, frame.receiver, station, @links.period(@now)) >= @sense_mw
     and not @is_sending(station)
 }
 
@@ -282,14 +282,14 @@ spec fn Channel.knows_of(self, station: Int, exchange: Exchange) -> Bool {
 }
 
 spec fn Channel.hears(self, station: Int, exchange: Exchange) -> Bool {
-  received_mw(@links, exchange.frame.sender, station, exchange.start) >= @sense_mw
+  received_mw(@links, exchange.frame.sender, station, @links.period(exchange.start)) >= @sense_mw
 }
 
-// The power at a station of a transmission that began at `start`.
-spec fn received_mw(links: Links, from: Int, station: Int, start: Int) -> F64 {
+// The power at a station of a transmission that began in this fading period.
+spec fn received_mw(links: Links, from: Int, station: Int, period: Int) -> F64 {
   opaque
   if station == from { return F64.infinity() }
-  milliwatts(links.level(from, station, start))
+  milliwatts(links.level_in(from, station, period))
 }
 
 // Whether a signal is this exchange's frame, or else its answer, at every station.
@@ -299,12 +299,12 @@ spec fn Channel.is_signal_of(self, signal: Signal, exchange: Exchange, is_answer
   to = if is_answer { exchange.frame.sender } else { exchange.frame.receiver }
   signal.origin == exchange.origin()
     and signal.to == to
-    and is_sent_by(@links, signal.power_mw, @station_count(), from, start)
+    and is_sent_by(@links, signal.power_mw, @station_count(), from, @links.period(start))
 }
 
-spec fn is_sent_by(links: Links, power_mw: [Power], stations: Int, from: Int, start: Int) -> Bool {
+spec fn is_sent_by(links: Links, power_mw: [Power], stations: Int, from: Int, period: Int) -> Bool {
   power_mw.size == stations
-    and every station, power in power_mw { power == received_mw(links, from, station, start) }
+    and every station, power in power_mw { power == received_mw(links, from, station, period) }
 }
 
 pub spec fn Channel.protects(self, sender: Int, bytes: Int) -> Bool {
@@ -353,7 +353,8 @@ pub fn Channel.new(scenario: Scenario) -> Channel {
     not result.senses_busy(station) and not result.has_exchange(station)
   }
 
-  sense_mw = milliwatts(scenario.radio.sense_dbm)
+  sense_mw: Threshold = milliwatts(scenario.radio.sense_dbm)
+  busy_mw: Threshold = min(sense_mw, least_sum_mw(scenario.radio.sense_dbm))
   Channel {
     links: Links(scenario),
     access: scenario.access,
@@ -361,7 +362,7 @@ pub fn Channel.new(scenario: Scenario) -> Channel {
     rts_bytes: scenario.stations.map(station => station.rts_bytes else scenario.access.rts_bytes),
     noise_mw: milliwatts(scenario.radio.noise_dbm),
     sense_mw,
-    medium: Medium(scenario.stations.size, min(sense_mw, least_sum_mw(scenario.radio.sense_dbm))),
+    medium: Medium(scenario.stations.size, busy_mw),
     reaches: List.filled(scenario.stations.size, none),
     reserved_until: List.filled(scenario.stations.size, 0),
     cts_until: List.filled(scenario.stations.size, 0),
@@ -783,39 +784,30 @@ fn Channel.airtime(self, bytes: Int, rate: Rate) -> Airtime {
 fn Channel.signal(edit self, origin: Origin, from: Int, to: Int, rate: Rate) -> Signal {
   claim result.origin == origin
     and result.to == to
-    and is_sent_by(@links, result.power_mw, @station_count(), from, @now)
+    and is_sent_by(@links, result.power_mw, @station_count(), from, @links.period(@now))
 
-  if @reach(from, @now) is none {
-    @reaches[from] = Reach(@links, @reserved_until.size, from, @now)
+  period = @links.period(@now)
+  if @reaches[from]?.period != period {
+    power_mw: List<Power> =
+      List.filled_by(@reserved_until.size, station => faded_power(@links, from, station, period))
+    @reaches[from] = Reach { period, power_mw: Frozen.of(power_mw) }
   }
 
   reach = @reaches[from] else panic("it was just worked out")
-  bearable_mw = greatest_sum_mw(@links.level(from, to, @now), rate.min_snr_db) - @noise_mw
+  bearable_mw = greatest_sum_mw(@links.level_in(from, to, period), rate.min_snr_db) - @noise_mw
   Signal { origin, to, power_mw: reach.power_mw, bearable_mw }
 }
 
-fn Channel.reach(self, from: Int, start: Int) -> read Reach? {
-  if @reaches[from] is some(reach) and @links.has_same_fades(reach.start, start) { return reach }
-  none
-}
-
 inline fn Channel.power_at(self, station: Int, from: Int, start: Int) -> Power {
-  claim result == received_mw(@links, from, station, start)
+  claim result == received_mw(@links, from, station, @links.period(start))
 
-  if @reach(from, start) is some(reach) { return reach.power_mw[station] }
-  faded_power(@links, from, station, start)
+  period = @links.period(start)
+  if @reaches[from] is some(reach) and reach.period == period { return reach.power_mw[station] }
+  faded_power(@links, from, station, period)
 }
 
-fn Reach.new(links: Links, stations: Size, from: Int, start: Int) -> Reach {
-  claim result.start == start and is_sent_by(links, result.power_mw, stations, from, start)
+inline fn faded_power(links: Links, from: Int, station: Int, period: Int) -> Power {
+  claim result == received_mw(links, from, station, period)
 
-  power_mw: List<Power> =
-    List.filled_by(stations, station => faded_power(links, from, station, start))
-  Reach { start, power_mw: Frozen.of(power_mw) }
-}
-
-inline fn faded_power(links: Links, from: Int, station: Int, start: Int) -> Power {
-  claim result == received_mw(links, from, station, start)
-
-  if station == from { F64.infinity() } else { milliwatts(links.level(from, station, start)) }
+  if station == from { F64.infinity() } else { milliwatts(links.level_in(from, station, period)) }
 }

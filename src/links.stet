@@ -26,24 +26,27 @@ pub fn Links.new(scenario: Scenario) -> Links {
 
 pub fn Links.mean_level(self, from: Int, to: Int) -> F64 { @mean_dbm[from][to] }
 
-// The level of a transmission that starts at this time. Each pair of stations has its own fading,
-// which is the same both ways, and is drawn again for each period. It doesn't depend on what was
-// asked before, so other retry settings meet the same fades.
-pub inline fn Links.level(self, from: Int, to: Int, time_us: Int) -> F64 {
+// The level of a transmission that starts at this time.
+pub fn Links.level(self, from: Int, to: Int, time_us: Int) -> F64 {
+  @level_in(from, to, @period(time_us))
+}
+
+// Levels only change from one period to the next.
+pub fn Links.period(self, time_us: Int) -> Int {
+  if @radio.fading_db == 0.0 { 0 } else { time_us / (1000 * @radio.fading_ms) }
+}
+
+// Each pair of stations has its own fading, which is the same both ways, and is drawn again for
+// each period. It doesn't depend on what was asked before, so other retry settings meet the same
+// fades.
+pub inline fn Links.level_in(self, from: Int, to: Int, period: Int) -> F64 {
   if @radio.fading_db == 0.0 { return @mean_level(from, to) }
   pair = max(from, to) * (max(from, to) + 1) / 2 + min(from, to)
 
   // The seed's streams from 0 up belong to the stations and the flows.
   var pair_rng = random.stream(@seed, -1 - pair)
-  var rng = random.stream(pair_rng.next(), @period(time_us))
+  var rng = random.stream(pair_rng.next(), period)
   @mean_level(from, to) + @radio.fading_db * rng.normal()
-}
-
-fn Links.period(self, time_us: Int) -> Int { time_us / (1000 * @radio.fading_ms) }
-
-// Whether every level is the same at these two times.
-pub fn Links.has_same_fades(self, first_us: Int, second_us: Int) -> Bool {
-  @radio.fading_db == 0.0 or @period(first_us) == @period(second_us)
 }
 
 // Whether a transmission that starts at this time is enough, by itself, to make the channel busy.

@@ -86,10 +86,11 @@ test "a fade lasts for its period, and belongs to one pair of stations in both d
   expect links.level(0, 2, 2000) != level and fading_links(2).level(0, 1, 2000) != level
 }
 
-test "two times have the same fades exactly if their levels are the same" {
+test "two times are in the same period exactly if their levels are the same" {
   links = each(fading_links(1), Links(in_a_row([0, 10])))
   time = each(1999, 2000, 3999, 4000)
-  expect links.has_same_fades(2500, time) == (links.level(0, 1, time) == links.level(0, 1, 2500))
+  expect (links.period(2500) == links.period(time))
+    == (links.level(0, 1, time) == links.level(0, 1, 2500))
 }
 
 test "no two pairs share their fades" {

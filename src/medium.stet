@@ -29,8 +29,11 @@ pub fn share(power: F64, limit: F64) -> Share {
   claim (result > whole) == (power > limit)
   claim if power >= limit { result >= whole }
 
-  if power >= limit { return whole + Int(power > limit) }
-  (power / limit * F64(whole)).to_int(0, whole) else panic("no power is negative")
+  if power < limit {
+    (power / limit * F64(whole)).to_int(0, whole) else panic("no power is negative")
+  } else {
+    whole + Int(power > limit)
+  }
 }
 
 pub spec fn Signal.power_at(self, station: Int) -> F64 { @power_mw.get(station) else 0.0 }
@@ -40,10 +43,15 @@ pub spec fn total_share(signals: [Signal], station: Int, limit: F64) -> Int {
   signals.sum(signal => share(signal.power_at(station), limit))
 }
 
+// The sum of all the other signals at this one's receiver, as a share of what it can bear.
+spec fn interference_with(signal: Signal, signals: [Signal]) -> Int {
+  total_share(signals, signal.to, signal.bearable_mw)
+    - share(signal.power_at(signal.to), signal.bearable_mw)
+}
+
 // Whether a signal is far enough above the noise and the sum of all the others.
 spec fn is_clear(signals: [Signal], at: Int) -> Bool {
-  signals.get(at) is some(signal)
-    and total_share(signals.without(at), signal.to, signal.bearable_mw) <= whole
+  signals.get(at) is some(signal) and interference_with(signal, signals) <= whole
 }
 
 // How much of what the victim can bear this signal takes up.
@@ -77,9 +85,8 @@ pub type Medium {
   // The running totals are never out of date.
   claim every flight in @flights { flight.signal.power_mw.size == @sensed.size }
   claim every station, total in @sensed { total == total_share(@signals(), station, @busy_mw) }
-  claim every i, flight in @flights {
-    flight.interference
-      == total_share(@signals().without(i), flight.signal.to, flight.signal.bearable_mw)
+  claim every flight in @flights {
+    flight.interference == interference_with(flight.signal, @signals())
   }
 
   // A signal is only intact while it's clear of everything that overlaps it.
@@ -118,7 +125,10 @@ pub fn Medium.begin(edit self, take signal: Signal) {
 
   for station, edit total in @sensed { total += share(signal.power_mw[station], @busy_mw) }
   var interference = 0
-  for edit other in @flights {
+  for at, edit other in @flights {
+    invariant interference == total_share((old self).signals()[..at], signal.to, signal.bearable_mw)
+    invariant has_changed(@flights, old @flights, at, signal, 1)
+
     other.change_interference(signal.harm_to(other.signal))
     interference += other.signal.harm_to(signal)
   }
@@ -188,10 +198,27 @@ pub fn Medium.finish(edit self, origin: Origin) -> Reception {
     else panic("it isn't in the air")
   flight = @flights.remove(at)
   for station, edit total in @sensed { total -= share(flight.signal.power_mw[station], @busy_mw) }
-  for edit other in @flights {
+  prove identical(@signals(), before.without(at))
+  prove every other in @flights {
+    interference_with(other.signal, before.without(at))
+      == other.interference
+        - share(flight.signal.power_at(other.signal.to), other.signal.bearable_mw)
+  } by {
+    sum_without(
+      before,
+      at,
+      signal => share(signal.power_at(other.signal.to), other.signal.bearable_mw),
+    )
+  }
+
+  spec others = @flights
+  for done, edit other in @flights {
+    invariant has_changed(@flights, others, done, flight.signal, -1)
+
     other.change_interference(-flight.signal.harm_to(other.signal))
   }
 
+  prove identical(@signals(), before.without(at))
   if flight.signal.bearable_mw < 0.0 { return :too_weak }
   if flight.culprits.is_empty() { :decoded } else { :collided(flight.culprits) }
 }
@@ -228,4 +255,20 @@ fn Medium.culprits(self, victim: Int) -> List<Interferer> {
 
   suspects.truncate(count)
   suspects
+}
+
+// Whether the first flights have had a signal's harm added or taken away, and nothing else is new.
+spec fn has_changed(
+  flights: [Flight],
+  before: [Flight],
+  count: Int,
+  signal: Signal,
+  sign: Int,
+) -> Bool {
+  flights.size == before.size and every i, flight in flights {
+    harm = share(signal.power_at(flight.signal.to), flight.signal.bearable_mw)
+    identical(flight.signal, before[i].signal)
+      and flight.culprits == before[i].culprits
+      and flight.interference == before[i].interference + if i < count { sign * harm } else { 0 }
+  }
 }
