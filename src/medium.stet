@@ -150,7 +150,6 @@ pub fn Medium.judge(edit self) {
 
   if @is_judged { return }
   for victim in 0..@flights.size {
-    invariant not @is_judged and identical(@signals(), (old self).signals())
     invariant every i, flight in @flights {
       flight.is_intact()
         == ((old @flights)[i].is_intact() and (i >= victim or is_clear(@signals(), i)))
