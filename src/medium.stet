@@ -118,6 +118,15 @@ pub fn Medium.begin(edit self, take signal: Signal) {
   require signal.power_mw.size == @sensed.size
   claim identical(@signals(), (old self).signals() + [old signal])
 
+  // Nothing is spoiled until it's judged, and nothing recovers.
+  claim every i, flight in @flights {
+    if (old @flights).get(i) is some(was) {
+      flight.culprits == was.culprits
+    } else {
+      flight.culprits.is_empty()
+    }
+  }
+
   // It never lowers what a station senses.
   claim every station: Int {
     if (old self).reaches_limit(station) { @reaches_limit(station) }
