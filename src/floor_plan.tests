@@ -1,4 +1,3 @@
-import arrays
 import ./links { Links }
 import ./scenario { Radio, Station }
 
@@ -110,10 +109,14 @@ fn Piece.has(self, place: (Int, Int)) -> Bool {
   turn(@from, @to, place) == 0 and (@from <= place <= @to or @to <= place <= @from)
 }
 
+fn magnified(place: (Int, Int), east: Int, north: Int) -> (Int, Int) {
+  (10_000 * place.0 + east, 10_000 * place.1 + north)
+}
+
 // Whether this path crosses a wall, once it's shifted a little north and far less west.
 fn Piece.crosses_when_shifted(self, other: Piece) -> Bool {
-  [a, b] = arrays.map([@from, @to], ((x, y)) => (10_000 * x - 1, 10_000 * y + 100))
-  [c, d] = arrays.map([other.from, other.to], ((x, y)) => (10_000 * x, 10_000 * y))
+  (a, b) = (magnified(@from, -1, 100), magnified(@to, -1, 100))
+  (c, d) = (magnified(other.from, 0, 0), magnified(other.to, 0, 0))
   turn(a, b, c).sign() * turn(a, b, d).sign() < 0
     and turn(c, d, a).sign() * turn(c, d, b).sign() < 0
 }
