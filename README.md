@@ -66,9 +66,25 @@ A scenario is JSON, like those in examples/. A field with no default is required
 | `slot_us`, `sifs_us` | 9, 16 | The pause before a countdown (DIFS) is `sifs_us` plus two slots |
 | `preamble_us`, `header_bytes` | 20, 36 | Each frame's overhead |
 
-NOTES.md has the finer points of the model. On one core, ten simulated seconds take about 0.01 s for
-a home, 7 s for 200 busy stations and 4 minutes for 1,000. RTS/CTS can take three times as long.
-Memory grows with the square of the number of stations.
+NOTES.md has the finer points of the model.
+
+## How long it takes
+Ten simulated seconds of a home take under 0.01 s. These times are for ten seconds of busy pairs in
+rows of ten, with the examples' rates, measured on one core of an AMD EPYC.
+
+| Floor | 200 stations | 1,000 stations |
+|-|-:|-:|
+| One room, with the pairs 1 m apart | 0.1 s | 0.8 s |
+| Crowded, 30 m apart | 3.4 s | 49 s |
+| Wide, 100 m apart | 17 s | 4.6 minutes |
+
+The time is in step with the attempts, and a wide floor has room for five or six times as many as a
+crowded one. Each takes about 7 us among 200 stations and 20 us among 1,000, or twice that with
+RTS/CTS. Memory grows with the square of the number of stations.
+
+Walls add a fixed time to each run, and so to each row of a comparison. It grows with their number
+and with the square of the stations. With 1,000 stations, 400 scattered walls add 0.5 s, 2,400 add
+4.4 s and 10,000 add 25 s.
 
 ## Reading the report
 - **Throughput** counts delivered payload. The mean rate is the average over attempts that sent data.
@@ -124,7 +140,7 @@ is due. These rules are proved for every run that doesn't panic:
   expiry makes room for an arrival, are only tested.
 - **A signal survives if the sum of the others at its receiver stays within what it can bear,** from
   start to end, and only then. That a frame is still lost if its receiver is about to answer another
-  is only tested.
+  is only tested, and so is which one it takes of several that end together.
 - **A station that's blamed for a collision is hidden if one of the two didn't hear the other,** and
   only then. Who is blamed, and who heard whom, are only tested.
 - **Rate adaptation moves a step at a time,** never up after lost data or a lost acknowledgment, and
@@ -134,7 +150,8 @@ is due. These rules are proved for every run that doesn't panic:
 
 Those proofs rely on these jobs, which are only tested:
 - **Levels:** path loss, walls, fading, converting to milliwatts, and working out what a signal can
-  bear. Also that sums count to nine places of a dB, so that a limit that's met on paper is met.
+  bear. Also turning each power into the whole number that's added up, and that sums count to nine
+  places of a dB, so that a limit that's met on paper is met.
 - **Times:** how long a frame, an exchange, a reservation, a slot or the pause lasts. Also when
   frames are offered, and noting that time, from which a lifetime is counted.
 - **Results:** that data, an RTS, a CTS or an acknowledgment counts as arrived only if its signal
@@ -147,7 +164,8 @@ always give the same report.
 These are only tested too:
 - The order in which a station serves its flows, including after an expiry.
 - Throughput, delay, airtime, the hidden pairs' totals, and printing the report.
-- That a run ends.
+- That a run ends, in a time that's in step with its attempts.
+- That the order of the stations changes nothing but which random numbers they get.
 - That the RTS settings change nothing where no frame is protected, and that a scenario with no
   lifetimes gives the numbers that it always did.
 
@@ -159,10 +177,11 @@ The main tests:
   queue, turn and rate, and every result in the report.
 - Both take levels and arrival times from the program. Those have tests of their own.
 - src/floor_plan.tests draws rooms, and checks that they have no gaps wherever the stations stand.
+  It also checks which side of a wall's end each path passes.
 - src/decimals.tests meets each limit exactly, with decimal levels, sums and rates.
 - Collision rates are compared with Bianchi's analysis of 802.11. Nothing has been compared with
   real hardware.
 
 Checked at run time: the ranges of the scenario's values, indexes and overflow, and that time never
-goes back, frames join a queue in order, no frame is in two attempts at once, no power is negative
-and no frame takes under a microsecond.
+goes back, frames join a queue in order, no frame is in two attempts at once, no power is negative,
+a spoiled signal has another to blame, and no frame takes under a microsecond.

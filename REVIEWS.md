@@ -1,4 +1,5 @@
 # Reviews
+Bugs 1 to 4 below have since been fixed, and a router no longer sends over data that it has cleared.
 
 ## 2027-01-07, at 05b1232
 Three bugs: one of speed, and two at exact ties. None is in lifetimes, RTS/CTS or counting frames.
