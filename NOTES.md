@@ -98,7 +98,8 @@
   attempt ends then, as `RTS failed`.
 - Once protected data begins, its receiver senses a busy channel until the acknowledgment's planned
   end, however faint the data is, and whether or not it arrives. A CTS that no data follows doesn't
-  hold its own sender back. Who is hidden from whom still goes by `sense_dbm`.
+  hold its own sender back. Who is hidden from whom still goes by `sense_dbm`. The receiver still
+  acknowledges other data that arrives meanwhile, and sends a CTS that it had already decided on.
 - A frame is given up once its failed RTSs exceed `rts_retry_limit`, or its unacknowledged data
   frames exceed `retry_limit`. Neither count resets the other, and both widen the window.
 - A failed RTS leaves rate adaptation untouched, so the first data after a step up is still its

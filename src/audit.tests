@@ -324,11 +324,11 @@ fn Replay.check_decisions(self) {
     expect Set.of(bursts.map(i => @bursts[i].from)).size == bursts.size
   }
 
-  // And it sends nothing over data that its own CTS cleared, even in that data's first microsecond.
+  // It sends no RTS or data over data that its own CTS cleared, even in the first microsecond.
   for burst in @bursts {
     if not @is_protected_data(burst) { continue }
     for time in burst.start..burst.end {
-      expect @on_air[time].all(i => @bursts[i].from != burst.to)
+      expect @on_air[time].all(i => @bursts[i].from != burst.to or @bursts[i].role.is_answer)
     }
   }
 }
@@ -597,6 +597,10 @@ test "a frame that ends just as its receiver begins to answer another" {
   var scenario = random_scenario(650832700)
   scenario.radio.fading_db = 0.0
   audit(scenario)
+}
+
+test "a receiver acknowledges a stronger frame that arrives during data that it cleared" {
+  audit(with_rts(random_scenario(1998955882)))
 }
 
 test "networks whose frames end together follow the rules at every microsecond" {
