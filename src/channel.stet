@@ -1,83 +1,16 @@
-// The shared channel. It carries exchanges: a frame, a short gap, and then the time for an answer,
-// which is only sent if the frame arrived. Data is answered by an acknowledgment, and an RTS by a
-// CTS, so a protected attempt takes two exchanges. Times are in microseconds.
+// The shared channel. It carries exchanges, and knows which stations sense it as busy. Times are in
+// microseconds.
 part proofs/channel
 
-import ./ledger { Outcome }
+import ./exchange { Exchange, Frame, Kind, Timing }
 import ./links { Links, greatest_sum_mw, least_sum_mw, milliwatts }
 import ./medium { Medium, Origin, Power, Reception, Signal }
-import ./scenario { Access, Rate, RtsBytes, Scenario }
-
-const request_bytes = 20  // an RTS
-const answer_bytes = 14   // a CTS or an acknowledgment
+import ./scenario { Rate, RtsBytes, Scenario }
 
 type Threshold = F64 where it > 0.0
-type Airtime = Int where it >= 1
-
-// An RTS has the bytes and the rate of the data that it asks to send.
-pub data Frame { sender: Int, receiver: Int, bytes: Int, rate: Rate, kind: Kind = :plain }
-
-// Data is plain if no RTS came before it.
-pub type Kind = plain | rts | cleared(Handshake)
-
-// An RTS whose CTS arrived. Only `Exchange.cleared_data` makes one.
-pub type Handshake {
-  pub readonly sender: Int,
-  pub readonly start: Int,
-  pub readonly end: Int,  // when the data is due
-  pub readonly rts_us: Int,
-  pub readonly cts_us: Int,
-}
 
 // A frame is only `deciding` for part of the microsecond in which it ends.
 type Stage = sending | deciding | gap | answering | waiting
-
-pub data Exchange {
-  frame: Frame,
-  start: Int,
-  frame_end: Int,
-  answer_start: Int,
-  answer_end: Int,
-  end: Int,          // An RTS's exchange goes on until the data is due.
-  attempt_end: Int,  // the planned end of the data's acknowledgment
-  frame_reception: Reception? = none,
-  answer_reception: Reception? = none,  // This stays none if no answer is sent.
-}
-
-// What came of an attempt that ends with this exchange.
-pub fn Exchange.outcome(self) -> Outcome {
-  if @frame.kind is :rts { return :rts_failed }
-  if @frame_reception is not some(:decoded) { return :data_lost }
-  if @answer_reception is some(:decoded) { :acknowledged } else { :ack_lost }
-}
-
-// The data frame that may follow this exchange.
-pub fn Exchange.cleared_data(self) -> Frame? {
-  // There's one exactly if this was its RTS, and the CTS arrived.
-  claim (result is not none) == (@frame.kind is :rts and @answer_reception is some(:decoded))
-  claim if result is some(frame) {
-    identical(frame, Frame { ..@frame, kind: frame.kind })
-      and frame.kind is :cleared(handshake)
-      and handshake.sender == @frame.sender
-      and handshake.end == @end
-  }
-
-  if @frame.kind is not :rts or @answer_reception is not some(:decoded) { return none }
-  handshake = Handshake {
-    sender: @frame.sender,
-    start: @start,
-    end: @end,
-    rts_us: @frame_end - @start,
-    cts_us: @answer_end - @answer_start,
-  }
-
-  Frame { ..@frame, kind: :cleared(handshake) }
-}
-
-fn Exchange.origin(self) -> Origin {
-  start = if @frame.kind is :cleared(handshake) { handshake.start } else { @start }
-  Origin { station: @frame.sender, start }
-}
 
 type Ongoing { exchange: Exchange, stage: Stage = :sending }
 
@@ -131,8 +64,7 @@ data Reach { period: Int, power_mw: Frozen<List<Power>> }
 
 pub type Channel {
   pub readonly links: Links,
-  access: Access,
-  control_rate: Rate,
+  timing: Timing,
   rts_bytes: List<RtsBytes?>,  // by sender
   noise_mw: F64,
   sense_mw: Threshold,  // the least signal that's heard
@@ -357,8 +289,7 @@ pub fn Channel.new(scenario: Scenario) -> Channel {
   busy_mw: Threshold = min(sense_mw, least_sum_mw(scenario.radio.sense_dbm))
   Channel {
     links: Links(scenario),
-    access: scenario.access,
-    control_rate: scenario.rates[0],
+    timing: Timing { access: scenario.access, control_rate: scenario.rates[0] },
     rts_bytes: scenario.stations.map(station => station.rts_bytes else scenario.access.rts_bytes),
     noise_mw: milliwatts(scenario.radio.noise_dbm),
     sense_mw,
@@ -491,8 +422,8 @@ fn Channel.begin_frame(edit self, frame: Frame) {
     if (old self).senses_busy(station) { @senses_busy(station) }
   }
 
-  exchange = @plan(frame)
-  rate = if frame.kind is :rts { @control_rate } else { frame.rate }
+  exchange = @timing.plan(frame, @now)
+  rate = if frame.kind is :rts { @timing.control_rate } else { frame.rate }
   signal = @signal(exchange.origin(), frame.sender, frame.receiver, rate)
   reserve_listeners(edit @reserved_until, signal.power_mw, @sense_mw, exchange.end)
   if frame.kind is :cleared(_) {
@@ -501,22 +432,6 @@ fn Channel.begin_frame(edit self, frame: Frame) {
 
   @medium.begin(signal)
   @ongoing.push(Ongoing { exchange })
-}
-
-// The times of an exchange that begins now.
-fn Channel.plan(self, frame: Frame) -> Exchange {
-  claim identical(result.frame, frame) and result.start == @now
-  claim Ongoing { exchange: result }.is_in_order()
-
-  is_rts = frame.kind is :rts
-  data_us = @airtime(@access.header_bytes + frame.bytes, frame.rate)
-  answer_us = @airtime(answer_bytes, @control_rate)
-  frame_end = @now + if is_rts { @airtime(request_bytes, @control_rate) } else { data_us }
-  answer_start = frame_end + @access.sifs_us
-  answer_end = answer_start + answer_us
-  end = if is_rts { answer_end + @access.sifs_us } else { answer_end }
-  attempt_end = if is_rts { end + data_us + @access.sifs_us + answer_us } else { end }
-  Exchange { frame, start: @now, frame_end, answer_start, answer_end, end, attempt_end }
 }
 
 fn reserve_listeners(edit reserved_until: List<Int>, power_mw: [Power], sense_mw: F64, end: Int) {
@@ -760,7 +675,8 @@ fn Channel.begin_answer(edit self, i: Int) {
   claim @differs_only_at(old self, i) and @ongoing[i].is_current(@now)
 
   exchange = @ongoing[i].exchange
-  signal = @signal(exchange.origin(), exchange.frame.receiver, exchange.frame.sender, @control_rate)
+  signal =
+    @signal(exchange.origin(), exchange.frame.receiver, exchange.frame.sender, @timing.control_rate)
   @medium.begin(signal)
   @ongoing[i].stage = :answering
 }
@@ -773,12 +689,6 @@ fn Channel.finish_answer(edit self, i: Int) {
 
   @ongoing[i].exchange.answer_reception = @medium.finish(@ongoing[i].exchange.origin())
   @ongoing[i].stage = :waiting
-}
-
-fn Channel.airtime(self, bytes: Int, rate: Rate) -> Airtime {
-  // Dividing by a float could leave a whole number just too high, and so add a microsecond.
-  billionths = (rate.mbps * 1e9).round().to_int() else panic("rates have a range")
-  @access.preamble_us + (8 * bytes * 1_000_000_000).ceil_div(billionths)
 }
 
 fn Channel.signal(edit self, origin: Origin, from: Int, to: Int, rate: Rate) -> Signal {

@@ -1,6 +1,7 @@
 // A scenario's numbers are decimals, which floats don't hold exactly. These tests work each limit
 // out in whole hundredths, and try it exactly and a hundredth beyond, or for a sum, a billionth.
-import ./channel { Channel, Exchange, Frame }
+import ./channel { Channel }
+import ./exchange { Exchange, Frame }
 import ./rooms { behind_walls, in_a_row }
 import ./scenario { Radio, Rate, Scenario }
 import ./simulation { Attempt }

@@ -1,8 +1,8 @@
 // One entry of the scenario's traffic, and what has become of it. Times are in microseconds.
 import random { Rng }
 import ./arrivals { Source }
-import ./channel { Exchange }
 import ./delays { Delays }
+import ./exchange { Exchange }
 import ./ledger { Ledger }
 import ./links { Links, difference_db }
 import ./rate_control { RateControl }

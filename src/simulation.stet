@@ -2,7 +2,8 @@
 // microseconds.
 import random { Rng }
 import ./backoff { Backoff, window_after }
-import ./channel { Channel, Exchange, Frame }
+import ./channel { Channel }
+import ./exchange { Exchange, Frame }
 import ./flow { Flow }
 import ./ledger { Ledger }
 import ./scenario { Access, Scenario }

@@ -2,11 +2,7 @@
 part of channel
 
 spec fn Ongoing.is_in_order(self) -> Bool {
-  @exchange.start
-      < @exchange.frame_end
-      < @exchange.answer_start
-      < @exchange.answer_end
-      <= @exchange.end
+  @exchange.is_in_order()
     and (@stage is :sending | :deciding) == (@exchange.frame_reception is none)
     and (@stage is :waiting or @exchange.answer_reception is none)
     and if @exchange.frame_reception is some(:decoded) {
@@ -42,16 +38,6 @@ spec fn Channel.has_plans_of(self, before: Channel) -> Bool {
 
 spec fn Channel.has_plan(self, exchange: Exchange) -> Bool {
   any each in @ongoing { exchange.has_plan_of(each.exchange) }
-}
-
-spec fn Exchange.has_plan_of(self, other: Exchange) -> Bool {
-  identical(@frame, other.frame)
-    and @start == other.start
-    and @frame_end == other.frame_end
-    and @answer_start == other.answer_start
-    and @answer_end == other.answer_end
-    and @end == other.end
-    and @attempt_end == other.attempt_end
 }
 
 // Whether only the exchange at `i` has changed, and it has kept its frame and its times.
