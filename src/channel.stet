@@ -3,11 +3,10 @@
 part proofs/channel
 
 import ./exchange { Exchange, Frame, Kind, Timing }
-import ./links { Links, greatest_sum_mw, least_sum_mw, milliwatts }
+import ./links { greatest_sum_mw, least_sum_mw, milliwatts }
 import ./medium { Medium, Origin, Power, Reception, Signal }
+import ./powers { Powers, Threshold, is_sent_by, received_mw }
 import ./scenario { Rate, RtsBytes, Scenario }
-
-type Threshold = F64 where it > 0.0
 
 // A frame is only `deciding` for part of the microsecond in which it ends.
 type Stage = sending | deciding | gap | answering | waiting
@@ -59,21 +58,14 @@ fn Ongoing.transmitter(self) -> Int? {
   }
 }
 
-// The power at each station of a transmission that began in this fading period.
-data Reach { period: Int, power_mw: Frozen<List<Power>> }
-
 pub type Channel {
-  pub readonly links: Links,
+  pub readonly powers: Powers,
   timing: Timing,
   rts_bytes: List<RtsBytes?>,  // by sender
   noise_mw: F64,
-  sense_mw: Threshold,  // the least signal that's heard
   pub readonly now: Int = 0,
   medium: Medium,
   ongoing: List<Ongoing> = [],
-
-  // For each station, the reach of its last signal, which holds for as long as those fades last.
-  reaches: List<Reach?>,
 
   // For each station, the end of the last exchange that it knows of. It keeps quiet until then,
   // even if it can't hear the answer.
@@ -84,8 +76,8 @@ pub type Channel {
   cts_until: List<Int>,
   last_cts_until: Int = 0,  // After this, there's no need to look at that list.
 }
-  claim @medium.busy_mw <= @sense_mw
-  claim @cts_until.size == @reserved_until.size
+  claim @medium.busy_mw <= @powers.sense_mw
+  claim @reserved_until.size == @station_count() and @cts_until.size == @station_count()
   claim every until in @cts_until { until <= @last_cts_until }
   claim every each in @ongoing {
     each.is_in_order() and @has_station(each.exchange.frame.sender)
@@ -120,12 +112,6 @@ pub type Channel {
     }
   }
 
-  claim every from, known in @reaches {
-    if known is some(reach) {
-      is_sent_by(@links, reach.power_mw, @station_count(), from, reach.period)
-    }
-  }
-
   // The medium has one signal for each exchange that's in the air, and no others.
   claim every each in @ongoing {
     if each.is_in_air() {
@@ -142,11 +128,10 @@ pub type Channel {
   }
 
   claim every method {
-    identical(@links, old @links)
-      and @sense_mw == old @sense_mw
+    identical(@powers.links, old @powers.links)
+      and @powers.sense_mw == old @powers.sense_mw
       and @medium.busy_mw == old @medium.busy_mw
       and @rts_bytes == old @rts_bytes
-      and @station_count() == (old self).station_count()
   }
 
 // A station senses a busy channel if it knows of an exchange that isn't over, if it's under a CTS's
@@ -169,7 +154,7 @@ spec fn Channel.reserves(self, each: Ongoing, station: Int) -> Bool {
     and each.exchange.answer_start == @now
     and station != frame.sender
     and station != frame.receiver
-    and received_mw(@links, frame.receiver, station, @links.period(@now)) >= @sense_mw
+    and received_mw(@powers.links, frame.receiver, station, @now) >= @powers.sense_mw
     and not @is_sending(station)
 }
 
@@ -214,14 +199,7 @@ spec fn Channel.knows_of(self, station: Int, exchange: Exchange) -> Bool {
 }
 
 spec fn Channel.hears(self, station: Int, exchange: Exchange) -> Bool {
-  received_mw(@links, exchange.frame.sender, station, @links.period(exchange.start)) >= @sense_mw
-}
-
-// The power at a station of a transmission that began in this fading period.
-spec fn received_mw(links: Links, from: Int, station: Int, period: Int) -> F64 {
-  opaque
-  if station == from { return F64.infinity() }
-  milliwatts(links.level_in(from, station, period))
+  received_mw(@powers.links, exchange.frame.sender, station, exchange.start) >= @powers.sense_mw
 }
 
 // Whether a signal is this exchange's frame, or else its answer, at every station.
@@ -231,12 +209,7 @@ spec fn Channel.is_signal_of(self, signal: Signal, exchange: Exchange, is_answer
   to = if is_answer { exchange.frame.sender } else { exchange.frame.receiver }
   signal.origin == exchange.origin()
     and signal.to == to
-    and is_sent_by(@links, signal.power_mw, @station_count(), from, @links.period(start))
-}
-
-spec fn is_sent_by(links: Links, power_mw: [Power], stations: Int, from: Int, period: Int) -> Bool {
-  power_mw.size == stations
-    and every station, power in power_mw { power == received_mw(links, from, station, period) }
+    and is_sent_by(@powers.links, signal.power_mw, from, start)
 }
 
 pub spec fn Channel.protects(self, sender: Int, bytes: Int) -> Bool {
@@ -252,7 +225,7 @@ pub spec fn Channel.allows(self, frame: Frame) -> Bool {
   }
 }
 
-pub spec fn Channel.station_count(self) -> Int { @reserved_until.size }
+pub spec fn Channel.station_count(self) -> Int { @powers.links.station_count }
 pub spec fn Channel.has_station(self, station: Int) -> Bool { 0 <= station < @station_count() }
 
 pub spec fn Channel.has_exchange(self, sender: Int) -> Bool {
@@ -274,8 +247,8 @@ pub fn Channel.new(scenario: Scenario) -> Channel {
   claim result.now == 0
     and result.is_current(0)
     and result.station_count() == scenario.stations.size
-  claim result.sense_mw == milliwatts(scenario.radio.sense_dbm)
-  claim result.medium.busy_mw == min(result.sense_mw, least_sum_mw(scenario.radio.sense_dbm))
+  claim result.powers.sense_mw == milliwatts(scenario.radio.sense_dbm)
+  claim result.medium.busy_mw == min(result.powers.sense_mw, least_sum_mw(scenario.radio.sense_dbm))
   claim every i, station in scenario.stations, bytes: Int {
     result.protects(i, bytes)
       == ((station.rts_bytes else scenario.access.rts_bytes) is some(most) and bytes > most)
@@ -285,16 +258,17 @@ pub fn Channel.new(scenario: Scenario) -> Channel {
     not result.senses_busy(station) and not result.has_exchange(station)
   }
 
-  sense_mw: Threshold = milliwatts(scenario.radio.sense_dbm)
-  busy_mw: Threshold = min(sense_mw, least_sum_mw(scenario.radio.sense_dbm))
+  // A sum counts to nine places of a dB, so its limit is usually just under `sense_dbm`. But if
+  // that has more places, rounding can put the limit above it. Taking the lesser sees to it that
+  // one signal that's heard always makes the channel busy.
+  powers = Powers(scenario)
+  busy_mw: Threshold = min(powers.sense_mw, least_sum_mw(scenario.radio.sense_dbm))
   Channel {
-    links: Links(scenario),
+    powers,
     timing: Timing { access: scenario.access, control_rate: scenario.rates[0] },
     rts_bytes: scenario.stations.map(station => station.rts_bytes else scenario.access.rts_bytes),
     noise_mw: milliwatts(scenario.radio.noise_dbm),
-    sense_mw,
     medium: Medium(scenario.stations.size, busy_mw),
-    reaches: List.filled(scenario.stations.size, none),
     reserved_until: List.filled(scenario.stations.size, 0),
     cts_until: List.filled(scenario.stations.size, 0),
   }
@@ -313,7 +287,7 @@ pub fn Channel.is_busy(self, station: Int) -> Bool {
 
   // One signal that's loud enough is never lost in the sum.
   claim every signal in @medium.signals() {
-    if signal.power_at(station) >= @sense_mw { result }
+    if signal.power_at(station) >= @powers.sense_mw { result }
   }
 
   @reserved_until[station] > @now
@@ -361,8 +335,8 @@ pub fn Channel.hidden_culprits(self, exchange: Exchange) -> List<Int> {
   sender = exchange.frame.sender
   var hidden = List<Int>()
   for other in culprits {
-    is_mutual = @links.is_heard(sender, other.station, exchange.origin().start)
-      and @links.is_heard(other.station, sender, other.start)
+    is_mutual = @powers.links.is_heard(sender, other.station, exchange.origin().start)
+      and @powers.links.is_heard(other.station, sender, other.start)
     if not is_mutual { hidden.push_unique(other.station) }
   }
 
@@ -370,8 +344,8 @@ pub fn Channel.hidden_culprits(self, exchange: Exchange) -> List<Int> {
 }
 
 spec fn Channel.heard_each_other(self, first: Origin, second: Origin) -> Bool {
-  @links.is_heard(first.station, second.station, first.start)
-    and @links.is_heard(second.station, first.station, second.start)
+  @powers.links.is_heard(first.station, second.station, first.start)
+    and @powers.links.is_heard(second.station, first.station, second.start)
 }
 
 // Starts all the RTSs and data of this microsecond. They go together, since none of their senders
@@ -425,7 +399,7 @@ fn Channel.begin_frame(edit self, frame: Frame) {
   exchange = @timing.plan(frame, @now)
   rate = if frame.kind is :rts { @timing.control_rate } else { frame.rate }
   signal = @signal(exchange.origin(), frame.sender, frame.receiver, rate)
-  reserve_listeners(edit @reserved_until, signal.power_mw, @sense_mw, exchange.end)
+  reserve_listeners(edit @reserved_until, signal.power_mw, @powers.sense_mw, exchange.end)
   if frame.kind is :cleared(_) {
     @reserved_until[frame.receiver] = max(@reserved_until[frame.receiver], exchange.end)
   }
@@ -546,8 +520,9 @@ fn Channel.rivals(self, exchange: Exchange, together: [Ongoing]) -> List<Origin>
     return []  // There's nothing to choose, so they all arrive and go unanswered.
   }
 
-  levels =
-    choices.map(each => (each.origin(), @links.level(each.frame.sender, receiver, each.start)))
+  levels = choices.map(
+    each => (each.origin(), @powers.links.level(each.frame.sender, receiver, each.start))
+  )
   strongest = levels.map(((_, level)) => level).max()
   levels.filter_map(((origin, level)) => {
     if level == strongest and origin != exchange.origin() { some(origin) } else { none }
@@ -617,7 +592,7 @@ fn Channel.reserve_for_ctss(edit self) {
 
 fn Channel.takes_cts(self, station: Int, rts: Frame) -> Bool {
   station != rts.sender
-    and @power_at(station, rts.receiver, @now) >= @sense_mw
+    and @powers.hears(station, rts.receiver, @now)
     and not @ongoing.any(each => each.transmitter() == station)
 }
 
@@ -665,7 +640,7 @@ fn Channel.may_answer(self, station: Int) -> Bool {
     if exchange.frame.kind is :rts and exchange.frame_end <= @now { return true }
     is_receiving = exchange.frame.receiver == station
       and (exchange.frame.kind is :cleared(_) or exchange.frame_reception is some(:decoded))
-    not is_receiving and @power_at(station, exchange.frame.sender, exchange.start) < @sense_mw
+    not is_receiving and not @powers.hears(station, exchange.frame.sender, exchange.start)
   })
 }
 
@@ -694,30 +669,9 @@ fn Channel.finish_answer(edit self, i: Int) {
 fn Channel.signal(edit self, origin: Origin, from: Int, to: Int, rate: Rate) -> Signal {
   claim result.origin == origin
     and result.to == to
-    and is_sent_by(@links, result.power_mw, @station_count(), from, @links.period(@now))
+    and is_sent_by(@powers.links, result.power_mw, from, @now)
 
-  period = @links.period(@now)
-  if @reaches[from]?.period != period {
-    power_mw: List<Power> =
-      List.filled_by(@reserved_until.size, station => faded_power(@links, from, station, period))
-    @reaches[from] = Reach { period, power_mw: Frozen.of(power_mw) }
-  }
-
-  reach = @reaches[from] else panic("it was just worked out")
-  bearable_mw = greatest_sum_mw(@links.level_in(from, to, period), rate.min_snr_db) - @noise_mw
-  Signal { origin, to, power_mw: reach.power_mw, bearable_mw }
-}
-
-inline fn Channel.power_at(self, station: Int, from: Int, start: Int) -> Power {
-  claim result == received_mw(@links, from, station, @links.period(start))
-
-  period = @links.period(start)
-  if @reaches[from] is some(reach) and reach.period == period { return reach.power_mw[station] }
-  faded_power(@links, from, station, period)
-}
-
-inline fn faded_power(links: Links, from: Int, station: Int, period: Int) -> Power {
-  claim result == received_mw(links, from, station, period)
-
-  if station == from { F64.infinity() } else { milliwatts(links.level_in(from, station, period)) }
+  level_dbm = @powers.links.level(from, to, @now)
+  bearable_mw = greatest_sum_mw(level_dbm, rate.min_snr_db) - @noise_mw
+  Signal { origin, to, power_mw: @powers.reach(from, @now), bearable_mw }
 }

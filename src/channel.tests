@@ -51,7 +51,7 @@ test "a signal at exactly the sensing level is heard" {
   var scenario = in_a_row([0, 10, -10, 20])
   scenario.radio.sense_dbm = -55.0
   var channel = Channel(scenario)
-  expect channel.links.is_heard(0, 2, 0)
+  expect channel.powers.links.is_heard(0, 2, 0)
   channel.send([frame(0, 1)])
 
   // Station 2 hears only the frame, and station 3 only its acknowledgment.
@@ -161,8 +161,10 @@ test "whether two stations heard each other is judged by the fade that each one'
   scenario.radio = Radio { ..scenario.radio, sense_dbm: -55.0, fading_db: 5.0, fading_ms: 1 }
   channel = Channel(scenario)
   times = List.filled_by(50, i => 1000 * i)
-  loud = times.first_where(time => channel.links.level(0, 1, time) > -55.0) else panic("no luck")
-  faint = times.first_where(time => channel.links.level(0, 1, time) < -55.0) else panic("no luck")
+  loud =
+    times.first_where(time => channel.powers.links.level(0, 1, time) > -55.0) else panic("no luck")
+  faint =
+    times.first_where(time => channel.powers.links.level(0, 1, time) < -55.0) else panic("no luck")
   (start, other_start) = (each(loud, faint), each(loud, faint))
   exchange = Exchange {
     frame: frame(0, 1),

@@ -4,12 +4,15 @@ import ./floor_plan { FloorPlan }
 import ./scenario { Radio, Scenario }
 
 pub type Links {
+  pub readonly station_count: Size,
   mean_dbm: List<List<F64>>,  // by sender, and then by listener
   seed: Int,
   radio: Radio,
 }
 
 pub fn Links.new(scenario: Scenario) -> Links {
+  claim result.station_count == scenario.stations.size
+
   count = scenario.stations.size
   plan = FloorPlan(scenario)
   var mean_dbm = List.filled(count, List.filled(count, 0.0))
@@ -21,7 +24,7 @@ pub fn Links.new(scenario: Scenario) -> Links {
     }
   }
 
-  Links { mean_dbm, seed: scenario.seed, radio: scenario.radio }
+  Links { station_count: count, mean_dbm, seed: scenario.seed, radio: scenario.radio }
 }
 
 pub fn Links.mean_level(self, from: Int, to: Int) -> F64 { @mean_dbm[from][to] }

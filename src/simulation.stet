@@ -141,7 +141,9 @@ fn Network.new(scenario: Scenario) -> Network {
   channel = Channel(scenario)
   var flows = List<Flow>()
   for i, traffic in scenario.traffic {
-    flows.push(Flow(scenario, channel.links, traffic, random.stream(scenario.seed, 2 * i + 1)))
+    flows.push(
+      Flow(scenario, channel.powers.links, traffic, random.stream(scenario.seed, 2 * i + 1))
+    )
     senders[flows[i].sender].flows.push_back(i)
   }
 

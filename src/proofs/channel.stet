@@ -26,12 +26,11 @@ spec fn Channel.has_added(self, before: Channel, frames: [Frame]) -> Bool {
 
 spec fn Channel.has_plans_of(self, before: Channel) -> Bool {
   @now == before.now
-    and identical(@links, before.links)
-    and @sense_mw == before.sense_mw
+    and identical(@powers.links, before.powers.links)
+    and @powers.sense_mw == before.powers.sense_mw
     and @medium.busy_mw == before.medium.busy_mw
     and @rts_bytes == before.rts_bytes
     and @cts_until == before.cts_until
-    and @station_count() == before.station_count()
     and @ongoing.size == before.ongoing.size
     and every i, each in @ongoing { each.exchange.has_plan_of(before.ongoing[i].exchange) }
 }
