@@ -4,8 +4,9 @@ part proofs/channel
 
 import ./exchange { Exchange, Frame, Kind, Timing }
 import ./links { greatest_sum_mw, least_sum_mw, milliwatts }
-import ./medium { Medium, Origin, Power, Reception, Signal }
+import ./medium { Medium, Origin, Reception, Signal }
 import ./powers { Powers, Threshold, is_sent_by, received_mw }
+import ./reservations { Reservations }
 import ./scenario { Rate, RtsBytes, Scenario }
 
 // A frame is only `deciding` for part of the microsecond in which it ends.
@@ -66,19 +67,10 @@ pub type Channel {
   pub readonly now: Int = 0,
   medium: Medium,
   ongoing: List<Ongoing> = [],
-
-  // For each station, the end of the last exchange that it knows of. It keeps quiet until then,
-  // even if it can't hear the answer.
-  reserved_until: List<Int>,
-
-  // For each station, the end of the last reservation that a CTS has put on it. That outlasts the
-  // CTS's own exchange, and holds even if no data follows.
-  cts_until: List<Int>,
-  last_cts_until: Int = 0,  // After this, there's no need to look at that list.
+  reservations: Reservations,
 }
   claim @medium.busy_mw <= @powers.sense_mw
-  claim @reserved_until.size == @station_count() and @cts_until.size == @station_count()
-  claim every until in @cts_until { until <= @last_cts_until }
+  claim @reservations.cts_until.size == @station_count()
   claim every each in @ongoing {
     each.is_in_order() and @has_station(each.exchange.frame.sender)
   }
@@ -102,11 +94,11 @@ pub type Channel {
     if i != j { first.exchange.frame.sender != second.exchange.frame.sender }
   }
 
-  // `reserved_until` holds a station back for every exchange that it knows of, and nothing else.
-  claim every station, until in @reserved_until, each in @ongoing {
+  // `exchange_until` holds a station back for every exchange that it knows of, and nothing else.
+  claim every station, until in @reservations.exchange_until, each in @ongoing {
     if @knows_of(station, each.exchange) { each.exchange.end <= until }
   }
-  claim every station, until in @reserved_until {
+  claim every station, until in @reservations.exchange_until {
     until <= @now or any each in @ongoing {
       each.exchange.end == until and @knows_of(station, each.exchange)
     }
@@ -143,7 +135,7 @@ pub spec fn Channel.senses_busy(self, station: Int) -> Bool {
 }
 
 spec fn Channel.is_under_cts(self, station: Int) -> Bool {
-  @cts_until.get(station) is some(until) and @now < until
+  @reservations.cts_until.get(station) is some(until) and @now < until
 }
 
 // Whether this exchange's CTS begins now, and a third station hears it and isn't sending.
@@ -167,7 +159,7 @@ spec fn Channel.is_sending(self, station: Int) -> Bool {
 
 // Whether each station's reservation is the longest of the one it had and those that begin now.
 spec fn Channel.has_reservations(self, before: [Int]) -> Bool {
-  @cts_until.size == before.size and every station, until in @cts_until {
+  @reservations.cts_until.size == before.size and every station, until in @reservations.cts_until {
     until >= before[station]
       and (every each in @ongoing {
         if @reserves(each, station) { until >= each.exchange.attempt_end }
@@ -235,12 +227,12 @@ pub spec fn Channel.has_exchange(self, sender: Int) -> Bool {
 // Whether every exchange is at the stage that it has at this time, and no reservation has run out.
 pub spec fn Channel.is_current(self, time: Int) -> Bool {
   (every each in @ongoing { each.is_current(time) })
-    and every until in @cts_until { until <= @now or time < until }
+    and every until in @reservations.cts_until { until <= @now or time < until }
 }
 
 pub spec fn Channel.has_no_change_before(self, time: Int) -> Bool {
   (every each in @ongoing { time <= each.stage_end() })
-    and every until in @cts_until { until <= @now or time <= until }
+    and every until in @reservations.cts_until { until <= @now or time <= until }
 }
 
 pub fn Channel.new(scenario: Scenario) -> Channel {
@@ -269,8 +261,7 @@ pub fn Channel.new(scenario: Scenario) -> Channel {
     rts_bytes: scenario.stations.map(station => station.rts_bytes else scenario.access.rts_bytes),
     noise_mw: milliwatts(scenario.radio.noise_dbm),
     medium: Medium(scenario.stations.size, busy_mw),
-    reserved_until: List.filled(scenario.stations.size, 0),
-    cts_until: List.filled(scenario.stations.size, 0),
+    reservations: Reservations(scenario.stations.size),
   }
 }
 
@@ -290,16 +281,15 @@ pub fn Channel.is_busy(self, station: Int) -> Bool {
     if signal.power_at(station) >= @powers.sense_mw { result }
   }
 
-  @reserved_until[station] > @now
-    or (@last_cts_until > @now and @cts_until[station] > @now)
-    or @medium.is_busy(station)
+  @reservations.holds(station, @now) or @medium.is_busy(station)
 }
 
 pub fn Channel.next_change(self) -> Int? {
-  claim (result is none) == (@ongoing.is_empty() and every until in @cts_until { until <= @now })
+  claim (result is none)
+    == (@ongoing.is_empty() and every until in @reservations.cts_until { until <= @now })
   claim if result is some(time) { @has_no_change_before(time) }
   claim if result is some(time) {
-    @cts_until.has(time) or any each in @ongoing { time == each.stage_end() }
+    @reservations.cts_until.has(time) or any each in @ongoing { time == each.stage_end() }
   }
 
   // Nothing begins or ends before then.
@@ -307,13 +297,9 @@ pub fn Channel.next_change(self) -> Int? {
     next > @now and every time in @now..next { @is_current(time) }
   }
 
-  var next = @ongoing.min_by(each => each.stage_end())?.stage_end()
-  if @last_cts_until <= @now { return next }
-  for until in @cts_until {
-    if until > @now { next = min(next else until, until) }
-  }
-
-  next
+  stage_end = @ongoing.min_by(each => each.stage_end())?.stage_end()
+  cts_end = @reservations.next_cts_end(@now) else return stage_end
+  min(stage_end else cts_end, cts_end)
 }
 
 // The senders whose exchanges spoiled this one's frame or answer, and that didn't hear it or
@@ -360,7 +346,7 @@ pub fn Channel.send(edit self, frames: [Frame]) {
   proved require every i in 0..frames.size, j in 0..i { frames[j].sender != frames[i].sender }
   proved require @is_current(@now)
   claim @now == old @now and @is_current(@now) and @has_added(old self, frames)
-  claim @cts_until == old @cts_until
+  claim @reservations.cts_until == old @reservations.cts_until
   claim every station: Int {
     @has_exchange(station)
       == ((old self).has_exchange(station) or any frame in frames { frame.sender == station })
@@ -386,7 +372,7 @@ fn Channel.begin_frame(edit self, frame: Frame) {
   }
 
   claim @now == old @now and @ongoing.size == old @ongoing.size + 1
-  claim @cts_until == old @cts_until
+  claim @reservations.cts_until == old @reservations.cts_until
   claim identical(@ongoing[..old @ongoing.size], old @ongoing)
   claim @ongoing.last() is some(added)
     and identical(added.exchange.frame, frame)
@@ -399,26 +385,13 @@ fn Channel.begin_frame(edit self, frame: Frame) {
   exchange = @timing.plan(frame, @now)
   rate = if frame.kind is :rts { @timing.control_rate } else { frame.rate }
   signal = @signal(exchange.origin(), frame.sender, frame.receiver, rate)
-  reserve_listeners(edit @reserved_until, signal.power_mw, @powers.sense_mw, exchange.end)
+  @reservations.hold_listeners(@powers, signal.power_mw, exchange.end)
   if frame.kind is :cleared(_) {
-    @reserved_until[frame.receiver] = max(@reserved_until[frame.receiver], exchange.end)
+    @reservations.hold_for_exchange(frame.receiver, exchange.end)
   }
 
   @medium.begin(signal)
   @ongoing.push(Ongoing { exchange })
-}
-
-fn reserve_listeners(edit reserved_until: List<Int>, power_mw: [Power], sense_mw: F64, end: Int) {
-  proved require power_mw.size == reserved_until.size
-  claim reserved_until.size == old reserved_until.size
-  claim every station, until in reserved_until {
-    was = (old reserved_until)[station]
-    until == if power_mw[station] >= sense_mw { max(was, end) } else { was }
-  }
-
-  for station, edit until in reserved_until {
-    if power_mw[station] >= sense_mw { until = max(until, end) }
-  }
 }
 
 // Moves the clock on, and returns the exchanges that end at `now`.
@@ -440,7 +413,7 @@ pub fn Channel.advance(edit self, now: Int) -> List<Exchange> {
   claim every each in @ongoing { (old self).has_plan(each.exchange) }
 
   // A CTS holds back the third stations that hear it, until the acknowledgment's planned end.
-  claim @has_reservations(old @cts_until)
+  claim @has_reservations(old @reservations.cts_until)
 
   if now > @now { @medium.judge() }
   @now = now
@@ -565,13 +538,8 @@ fn Channel.remove_ended(edit self) -> List<Exchange> {
 
 // This waits until all of the microsecond's answers have begun, since their senders miss a CTS.
 fn Channel.reserve_for_ctss(edit self) {
-  claim identical(self, Channel {
-    ..old self,
-    cts_until: @cts_until,
-    last_cts_until: @last_cts_until,
-  })
-
-  claim @has_reservations(old @cts_until)
+  claim identical(self, Channel { ..old self, reservations: @reservations })
+  claim @has_reservations(old @reservations.cts_until)
 
   for each in @ongoing {
     exchange = each.exchange
@@ -581,10 +549,9 @@ fn Channel.reserve_for_ctss(edit self) {
       continue
     }
 
-    @last_cts_until = max(@last_cts_until, exchange.attempt_end)
-    for station in 0..@cts_until.size {
+    for station in 0..@powers.links.station_count {
       if @takes_cts(station, exchange.frame) {
-        @cts_until[station] = max(@cts_until[station], exchange.attempt_end)
+        @reservations.hold_for_cts(station, exchange.attempt_end)
       }
     }
   }
@@ -622,7 +589,7 @@ fn Channel.receive(edit self, i: Int, take reception: Reception) {
   is_answered =
     reception is :decoded and (@ongoing[i].exchange.frame.kind is not :rts or @may_answer(receiver))
   if reception is :decoded {
-    @reserved_until[receiver] = max(@reserved_until[receiver], @ongoing[i].exchange.end)
+    @reservations.hold_for_exchange(receiver, @ongoing[i].exchange.end)
   }
 
   @ongoing[i].stage = if is_answered { :gap } else { :waiting }
@@ -632,7 +599,7 @@ fn Channel.receive(edit self, i: Int, take reception: Reception) {
 fn Channel.may_answer(self, station: Int) -> Bool {
   claim result == not @must_not_answer(station)
 
-  if @cts_until[station] > @now or @medium.is_busy(station) { return false }
+  if @reservations.is_under_cts(station, @now) or @medium.is_busy(station) { return false }
   @ongoing.all(each => {
     exchange = each.exchange
     if exchange.end <= @now { return true }

@@ -30,7 +30,7 @@ spec fn Channel.has_plans_of(self, before: Channel) -> Bool {
     and @powers.sense_mw == before.powers.sense_mw
     and @medium.busy_mw == before.medium.busy_mw
     and @rts_bytes == before.rts_bytes
-    and @cts_until == before.cts_until
+    and @reservations.cts_until == before.reservations.cts_until
     and @ongoing.size == before.ongoing.size
     and every i, each in @ongoing { each.exchange.has_plan_of(before.ongoing[i].exchange) }
 }
@@ -42,7 +42,7 @@ spec fn Channel.has_plan(self, exchange: Exchange) -> Bool {
 // Whether only the exchange at `i` has changed, and it has kept its frame and its times.
 spec fn Channel.differs_only_at(self, before: Channel, i: Int) -> Bool {
   @now == before.now
-    and @cts_until == before.cts_until
+    and @reservations.cts_until == before.reservations.cts_until
     and @ongoing.size == before.ongoing.size
     and every j, each in @ongoing {
       if j == i {
