@@ -1,63 +1,14 @@
-// The shared channel. It carries exchanges, and knows which stations sense it as busy. Times are in
-// microseconds.
-part proofs/channel
+// The shared channel. It carries exchanges, and knows which stations sense it as busy. Here they
+// begin, and advance.stet takes them through their stages. Times are in microseconds.
+part advance, proofs/channel
 
 import ./exchange { Exchange, Frame, Kind, Timing }
 import ./links { greatest_sum_mw, least_sum_mw, milliwatts }
 import ./medium { Medium, Origin, Reception, Signal }
+import ./ongoing { Ongoing }
 import ./powers { Powers, Threshold, is_sent_by, received_mw }
 import ./reservations { Reservations }
 import ./scenario { Rate, RtsBytes, Scenario }
-
-// A frame is only `deciding` for part of the microsecond in which it ends.
-type Stage = sending | deciding | gap | answering | waiting
-
-type Ongoing { exchange: Exchange, stage: Stage = :sending }
-
-spec fn Ongoing.is_in_air(self) -> Bool { @stage is :sending | :answering }
-
-// Whether its receiver has chosen to answer.
-spec fn Ongoing.is_answered(self) -> Bool {
-  @stage is :gap | :answering or @exchange.answer_reception is not none
-}
-
-// Whether its stage is the one that it has at this time.
-spec fn Ongoing.is_current(self, time: Int) -> Bool {
-  // Then it's in the air exactly during its frame and its answer. Data is answered if it arrived.
-  claim if result and @is_in_order() {
-    is_frame_time = @exchange.start <= time < @exchange.frame_end
-    is_answer_time = @exchange.answer_start <= time < @exchange.answer_end
-    has_answer = @exchange.frame_reception is some(:decoded)
-      and (@exchange.frame.kind is not :rts or @is_answered())
-    @is_in_air() == (is_frame_time or (is_answer_time and has_answer))
-  }
-
-  match @stage {
-    :sending => @exchange.start <= time < @exchange.frame_end
-    :deciding => false
-    :gap => @exchange.frame_end <= time < @exchange.answer_start
-    :answering => @exchange.answer_start <= time < @exchange.answer_end
-    :waiting if @is_answered() => @exchange.answer_end <= time < @exchange.end
-    :waiting => @exchange.frame_end <= time < @exchange.end
-  }
-}
-
-fn Ongoing.stage_end(self) -> Int {
-  match @stage {
-    :sending | :deciding => @exchange.frame_end
-    :gap => @exchange.answer_start
-    :answering => @exchange.answer_end
-    :waiting => @exchange.end
-  }
-}
-
-fn Ongoing.transmitter(self) -> Int? {
-  match @stage {
-    :sending => @exchange.frame.sender
-    :answering => @exchange.frame.receiver
-    :deciding | :gap | :waiting => none
-  }
-}
 
 pub type Channel {
   pub readonly powers: Powers,
@@ -392,245 +343,6 @@ fn Channel.begin_frame(edit self, frame: Frame) {
 
   @medium.begin(signal)
   @ongoing.push(Ongoing { exchange })
-}
-
-// Moves the clock on, and returns the exchanges that end at `now`.
-pub fn Channel.advance(edit self, now: Int) -> List<Exchange> {
-  require @now <= now
-  proved require @is_current(@now) and @has_no_change_before(now)
-  claim @now == now and @is_current(now)
-
-  // Each exchange either goes on or is returned, once.
-  claim every station: Int {
-    Int((old self).has_exchange(station))
-      == Int(@has_exchange(station)) + Int(any each in result { each.frame.sender == station })
-  }
-
-  claim every i in 0..result.size, j in 0..i { result[j].frame.sender != result[i].frame.sender }
-
-  // It goes on until the end that it was given.
-  claim every each in result { each.end == now and (old self).has_plan(each) }
-  claim every each in @ongoing { (old self).has_plan(each.exchange) }
-
-  // A CTS holds back the third stations that hear it, until the acknowledgment's planned end.
-  claim @has_reservations(old @reservations.cts_until)
-
-  if now > @now { @medium.judge() }
-  @now = now
-
-  // Signals end before others begin, so that two that only touch don't interfere.
-  @finish_signals()
-  @receive_clear_frames()
-  @begin_answers()
-  ended = @remove_ended()
-  @reserve_for_ctss()
-  ended
-}
-
-fn Channel.finish_signals(edit self) {
-  proved require every each in @ongoing { each.is_current(@now) or each.is_due(@now) }
-  claim @has_plans_of(old self)
-  claim every each in @ongoing { each.is_settled(@now) or each.must_decide(@now) }
-
-  for i in 0..@ongoing.size {
-    invariant every j, each in @ongoing {
-      each.is_current(@now)
-        or if j < i { each.is_settled(@now) or each.must_decide(@now) } else { each.is_due(@now) }
-    }
-
-    if @ongoing[i].stage_end() != @now { continue }
-    match @ongoing[i].stage {
-      :sending => @finish_frame(i)
-      :answering => @finish_answer(i)
-      :deciding | :gap | :waiting => {}
-    }
-  }
-}
-
-// Which frame a receiver takes, and whether it answers an RTS, can only be told once all of this
-// microsecond's signals have ended.
-fn Channel.receive_clear_frames(edit self) {
-  proved require every each in @ongoing { each.is_settled(@now) or each.must_decide(@now) }
-  claim @has_plans_of(old self)
-  claim every each in @ongoing { each.is_settled(@now) }
-
-  // Mostly there's one at most, and then no list is needed.
-  count = @ongoing.count(each => each.stage is :deciding)
-  if count == 0 { return }
-  together = if count == 1 {
-    List<Ongoing>()
-  } else {
-    @ongoing.filter(each => each.stage is :deciding)
-  }
-
-  for i in 0..@ongoing.size {
-    invariant every j, each in @ongoing {
-      each.is_settled(@now) or (j >= i and each.must_decide(@now))
-    }
-
-    if @ongoing[i].stage is not :deciding { continue }
-    rivals = @rivals(@ongoing[i].exchange, together)
-    @receive(i, if rivals.is_empty() { :decoded } else { :collided(rivals) })
-  }
-}
-
-// What keeps a receiver from taking this clear frame. If several end now, they're in `together`.
-fn Channel.rivals(self, exchange: Exchange, together: [Ongoing]) -> List<Origin> {
-  receiver = exchange.frame.receiver
-
-  // A receiver that's about to answer one frame can't take another.
-  if @ongoing.first_where(each => each.stage is :gap and each.exchange.frame.receiver == receiver)
-      is some(answered) {
-    return [answered.exchange.origin()]
-  }
-
-  if together.count(each => each.exchange.frame.receiver == receiver) <= 1 { return [] }
-  var choices =
-    together.filter(each => each.exchange.frame.receiver == receiver).map(each => each.exchange)
-  if choices.any(each => each.frame.kind is not :rts) {
-    choices.retain(each => each.frame.kind is not :rts)
-  } else if not @may_answer(receiver) {
-    return []  // There's nothing to choose, so they all arrive and go unanswered.
-  }
-
-  levels = choices.map(
-    each => (each.origin(), @powers.links.level(each.frame.sender, receiver, each.start))
-  )
-  strongest = levels.map(((_, level)) => level).max()
-  levels.filter_map(((origin, level)) => {
-    if level == strongest and origin != exchange.origin() { some(origin) } else { none }
-  })
-}
-
-fn Channel.begin_answers(edit self) {
-  proved require every each in @ongoing { each.is_settled(@now) }
-  claim @has_plans_of(old self)
-  claim every each in @ongoing { each.is_current(@now) or each.is_over(@now) }
-
-  for i in 0..@ongoing.size {
-    invariant every j, each in @ongoing {
-      each.is_current(@now) or each.is_over(@now) or (j >= i and each.must_answer(@now))
-    }
-
-    if @ongoing[i].stage is :gap and @ongoing[i].stage_end() == @now { @begin_answer(i) }
-  }
-}
-
-fn Channel.remove_ended(edit self) -> List<Exchange> {
-  proved require every each in @ongoing { each.is_current(@now) or each.is_over(@now) }
-  claim @now == old @now and @is_current(@now)
-  claim every station: Int {
-    Int((old self).has_exchange(station))
-      == Int(@has_exchange(station)) + Int(any each in result { each.frame.sender == station })
-  }
-
-  claim every i in 0..result.size, j in 0..i { result[j].frame.sender != result[i].frame.sender }
-  claim every each in result { each.end == @now and (old self).has_plan(each) }
-  claim every each in @ongoing { (old self).has_plan(each.exchange) }
-
-  now = @now
-  if @ongoing.all(each => each.exchange.end != now) { return [] }
-  ended =
-    @ongoing.filter_map(each => if each.exchange.end == now { some(each.exchange) } else { none })
-  @ongoing.retain(each => each.exchange.end != now)
-  ended
-}
-
-// This waits until all of the microsecond's answers have begun, since their senders miss a CTS.
-fn Channel.reserve_for_ctss(edit self) {
-  claim identical(self, Channel { ..old self, reservations: @reservations })
-  claim @has_reservations(old @reservations.cts_until)
-
-  for each in @ongoing {
-    exchange = each.exchange
-    if exchange.frame.kind is not :rts
-        or each.stage is not :answering
-        or exchange.answer_start != @now {
-      continue
-    }
-
-    for station in 0..@powers.links.station_count {
-      if @takes_cts(station, exchange.frame) {
-        @reservations.hold_for_cts(station, exchange.attempt_end)
-      }
-    }
-  }
-}
-
-fn Channel.takes_cts(self, station: Int, rts: Frame) -> Bool {
-  station != rts.sender
-    and @powers.hears(station, rts.receiver, @now)
-    and not @ongoing.any(each => each.transmitter() == station)
-}
-
-fn Channel.finish_frame(edit self, i: Int) {
-  proved require 0 <= i < @ongoing.size and @ongoing[i].stage is :sending
-  proved require @ongoing[i].exchange.frame_end == @now
-  claim @differs_only_at(old self, i)
-  claim @ongoing[i].is_current(@now) or @ongoing[i].must_decide(@now)
-
-  reception = @medium.finish(@ongoing[i].exchange.origin())
-  @ongoing[i].stage = :deciding
-  if reception is not :decoded { @receive(i, reception) }
-}
-
-// Has the receiver take a frame that has just ended, and decide whether to answer it.
-fn Channel.receive(edit self, i: Int, take reception: Reception) {
-  proved require 0 <= i < @ongoing.size and @ongoing[i].must_decide(@now)
-  claim @differs_only_at(old self, i) and @ongoing[i].is_current(@now)
-
-  // An RTS that arrives is answered unless its receiver senses a busy channel. Data always is.
-  claim @ongoing[i].is_answered()
-    == (@ongoing[i].exchange.frame_reception is some(:decoded)
-      and not (@ongoing[i].exchange.frame.kind is :rts
-        and (old self).must_not_answer(@ongoing[i].exchange.frame.receiver)))
-
-  receiver = @ongoing[i].exchange.frame.receiver
-  is_answered =
-    reception is :decoded and (@ongoing[i].exchange.frame.kind is not :rts or @may_answer(receiver))
-  if reception is :decoded {
-    @reservations.hold_for_exchange(receiver, @ongoing[i].exchange.end)
-  }
-
-  @ongoing[i].stage = if is_answered { :gap } else { :waiting }
-  @ongoing[i].exchange.frame_reception = reception
-}
-
-fn Channel.may_answer(self, station: Int) -> Bool {
-  claim result == not @must_not_answer(station)
-
-  if @reservations.is_under_cts(station, @now) or @medium.is_busy(station) { return false }
-  @ongoing.all(each => {
-    exchange = each.exchange
-    if exchange.end <= @now { return true }
-    if exchange.frame.sender == station { return false }
-    if exchange.frame.kind is :rts and exchange.frame_end <= @now { return true }
-    is_receiving = exchange.frame.receiver == station
-      and (exchange.frame.kind is :cleared(_) or exchange.frame_reception is some(:decoded))
-    not is_receiving and not @powers.hears(station, exchange.frame.sender, exchange.start)
-  })
-}
-
-fn Channel.begin_answer(edit self, i: Int) {
-  proved require 0 <= i < @ongoing.size and @ongoing[i].stage is :gap
-  proved require @ongoing[i].exchange.answer_start == @now
-  claim @differs_only_at(old self, i) and @ongoing[i].is_current(@now)
-
-  exchange = @ongoing[i].exchange
-  signal =
-    @signal(exchange.origin(), exchange.frame.receiver, exchange.frame.sender, @timing.control_rate)
-  @medium.begin(signal)
-  @ongoing[i].stage = :answering
-}
-
-fn Channel.finish_answer(edit self, i: Int) {
-  proved require 0 <= i < @ongoing.size and @ongoing[i].stage is :answering
-  proved require @ongoing[i].exchange.answer_end == @now
-  claim @differs_only_at(old self, i)
-  claim @ongoing[i].is_current(@now) or @ongoing[i].is_over(@now)
-
-  @ongoing[i].exchange.answer_reception = @medium.finish(@ongoing[i].exchange.origin())
-  @ongoing[i].stage = :waiting
 }
 
 fn Channel.signal(edit self, origin: Origin, from: Int, to: Int, rate: Rate) -> Signal {

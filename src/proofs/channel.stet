@@ -1,17 +1,6 @@
 // Terms for the channel's bookkeeping, which carry its claims from one helper to the next.
 part of channel
 
-spec fn Ongoing.is_in_order(self) -> Bool {
-  @exchange.is_in_order()
-    and (@stage is :sending | :deciding) == (@exchange.frame_reception is none)
-    and (@stage is :waiting or @exchange.answer_reception is none)
-    and if @exchange.frame_reception is some(:decoded) {
-      @is_answered() or @exchange.frame.kind is :rts
-    } else {
-      not @is_answered()
-    }
-}
-
 // Whether it has kept the exchanges that it had, and begun one for each frame.
 spec fn Channel.has_added(self, before: Channel, frames: [Frame]) -> Bool {
   @ongoing.size == before.ongoing.size + frames.size and every i, each in @ongoing {
@@ -51,21 +40,4 @@ spec fn Channel.differs_only_at(self, before: Channel, i: Int) -> Bool {
         identical(each, before.ongoing[j])
       }
     }
-}
-
-// These say how far `advance` has got with an exchange whose stage ends at `now`.
-spec fn Ongoing.is_due(self, now: Int) -> Bool { now == @stage_end() }
-
-spec fn Ongoing.must_decide(self, now: Int) -> Bool {
-  @stage is :deciding and @exchange.frame_end == now
-}
-
-spec fn Ongoing.is_settled(self, now: Int) -> Bool {
-  @is_current(now) or @is_over(now) or @must_answer(now)
-}
-
-spec fn Ongoing.is_over(self, now: Int) -> Bool { @exchange.end == now and @stage is :waiting }
-
-spec fn Ongoing.must_answer(self, now: Int) -> Bool {
-  @stage is :gap and @exchange.answer_start == now
 }
