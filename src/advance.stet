@@ -61,52 +61,16 @@ fn Channel.receive_clear_frames(edit self) {
   claim @has_plans_of(old self)
   claim every each in @ongoing { each.is_settled(@now) }
 
-  // Mostly there's one at most, and then no list is needed.
-  count = @ongoing.count(each => each.stage is :deciding)
-  if count == 0 { return }
-  together = if count == 1 {
-    List<Ongoing>()
-  } else {
-    @ongoing.filter(each => each.stage is :deciding)
-  }
-
   for i in 0..@ongoing.size {
     invariant every j, each in @ongoing {
       each.is_settled(@now) or (j >= i and each.must_decide(@now))
     }
 
     if @ongoing[i].stage is not :deciding { continue }
-    rivals = @rivals(@ongoing[i].exchange, together)
+    rivals =
+      choice.rivals(@ongoing[i].exchange, @ongoing, @powers.links, station => @may_answer(station))
     @receive(i, if rivals.is_empty() { :decoded } else { :collided(rivals) })
   }
-}
-
-// What keeps a receiver from taking this clear frame. If several end now, they're in `together`.
-fn Channel.rivals(self, exchange: Exchange, together: [Ongoing]) -> List<Origin> {
-  receiver = exchange.frame.receiver
-
-  // A receiver that's about to answer one frame can't take another.
-  if @ongoing.first_where(each => each.stage is :gap and each.exchange.frame.receiver == receiver)
-      is some(answered) {
-    return [answered.exchange.origin()]
-  }
-
-  if together.count(each => each.exchange.frame.receiver == receiver) <= 1 { return [] }
-  var choices =
-    together.filter(each => each.exchange.frame.receiver == receiver).map(each => each.exchange)
-  if choices.any(each => each.frame.kind is not :rts) {
-    choices.retain(each => each.frame.kind is not :rts)
-  } else if not @may_answer(receiver) {
-    return []  // There's nothing to choose, so they all arrive and go unanswered.
-  }
-
-  levels = choices.map(
-    each => (each.origin(), @powers.links.level(each.frame.sender, receiver, each.start))
-  )
-  strongest = levels.map(((_, level)) => level).max()
-  levels.filter_map(((origin, level)) => {
-    if level == strongest and origin != exchange.origin() { some(origin) } else { none }
-  })
 }
 
 fn Channel.begin_answers(edit self) {
@@ -178,7 +142,7 @@ fn Channel.finish_frame(edit self, i: Int) {
 
   reception = @medium.finish(@ongoing[i].exchange.origin())
   @ongoing[i].stage = :deciding
-  if reception is not :decoded { @receive(i, reception) }
+  if reception is :decoded { @ongoing[i].was_clear = true } else { @receive(i, reception) }
 }
 
 // Has the receiver take a frame that has just ended, and decide whether to answer it.

@@ -2,6 +2,7 @@
 // begin, and advance.stet takes them through their stages. Times are in microseconds.
 part advance, proofs/channel
 
+import ./choice
 import ./exchange { Exchange, Frame, Kind, Timing }
 import ./links { greatest_sum_mw, least_sum_mw, milliwatts }
 import ./medium { Medium, Origin, Reception, Signal }

@@ -4,7 +4,11 @@ import ./exchange { Exchange }
 // A frame is only `deciding` for part of the microsecond in which it ends.
 pub type Stage = sending | deciding | gap | answering | waiting
 
-pub data Ongoing { exchange: Exchange, stage: Stage = :sending }
+pub data Ongoing {
+  exchange: Exchange,
+  stage: Stage = :sending,
+  was_clear: Bool = false,  // Its frame's signal survived, though the receiver may take another.
+}
 
 pub spec fn Ongoing.is_in_air(self) -> Bool { @stage is :sending | :answering }
 
