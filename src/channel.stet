@@ -254,38 +254,6 @@ pub fn Channel.next_change(self) -> Int? {
   min(stage_end else cts_end, cts_end)
 }
 
-// The senders whose exchanges spoiled this one's frame or answer, and that didn't hear it or
-// weren't heard by its sender. That goes by the first frame of each one's attempt.
-pub fn Channel.hidden_culprits(self, exchange: Exchange) -> List<Int> {
-  // A station is named exactly if it was to blame, and one of the two didn't hear the other.
-  spec reception = exchange.answer_reception else exchange.frame_reception
-  claim if reception is not some(:collided(_)) { result.is_empty() }
-  claim if reception is some(:collided(blamed)) {
-    every station: Int {
-      result.has(station) == any other in blamed {
-        other.station == station and not @heard_each_other(exchange.origin(), other)
-      }
-    }
-  }
-
-  some(:collided(culprits)) =
-    (exchange.answer_reception else exchange.frame_reception) else return []
-  sender = exchange.frame.sender
-  var hidden = List<Int>()
-  for other in culprits {
-    is_mutual = @powers.links.is_heard(sender, other.station, exchange.origin().start)
-      and @powers.links.is_heard(other.station, sender, other.start)
-    if not is_mutual { hidden.push_unique(other.station) }
-  }
-
-  hidden
-}
-
-spec fn Channel.heard_each_other(self, first: Origin, second: Origin) -> Bool {
-  @powers.links.is_heard(first.station, second.station, first.start)
-    and @powers.links.is_heard(second.station, first.station, second.start)
-}
-
 // Starts all the RTSs and data of this microsecond. They go together, since none of their senders
 // can sense the others in time.
 pub fn Channel.send(edit self, frames: [Frame]) {

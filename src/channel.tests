@@ -1,3 +1,4 @@
+import ./hidden { hidden_culprits }
 import ./rooms { behind_walls, fast, in_a_row, slow }
 import ./scenario { Radio }
 
@@ -51,7 +52,7 @@ test "a signal at exactly the sensing level is heard" {
   var scenario = in_a_row([0, 10, -10, 20])
   scenario.radio.sense_dbm = -55.0
   var channel = Channel(scenario)
-  expect channel.powers.links.is_heard(0, 2, 0)
+  expect channel.powers.hears(2, 0, 0)
   channel.send([frame(0, 1)])
 
   // Station 2 hears only the frame, and station 3 only its acknowledgment.
@@ -140,7 +141,7 @@ test "the blame doesn't depend on the order of frames that start together" {
   channel.send(each([victim, loud, faint, other_faint], [victim, faint, other_faint, loud]))
   spoiled = channel.run_until(1000)[0]
   expect spoiled.frame_reception == :collided([Origin { station: 1, start: 0 }])
-  expect channel.hidden_culprits(spoiled).is_empty()
+  expect hidden_culprits(spoiled, channel.powers).is_empty()
 }
 
 test "two neighbors that are mirror images of each other are both named" {
@@ -152,7 +153,8 @@ test "two neighbors that are mirror images of each other are both named" {
   victim = frame(0, 1, Rate { mbps: 6.0, min_snr_db: 13.0 })
   (west, east) = (frame(3, 6), frame(4, 7))
   channel.send(each([victim, frame(2, 5), west, east], [victim, frame(2, 5), east, west]))
-  expect channel.hidden_culprits(channel.run_until(1000)[0]).sorted() == [2, 3, 4]
+  spoiled = channel.run_until(1000)[0]
+  expect hidden_culprits(spoiled, channel.powers).sorted() == [2, 3, 4]
 }
 
 test "whether two stations heard each other is judged by the fade that each one's frame began in" {
@@ -177,7 +179,21 @@ test "whether two stations heard each other is judged by the fade that each one'
     frame_reception: :collided([Origin { station: 1, start: other_start }]),
   }
 
-  expect channel.hidden_culprits(exchange).is_empty() == (start == loud and other_start == loud)
+  expect hidden_culprits(exchange, channel.powers).is_empty()
+    == (start == loud and other_start == loud)
+}
+
+test "two stations are hidden exactly if they don't wait for each other, however close the limit" {
+  // They get each other at -82 dBm. The middle level is the next float above that.
+  var scenario = in_a_row([0, 0, 0])
+  scenario.radio.loss_at_1m_db = 97.0
+  scenario.radio.sense_dbm = each(-82.0, -81.99999999999999, -81.999999999)
+  var alone = Channel(scenario), together = Channel(scenario)
+  alone.send([frame(1, 0)])
+  together.send([frame(1, 0), frame(2, 0)])
+  spoiled = together.run_until(1000)[0]
+  expect spoiled.frame_reception == lost_to([2])
+  expect hidden_culprits(spoiled, together.powers).is_empty() == alone.is_busy(2)
 }
 
 test "a signal with exactly the required quality arrives, if the levels are decimals too" {
@@ -319,7 +335,8 @@ test "a spoiled CTS is put down to a hidden station, and what a CTS spoils to th
   channel.send([rts(0, 1)])
   _ = channel.run_until(50)
   channel.send([frame(2, 3)])
-  expect channel.run_until(1000).map(exchange => channel.hidden_culprits(exchange)) == [[2], [0]]
+  expect channel.run_until(1000).map(exchange => hidden_culprits(exchange, channel.powers))
+    == [[2], [0]]
 }
 
 test "a third station that hears a CTS waits for the acknowledgment's planned end, even with no data" {

@@ -41,7 +41,7 @@ test "a signal is heard exactly if it reaches the sensing level" (link: Link) {
     var channel = Channel(scenario)
     channel.send([Frame { sender: 0, receiver: 1, bytes: 1, rate: scenario.rates[0] }])
     expect channel.is_busy(1) == (shortfall == 0)
-    expect channel.powers.links.is_heard(0, 1, 0) == (shortfall == 0)
+    expect channel.powers.hears(1, 0, 0) == (shortfall == 0)
   }
 }
 

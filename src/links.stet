@@ -52,11 +52,6 @@ pub inline fn Links.level_in(self, from: Int, to: Int, period: Int) -> F64 {
   @mean_level(from, to) + @radio.fading_db * rng.normal()
 }
 
-// Whether a transmission that starts at this time is enough, by itself, to make the channel busy.
-pub fn Links.is_heard(self, from: Int, to: Int, time_us: Int) -> Bool {
-  @level(from, to, time_us) >= @radio.sense_dbm
-}
-
 pub fn unfaded_level(scenario: Scenario, plan: FloorPlan, from: Int, to: Int) -> F64 {
   difference_db(scenario.stations[from].power_dbm, pair_loss_db(scenario, plan, from, to))
 }

@@ -5,6 +5,7 @@ import ./backoff { Backoff, window_after }
 import ./channel { Channel }
 import ./exchange { Exchange, Frame }
 import ./flow { Flow }
+import ./hidden { hidden_culprits }
 import ./ledger { Ledger }
 import ./scenario { Access, Scenario }
 
@@ -280,7 +281,7 @@ fn Network.finish(edit self, exchange: Exchange) -> Attempt {
   flow.record(exchange)
   flow.admit(exchange.end)
   if flow.ledger.head_number != turn.frame_number { sender.rotate() }
-  Attempt { turn, exchange, hidden_culprits: @channel.hidden_culprits(exchange) }
+  Attempt { turn, exchange, hidden_culprits: hidden_culprits(exchange, @channel.powers) }
 }
 
 // Whether these frames may begin now, each as part of its own sender's turn.
