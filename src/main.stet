@@ -7,7 +7,7 @@ import ./backoff { Window }
 import ./report
 import ./scenario { RetryLimit, Scenario, Seconds }
 import ./sweep { RtsSetting, Sweep }
-import ./tables { RtsUse }
+import ./tables { Mentioned }
 
 // Simulates wireless stations that contend for one channel. Repeat -r, --cw-min, --cw-max,
 // --rts-bytes, --rts-retry-limit or --seed to compare their values.
@@ -59,23 +59,26 @@ fn plan_runs(options: Options, take base: Scenario) -> List<Scenario> {
   settings.apply(base) catch e { fail Failure.bad_input(e.message) }
 }
 
-fn rts_use(options: Options, base: Scenario) -> RtsUse {
-  if base.stations.any(station => station.rts_bytes is not none) { return :by_station }
-  has_option = not options.rts_bytes.is_empty() or not options.rts_retry_limit.is_empty()
-  if has_option or base.access.rts_bytes is not none { :mentioned } else { :unmentioned }
+fn find_mentioned(options: Options, base: Scenario) -> Mentioned {
+  has_rts_option = not options.rts_bytes.is_empty() or not options.rts_retry_limit.is_empty()
+  station_rts = base.stations.any(station => station.rts_bytes is not none)
+  Mentioned {
+    rts: has_rts_option or base.access.rts_bytes is not none or station_rts,
+    station_rts,
+    lifetime: base.traffic.any(traffic => traffic.lifetime_ms is not none),
+  }
 }
 
 fn run(options: Options) {
   base = load(options)
-  rts = rts_use(options, base)
-  has_lifetime = base.traffic.any(traffic => traffic.lifetime_ms is not none)
+  mentioned = find_mentioned(options, base)
   reports = plan_runs(options, base).map(each => report.measure(each))
   output = if options.as_json {
     json.pretty(json.encode(reports)) + "\n"
   } else if reports is [only] {
-    tables.describe(only, rts, has_lifetime)
+    tables.describe(only, mentioned)
   } else {
-    tables.compare(reports, rts, has_lifetime)
+    tables.compare(reports, mentioned)
   }
 
   io.with_stdout(print => print(output)) catch e {

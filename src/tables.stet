@@ -2,40 +2,20 @@
 import unicode { Align }
 import ./report { FlowReport, Report }
 
-// Whether the user has mentioned RTS/CTS, without which the tables leave it out. It's `by_station`
-// if any station has its own `rts_bytes`.
-pub type RtsUse = unmentioned | mentioned | by_station
-
-fn RtsUse.if_shown<T>(self, take cells: List<T>) -> List<T> {
-  only_if(self is not :unmentioned, cells)
+// The tables leave out what the user hasn't mentioned.
+pub data Mentioned {
+  rts: Bool = false,          // RTS/CTS, by either option or any `rts_bytes`
+  station_rts: Bool = false,  // a station's own `rts_bytes`
+  lifetime: Bool = false,
 }
 
-fn only_if<T>(is_shown: Bool, take cells: List<T>) -> List<T> {
-  if is_shown { cells } else { [] }
-}
-
-fn rts_bytes(report: Report, rts: RtsUse) -> Text {
-  if report.rts_bytes is some(bytes) { return "{bytes}" }
-  if rts is :by_station { "by station" } else { "off" }
-}
-
-pub fn describe(report: Report, rts: RtsUse = :unmentioned, has_lifetime: Bool = false) -> Text {
-  rts_settings = if rts is :unmentioned {
-    ""
-  } else {
-    ", RTS bytes {rts_bytes(report, rts)}, RTS retries {report.rts_retry_limit}"
-  }
-
-  heading =
-    "{report.seconds.without_exponent()} s, seed {report.seed}, retry limit {report.retry_limit}, "
-      + "window {report.cw_min} to {report.cw_max}{rts_settings}: "
-      + "{report.throughput_mbps.to_fixed(2)} Mb/s in all\n"
+pub fn describe(report: Report, mentioned: Mentioned = Mentioned {}) -> Text {
   sections: List<Text> = [
-    heading,
+    heading(report, mentioned),
     throughput(report),
     delay(report),
-    frames(report, has_lifetime),
-    attempts(report, rts),
+    frames(report, mentioned),
+    attempts(report, mentioned),
     airtime(report),
     hidden_pairs(report),
   ]
@@ -44,33 +24,35 @@ pub fn describe(report: Report, rts: RtsUse = :unmentioned, has_lifetime: Bool =
 }
 
 // One row for each run.
-pub fn compare(reports: [Report], rts: RtsUse = :unmentioned, has_lifetime: Bool = false) -> Text {
-  titles: List<Str> = ["Retries", "window"]
-    + rts.if_shown(["RTS bytes", "RTS retries"])
-    + ["seed", "Mb/s", "slowest flow", "worst 99% (ms)", "gave up", "queue full"]
-    + only_if(has_lifetime, ["expired"])
-    + ["hidden"]
-    + rts.if_shown(["RTS failed"])
-  layout(titles, reports.map(report => {
-    flows = report.flows
-    offered = flows.sum(flow => flow.frames.offered)
-    expired = flows.sum(flow => flow.frames.dropped_expired)
-    tried = flows.sum(flow => flow.attempts.total)
-    settings = ["{report.retry_limit}", "{report.cw_min}-{report.cw_max}"]
-      + rts.if_shown([rts_bytes(report, rts), "{report.rts_retry_limit}"])
-    settings
-      + [
-        "{report.seed}",
-        report.throughput_mbps.to_fixed(2),
-        fixed(flows.min_by(flow => flow.throughput_mbps)?.throughput_mbps, 2),
-        fixed(worst_p99(flows), 2),
-        percent_of(flows.sum(flow => flow.frames.dropped_retry_limit), offered),
-        percent_of(flows.sum(flow => flow.frames.dropped_queue_full), offered),
-      ]
-      + only_if(has_lifetime, [percent_of(expired, offered)])
-      + [percent_of(flows.sum(flow => flow.attempts.hidden), tried)]
-      + rts.if_shown([percent_of(flows.sum(flow => flow.attempts.rts_failed), tried)])
-  }))
+pub fn compare(reports: [Report], mentioned: Mentioned = Mentioned {}) -> Text {
+  var sheet = Sheet(reports)
+  sheet.column("Retries", run => "{run.retry_limit}")
+  sheet.column("window", run => "{run.cw_min}-{run.cw_max}")
+  if mentioned.rts {
+    sheet.column("RTS bytes", run => rts_bytes(run, mentioned))
+    sheet.column("RTS retries", run => "{run.rts_retry_limit}")
+  }
+
+  sheet.column("seed", run => "{run.seed}")
+  sheet.column("Mb/s", run => run.throughput_mbps.to_fixed(2))
+  sheet.column("slowest flow", run => fixed(least_throughput(run.flows), 2))
+  sheet.column("worst 99% (ms)", run => fixed(worst_p99(run.flows), 2))
+  sheet.column("gave up", run => share_of_frames(run, flow => flow.frames.dropped_retry_limit))
+  sheet.column("queue full", run => share_of_frames(run, flow => flow.frames.dropped_queue_full))
+  if mentioned.lifetime {
+    sheet.column("expired", run => share_of_frames(run, flow => flow.frames.dropped_expired))
+  }
+
+  sheet.column("hidden", run => share_of_attempts(run, flow => flow.attempts.hidden))
+  if mentioned.rts {
+    sheet.column("RTS failed", run => share_of_attempts(run, flow => flow.attempts.rts_failed))
+  }
+
+  sheet.text()
+}
+
+fn least_throughput(flows: [FlowReport]) -> F64? {
+  flows.min_by(flow => flow.throughput_mbps)?.throughput_mbps
 }
 
 // This is none if a flow had frames and delivered none, since starving it mustn't look like a gain.
@@ -79,101 +61,118 @@ fn worst_p99(flows: [FlowReport]) -> F64? {
   flows.filter_map(flow => flow.delay_ms).max_by(delay => delay.p99)?.p99
 }
 
+fn share_of_frames(report: Report, count: fn(FlowReport) -> Int) -> Text {
+  percent_of(report.flows.sum(count), report.flows.sum(flow => flow.frames.offered))
+}
+
+fn share_of_attempts(report: Report, count: fn(FlowReport) -> Int) -> Text {
+  percent_of(report.flows.sum(count), report.flows.sum(flow => flow.attempts.total))
+}
+
+fn rts_bytes(report: Report, mentioned: Mentioned) -> Text {
+  if report.rts_bytes is some(bytes) { return "{bytes}" }
+  if mentioned.station_rts { "by station" } else { "off" }
+}
+
+fn heading(report: Report, mentioned: Mentioned) -> Text {
+  var line = "{report.seconds.without_exponent()} s, seed {report.seed}"
+  line += ", retry limit {report.retry_limit}, window {report.cw_min} to {report.cw_max}"
+  if mentioned.rts {
+    line += ", RTS bytes {rts_bytes(report, mentioned)}, RTS retries {report.rts_retry_limit}"
+  }
+
+  "{line}: {report.throughput_mbps.to_fixed(2)} Mb/s in all\n"
+}
+
 fn throughput(report: Report) -> Text {
-  by_flow(
-    report,
-    ["Throughput (Mb/s)", "offered", "delivered", "mean rate", "airtime share"],
-    flow => [
-      flow.offered_mbps.map(mbps => mbps.to_fixed(2)) else "max",
-      flow.throughput_mbps.to_fixed(2),
-      fixed(flow.mean_rate_mbps, 1),
-      percent(flow.airtime_share),
-    ],
-  )
+  var sheet = Sheet(report.flows)
+  sheet.column("Throughput (Mb/s)", flow_name)
+  sheet.column("offered", flow => flow.offered_mbps.map(mbps => mbps.to_fixed(2)) else "max")
+  sheet.column("delivered", flow => flow.throughput_mbps.to_fixed(2))
+  sheet.column("mean rate", flow => fixed(flow.mean_rate_mbps, 1))
+  sheet.column("airtime share", flow => percent(flow.airtime_share))
+  sheet.text()
 }
 
 fn delay(report: Report) -> Text {
-  by_flow(report, ["Delay (ms)", "mean", "median", "99%", "max"], flow => [
-    fixed(flow.delay_ms?.mean, 2),
-    fixed(flow.delay_ms?.median, 2),
-    fixed(flow.delay_ms?.p99, 2),
-    fixed(flow.delay_ms?.max, 2),
-  ])
+  var sheet = Sheet(report.flows)
+  sheet.column("Delay (ms)", flow_name)
+  sheet.column("mean", flow => fixed(flow.delay_ms?.mean, 2))
+  sheet.column("median", flow => fixed(flow.delay_ms?.median, 2))
+  sheet.column("99%", flow => fixed(flow.delay_ms?.p99, 2))
+  sheet.column("max", flow => fixed(flow.delay_ms?.max, 2))
+  sheet.text()
 }
 
-fn frames(report: Report, has_lifetime: Bool) -> Text {
-  titles: List<Str> = ["Frames", "offered", "delivered", "queue full", "gave up"]
-    + only_if(has_lifetime, ["expired"])
-    + ["still queued"]
-  by_flow(
-    report,
-    titles,
-    flow => counts(
-      [
-        flow.frames.offered,
-        flow.frames.delivered,
-        flow.frames.dropped_queue_full,
-        flow.frames.dropped_retry_limit,
-      ]
-        + only_if(has_lifetime, [flow.frames.dropped_expired])
-        + [flow.frames.queued]
-    ),
-  )
+fn frames(report: Report, mentioned: Mentioned) -> Text {
+  var sheet = Sheet(report.flows)
+  sheet.column("Frames", flow_name)
+  sheet.column("offered", flow => "{flow.frames.offered}")
+  sheet.column("delivered", flow => "{flow.frames.delivered}")
+  sheet.column("queue full", flow => "{flow.frames.dropped_queue_full}")
+  sheet.column("gave up", flow => "{flow.frames.dropped_retry_limit}")
+  if mentioned.lifetime {
+    sheet.column("expired", flow => "{flow.frames.dropped_expired}")
+  }
+
+  sheet.column("still queued", flow => "{flow.frames.queued}")
+  sheet.text()
 }
 
-fn attempts(report: Report, rts: RtsUse) -> Text {
-  titles: List<Str> = ["Attempts", "total", "acked", "too weak", "collided", "hidden", "ack lost"]
-    + rts.if_shown(["RTS failed"])
-    + ["duplicates"]
-  by_flow(
-    report,
-    titles,
-    flow => counts(
-      [
-        flow.attempts.total,
-        flow.attempts.acknowledged,
-        flow.attempts.too_weak,
-        flow.attempts.collided,
-        flow.attempts.hidden,
-        flow.attempts.ack_lost,
-      ]
-        + rts.if_shown([flow.attempts.rts_failed])
-        + [flow.frames.duplicates]
-    ),
-  )
+fn attempts(report: Report, mentioned: Mentioned) -> Text {
+  var sheet = Sheet(report.flows)
+  sheet.column("Attempts", flow_name)
+  sheet.column("total", flow => "{flow.attempts.total}")
+  sheet.column("acked", flow => "{flow.attempts.acknowledged}")
+  sheet.column("too weak", flow => "{flow.attempts.too_weak}")
+  sheet.column("collided", flow => "{flow.attempts.collided}")
+  sheet.column("hidden", flow => "{flow.attempts.hidden}")
+  sheet.column("ack lost", flow => "{flow.attempts.ack_lost}")
+  if mentioned.rts {
+    sheet.column("RTS failed", flow => "{flow.attempts.rts_failed}")
+  }
+
+  sheet.column("duplicates", flow => "{flow.frames.duplicates}")
+  sheet.text()
 }
 
 fn airtime(report: Report) -> Text {
-  layout(["Airtime", "of the run", "share"], report.stations.map(station => [
-    station.name,
-    percent(station.on_air_share),
-    percent(station.airtime_share),
-  ]))
+  var sheet = Sheet(report.stations)
+  sheet.column("Airtime", station => station.name)
+  sheet.column("of the run", station => percent(station.on_air_share))
+  sheet.column("share", station => percent(station.airtime_share))
+  sheet.text()
 }
 
 fn hidden_pairs(report: Report) -> Text {
   if report.hidden_pairs.is_empty() { return "No hidden pairs collided.\n" }
-  titles = ["Hidden pairs (A, B)", "A lost", "B lost", "A hears B (dBm)", "B hears A (dBm)"]
-  layout(titles, report.hidden_pairs.map(pair => [
-    "{pair.first.name}, {pair.second.name}",
-    "{pair.first.attempts_lost}",
-    "{pair.second.attempts_lost}",
-    pair.first.hears_dbm.to_fixed(1),
-    pair.second.hears_dbm.to_fixed(1),
-  ]))
+  var sheet = Sheet(report.hidden_pairs)
+  sheet.column("Hidden pairs (A, B)", pair => "{pair.first.name}, {pair.second.name}")
+  sheet.column("A lost", pair => "{pair.first.attempts_lost}")
+  sheet.column("B lost", pair => "{pair.second.attempts_lost}")
+  sheet.column("A hears B (dBm)", pair => pair.first.hears_dbm.to_fixed(1))
+  sheet.column("B hears A (dBm)", pair => pair.second.hears_dbm.to_fixed(1))
+  sheet.text()
 }
 
-fn by_flow(report: Report, titles: [Str], cells: fn(FlowReport) -> List<Text>) -> Text {
-  layout(titles, report.flows.map(flow => ["{flow.from} -> {flow.to}"] + cells(flow)))
+// A table that's built a column at a time. It has a line of titles, and then one for each row.
+type Sheet<Row> { rows: [Row], lines: List<List<Text>> }
+
+fn Sheet.new(rows: [Row]) -> Sheet<Row> { Sheet { rows, lines: List.filled(rows.size + 1, []) } }
+
+fn Sheet.column(edit self, take title: Text, cell: fn(Row) -> Text) {
+  @lines[0].push(title)
+  for i, row in @rows { @lines[i + 1].push(cell(row)) }
 }
 
 // The first column names each row, and the others hold numbers.
-fn layout(titles: [Str], rows: [List<Text>]) -> Text {
-  alignments: List<Align> = List.filled_by(titles.size, i => if i == 0 { :left } else { :right })
-  unicode.format_table([titles.map(title => "{title}")] + rows, alignments)
+fn Sheet.text(self) -> Text {
+  columns = @lines[0].size
+  alignments: List<Align> = List.filled_by(columns, i => if i == 0 { :left } else { :right })
+  unicode.format_table(@lines, alignments)
 }
 
-fn counts(numbers: [Int]) -> List<Text> { numbers.map(number => "{number}") }
+fn flow_name(flow: FlowReport) -> Text { "{flow.from} -> {flow.to}" }
 fn fixed(number: F64?, places: u8) -> Text { number.map(it => it.to_fixed(places)) else "-" }
 fn percent(share: F64?) -> Text { share.map(it => "{(100.0 * it).to_fixed(1)}%") else "-" }
 

@@ -174,8 +174,10 @@ test "the RTS figures are under their own titles" {
   }
 
   report = Report { ..home, flows: [flow] }
-  expect compare([report, Report { ..report, rts_bytes: 500 }], :by_station) == rts_comparison
-  expect attempts(report, :mentioned).lines()[1].words().list()[8..] == ["17", "100", "12"]
+  mentioned = Mentioned { rts: true, station_rts: true }
+  expect compare([report, Report { ..report, rts_bytes: 500 }], mentioned) == rts_comparison
+  expect attempts(report, Mentioned { rts: true }).lines()[1].words().list()[8..]
+    == ["17", "100", "12"]
 }
 
 // Of 1,000 frames, 100 expired.
@@ -199,8 +201,8 @@ test "the expired frames are under their own title" {
   }
 
   report = Report { ..home, flows: [video, live] }
-  expect compare([report], has_lifetime: true) == lifetime_comparison
-  expect frames(report, has_lifetime: true) == lifetime_frames
+  expect compare([report], Mentioned { lifetime: true }) == lifetime_comparison
+  expect frames(report, Mentioned { lifetime: true }) == lifetime_frames
 }
 
 // A flow that was offered these frames, and didn't get as far as an attempt.
