@@ -33,38 +33,53 @@ pub fn FloorPlan.new(scenario: Scenario) -> FloorPlan {
 
 // What a signal loses in the walls between two stations.
 pub fn FloorPlan.loss_db(self, first: Int, second: Int) -> F64 {
-  // Which side of the path is its left mustn't depend on who's sending.
-  (a, b) = (@places[first], @places[second])
-  if b.drawn < a.drawn { return @loss_db(second, first) }
-  drawn = Line { from: a.drawn, to: b.drawn }
-  moved = Line { from: a.moved, to: b.moved }
-  path = moved.eastward()
-  if moved == drawn or (a.touching + b.touching).any(wall => drawn.runs_along(wall)) {
-    return @loss_in(wall => path.crosses(wall))
-  }
-
-  // An end that the path meets on paper is on its right, wherever the stations were moved to.
-  @loss_in(wall => {
-    if drawn.is_near(wall) {
-      if drawn.passes_through(wall.from) {
-        return not drawn.passes_through(wall.to) and moved.leftness(wall.to) > 0
-      }
-
-      if drawn.passes_through(wall.to) { return moved.leftness(wall.from) > 0 }
-    }
-
-    path.crosses(wall)
-  })
-}
-
-fn FloorPlan.loss_in(self, is_crossed: fn(Line) -> Bool) -> F64 {
+  path = SignalPath(@places[first], @places[second])
   var total_db = 0.0
-  for (line, loss_db) in @walls {
-    if is_crossed(line) { total_db += loss_db }
+  for (wall, loss_db) in @walls {
+    if path.crosses(wall) { total_db += loss_db }
   }
 
   total_db
 }
+
+// The way between two stations. It always starts at the one that's further west on paper, or else
+// south, so its left is north or west whoever is sending.
+data SignalPath {
+  line: Line,    // between the stations, once they're off their walls
+  drawn: Line?,  // the line on paper, if it differs and says which ends of walls the path meets
+  bounds: Bounds,
+}
+
+fn SignalPath.new(first: Place, second: Place) -> SignalPath {
+  if second.drawn < first.drawn { return SignalPath(second, first) }
+  line = Line { from: first.moved, to: second.moved }
+  drawn = Line { from: first.drawn, to: second.drawn }
+
+  // Moving a station mustn't change which side of a wall's end its path passes. But a path along
+  // the station's own wall has to keep to the side that it was moved to.
+  is_along_wall = first.touching.any(wall => drawn.runs_along(wall))
+    or second.touching.any(wall => drawn.runs_along(wall))
+  SignalPath {
+    line,
+    drawn: if line == drawn or is_along_wall { none } else { drawn },
+    bounds: line.bounds().joined(drawn.bounds()),
+  }
+}
+
+fn SignalPath.crosses(self, wall: Line) -> Bool {
+  // Most walls are nowhere near a path, which is much quicker to tell.
+  if not @bounds.touches(wall.bounds()) { return false }
+  if @meets(wall.from) or @meets(wall.to) {
+    @has_on_left(wall.from) != @has_on_left(wall.to)
+  } else {
+    @line.crosses(wall)
+  }
+}
+
+fn SignalPath.meets(self, end: Spot) -> Bool { @drawn is some(drawn) and drawn.passes_through(end) }
+
+// An end that it meets on paper is on its right, wherever the stations were moved to.
+fn SignalPath.has_on_left(self, end: Spot) -> Bool { not @meets(end) and @line.leftness(end) > 0 }
 
 fn Spot.new(x: Meters, y: Meters) -> Spot { Spot { x: nanometers(x), y: nanometers(y) } }
 fn nanometers(meters: Meters) -> Int { nearest(meters * 1e9) }
@@ -107,7 +122,9 @@ fn Line.heading(self) -> (F64, F64) {
 
 // A line with no length has no sides, and nothing is on it.
 fn Line.has(self, spot: Spot) -> Bool {
-  @from != @to and @is_near(Line { from: spot, to: spot }) and @leftness(spot) == 0
+  @from != @to
+    and @bounds().touches(Line { from: spot, to: spot }.bounds())
+    and @leftness(spot) == 0
 }
 
 // The same line, drawn so that its left is north, or west if it runs due north.
@@ -122,18 +139,8 @@ fn Line.runs_along(self, other: Line) -> Bool {
   a.leftness(b.from) == 0 and a.leftness(b.to) == 0 and max(a.from, b.from) < min(a.to, b.to)
 }
 
-// Most walls are nowhere near a path, which is much quicker to tell.
-fn Line.crosses(self, other: Line) -> Bool {
-  @is_near(other) and @parts(other) and other.parts(self)
-}
-
-// Whether the upright rectangles around the two lines touch.
-fn Line.is_near(self, other: Line) -> Bool {
-  min(@from.x, @to.x) <= max(other.from.x, other.to.x)
-    and min(other.from.x, other.to.x) <= max(@from.x, @to.x)
-    and min(@from.y, @to.y) <= max(other.from.y, other.to.y)
-    and min(other.from.y, other.to.y) <= max(@from.y, @to.y)
-}
+// This line passes north of an end that's on it, or else west.
+fn Line.crosses(self, other: Line) -> Bool { @eastward().parts(other) and other.parts(self) }
 
 // Whether the other's ends are on different sides of this line. An end that's on the line counts as
 // being on its right. So a path through the joint of two pieces of a wall crosses just one of them.
@@ -144,4 +151,29 @@ fn Line.parts(self, other: Line) -> Bool {
 // This is positive if the spot is to the left of the line, and negative if it's to the right.
 fn Line.leftness(self, spot: Spot) -> i128 {
   i128(@to.x - @from.x) * (spot.y - @from.y) - i128(@to.y - @from.y) * (spot.x - @from.x)
+}
+
+// An upright rectangle.
+data Bounds { west: Nanometers, east: Nanometers, south: Nanometers, north: Nanometers }
+
+fn Line.bounds(self) -> Bounds {
+  Bounds {
+    west: min(@from.x, @to.x),
+    east: max(@from.x, @to.x),
+    south: min(@from.y, @to.y),
+    north: max(@from.y, @to.y),
+  }
+}
+
+fn Bounds.joined(self, other: Bounds) -> Bounds {
+  Bounds {
+    west: min(@west, other.west),
+    east: max(@east, other.east),
+    south: min(@south, other.south),
+    north: max(@north, other.north),
+  }
+}
+
+fn Bounds.touches(self, other: Bounds) -> Bool {
+  @west <= other.east and other.west <= @east and @south <= other.north and other.south <= @north
 }
