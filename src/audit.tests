@@ -518,7 +518,7 @@ fn Replay.check_blame(self, index: Int) {
 
 fn audit(scenario: Scenario) {
   var attempts = List<Attempt>()
-  flows = simulation.run(scenario, attempt => attempts.push(attempt))
+  flows = simulation.run(scenario, attempt => attempts.push(attempt)).flows
   expect not attempts.is_empty()
   longest_us = longest_exchange_us
     + if scenario.access.rts_bytes is none { 0 } else { longest_handshake_us }

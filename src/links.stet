@@ -52,10 +52,6 @@ pub inline fn Links.level_in(self, from: Int, to: Int, period: Int) -> F64 {
   @mean_level(from, to) + @radio.fading_db * rng.normal()
 }
 
-pub fn unfaded_level(scenario: Scenario, plan: FloorPlan, from: Int, to: Int) -> F64 {
-  difference_db(scenario.stations[from].power_dbm, pair_loss_db(scenario, plan, from, to))
-}
-
 // The log-distance model, which only holds from its reference distance of a meter outward, and the
 // walls. The loss is the same both ways.
 fn pair_loss_db(scenario: Scenario, plan: FloorPlan, a: Int, b: Int) -> F64 {

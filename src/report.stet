@@ -1,9 +1,8 @@
 // Runs a scenario, and adds up what happened.
 import json { Json }
 import ./delays { Delays }
-import ./floor_plan { FloorPlan }
 import ./flow { Flow }
-import ./links { unfaded_level }
+import ./links { Links }
 import ./scenario { Scenario }
 import ./simulation { Attempt }
 
@@ -130,8 +129,8 @@ pub fn measure(scenario: Scenario) -> Report uses nothing {
   finished = simulation.run(scenario, attempt => tally.add(attempt))
   run_us = scenario.duration_us()
   all_airtime_us = tally.station_airtime_us.sum()
-  flows = List.filled_by(finished.size, i => {
-    flow_report(finished[i], tally.flows[i], run_us, all_airtime_us)
+  flows = List.filled_by(finished.flows.size, i => {
+    flow_report(finished.flows[i], tally.flows[i], run_us, all_airtime_us)
   })
 
   stations = List.filled_by(scenario.stations.size, i => StationReport {
@@ -151,17 +150,20 @@ pub fn measure(scenario: Scenario) -> Report uses nothing {
     throughput_mbps: flows.sum(flow => flow.throughput_mbps),
     flows,
     stations,
-    hidden_pairs: hidden_pairs(scenario, tally.hidden_losses),
+    hidden_pairs: hidden_pairs(scenario, finished.links, tally.hidden_losses),
   }
 }
 
-fn hidden_pairs(scenario: Scenario, losses: Map<(Int, Int), Int>) -> List<HiddenPair> {
+fn hidden_pairs(
+  scenario: Scenario,
+  links: Links,
+  losses: Map<(Int, Int), Int>,
+) -> List<HiddenPair> {
   var places = losses.keys().map(((a, b)) => (min(a, b), max(a, b))).sorted()
   places.dedup()
-  plan = FloorPlan(scenario)
   pairs = places.map(((a, b)) => HiddenPair {
-    first: hidden_station(scenario, plan, losses, a, b),
-    second: hidden_station(scenario, plan, losses, b, a),
+    first: hidden_station(scenario, links, losses, a, b),
+    second: hidden_station(scenario, links, losses, b, a),
   })
 
   pairs.sorted_by(pair => -(pair.first.attempts_lost + pair.second.attempts_lost))
@@ -169,7 +171,7 @@ fn hidden_pairs(scenario: Scenario, losses: Map<(Int, Int), Int>) -> List<Hidden
 
 fn hidden_station(
   scenario: Scenario,
-  plan: FloorPlan,
+  links: Links,
   losses: Map<(Int, Int), Int>,
   station: Int,
   other: Int,
@@ -177,7 +179,7 @@ fn hidden_station(
   HiddenStation {
     name: scenario.stations[station].name,
     attempts_lost: losses.get((station, other)) else 0,
-    hears_dbm: unfaded_level(scenario, plan, other, station),
+    hears_dbm: links.mean_level(other, station),
   }
 }
 

@@ -58,7 +58,8 @@ test "each delay figure is the one that its name says" {
 
 test "hidden pairs are listed worst first, by what both of them lost" {
   losses = Map.of_pairs([((0, 1), 5), ((2, 0), 4), ((1, 2), 3), ((2, 1), 3)])
-  pairs = hidden_pairs(in_a_row([0, 100, 200]), losses)
+  scenario = in_a_row([0, 100, 200])
+  pairs = hidden_pairs(scenario, Links(scenario), losses)
   expect pairs.map(pair => pair.first.name + pair.second.name) == ["12", "01", "02"]
 }
 

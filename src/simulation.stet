@@ -7,6 +7,7 @@ import ./exchange { Exchange, Frame }
 import ./flow { Flow }
 import ./hidden { hidden_culprits }
 import ./ledger { Ledger }
+import ./links { Links }
 import ./scenario { Access, Scenario }
 
 // A station's turn at the channel, from the draw of its backoff to the end of its last exchange.
@@ -151,9 +152,12 @@ fn Network.new(scenario: Scenario) -> Network {
   Network { access, channel, senders, flows }
 }
 
+// The flows at the end of a run, and the levels that it used.
+pub data Finished { flows: List<Flow>, links: Links }
+
 // Passes each attempt to `observe` as it ends. One that's cut off by the end of the run isn't
 // counted, and its frame is still queued.
-pub fn run<E>(scenario: Scenario, observe: fn(Attempt) fails E) -> List<Flow> {
+pub fn run<E>(scenario: Scenario, observe: fn(Attempt) fails E) -> Finished {
   end = scenario.duration_us()
   var network = Network(scenario), now = 0, attempts = List<Attempt>()
   loop {
@@ -163,7 +167,10 @@ pub fn run<E>(scenario: Scenario, observe: fn(Attempt) fails E) -> List<Flow> {
     network.step(now, edit attempts)
     for attempt in attempts { observe(attempt) }
     attempts.clear()
-    if now == end { return network.flows }
+    if now == end {
+      return Finished { flows: network.flows, links: network.channel.powers.links }
+    }
+
     now = network.next_change(end)
   }
 }

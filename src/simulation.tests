@@ -2,7 +2,7 @@ import ./rooms { flood, in_a_row, slow }
 import ./scenario { Access, Traffic }
 
 fn flows_after(scenario: Scenario) -> List<Flow> {
-  run(scenario, _ => {})
+  run(scenario, _ => {}).flows
 }
 
 fn attempts_in(scenario: Scenario) -> List<Attempt> {
