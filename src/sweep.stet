@@ -1,6 +1,6 @@
 // The settings to try in place of a scenario's own.
 import ./backoff { Window }
-import ./scenario { Access, Invalid, RetryLimit, RtsBytes, Scenario }
+import ./scenario { Invalid, RetryLimit, RtsBytes, Scenario }
 
 // A value of `rts_bytes` as the user writes it, which is a number or `off`.
 pub data RtsSetting { bytes: RtsBytes? }
@@ -28,35 +28,30 @@ pub data Sweep {
   seeds: List<Int> = [],
 }
 
-// Returns a scenario for each combination of the settings.
+// Returns a scenario for each combination of the settings, in the order of a comparison's rows. The
+// first setting here changes slowest, and the last changes from each row to the next.
 pub fn Sweep.apply(self, base: Scenario) -> List<Scenario> {
-  var variants = List<Scenario>()
-  for retry_limit in or_just(@retry_limits, base.access.retry_limit) {
-    for cw_min in or_just(@cw_mins, base.access.cw_min) {
-      for cw_max in or_just(@cw_maxes, base.access.cw_max) {
-        if cw_min > cw_max {
-          fail Invalid { message: "cw_min {cw_min} is above cw_max {cw_max}" }
-        }
+  var runs: List<Scenario> = [base]
+  vary(edit runs, @retry_limits, (edit run, limit) => run.access.retry_limit = limit)
+  vary(edit runs, @cw_mins, (edit run, slots) => run.access.cw_min = slots)
+  vary(edit runs, @cw_maxes, (edit run, slots) => run.access.cw_max = slots)
+  vary(edit runs, @rts_settings, (edit run, setting) => run.access.rts_bytes = setting.bytes)
+  vary(edit runs, @rts_retry_limits, (edit run, limit) => run.access.rts_retry_limit = limit)
+  vary(edit runs, @seeds, (edit run, seed) => run.seed = seed)
 
-        for access in @with_each_rts(Access { ..base.access, retry_limit, cw_min, cw_max }) {
-          for seed in or_just(@seeds, base.seed) {
-            variants.push(Scenario { ..base, access, seed })
-          }
-        }
-      }
-    }
+  if runs.first_where(run => run.access.cw_min > run.access.cw_max) is some(run) {
+    fail Invalid { message: "cw_min {run.access.cw_min} is above cw_max {run.access.cw_max}" }
   }
 
-  variants
+  runs
 }
 
-fn Sweep.with_each_rts(self, base: Access) -> List<Access> {
-  or_just(@rts_settings, RtsSetting { bytes: base.rts_bytes }).flat_map(setting => {
-    or_just(@rts_retry_limits, base.rts_retry_limit)
-      .map(rts_retry_limit => Access { ..base, rts_bytes: setting.bytes, rts_retry_limit })
-  })
-}
-
-fn or_just<T: Plain>(values: [T], default: T) -> List<T> {
-  if values.is_empty() { [default] } else { copy values }
+// Replaces each run with one for each value, if there are any.
+fn vary<T>(edit runs: List<Scenario>, values: [T], set: fn(edit Scenario, T)) {
+  if values.is_empty() { return }
+  runs = runs.flat_map(run => values.map(value => {
+    var varied = run
+    set(edit varied, value)
+    varied
+  }))
 }

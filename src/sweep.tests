@@ -1,4 +1,5 @@
 import ./rooms { in_a_row }
+import ./scenario { Access }
 
 test "with no settings, there's just the scenario" {
   expect Sweep {}.apply(in_a_row([0])) == [in_a_row([0])]
