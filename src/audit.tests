@@ -1,159 +1,19 @@
 // Replays the attempts of a run one microsecond at a time, and checks them against the rules in
 // NOTES.md. It takes signal levels from Links, and shares no other code with the simulation.
 import random
+import ./attempts { airtime, attempts_in, has_sent_data, is_protected }
 import ./links { Links }
 import ./medium { Origin, Reception }
-import ./report { HiddenStation, Report }
-import ./scenario { Access, Point, Radio, Rate, Scenario, Station, Traffic, Wall }
+import ./networks {
+  crowded_scenario, lockstep_scenario, random_scenario, run_us, with_lifetimes, with_rts,
+}
+import ./recount { recount }
+import ./scenario { Rate, Scenario }
 import ./simulation { Attempt }
 
-const run_us = 12_000
 const longest_exchange_us = 20 + 134 + 16 + 20 + 19  // 100 bytes at 6 Mb/s, the gap and the answer
 
 const longest_handshake_us = 20 + 27 + 16 + 20 + 19 + 16
-
-// A small, busy network in which some stations are out of each other's range. Its frames and
-// slots are short, so that events often fall in the same microsecond.
-pub fn random_scenario(seed: Int) -> Scenario {
-  var rng = random.new(seed)
-  count = rng.between(2, 6)
-  stations = List.filled_by(count, i => Station {
-    name: "{i}",
-    x: F64(rng.between(-70, 70)),
-    y: F64(rng.between(-20, 20)),
-    power_dbm: F64(rng.between(10, 20)),
-  })
-
-  traffic = List.filled_by(rng.between(1, 7), _ => {
-    from = rng.below(count)
-    Traffic {
-      from: "{from}",
-      to: "{(from + rng.between(1, count - 1)) % count}",
-      mbps: if rng.chance(0.5) { none } else { F64(rng.between(1, 4)) },
-      bytes: rng.between(1, 100),
-      arrivals: if rng.chance(0.5) { :steady } else { :random },
-    }
-  })
-
-  Scenario {
-    seconds: F64(run_us) / 1e6,
-    seed,
-    stations,
-    walls: [Wall { from: Point { x: 0.5, y: -9.0 }, to: Point { x: 0.5, y: 30.0 }, loss_db: 4.0 }],
-    traffic,
-    rates: [
-      Rate { mbps: 6.0, min_snr_db: F64(rng.between(-6, 9)) },
-      Rate { mbps: 24.0, min_snr_db: 12.0 },
-      Rate { mbps: 54.0, min_snr_db: 20.0 },
-    ],
-    radio: Radio { loss_at_1m_db: 40.3, fading_db: F64(seed % 4 * 2), fading_ms: 1 },
-    access: Access {
-      retry_limit: rng.between(0, 4),
-      cw_min: rng.between(0, 7),
-      cw_max: rng.between(7, 31),
-      queue_frames: rng.between(1, 4),
-      slot_us: rng.between(1, 9),
-      sifs_us: rng.between(1, 16),
-      preamble_us: rng.between(0, 20),
-      header_bytes: 0,
-    },
-  }
-}
-
-// Sixteen links in a wide hall, with a narrow window, so that many frames start together and faint
-// signals add up.
-fn crowded_scenario(seed: Int) -> Scenario {
-  var scenario = random_scenario(seed), rng = random.stream(seed, 1000)
-  scenario.stations.clear()
-  for _ in 0..16 {
-    (x, y) = (rng.between(-90, 90), rng.between(-90, 90))
-    for east in [0, rng.between(1, 40)] {
-      name = "{scenario.stations.size}"
-      scenario.stations.push(Station { name, x: F64(x + east), y: F64(y) })
-    }
-  }
-
-  scenario.traffic =
-    List.filled_by(16, i => Traffic { from: "{2 * i}", to: "{2 * i + 1}", bytes: 100 })
-  scenario.access.cw_min = 1
-  scenario.access.cw_max = 1
-  scenario
-}
-
-// Stations on a small grid, whose frames can survive each other. They have no backoff and few
-// sizes, so they often end together. With no fading many are exactly as strong, and nothing is
-// random.
-fn lockstep_scenario(seed: Int) -> Scenario {
-  var scenario = random_scenario(seed), rng = random.stream(seed, 4000)
-  spacing = rng.between(5, 60)
-  scenario.stations = List.filled_by(6, i => Station {
-    name: "{i}",
-    x: F64(spacing * rng.between(-1, 1)),
-    y: F64(spacing * rng.between(-1, 1)),
-    rts_bytes: if rng.chance(0.5) { 100 } else { none },
-  })
-
-  // At the slowest rate, 20 bytes take as long as an RTS.
-  scenario.traffic = List.filled_by(5, i => {
-    Traffic { from: "{i + 1}", to: "{rng.below(min(i + 1, 2))}", bytes: 20 * rng.between(1, 2) }
-  })
-
-  scenario.rates = [Rate { mbps: 6.0, min_snr_db: F64(rng.between(-15, -1)) }]
-  scenario.access = Access { ..scenario.access, rts_bytes: 0, cw_min: 0, cw_max: 0 }
-  scenario
-}
-
-// The same network, with RTS/CTS for some or all of its frames. Sometimes the gap is longer than an
-// RTS, or a frame can be decoded well below the sensing level.
-pub fn with_rts(take scenario: Scenario) -> Scenario {
-  var rng = random.stream(scenario.seed, 2000)
-  scenario.access.rts_bytes = if rng.chance(0.5) { 0 } else { rng.between(0, 100) }
-  scenario.access.rts_retry_limit = rng.between(0, 4)
-  for edit station in scenario.stations {
-    if rng.chance(0.2) { station.rts_bytes = rng.between(0, 100) }
-  }
-
-  if rng.chance(0.3) { scenario.radio.sense_dbm = F64(rng.between(-90, -70)) }
-  if rng.chance(0.3) and scenario.stations.all(station => station.max_mbps is none) {
-    scenario.rates[0].mbps = 23.0
-  }
-
-  scenario
-}
-
-// The same network, with short lifetimes on most flows. Its queues are longer and its frames get
-// more retries, so that they live long enough to expire.
-pub fn with_lifetimes(take scenario: Scenario) -> Scenario {
-  var rng = random.stream(scenario.seed, 3000)
-  scenario.access.retry_limit = rng.between(0, 10)
-  scenario.access.queue_frames = rng.between(1, 12)
-  for edit traffic in scenario.traffic {
-    if rng.chance(0.8) { traffic.lifetime_ms = rng.between(1, 3) }
-  }
-
-  scenario
-}
-
-pub fn is_protected(scenario: Scenario, attempt: Attempt) -> Bool {
-  frame = attempt.exchange.frame
-  threshold = scenario.stations[frame.sender].rts_bytes else scenario.access.rts_bytes
-  threshold is some(bytes) and bytes < frame.bytes
-}
-
-pub fn airtime(scenario: Scenario, bytes: Int, rate: Rate) -> Int {
-  bits_per_us = rate.mbps.to_int() else panic("these rates are whole numbers")
-  scenario.access.preamble_us + (8 * bytes).ceil_div(bits_per_us)
-}
-
-pub fn has_sent_data(attempt: Attempt) -> Bool { attempt.exchange.frame.kind is not :rts }
-
-pub fn has_arrived(attempt: Attempt) -> Bool {
-  has_sent_data(attempt) and attempt.exchange.frame_reception == :decoded
-}
-
-pub fn is_acknowledged(attempt: Attempt) -> Bool {
-  has_arrived(attempt) and attempt.exchange.answer_reception == :decoded
-}
 
 fn first_start(attempt: Attempt) -> Int {
   if attempt.exchange.frame.kind is :cleared(handshake) {
@@ -517,8 +377,7 @@ fn Replay.check_blame(self, index: Int) {
 }
 
 fn audit(scenario: Scenario) {
-  var attempts = List<Attempt>()
-  flows = simulation.run(scenario, attempt => attempts.push(attempt)).flows
+  attempts = attempts_in(scenario)
   expect not attempts.is_empty()
   longest_us = longest_exchange_us
     + if scenario.access.rts_bytes is none { 0 } else { longest_handshake_us }
@@ -532,109 +391,69 @@ fn audit(scenario: Scenario) {
   for index, burst in replay.bursts {
     if burst.end <= replay.horizon_us { replay.check_blame(index) }
   }
+}
 
-  for i, flow in flows {
-    // With a lifetime, retries depend on when each frame was offered, so recount.tests checks them.
-    if flow.traffic.lifetime_ms is not none { continue }
-    var frames = 0, tries = 0, failed_rts = 0, copies = 0, delivered = 0, dropped = 0
-    for attempt in attempts.filter(attempt => attempt.turn.flow == i) {
-      expect (attempt.turn.frame_number, attempt.turn.retry) == (frames, tries)
-      expect attempt.turn.slots < (scenario.access.cw_min + 1) << tries
-      expect attempt.turn.slots <= scenario.access.cw_max
-      tries += 1
-      if has_arrived(attempt) and copies == 0 { delivered += 1 }
-      if has_arrived(attempt) { copies += 1 }
-      if not has_sent_data(attempt) { failed_rts += 1 }
-      if is_acknowledged(attempt)
-          or tries - failed_rts > scenario.access.retry_limit
-          or failed_rts > scenario.access.rts_retry_limit {
-        if copies == 0 { dropped += 1 }
-        (frames, tries, failed_rts, copies) = (frames + 1, 0, 0, 0)
-      }
-    }
-
-    expect (flow.ledger.delivered, flow.ledger.dropped_retry_limit) == (delivered, dropped)
-  }
+// The audit checks when each attempt happened and what came of it, and the recount checks which
+// frame it carried.
+fn check_rules(scenario: Scenario) {
+  audit(scenario)
+  recount(scenario)
 }
 
 test "twenty networks follow the rules at every microsecond" {
   set_time_limit(120s)
-  audit(random_scenario(each(0..20)))
+  check_rules(random_scenario(each(0..20)))
 }
 
 test "any network follows the rules at every microsecond" (seed: u32) {
   set_time_limit(120s)
-  audit(random_scenario(seed))
+  check_rules(random_scenario(seed))
 }
 
 test "crowded networks follow the rules at every microsecond" {
   set_time_limit(120s)
-  audit(crowded_scenario(each(0..4)))
+  check_rules(crowded_scenario(each(0..4)))
 }
 
 test "forty networks with RTS/CTS follow the rules at every microsecond" {
   set_time_limit(120s)
-  audit(with_rts(random_scenario(each(0..40))))
+  check_rules(with_rts(random_scenario(each(0..40))))
 }
 
 test "any network with RTS/CTS follows the rules at every microsecond" (seed: u32) {
   set_time_limit(120s)
-  audit(with_rts(random_scenario(seed)))
+  check_rules(with_rts(random_scenario(seed)))
 }
 
 test "crowded networks with RTS/CTS follow the rules at every microsecond" {
   set_time_limit(120s)
-  audit(with_rts(crowded_scenario(each(0..8))))
+  check_rules(with_rts(crowded_scenario(each(0..8))))
 }
 
 test "networks with lifetimes follow the rules at every microsecond" {
   set_time_limit(120s)
   scenario = with_lifetimes(random_scenario(each(0..10)))
-  audit(each(scenario, with_rts(scenario)))
+  check_rules(each(scenario, with_rts(scenario)))
 }
 
 test "a frame that ends just as its receiver begins to answer another" {
   var scenario = random_scenario(650832700)
   scenario.radio.fading_db = 0.0
-  audit(scenario)
+  check_rules(scenario)
 }
 
 test "a receiver acknowledges a stronger frame that arrives during data that it cleared" {
-  audit(with_rts(random_scenario(1998955882)))
+  check_rules(with_rts(random_scenario(1998955882)))
 }
 
 test "networks whose frames end together follow the rules at every microsecond" {
   set_time_limit(120s)
-  audit(lockstep_scenario(each(0..24)))
-}
-
-// What each station lost to each that was hidden from it, by their names.
-fn hidden_losses(result: Report) -> Map<(Text, Text), HiddenStation> {
-  var losses = Map<(Text, Text), HiddenStation>()
-  for pair in result.hidden_pairs {
-    losses[(pair.first.name, pair.second.name)] = pair.first
-    losses[(pair.second.name, pair.first.name)] = pair.second
-  }
-
-  losses
-}
-
-test "with nothing random, the order of the stations changes nobody's results" (seed: u32) {
-  set_time_limit(120s)
-  var scenario = lockstep_scenario(seed), rng = random.new(seed)
-  scenario.radio.fading_db = 0.0
-  if rng.chance(0.3) { scenario.rates = random_scenario(seed).rates }
-  listed = report.measure(scenario)
-  rng.shuffle(edit scenario.stations)
-  shuffled = report.measure(scenario)
-  expect shuffled.flows == listed.flows
-  expect shuffled.stations.sorted_by(station => station.name) == listed.stations
-  expect hidden_losses(shuffled) == hidden_losses(listed)
+  check_rules(lockstep_scenario(each(0..24)))
 }
 
 test "networks that decode far more than they sense follow the rules at every microsecond" {
   set_time_limit(120s)
   var scenario = with_rts(random_scenario(each(0..20)))
   scenario.radio.sense_dbm = -50.0
-  audit(scenario)
+  check_rules(scenario)
 }

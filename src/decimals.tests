@@ -1,10 +1,10 @@
 // A scenario's numbers are decimals, which floats don't hold exactly. These tests work each limit
 // out in whole hundredths, and try it exactly and a hundredth beyond, or for a sum, a billionth.
+import ./attempts { attempts_in }
 import ./channel { Channel }
 import ./exchange { Exchange, Frame }
 import ./rooms { behind_walls, in_a_row }
 import ./scenario { Radio, Rate, Scenario }
-import ./simulation { Attempt }
 
 type Hundredths = Int where 0 <= it <= 4000
 
@@ -28,12 +28,6 @@ fn Link.scenario(self) -> Scenario {
   scenario
 }
 
-fn first_attempt(scenario: Scenario) -> Attempt {
-  var attempts = List<Attempt>()
-  _ = simulation.run(scenario, attempt => attempts.push(attempt))
-  attempts[0]
-}
-
 test "a signal is heard exactly if it reaches the sensing level" (link: Link) {
   for shortfall in 0..=1 {
     var scenario = link.scenario()
@@ -48,7 +42,7 @@ test "a signal is heard exactly if it reaches the sensing level" (link: Link) {
 test "a frame arrives exactly if its signal is good enough" (link: Link) {
   for shortfall in 0..=1 {
     rates: List<Rate> = [Rate { mbps: 6.0, min_snr_db: decimal(link.snr() + shortfall) }]
-    reception = first_attempt(Scenario { ..link.scenario(), rates }).exchange.frame_reception
+    reception = attempts_in(Scenario { ..link.scenario(), rates })[0].exchange.frame_reception
     expect reception == if shortfall == 0 { :decoded } else { :too_weak }
   }
 }
@@ -58,7 +52,7 @@ test "a flow starts at a rate exactly if its signal is good enough" (link: Link)
     var scenario = link.scenario()
     scenario.rates[0].min_snr_db = -200.0
     scenario.rates[1].min_snr_db = decimal(link.snr() + shortfall)
-    expect first_attempt(scenario).exchange.frame.rate == scenario.rates[1 - shortfall]
+    expect attempts_in(scenario)[0].exchange.frame.rate == scenario.rates[1 - shortfall]
   }
 }
 

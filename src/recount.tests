@@ -4,32 +4,12 @@
 // other code with the simulation or the report.
 import random
 import ./arrivals { Source }
-import ./audit {
-  airtime, has_arrived, has_sent_data, is_protected, random_scenario, with_lifetimes, with_rts,
-}
+import ./attempts { airtime, attempts_in, has_arrived, has_sent_data, is_protected }
 import ./links { Links }
+import ./networks { varied_scenario, with_lifetimes, with_rts }
 import ./report { Attempts, FlowReport, Frames, HiddenPair, HiddenStation, Report, StationReport }
 import ./scenario { Rate, Scenario }
 import ./simulation { Attempt }
-
-// One of the audit's networks, with more kinds of rate control and a lighter load on some flows. It
-// runs long enough for a flow to deliver over a hundred frames.
-fn varied_scenario(seed: Int) -> Scenario {
-  var scenario = random_scenario(seed), rng = random.stream(seed, 1000)
-  scenario.seconds = 0.04
-  scenario.access.rate_up_after = rng.between(1, 5)
-  scenario.access.rate_down_after = rng.between(1, 3)
-  scenario.access.header_bytes = rng.between(0, 36)
-  for edit station in scenario.stations {
-    if rng.chance(0.2) { station.max_mbps = F64(rng.between(6, 30)) }
-  }
-
-  for edit traffic in scenario.traffic {
-    if rng.chance(0.4) { traffic.mbps = 0.05 + rng.float() }
-  }
-
-  scenario
-}
 
 type Fate = waiting | queue_full | expired | done
 
@@ -54,6 +34,7 @@ type Book {
   has_stepped_up: Bool = false,
   frames: List<Entry> = [],
   queue: List<Int> = [],  // places in `frames`
+  head_number: Int = 0,   // how many frames have left from the head of the queue
 }
 
 fn Book.new(scenario: Scenario, flow: Int) -> Book {
@@ -96,6 +77,7 @@ fn Book.expire_waiting(edit self, time: Int, is_in_attempt: Bool) {
     if not @is_too_old(place, time) { continue }
     @frames[@queue[place]].fate = :expired
     @queue.remove(place)
+    if not is_in_attempt { @head_number += 1 }
   }
 }
 
@@ -116,7 +98,7 @@ fn Book.adapt_rate(edit self, scenario: Scenario, is_acknowledged: Bool) {
 
 // Returns whether the sender is done with the frame.
 fn Book.record(edit self, scenario: Scenario, attempt: Attempt) -> Bool {
-  is_acknowledged = audit.is_acknowledged(attempt)
+  is_acknowledged = attempts.is_acknowledged(attempt)
   if has_sent_data(attempt) { @adapt_rate(scenario, is_acknowledged) }
   is_too_old = @is_too_old(0, attempt.exchange.end)
   edit frame = @frames[@queue[0]]
@@ -127,6 +109,7 @@ fn Book.record(edit self, scenario: Scenario, attempt: Attempt) -> Bool {
   if not is_acknowledged and may_retry and not is_too_old { return false }
   frame.fate = if is_acknowledged or not may_retry { :done } else { :expired }
   @queue.remove(0)
+  @head_number += 1
   true
 }
 
@@ -179,6 +162,7 @@ fn serve(scenario: Scenario, station: Int, attempts: [Attempt], edit books: List
       expect (attempt.turn.flow, attempt.turn.ready_at) == (mine[place], time)
       expect (frame.receiver, frame.bytes) == (book.receiver, scenario.traffic[mine[place]].bytes)
       expect frame.rate == book.rates[book.step]
+      expect attempt.turn.frame_number == book.head_number
       head = book.frames[book.queue[0]]
       expect attempt.turn.retry == head.tries + head.failed_rts and not book.is_too_old(0, time)
     }
@@ -282,9 +266,8 @@ fn check_hidden_pairs(scenario: Scenario, attempts: [Attempt], reported: Report)
   expect losses.reversed().is_sorted()
 }
 
-fn recount(scenario: Scenario) {
-  var attempts = List<Attempt>()
-  _ = simulation.run(scenario, attempt => attempts.push(attempt))
+pub fn recount(scenario: Scenario) {
+  attempts = attempts_in(scenario)
   var books = List.filled_by(scenario.traffic.size, flow => Book(scenario, flow))
   for station in 0..scenario.stations.size {
     sent = attempts.filter(attempt => attempt.exchange.frame.sender == station)

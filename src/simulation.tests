@@ -1,14 +1,9 @@
+import ./attempts { attempts_in }
 import ./rooms { flood, in_a_row, slow }
 import ./scenario { Access, Traffic }
 
 fn flows_after(scenario: Scenario) -> List<Flow> {
   run(scenario, _ => {}).flows
-}
-
-fn attempts_in(scenario: Scenario) -> List<Attempt> {
-  var attempts = List<Attempt>()
-  _ = run(scenario, attempt => attempts.push(attempt))
-  attempts
 }
 
 fn slow_row(places: [Int], take traffic: List<Traffic>) -> Scenario {
