@@ -1,8 +1,5 @@
-import ./links { Links }
-import ./scenario { Radio, Station }
-
-fn point(x: Int, y: Int) -> Point { Point { x: F64(x), y: F64(y) } }
-fn wall(from: Point, to: Point) -> Wall { Wall { from, to, loss_db: 1.0 } }
+import ./rooms { links_among, point, wall }
+import ./scenario { Radio }
 
 fn room(corners: [Point]) -> List<Wall> {
   List.filled_by(corners.size, i => wall(corners[i], corners[(i + 1) % corners.size]))
@@ -10,20 +7,38 @@ fn room(corners: [Point]) -> List<Wall> {
 
 // How many walls there are between each two of these places.
 fn wall_counts(places: [Point], walls: [Wall]) -> List<List<Int>> {
-  links = Links(Scenario {
-    stations: places.map(place => Station { name: "", x: place.x, y: place.y, power_dbm: 0.0 }),
-    walls: copy walls,
-    traffic: [],
-    rates: [],
-    radio: Radio { loss_at_1m_db: 0.0, loss_exponent: 0.0 },
-  })
-
+  links = links_among(places, walls, Radio { loss_at_1m_db: 0.0, loss_exponent: 0.0 })
   List.filled_by(places.size, a => List.filled_by(places.size, b => {
     (-links.mean_level(a, b)).to_int() else panic("each wall takes 1 dB")
   }))
 }
 
 fn walls_between(a: Point, b: Point, walls: [Wall]) -> Int { wall_counts([a, b], walls)[0][1] }
+
+test "only the walls between two stations count" {
+  walls = [
+    wall(point(2, -1), point(2, 1)),
+    wall(point(3, 4), point(7, -4)),
+    wall(point(4, 1), point(4, 9)),     // beside the path
+    wall(point(11, -1), point(11, 1)),  // behind a station
+    wall(point(1, 0), point(9, 0)),     // along the path
+  ]
+
+  expect walls_between(point(0, 0), point(10, 0), walls) == 2
+}
+
+test "a station that's exactly on a wall is on its right" {
+  northward = [wall(point(0, -5), point(0, 5))]
+  expect walls_between(point(0, 0), point(10, 0), northward) == 0
+  expect walls_between(point(0, 0), point(-10, 0), northward) == 1
+}
+
+test "a path through the joint of a wall crosses it once" {
+  joint = point(5, 0)
+  upper = each(wall(joint, point(5, 3)), wall(point(5, 3), joint))
+  lower = each(wall(joint, point(5, -3)), wall(point(7, -3), joint))
+  expect walls_between(point(0, 0), point(10, 0), [upper, lower]) == 1
+}
 
 // These go clockwise, so the right side of each wall is the inside.
 fn square() -> List<Point> { [point(0, 0), point(0, 10), point(10, 10), point(10, 0)] }
@@ -54,6 +69,13 @@ test "a wall that's in line with two stations, but beyond them, isn't between th
 
 // On so small a grid, many stations are on walls and in corners, and many paths touch them.
 type Grid = Int where -2 <= it <= 2
+
+test "the loss is the same in both directions" (xs: [Grid; 4], ys: [Grid; 4]) {
+  (a, b) = (point(xs[0], ys[0]), point(xs[1], ys[1]))
+  walls = [wall(point(xs[2], ys[2]), point(xs[3], ys[3]))]
+  expect links_among([a, b], walls, Radio {}).mean_level(0, 1)
+    == links_among([b, a], walls, Radio {}).mean_level(0, 1)
+}
 
 fn grid() -> List<(Int, Int)> { List.filled_by(49, i => (i % 7 - 3, i / 7 - 3)) }
 

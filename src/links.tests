@@ -1,13 +1,8 @@
-import ./rooms { in_a_row }
+import ./rooms { in_a_row, links_among, point, wall }
 import ./scenario { Point, Station, Wall }
 
-fn point(x: Int, y: Int) -> Point { Point { x: F64(x), y: F64(y) } }
-fn wall(from: Point, to: Point) -> Wall { Wall { from, to, loss_db: 5.0 } }
-
 fn path_loss_db(a: Point, b: Point, walls: [Wall], model: Radio) -> F64 {
-  stations = [a, b].map(place => Station { name: "", x: place.x, y: place.y, power_dbm: 0.0 })
-  scenario = Scenario { stations, walls: copy walls, traffic: [], rates: [], radio: model }
-  -Links(scenario).mean_level(0, 1)
+  -links_among([a, b], walls, model).mean_level(0, 1)
 }
 
 const radio = Radio { loss_at_1m_db: 40.0, loss_exponent: 3.0 }
@@ -18,46 +13,10 @@ test "the loss grows with distance, from one meter on" {
   expect path_loss_db(point(0, 0), point(-100, 0), [], radio) == 100.0
 }
 
-test "only the walls between two stations count" {
-  walls = [
-    wall(point(2, -1), point(2, 1)),
-    wall(point(3, 4), point(7, -4)),
-    wall(point(4, 1), point(4, 9)),     // beside the path
-    wall(point(11, -1), point(11, 1)),  // behind a station
-    wall(point(1, 0), point(9, 0)),     // along the path
-  ]
-
-  expect path_loss_db(point(0, 0), point(10, 0), walls, radio) == 80.0
-}
-
 test "the radio sets the exponent, and each wall has its own loss" {
-  walls = [
-    wall(point(2, -1), point(2, 1)),
-    Wall { ..wall(point(4, -1), point(4, 1)), loss_db: 12.0 },
-  ]
+  walls = [wall(point(2, -1), point(2, 1), 5.0), wall(point(4, -1), point(4, 1), 12.0)]
   free_space = Radio { loss_at_1m_db: 30.0, loss_exponent: 2.0 }
   expect path_loss_db(point(0, 0), point(10, 0), walls, free_space) == 30.0 + 20.0 + 5.0 + 12.0
-}
-
-test "a station that's exactly on a wall is on its right" {
-  northward = [wall(point(0, -5), point(0, 5))]
-  expect path_loss_db(point(0, 0), point(10, 0), northward, radio) == 70.0
-  expect path_loss_db(point(0, 0), point(-10, 0), northward, radio) == 75.0
-}
-
-test "a path through the joint of a wall crosses it once" {
-  joint = point(5, 0)
-  upper = each(wall(joint, point(5, 3)), wall(point(5, 3), joint))
-  lower = each(wall(joint, point(5, -3)), wall(point(7, -3), joint))
-  expect path_loss_db(point(0, 0), point(10, 0), [upper, lower], radio) == 75.0
-}
-
-type Grid = Int where -2 <= it <= 2
-
-test "the loss is the same in both directions" (xs: [Grid; 4], ys: [Grid; 4]) {
-  (a, b) = (point(xs[0], ys[0]), point(xs[1], ys[1]))
-  walls = [wall(point(xs[2], ys[2]), point(xs[3], ys[3]))]
-  expect path_loss_db(a, b, walls, radio) == path_loss_db(b, a, walls, radio)
 }
 
 test "a level is the sender's power less the loss" {

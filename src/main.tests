@@ -2,7 +2,7 @@
 import server/scenarios { CommandResult, run_command, start_command }
 
 // With no backoff, each exchange takes 289 us, so there's time for ten.
-const clockwork = `
+const room_plan = `
   {
     "seconds": 0.00289,
     "stations": [{"name": "路由器", "x": 0, "y": 0}, {"name": "tv", "x": 3, "y": 4}],
@@ -14,7 +14,7 @@ const clockwork = `
   }
   `
 
-const clockwork_report = `
+const room_report = `
   0.00289 s, seed 1, retry limit 6, window 0 to 0: 2.74 Mb/s in all
 
   Throughput (Mb/s)  offered  delivered  mean rate  airtime share
@@ -38,7 +38,7 @@ const clockwork_report = `
   `
 
 fn with_tool(scene: fn()) {
-  scenarios.run(main, autostart: false, files: [("room.json", clockwork)], scene)
+  scenarios.run(main, autostart: false, files: [("room.json", room_plan)], scene)
 }
 
 fn refusal(message: Str) -> CommandResult {
@@ -47,8 +47,8 @@ fn refusal(message: Str) -> CommandResult {
 
 test "prints a report for a file, or for standard input" with scenarios {
   with_tool(() => {
-    expect run_command("room.json") == CommandResult { stdout: clockwork_report }
-    expect run_command("-", input: clockwork) == CommandResult { stdout: clockwork_report }
+    expect run_command("room.json") == CommandResult { stdout: room_report }
+    expect run_command("-", input: room_plan) == CommandResult { stdout: room_report }
   })
 }
 
@@ -136,12 +136,12 @@ test "JSON always has the RTS settings and the failed RTSs" with scenarios {
 }
 
 test "the tables show RTS/CTS if rts_bytes or either option is given" with scenarios {
-  in_access = clockwork.replace(`"cw_min"`, `"rts_bytes": 500, "cw_min"`)
-  in_station = clockwork.replace(`"y": 4`, `"y": 4, "rts_bytes": 0`)
-  only_a_limit = clockwork.replace(`"cw_min"`, `"rts_retry_limit": 2, "cw_min"`)
+  in_access = room_plan.replace(`"cw_min"`, `"rts_bytes": 500, "cw_min"`)
+  in_station = room_plan.replace(`"y": 4`, `"y": 4, "rts_bytes": 0`)
+  only_a_limit = room_plan.replace(`"cw_min"`, `"rts_retry_limit": 2, "cw_min"`)
   cases: List<(Text, Text, Text)> = [
-    (clockwork, "--rts-bytes off", "off, RTS retries 6"),
-    (clockwork, "--rts-retry-limit 6", "off, RTS retries 6"),
+    (room_plan, "--rts-bytes off", "off, RTS retries 6"),
+    (room_plan, "--rts-retry-limit 6", "off, RTS retries 6"),
     (only_a_limit, "--rts-bytes 99", "99, RTS retries 2"),
     (in_access, "", "500, RTS retries 6"),
     (in_access, "--rts-bytes off", "off, RTS retries 6"),
@@ -151,7 +151,7 @@ test "the tables show RTS/CTS if rts_bytes or either option is given" with scena
   ]
 
   with_tool(() => {
-    expect run_command("-", input: only_a_limit) == CommandResult { stdout: clockwork_report }
+    expect run_command("-", input: only_a_limit) == CommandResult { stdout: room_report }
     for (input, options, shown) in cases {
       printed = run_command("- {options}", input: input).stdout
       expect printed.contains("window 0 to 0, RTS bytes {shown}: 2.74 Mb/s")
@@ -162,7 +162,7 @@ test "the tables show RTS/CTS if rts_bytes or either option is given" with scena
 
 test "the tables show expired frames if a flow has a lifetime, and JSON always does"
     with scenarios {
-  long_lived = clockwork.replace(`"bytes"`, `"lifetime_ms": 1000000000, "bytes"`)
+  long_lived = room_plan.replace(`"bytes"`, `"lifetime_ms": 1000000000, "bytes"`)
   with_tool(() => {
     expect run_command("-", input: long_lived).stdout.contains("gave up  expired  still queued")
     printed = run_command("room.json --json").stdout
@@ -192,7 +192,7 @@ test "says what's wrong with its input" with scenarios {
   with_tool(() => {
     expect run_command("x") == refusal(`"x": no such file or folder`)
     expect run_command("-", input: "") == refusal("-: must be JSON, but is empty")
-    expect run_command("-", input: clockwork.replace(`"to": "tv"`, `"to": "pc"`))
+    expect run_command("-", input: room_plan.replace(`"to": "tv"`, `"to": "pc"`))
       == refusal(`-: traffic[0].to: no station is named "pc"`)
     expect run_command("").exit_code == 2
     expect run_command("--help").stdout.contains("usage")

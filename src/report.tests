@@ -1,18 +1,14 @@
-import ./rooms { flood, in_a_row, slow }
+import ./rooms { flood, in_a_row, no_backoff, slow, slow_row }
 import ./scenario { Traffic }
 
-// With no backoff, each exchange takes 34 + 200 + 16 + 39 = 289 us.
-fn clockwork(places: [Int], traffic: [Traffic]) -> Scenario {
-  var scenario = in_a_row(places, traffic.map(each => Traffic { ..each, bytes: 99 }))
-  scenario.rates = [slow]
-  scenario.seconds = 0.00289
-  scenario.access.cw_min = 0
-  scenario.access.cw_max = 0
-  scenario
+// With no backoff, each exchange takes 34 + 200 + 16 + 39 = 289 us, so there's time for ten.
+fn ten_exchanges(places: [Int], traffic: [Traffic]) -> Scenario {
+  short_frames = traffic.map(each => Traffic { ..each, bytes: 99 })
+  Scenario { ..slow_row(places, short_frames), seconds: 0.00289, access: no_backoff }
 }
 
 test "the numbers of a run that can be worked out by hand" {
-  report = measure(clockwork([0, 10, 20], [flood(0, 1)]))
+  report = measure(ten_exchanges([0, 10, 20], [flood(0, 1)]))
   flow = report.flows[0]
   expect flow.attempts == Attempts { total: 10, acknowledged: 10 }
   expect (flow.frames.offered, flow.frames.delivered, flow.frames.queued) == (11, 10, 1)
@@ -24,7 +20,7 @@ test "the numbers of a run that can be worked out by hand" {
 }
 
 test "stations that always pick the same slot always collide" {
-  report = measure(clockwork([0, -10, 10], [flood(1, 0), flood(2, 0)]))
+  report = measure(ten_exchanges([0, -10, 10], [flood(1, 0), flood(2, 0)]))
   for flow in report.flows {
     expect flow.attempts == Attempts { total: 10, collided: 10 }
     expect flow.frames.dropped_retry_limit == 1 and flow.delay_ms is none
@@ -33,7 +29,7 @@ test "stations that always pick the same slot always collide" {
 }
 
 test "weak frames and lost acknowledgments are told apart" {
-  var scenario = clockwork([0, 60, 500], [flood(0, 1), flood(2, 0)])
+  var scenario = ten_exchanges([0, 60, 500], [flood(0, 1), flood(2, 0)])
   scenario.stations[1].power_dbm = 0.0
   report = measure(scenario)
   expect report.flows[0].attempts == Attempts { total: 10, ack_lost: 10 }
@@ -42,7 +38,7 @@ test "weak frames and lost acknowledgments are told apart" {
 }
 
 test "an acknowledgment takes airtime even if it's lost, and one that isn't sent takes none" {
-  var scenario = clockwork([0, 60, 500], [flood(0, 1), flood(2, 0)])
+  var scenario = ten_exchanges([0, 60, 500], [flood(0, 1), flood(2, 0)])
   scenario.stations[1].power_dbm = 0.0
   report = measure(scenario)
   expect report.stations.map(each => each.on_air_share)
@@ -151,7 +147,7 @@ test "other retry settings meet the same traffic" {
 
 test "RTS and CTS are airtime for their flow and their senders, and a failed RTS has no rate" {
   // A protected attempt takes 47 + 16 + 39 + 16 us more, and a failed one takes 34 + 118 in all.
-  var scenario = clockwork([0, 10, 500], [flood(0, 1), flood(2, 0)])
+  var scenario = ten_exchanges([0, 10, 500], [flood(0, 1), flood(2, 0)])
   scenario.seconds = 0.00407
   scenario.access.rts_bytes = 0
   report = measure(scenario)
@@ -164,7 +160,7 @@ test "RTS and CTS are airtime for their flow and their senders, and a failed RTS
 }
 
 test "hidden neighbors whose RTSs collide are named, though the attempts only count as failed RTSs" {
-  var scenario = clockwork([0, -50, 50], [flood(1, 0), flood(2, 0)])
+  var scenario = ten_exchanges([0, -50, 50], [flood(1, 0), flood(2, 0)])
   scenario.access.rts_bytes = 0
   report = measure(scenario)
   expect report.flows.all(flow => flow.attempts == Attempts { total: 19, rts_failed: 19 })

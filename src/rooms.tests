@@ -1,8 +1,10 @@
 // Scenarios with round numbers, for the tests of other modules.
-import ./scenario { Point, Radio, Rate, Scenario, Station, Traffic, Wall }
+import ./links { Links }
+import ./scenario { Access, Point, Radio, Rate, Scenario, Station, Traffic, Wall }
 
 pub const slow = Rate { mbps: 6.0, min_snr_db: 9.0 }
 pub const fast = Rate { mbps: 54.0, min_snr_db: 26.0 }
+pub const no_backoff = Access { cw_min: 0, cw_max: 0 }
 
 // Stations named "0", "1" and so on, along a line. A signal is -55 dBm after 10 m, and can be
 // sensed and decoded at the slow rate for 79 m.
@@ -17,6 +19,11 @@ pub fn in_a_row(places: [Int], take traffic: List<Traffic> = []) -> Scenario {
   }
 }
 
+// The same, with only the slow rate.
+pub fn slow_row(places: [Int], take traffic: List<Traffic>) -> Scenario {
+  Scenario { ..in_a_row(places, traffic), rates: [slow] }
+}
+
 // A flow whose sender always has a frame.
 pub fn flood(from: Int, to: Int) -> Traffic { Traffic { from: "{from}", to: "{to}" } }
 
@@ -27,4 +34,13 @@ pub fn behind_walls(losses_db: [F64]) -> Scenario {
   })
 
   Scenario { ..in_a_row([0, 10], [flood(0, 1)]), walls, radio: Radio { fading_db: 0.0 } }
+}
+
+pub fn point(x: Int, y: Int) -> Point { Point { x: F64(x), y: F64(y) } }
+pub fn wall(from: Point, to: Point, loss_db: F64 = 1.0) -> Wall { Wall { from, to, loss_db } }
+
+// The levels between 0 dBm stations at these places.
+pub fn links_among(places: [Point], walls: [Wall], radio: Radio) -> Links {
+  stations = places.map(place => Station { name: "", x: place.x, y: place.y, power_dbm: 0.0 })
+  Links(Scenario { stations, walls: copy walls, traffic: [], rates: [], radio })
 }

@@ -1,13 +1,9 @@
 import ./attempts { attempts_in }
-import ./rooms { flood, in_a_row, slow }
+import ./rooms { flood, in_a_row, no_backoff, slow_row }
 import ./scenario { Access, Traffic }
 
 fn flows_after(scenario: Scenario) -> List<Flow> {
   run(scenario, _ => {}).flows
-}
-
-fn slow_row(places: [Int], take traffic: List<Traffic>) -> Scenario {
-  Scenario { ..in_a_row(places, traffic), rates: [slow] }
 }
 
 test "a lone station sends a frame for each pause, backoff and exchange" {
@@ -123,16 +119,12 @@ test "data whose CTS arrived isn't sent if its sender senses a busy channel by t
 
 // Station 1 is out of range, and station 2 is near. There's no backoff, so an attempt at 1500 bytes
 // takes 2,157 us with its pause, and one at 632 bytes takes 1,000 us.
-fn clockwork(run_us: Int, take traffic: List<Traffic>) -> Scenario {
-  Scenario {
-    ..slow_row([0, 500, 10], traffic),
-    seconds: F64(run_us) / 1e6,
-    access: Access { cw_min: 0, cw_max: 0 },
-  }
+fn far_and_near(run_us: Int, take traffic: List<Traffic>) -> Scenario {
+  Scenario { ..slow_row([0, 500, 10], traffic), seconds: F64(run_us) / 1e6, access: no_backoff }
 }
 
 test "a frame whose time runs out just as its attempt ends isn't retried" {
-  scenario = clockwork(4000, [Traffic { ..flood(0, 1), bytes: 632, lifetime_ms: 2 }])
+  scenario = far_and_near(4000, [Traffic { ..flood(0, 1), bytes: 632, lifetime_ms: 2 }])
   expect attempts_in(scenario).map(attempt => (attempt.exchange.end, attempt.turn.retry))
     == [(1000, 0), (2000, 1), (3000, 0), (4000, 1)]
   expect flows_after(scenario)[0].ledger.dropped_expired == 2
@@ -141,13 +133,13 @@ test "a frame whose time runs out just as its attempt ends isn't retried" {
 test "a waiting frame expires in the run's last microsecond, and one in an attempt doesn't" {
   run_us = each(1999, 2000)
   brief = Traffic { ..flood(0, 2), lifetime_ms: 1 }
-  expect flows_after(clockwork(run_us, [brief, brief]))
+  expect flows_after(far_and_near(run_us, [brief, brief]))
       .map(flow => (flow.ledger.dropped_expired, flow.ledger.queued()))
     == [(0, 1), (run_us / 1000, 1)]
 }
 
 test "a frame doesn't expire during its backoff, or between its CTS and its data" {
-  var scenario = clockwork(5000, [Traffic { ..flood(0, 2), lifetime_ms: 1 }])
+  var scenario = far_and_near(5000, [Traffic { ..flood(0, 2), lifetime_ms: 1 }])
   scenario.access.slot_us = 1000
   scenario.access.rts_bytes = each(none, some(0))
   ledger = flows_after(scenario)[0].ledger
@@ -155,7 +147,7 @@ test "a frame doesn't expire during its backoff, or between its CTS and its data
 }
 
 test "a frame that's past a retry limit and out of time is given up" {
-  var scenario = clockwork(5000, [Traffic { ..flood(0, 1), lifetime_ms: 1 }])
+  var scenario = far_and_near(5000, [Traffic { ..flood(0, 1), lifetime_ms: 1 }])
   scenario.access = Access { ..scenario.access, slot_us: 1400, retry_limit: 0, rts_retry_limit: 0 }
   scenario.access.rts_bytes = each(none, some(0))
   ledger = flows_after(scenario)[0].ledger
@@ -164,7 +156,7 @@ test "a frame that's past a retry limit and out of time is given up" {
 
 test "expiry after an attempt ends a flow's turn, and expiry while waiting doesn't" {
   brief = Traffic { ..flood(0, 1), lifetime_ms: 1 }
-  attempts = attempts_in(clockwork(13_000, [brief, brief, Traffic { ..brief, mbps: 24.0 }]))
+  attempts = attempts_in(far_and_near(13_000, [brief, brief, Traffic { ..brief, mbps: 24.0 }]))
   expect attempts.map(attempt => attempt.turn.flow) == [0, 1, 2, 0, 1, 2]
 }
 
