@@ -41,6 +41,13 @@ fn with_tool(scene: fn()) {
   scenarios.run(main, autostart: false, files: [("room.json", room_plan)], scene)
 }
 
+// Runs the command once, on a new machine.
+pub fn run_tool(arguments: Str, input: Str = "") -> CommandResult {
+  var result = CommandResult {}
+  with_tool(() => result = run_command(arguments, input: input))
+  result
+}
+
 fn refusal(message: Str) -> CommandResult {
   CommandResult { exit_code: 2, stderr: "airtime: {message}\n" }
 }
@@ -207,98 +214,6 @@ test "a reader that goes away ends the tool with 141" with scenarios {
   })
 }
 
-// The cases that came with the request for RTS/CTS.
-const threshold_plan = `
-  {
-    "seconds": 0.01,
-    "stations": [
-      {"name": "router", "x": 0, "y": 0}, {"name": "tv", "x": 3, "y": 0},
-      {"name": "phone", "x": 0, "y": 3}
-    ],
-    "traffic": [
-      {"from": "router", "to": "tv", "bytes": 500}, {"from": "router", "to": "phone", "bytes": 501}
-    ],
-    "rates": [{"mbps": 6, "min_snr_db": 9}, {"mbps": 54, "min_snr_db": 26}],
-    "radio": {"fading_db": 0},
-    "access": {"cw_min": 0, "cw_max": 0, "rts_bytes": 500}
-  }
-  `
-
-const threshold_output = `
-  0.01 s, seed 1, retry limit 6, window 0 to 0, RTS bytes 500, RTS retries 6: 16.02 Mb/s in all
-
-  Throughput (Mb/s)  offered  delivered  mean rate  airtime share
-  router -> tv           max       8.00       54.0          38.2%
-  router -> phone        max       8.02       54.0          61.8%
-
-  Delay (ms)       mean  median   99%   max
-  router -> tv     0.43    0.44  0.44  0.44
-  router -> phone  0.44    0.44  0.44  0.44
-
-  Frames           offered  delivered  queue full  gave up  still queued
-  router -> tv          21         20           0        0             1
-  router -> phone       21         20           0        0             1
-
-  Attempts         total  acked  too weak  collided  hidden  ack lost  RTS failed  duplicates
-  router -> tv        20     20         0         0       0         0           0           0
-  router -> phone     20     20         0         0       0         0           0           0
-
-  Airtime  of the run  share
-  router        49.4%  67.9%
-  tv             7.8%  10.7%
-  phone         15.6%  21.4%
-
-  No hidden pairs collided.
-
-  `
-
-test "only the frames above rts_bytes are protected" with scenarios {
-  with_tool(() => {
-    expect run_command("-", input: threshold_plan) == CommandResult { stdout: threshold_output }
-  })
-}
-
-const shed_plan = `
-  {
-    "seconds": 0.011,
-    "stations": [{"name": "router", "x": 0, "y": 0}, {"name": "shed", "x": 200, "y": 0}],
-    "traffic": [{"from": "router", "to": "shed"}],
-    "rates": [{"mbps": 6, "min_snr_db": 9}, {"mbps": 54, "min_snr_db": 26}],
-    "radio": {"fading_db": 0},
-    "access": {"cw_min": 0, "cw_max": 0, "retry_limit": 0}
-  }
-  `
-
-const shed_output = `
-  0.011 s, seed 1, retry limit 0, window 0 to 0, RTS bytes 0, RTS retries 3: 0.00 Mb/s in all
-
-  Throughput (Mb/s)  offered  delivered  mean rate  airtime share
-  router -> shed         max       0.00          -         100.0%
-
-  Delay (ms)      mean  median  99%  max
-  router -> shed     -       -    -    -
-
-  Frames          offered  delivered  queue full  gave up  still queued
-  router -> shed       19          0           0       18             1
-
-  Attempts        total  acked  too weak  collided  hidden  ack lost  RTS failed  duplicates
-  router -> shed     72      0         0         0       0         0          72           0
-
-  Airtime  of the run   share
-  router        30.8%  100.0%
-  shed           0.0%    0.0%
-
-  No hidden pairs collided.
-
-  `
-
-test "failed RTSs have their own limit" with scenarios {
-  with_tool(() => {
-    expect run_command("- --rts-bytes 0 --rts-retry-limit 3", input: shed_plan)
-      == CommandResult { stdout: shed_output }
-  })
-}
-
 const walls_plan = `
   {
     "stations": [
@@ -334,202 +249,6 @@ test "RTS/CTS mends a hidden pair, and rows vary by its two options" with scenar
       "- --seconds 0.5 --rts-bytes off --rts-bytes 0 --rts-retry-limit 1 --rts-retry-limit 6",
       input: walls_plan,
     ) == CommandResult { stdout: walls_output }
-  })
-}
-
-const home_plan = `
-  {
-    "stations": [
-      {"name": "router", "x": 1, "y": 1, "power_dbm": 20, "rts_bytes": 0},
-      {"name": "tv", "x": 4, "y": 2}, {"name": "laptop", "x": 9, "y": 3},
-      {"name": "phone", "x": 8, "y": 7}, {"name": "cam", "x": -6, "y": 0},
-      {"name": "plug", "x": 3, "y": 6, "max_mbps": 6},
-      {"name": "nb-ap", "x": 14, "y": 8, "power_dbm": 20}, {"name": "nb-pc", "x": 17, "y": 9}
-    ],
-    "walls": [
-      {"from": {"x": 6, "y": -2}, "to": {"x": 6, "y": 10}, "loss_db": 8},
-      {"from": {"x": 0, "y": 5}, "to": {"x": 12, "y": 5}, "loss_db": 6},
-      {"from": {"x": -1, "y": -3}, "to": {"x": -1, "y": 10}, "loss_db": 15},
-      {"from": {"x": 12, "y": -2}, "to": {"x": 12, "y": 12}, "loss_db": 15}
-    ],
-    "traffic": [
-      {"from": "router", "to": "tv", "mbps": 8}, {"from": "router", "to": "laptop"},
-      {"from": "phone", "to": "router", "mbps": 0.08, "bytes": 200},
-      {"from": "router", "to": "phone", "mbps": 0.08, "bytes": 200},
-      {"from": "cam", "to": "router", "mbps": 2},
-      {"from": "plug", "to": "router", "mbps": 0.01, "bytes": 100, "arrivals": "random"},
-      {"from": "nb-ap", "to": "nb-pc", "mbps": 5}
-    ],
-    "rates": [
-      {"mbps": 6, "min_snr_db": 9}, {"mbps": 9, "min_snr_db": 10}, {"mbps": 12, "min_snr_db": 12},
-      {"mbps": 18, "min_snr_db": 14}, {"mbps": 24, "min_snr_db": 17},
-      {"mbps": 36, "min_snr_db": 21}, {"mbps": 48, "min_snr_db": 25},
-      {"mbps": 54, "min_snr_db": 26}
-    ],
-    "seconds": 0.5,
-    "seed": 3
-  }
-  `
-
-const home_output = `
-  0.5 s, seed 3, retry limit 6, window 15 to 1023, RTS bytes by station, RTS retries 6: 15.32 Mb/s in all
-
-  Throughput (Mb/s)  offered  delivered  mean rate  airtime share
-  router -> tv          8.00       4.34       54.0          13.7%
-  router -> laptop       max       4.46       51.8          15.5%
-  phone -> router       0.08       0.04        6.4           8.4%
-  router -> phone       0.08       0.08       24.8           1.4%
-  cam -> router         2.00       1.39        7.3          48.9%
-  plug -> router        0.01       0.00        6.0           0.1%
-  nb-ap -> nb-pc        5.00       4.99       54.0          12.0%
-
-  Delay (ms)          mean  median     99%     max
-  router -> tv      122.16  136.00  235.00  235.25
-  router -> laptop    2.63    1.24   21.60   52.48
-  phone -> router     7.53    6.16   17.76   17.76
-  router -> phone     7.41    2.89   47.81   47.81
-  cam -> router      34.36   23.50  101.94  101.94
-  plug -> router      0.79    0.89    1.25    1.25
-  nb-ap -> nb-pc      0.39    0.33    1.15    1.47
-
-  Frames            offered  delivered  queue full  gave up  still queued
-  router -> tv          333        181          57        0            95
-  router -> laptop      187        186           0        0             1
-  phone -> router        25         13           0       10             2
-  router -> phone        25         25           0        0             0
-  cam -> router          83         58           0        0            25
-  plug -> router          3          3           0        0             0
-  nb-ap -> nb-pc        209        208           0        0             1
-
-  Attempts          total  acked  too weak  collided  hidden  ack lost  RTS failed  duplicates
-  router -> tv        191    181         0         0       0         0          10           0
-  router -> laptop    239    186         8         0       2         0          43           0
-  phone -> router     127     13         0         3     111         0           0           0
-  router -> phone      35     25         4         0       1         0           5           0
-  cam -> router       127     58         0         6      63         0           0           0
-  plug -> router        3      3         0         0       0         0           0           0
-  nb-ap -> nb-pc      208    208         0         0       0         0           0           0
-
-  Airtime  of the run  share
-  router        24.7%  24.8%
-  tv             2.8%   2.8%
-  laptop         3.0%   3.0%
-  phone          8.7%   8.8%
-  cam           48.2%  48.4%
-  plug           0.1%   0.1%
-  nb-ap         10.3%  10.4%
-  nb-pc          1.6%   1.6%
-
-  Hidden pairs (A, B)  A lost  B lost  A hears B (dBm)  B hears A (dBm)
-  phone, cam              111      60            -96.5            -96.5
-  router, nb-ap            16       0            -90.8            -90.8
-  cam, nb-ap                3       0           -110.7           -115.7
-  cam, plug                 1       0            -83.7            -83.7
-
-  `
-
-test "one station can use RTS/CTS by itself" with scenarios {
-  with_tool(() => {
-    expect run_command("-", input: home_plan) == CommandResult { stdout: home_output }
-  })
-}
-
-const one_way_plan = `
-  {
-    "seconds": 0.05,
-    "stations": [
-      {"name": "router", "x": 0, "y": 0, "power_dbm": 23},
-      {"name": "sensor", "x": 40, "y": 0, "power_dbm": 0},
-      {"name": "tablet", "x": 55, "y": 0, "power_dbm": 0, "rts_bytes": 10000000},
-      {"name": "printer", "x": 58, "y": 0, "power_dbm": 0}
-    ],
-    "traffic": [{"from": "router", "to": "sensor", "mbps": 1}, {"from": "tablet", "to": "printer"}],
-    "rates": [{"mbps": 6, "min_snr_db": 9}, {"mbps": 54, "min_snr_db": 26}],
-    "radio": {"fading_db": 0},
-    "access": {"rts_retry_limit": 2},
-    "seed": 2
-  }
-  `
-
-const one_way_output = `
-  0.05 s, seed 2, retry limit 6, window 15 to 1023, RTS bytes 0, RTS retries 2: 12.96 Mb/s in all
-
-  Throughput (Mb/s)  offered  delivered  mean rate  airtime share
-  router -> sensor      1.00       0.00          -           2.6%
-  tablet -> printer      max      12.96       45.4          97.4%
-
-  Delay (ms)         mean  median   99%   max
-  router -> sensor      -       -     -     -
-  tablet -> printer  0.87    0.36  5.14  5.14
-
-  Frames             offered  delivered  queue full  gave up  still queued
-  router -> sensor         4          0           0        4             0
-  tablet -> printer       55         54           0        0             1
-
-  Attempts           total  acked  too weak  collided  hidden  ack lost  RTS failed  duplicates
-  router -> sensor      12      0         0         0       0         0          12           0
-  tablet -> printer     56     54         0         0       2         0           0           0
-
-  Airtime  of the run  share
-  router         1.1%   1.6%
-  sensor         0.7%   1.0%
-  tablet        64.2%  91.4%
-  printer        4.2%   6.0%
-
-  Hidden pairs (A, B)  A lost  B lost  A hears B (dBm)  B hears A (dBm)
-  router, tablet            0       2            -98.9            -75.9
-
-  `
-
-test "a station's own rts_bytes overrides the option" with scenarios {
-  with_tool(() => {
-    expect run_command("- --rts-bytes 0", input: one_way_plan)
-      == CommandResult { stdout: one_way_output }
-  })
-}
-
-const doorbell_plan = `
-  {
-    "seconds": 0.3,
-    "stations": [
-      {"name": "router", "x": 0, "y": 0, "power_dbm": 18},
-      {"name": "doorbell", "x": 42, "y": 0, "power_dbm": 15}
-    ],
-    "traffic": [{"from": "router", "to": "doorbell", "bytes": 700}],
-    "rates": [
-      {"mbps": 6, "min_snr_db": 9}, {"mbps": 12, "min_snr_db": 12}, {"mbps": 24, "min_snr_db": 17}
-    ],
-    "radio": {"fading_db": 4, "fading_ms": 1},
-    "access": {"rts_bytes": 0, "retry_limit": 1, "rts_retry_limit": 2}
-  }
-  `
-
-const doorbell_output = `
-  0.3 s, seed 1, retry limit 1, window 15 to 1023, RTS bytes 0, RTS retries 2: 3.21 Mb/s in all
-
-  Throughput (Mb/s)   offered  delivered  mean rate  airtime share
-  router -> doorbell      max       3.21        8.0         100.0%
-
-  Delay (ms)          mean  median   99%   max
-  router -> doorbell  1.16    1.19  2.19  4.04
-
-  Frames              offered  delivered  queue full  gave up  still queued
-  router -> doorbell      187        172           0       15             0
-
-  Attempts            total  acked  too weak  collided  hidden  ack lost  RTS failed  duplicates
-  router -> doorbell    357    151         4         0       0        56         146          35
-
-  Airtime   of the run  share
-  router         64.8%  90.4%
-  doorbell        6.9%   9.6%
-
-  No hidden pairs collided.
-
-  `
-
-test "a fading link meets both retry limits" with scenarios {
-  with_tool(() => {
-    expect run_command("-", input: doorbell_plan) == CommandResult { stdout: doorbell_output }
   })
 }
 
@@ -576,7 +295,7 @@ test "the options replace the scenario's rts_bytes, and vary before the seed" wi
 
 test "a station's rts_bytes can't be negative" with scenarios {
   with_tool(() => {
-    expect run_command("-", input: threshold_plan.replace(`"x": 3`, `"x": 3, "rts_bytes": -1`))
+    expect run_command("-", input: room_plan.replace(`"x": 3`, `"x": 3, "rts_bytes": -1`))
       == refusal("-: stations[1].rts_bytes: must be 0 to 10000000")
   })
 }
@@ -1005,60 +724,6 @@ const ring_output = `
 test "fades decide which of the frames that end together is strongest" with scenarios {
   with_tool(() => {
     expect run_command("-", input: ring_plan) == CommandResult { stdout: ring_output }
-  })
-}
-
-const faint_camera_plan = `
-  {
-    "seconds": 1,
-    "stations": [
-      {"name": "router", "x": 0, "y": 0},
-      {"name": "camera", "x": 55, "y": 0},
-      {"name": "tv", "x": -3, "y": 0}
-    ],
-    "traffic": [
-      {"from": "camera", "to": "router", "mbps": 1},
-      {"from": "router", "to": "tv", "mbps": 10, "arrivals": "random"}
-    ],
-    "rates": [{"mbps": 6, "min_snr_db": 4}, {"mbps": 54, "min_snr_db": 26}],
-    "radio": {"fading_db": 0},
-    "access": {"rts_bytes": 0}
-  }
-  `
-
-const faint_camera_output = `
-  1 s, seed 1, retry limit 6, window 15 to 1023, RTS bytes 0, RTS retries 6: 10.81 Mb/s in all
-
-  Throughput (Mb/s)  offered  delivered  mean rate  airtime share
-  camera -> router      1.00       0.98       10.3          37.8%
-  router -> tv         10.00       9.83       54.0          62.2%
-
-  Delay (ms)        mean  median    99%    max
-  camera -> router  2.76    2.30  13.06  13.06
-  router -> tv      1.06    0.68   3.47   4.28
-
-  Frames            offered  delivered  queue full  gave up  still queued
-  camera -> router       84         82           0        1             1
-  router -> tv          821        819           0        0             2
-
-  Attempts          total  acked  too weak  collided  hidden  ack lost  RTS failed  duplicates
-  camera -> router    159     82         8         0       0         0          69           0
-  router -> tv        819    819         0         0       0         0           0           0
-
-  Airtime  of the run  share
-  router        24.8%  50.5%
-  camera        17.9%  36.4%
-  tv             6.4%  13.0%
-
-  Hidden pairs (A, B)  A lost  B lost  A hears B (dBm)  B hears A (dBm)
-  router, camera            0      69            -83.9            -83.9
-
-  `
-
-test "a router keeps quiet during faint data that it has cleared" with scenarios {
-  with_tool(() => {
-    expect run_command("-", input: faint_camera_plan)
-      == CommandResult { stdout: faint_camera_output }
   })
 }
 
