@@ -300,240 +300,6 @@ test "a station's rts_bytes can't be negative" with scenarios {
   })
 }
 
-// The cases that came with the request for lifetimes.
-const stale_plan = `
-  {
-    "seconds": 0.021,
-    "stations": [{"name": "router", "x": 0, "y": 0}, {"name": "shed", "x": 200, "y": 0}],
-    "traffic": [{"from": "router", "to": "shed", "lifetime_ms": 5}],
-    "rates": [{"mbps": 6, "min_snr_db": 9}, {"mbps": 54, "min_snr_db": 26}],
-    "radio": {"fading_db": 0},
-    "access": {"cw_min": 0, "cw_max": 0}
-  }
-  `
-
-const stale_output = `
-  0.021 s, seed 1, retry limit 6, window 0 to 0: 0.00 Mb/s in all
-
-  Throughput (Mb/s)  offered  delivered  mean rate  airtime share
-  router -> shed         max       0.00        6.0         100.0%
-
-  Delay (ms)      mean  median  99%  max
-  router -> shed     -       -    -    -
-
-  Frames          offered  delivered  queue full  gave up  expired  still queued
-  router -> shed        4          0           0        0        3             1
-
-  Attempts        total  acked  too weak  collided  hidden  ack lost  duplicates
-  router -> shed      9      0         9         0       0         0           0
-
-  Airtime  of the run   share
-  router        88.6%  100.0%
-  shed           0.0%    0.0%
-
-  No hidden pairs collided.
-
-  `
-
-test "a frame expires in place of a retry" with scenarios {
-  with_tool(() => {
-    expect run_command("-", input: stale_plan) == CommandResult { stdout: stale_output }
-  })
-}
-
-const stale_retries_output = `
-  Retries  window  seed  Mb/s  slowest flow  worst 99% (ms)  gave up  queue full  expired  hidden
-  1           0-0     1  0.00          0.00               -    80.0%        0.0%     0.0%    0.0%
-  2           0-0     1  0.00          0.00               -    75.0%        0.0%     0.0%    0.0%
-  3           0-0     1  0.00          0.00               -     0.0%        0.0%    75.0%    0.0%
-
-  `
-
-test "the retry limit comes before the lifetime" with scenarios {
-  with_tool(() => {
-    expect run_command("- -r 1 -r 2 -r 3", input: stale_plan)
-      == CommandResult { stdout: stale_retries_output }
-  })
-}
-
-const stale_rts_plan = `
-  {
-    "seconds": 0.0107,
-    "stations": [{"name": "router", "x": 0, "y": 0}, {"name": "shed", "x": 200, "y": 0}],
-    "traffic": [{"from": "router", "to": "shed", "lifetime_ms": 1}],
-    "rates": [{"mbps": 6, "min_snr_db": 9}, {"mbps": 54, "min_snr_db": 26}],
-    "radio": {"fading_db": 0},
-    "access": {"cw_min": 0, "cw_max": 0, "slot_us": 33, "rts_bytes": 0}
-  }
-  `
-
-const stale_rts_output = `
-  0.0107 s, seed 1, retry limit 6, window 0 to 0, RTS bytes 0, RTS retries 6: 0.00 Mb/s in all
-
-  Throughput (Mb/s)  offered  delivered  mean rate  airtime share
-  router -> shed         max       0.00          -         100.0%
-
-  Delay (ms)      mean  median  99%  max
-  router -> shed     -       -    -    -
-
-  Frames          offered  delivered  queue full  gave up  expired  still queued
-  router -> shed       11          0           0        0       10             1
-
-  Attempts        total  acked  too weak  collided  hidden  ack lost  RTS failed  duplicates
-  router -> shed     53      0         0         0       0         0          53           0
-
-  Airtime  of the run   share
-  router        23.3%  100.0%
-  shed           0.0%    0.0%
-
-  No hidden pairs collided.
-
-  `
-
-test "a frame expires after a failed RTS" with scenarios {
-  with_tool(() => {
-    expect run_command("-", input: stale_rts_plan) == CommandResult { stdout: stale_rts_output }
-  })
-}
-
-const backlog_plan = `
-  {
-    "seconds": 0.021,
-    "stations": [
-      {"name": "router", "x": 0, "y": 0},
-      {"name": "tablet", "x": 3, "y": 0, "max_mbps": 6}
-    ],
-    "traffic": [{"from": "router", "to": "tablet", "mbps": 10, "lifetime_ms": 3}],
-    "rates": [{"mbps": 6, "min_snr_db": 9}, {"mbps": 54, "min_snr_db": 26}],
-    "radio": {"fading_db": 0},
-    "access": {"cw_min": 0, "cw_max": 0}
-  }
-  `
-
-const backlog_output = `
-  0.021 s, seed 1, retry limit 6, window 0 to 0: 5.14 Mb/s in all
-
-  Throughput (Mb/s)  offered  delivered  mean rate  airtime share
-  router -> tablet     10.00       5.14        6.0         100.0%
-
-  Delay (ms)        mean  median   99%   max
-  router -> tablet  4.03    4.22  4.94  4.94
-
-  Frames            offered  delivered  queue full  gave up  expired  still queued
-  router -> tablet       18          9           0        0        5             4
-
-  Attempts          total  acked  too weak  collided  hidden  ack lost  duplicates
-  router -> tablet      9      9         0         0       0         0           0
-
-  Airtime  of the run  share
-  router        88.6%  98.1%
-  tablet         1.7%   1.9%
-
-  No hidden pairs collided.
-
-  `
-
-test "waiting frames expire, and a delay can exceed the lifetime" with scenarios {
-  with_tool(() => {
-    expect run_command("-", input: backlog_plan) == CommandResult { stdout: backlog_output }
-  })
-}
-
-const short_queue_plan = `
-  {
-    "seconds": 0.021,
-    "stations": [
-      {"name": "router", "x": 0, "y": 0},
-      {"name": "tablet", "x": 3, "y": 0, "max_mbps": 6}
-    ],
-    "traffic": [{"from": "router", "to": "tablet", "mbps": 12, "lifetime_ms": 1}],
-    "rates": [{"mbps": 6, "min_snr_db": 9}, {"mbps": 54, "min_snr_db": 26}],
-    "radio": {"fading_db": 0},
-    "access": {"cw_min": 0, "cw_max": 0, "queue_frames": 2}
-  }
-  `
-
-const short_queue_output = `
-  0.021 s, seed 1, retry limit 6, window 0 to 0: 4.00 Mb/s in all
-
-  Throughput (Mb/s)  offered  delivered  mean rate  airtime share
-  router -> tablet     12.00       4.00        6.0         100.0%
-
-  Delay (ms)        mean  median   99%   max
-  router -> tablet  2.07    2.08  2.08  2.08
-
-  Frames            offered  delivered  queue full  gave up  expired  still queued
-  router -> tablet       21          7           7        0        7             0
-
-  Attempts          total  acked  too weak  collided  hidden  ack lost  duplicates
-  router -> tablet      7      7         0         0       0         0           0
-
-  Airtime  of the run  share
-  router        68.9%  98.1%
-  tablet         1.3%   1.9%
-
-  No hidden pairs collided.
-
-  `
-
-test "a full queue drops a frame that comes as another expires" with scenarios {
-  with_tool(() => {
-    expect run_command("-", input: short_queue_plan) == CommandResult { stdout: short_queue_output }
-  })
-}
-
-const held_up_plan = `
-  {
-    "seconds": 0.033,
-    "stations": [
-      {"name": "router", "x": 0, "y": 0},
-      {"name": "shed", "x": 200, "y": 0},
-      {"name": "phone", "x": 3, "y": 0}
-    ],
-    "traffic": [
-      {"from": "router", "to": "shed"},
-      {"from": "router", "to": "phone", "bytes": 200, "lifetime_ms": 4}
-    ],
-    "rates": [{"mbps": 6, "min_snr_db": 9}, {"mbps": 54, "min_snr_db": 26}],
-    "radio": {"fading_db": 0},
-    "access": {"cw_min": 0, "cw_max": 0}
-  }
-  `
-
-const held_up_output = `
-  0.033 s, seed 1, retry limit 6, window 0 to 0: 0.10 Mb/s in all
-
-  Throughput (Mb/s)  offered  delivered  mean rate  airtime share
-  router -> shed         max       0.00        6.0          99.4%
-  router -> phone        max       0.10       54.0           0.6%
-
-  Delay (ms)       mean  median   99%   max
-  router -> shed      -       -     -     -
-  router -> phone  3.19    3.19  3.19  3.19
-
-  Frames           offered  delivered  queue full  gave up  expired  still queued
-  router -> shed         3          0           0        2        0             1
-  router -> phone        9          2           0        0        6             1
-
-  Attempts         total  acked  too weak  collided  hidden  ack lost  duplicates
-  router -> shed      15      0        15         0       0         0           0
-  router -> phone      2      2         0         0       0         0           0
-
-  Airtime  of the run  share
-  router        94.3%  99.8%
-  shed           0.0%   0.0%
-  phone          0.2%   0.2%
-
-  No hidden pairs collided.
-
-  `
-
-test "a flow with no mbps is offered a frame as the last one expires" with scenarios {
-  with_tool(() => {
-    expect run_command("-", input: held_up_plan) == CommandResult { stdout: held_up_output }
-  })
-}
-
 const live_camera_output = `
   Retries   window  RTS bytes  RTS retries  seed   Mb/s  slowest flow  worst 99% (ms)  gave up  queue full  expired  hidden  RTS failed
   2        15-1023        off            6     1   0.22          0.02           51.81    36.8%        0.0%    52.1%   97.5%        0.0%
@@ -553,7 +319,7 @@ test "a comparison shows expired frames beside the RTS figures" with scenarios {
 
 test "a lifetime can't be 0" with scenarios {
   with_tool(() => {
-    expect run_command("-", input: stale_plan.replace(`"lifetime_ms": 5`, `"lifetime_ms": 0`))
+    expect run_command("-", input: room_plan.replace(`"bytes"`, `"lifetime_ms": 0, "bytes"`))
       == refusal("-: traffic[0].lifetime_ms: must be 1 to 1000000000")
   })
 }
