@@ -324,175 +324,6 @@ test "a lifetime can't be 0" with scenarios {
   })
 }
 
-const near_and_far_plan = `
-  {
-    "seconds": 1,
-    "stations": [
-      {"name": "router", "x": 0, "y": 0},
-      {"name": "far", "x": -6, "y": 0},
-      {"name": "near", "x": 5, "y": 0}
-    ],
-    "traffic": [{"from": "far", "to": "router"}, {"from": "near", "to": "router"}],
-    "rates": [{"mbps": 1, "min_snr_db": -3}, {"mbps": 54, "min_snr_db": 26}],
-    "radio": {"fading_db": 0},
-    "access": {"rts_bytes": 0, "cw_min": 3, "cw_max": 7}
-  }
-  `
-
-const near_and_far_output = `
-  1 s, seed 1, retry limit 6, window 3 to 7, RTS bytes 0, RTS retries 6: 15.30 Mb/s in all
-
-  Throughput (Mb/s)  offered  delivered  mean rate  airtime share
-  far -> router          max       4.03       54.0          29.9%
-  near -> router         max      11.27       54.0          70.1%
-
-  Delay (ms)      mean  median    99%    max
-  far -> router   2.78    1.43  13.30  17.88
-  near -> router  0.92    0.64   2.98   5.30
-
-  Frames          offered  delivered  queue full  gave up  still queued
-  far -> router       338        336           0        1             1
-  near -> router      940        939           0        0             1
-
-  Attempts        total  acked  too weak  collided  hidden  ack lost  RTS failed  duplicates
-  far -> router     582    336         0         0       0         0         246           0
-  near -> router    939    939         0         0       0         0           0           0
-
-  Airtime  of the run  share
-  router        33.7%  36.3%
-  far           18.8%  20.3%
-  near          40.2%  43.4%
-
-  No hidden pairs collided.
-
-  `
-
-test "the nearer station gets more of the channel, though it's listed last" with scenarios {
-  with_tool(() => {
-    expect run_command("-", input: near_and_far_plan)
-      == CommandResult { stdout: near_and_far_output }
-  })
-}
-
-const tie_plan = `
-  {
-    "seconds": 0.021,
-    "stations": [
-      {"name": "router", "x": 0, "y": 0},
-      {"name": "west", "x": -30, "y": 0},
-      {"name": "east", "x": 30, "y": 0}
-    ],
-    "traffic": [
-      {"from": "west", "to": "router", "bytes": 100},
-      {"from": "east", "to": "router", "bytes": 100}
-    ],
-    "rates": [{"mbps": 1, "min_snr_db": -3}],
-    "radio": {"fading_db": 0},
-    "access": {"cw_min": 0, "cw_max": 0}
-  }
-  `
-
-const tie_output = `
-  0.021 s, seed 1, retry limit 6, window 0 to 0: 0.00 Mb/s in all
-
-  Throughput (Mb/s)  offered  delivered  mean rate  airtime share
-  west -> router         max       0.00        1.0          50.0%
-  east -> router         max       0.00        1.0          50.0%
-
-  Delay (ms)      mean  median  99%  max
-  west -> router     -       -    -    -
-  east -> router     -       -    -    -
-
-  Frames          offered  delivered  queue full  gave up  still queued
-  west -> router        3          0           0        2             1
-  east -> router        3          0           0        2             1
-
-  Attempts        total  acked  too weak  collided  hidden  ack lost  duplicates
-  west -> router     16      0         0         0      16         0           0
-  east -> router     16      0         0         0      16         0           0
-
-  Airtime  of the run  share
-  router         0.0%   0.0%
-  west          84.4%  50.0%
-  east          84.4%  50.0%
-
-  Hidden pairs (A, B)  A lost  B lost  A hears B (dBm)  B hears A (dBm)
-  west, east               16      16            -85.0            -85.0
-
-  `
-
-test "two frames that are exactly as strong are both lost" with scenarios {
-  with_tool(() => {
-    expect run_command("-", input: tie_plan) == CommandResult { stdout: tie_output }
-  })
-}
-
-const ring_plan = `
-  {
-    "seconds": 0.5,
-    "seed": 2,
-    "stations": [
-      {"name": "router", "x": 0, "y": 0},
-      {"name": "a", "x": 5, "y": 0},
-      {"name": "b", "x": 0, "y": 5},
-      {"name": "c", "x": -5, "y": 0},
-      {"name": "d", "x": 0, "y": -5}
-    ],
-    "traffic": [
-      {"from": "a", "to": "router"},
-      {"from": "b", "to": "router"},
-      {"from": "c", "to": "router"},
-      {"from": "d", "to": "router"}
-    ],
-    "rates": [{"mbps": 1, "min_snr_db": -3}, {"mbps": 54, "min_snr_db": 26}],
-    "access": {"rts_bytes": 0, "cw_min": 3, "cw_max": 15}
-  }
-  `
-
-const ring_output = `
-  0.5 s, seed 2, retry limit 6, window 3 to 15, RTS bytes 0, RTS retries 6: 15.34 Mb/s in all
-
-  Throughput (Mb/s)  offered  delivered  mean rate  airtime share
-  a -> router            max       4.34       54.0          28.0%
-  b -> router            max       2.38       54.0          16.8%
-  c -> router            max       5.30       54.0          33.1%
-  d -> router            max       3.31       54.0          22.1%
-
-  Delay (ms)   mean  median    99%    max
-  a -> router  2.40    0.64  22.60  31.09
-  b -> router  4.78    1.43  49.15  49.15
-  c -> router  2.11    0.64  21.80  28.77
-  d -> router  2.76    1.04  30.00  30.41
-
-  Frames       offered  delivered  queue full  gave up  still queued
-  a -> router      183        181           0        1             1
-  b -> router      100         99           0        0             1
-  c -> router      222        221           0        0             1
-  d -> router      142        138           0        3             1
-
-  Attempts     total  acked  too weak  collided  hidden  ack lost  RTS failed  duplicates
-  a -> router    246    181         0         0       0         0          65           0
-  b -> router    174     99         0         0       0         0          75           0
-  c -> router    270    221         0         0       0         0          49           0
-  d -> router    209    138         0         0       0         0          71           0
-
-  Airtime  of the run  share
-  router        33.7%  34.5%
-  a             17.8%  18.2%
-  b             11.2%  11.4%
-  c             20.7%  21.1%
-  d             14.4%  14.7%
-
-  No hidden pairs collided.
-
-  `
-
-test "fades decide which of the frames that end together is strongest" with scenarios {
-  with_tool(() => {
-    expect run_command("-", input: ring_plan) == CommandResult { stdout: ring_output }
-  })
-}
-
 const open_end_plan = `
   {
     "seconds": 0.1,
@@ -590,39 +421,5 @@ test "a wall north of its end blocks such a path, and one along a wall keeps its
     with scenarios {
   with_tool(() => {
     expect run_command("-", input: closed_end_plan) == CommandResult { stdout: closed_end_output }
-  })
-}
-
-fn json_list(count: Size, item: fn(Int) -> Text) -> Text {
-  "[{List.filled_by(count, item).join(", ")}]"
-}
-
-const ten_signals_plan = `
-  {
-    "seconds": 0.1,
-    "stations": STATIONS,
-    "traffic": TRAFFIC,
-    "rates": [{"mbps": 6, "min_snr_db": 9}],
-    "access": {"cw_min": 0, "cw_max": 0},
-    "radio": {"fading_db": 0, "loss_at_1m_db": 85, "sense_dbm": -75}
-  }
-  `
-
-test "ten signals of -85 dBm keep a station quiet if it senses at -75 dBm" with scenarios {
-  stations = json_list(12, i => `{"name": "N", "x": 0, "y": 0, "power_dbm": 0}`.replace("N", "{i}"))
-  traffic = json_list(11, i => {
-    load = if i < 10 { `"bytes": 1000000` } else { `"mbps": 1` }
-    `{"from": "N", "to": "11", LOAD}`.replace("N", "{i}").replace("LOAD", load)
-  })
-
-  plan = ten_signals_plan.replace("STATIONS", stations).replace("TRAFFIC", traffic)
-  with_tool(() => {
-    expect run_command("-", input: plan).stdout.lines().filter(line => line.starts_with("10")) == [
-      "10 -> 11              1.00       0.00          -              -",
-      "10 -> 11       -       -    -    -",
-      "10 -> 11        9          0           0        0             9",
-      "10 -> 11      0      0         0         0       0         0           0",
-      "10             0.0%      -",
-    ]
   })
 }

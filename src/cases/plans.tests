@@ -30,6 +30,15 @@ pub const eight_rates: List<Rate> = [
   fast,
 ]
 
+// The router and these stations, each of which always has a frame for it.
+pub fn sending_to_router(senders: [Station], rates: [Rate], bytes: Int = 1500) -> Scenario {
+  Scenario {
+    stations: [router] + senders,
+    traffic: senders.map(sender => Traffic { from: sender.name, to: "router", bytes }),
+    rates: copy rates,
+  }
+}
+
 // The shed is out of range, so every attempt fails.
 pub const far_shed = Scenario {
   stations: [router, station("shed", 200, 0)],
