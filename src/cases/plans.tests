@@ -2,7 +2,7 @@
 // it prints.
 import json
 import ../main { run_tool }
-import ../rooms { fast, no_backoff, slow }
+import ../rooms { fast, no_backoff, point, slow, wall }
 import ../scenario { Radio, Rate, Scenario, Station, Traffic }
 
 // What the command prints for a plan. It has to succeed, with no complaint.
@@ -46,4 +46,28 @@ pub const far_shed = Scenario {
   rates: two_rates,
   radio: no_fading,
   access: no_backoff,
+}
+
+// Two walls hide the senders from each other. They always start together, ten times.
+pub const hidden_pair = Scenario {
+  ..sending_to_router(
+    [station("a", -5, 0), Station { ..station("b", 5, 0), power_dbm: 14.0 }],
+    [slow],
+    bytes: 99,
+  ),
+  seconds: 0.00289,
+  walls: [wall(point(-2, -5), point(-2, 5), 15.0), wall(point(2, -5), point(2, 5), 15.0)],
+  radio: no_fading,
+  access: no_backoff,
+}
+
+// The plan in examples/hidden.json.
+pub const walled_home = Scenario {
+  stations: [router, station("laptop", -7, 0), station("camera", 7, 0)],
+  walls: [wall(point(-3, -4), point(-3, 4), 12.0), wall(point(3, -4), point(3, 4), 12.0)],
+  traffic: [
+    Traffic { from: "laptop", to: "router" },
+    Traffic { from: "camera", to: "router", mbps: 4.0 },
+  ],
+  rates: eight_rates,
 }
