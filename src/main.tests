@@ -1,6 +1,10 @@
-// These tests run the real main on a simulated machine.
+// These tests run the real main on a simulated machine, to try its input, options, forms of output
+// and refusals. The tests in cases/ use it to try whole networks.
+import json
 import server/scenarios { CommandResult, run_command, start_command }
-import ./cases/plans { hidden_pair }
+import ./cases/plans { hidden_pair, output_for }
+
+with scenarios
 
 // With no backoff, each exchange takes 289 us, so there's time for ten.
 const room_plan = `
@@ -53,53 +57,46 @@ fn refusal(message: Str) -> CommandResult {
   CommandResult { exit_code: 2, stderr: "airtime: {message}\n" }
 }
 
-test "prints a report for a file, or for standard input" with scenarios {
+test "prints a report for a file, or for standard input" {
+  expect run_tool("room.json") == CommandResult { stdout: room_report }
+  expect run_tool("-", input: room_plan) == CommandResult { stdout: room_report }
+}
+
+test "a reader that goes away ends the tool with 141" {
   with_tool(() => {
-    expect run_command("room.json") == CommandResult { stdout: room_report }
-    expect run_command("-", input: room_plan) == CommandResult { stdout: room_report }
+    process = start_command("room.json")
+    process.close_output()
+    expect process.wait_for_exit(1m) == 141
   })
 }
 
-test "options replace the scenario's settings" with scenarios {
-  with_tool(() => {
-    expect run_command("room.json -r 2 --cw-min 3 --cw-max 7 --seed 9 --seconds 0.5").stdout
-      .starts_with("0.5 s, seed 9, retry limit 2, window 3 to 7:")
-    expect run_command("room.json --seed 1 --seed 2").stdout.lines()[2].words().list()
-      == ["6", "0-0", "2", "2.74", "2.74", "0.23", "0.0%", "0.0%", "0.0%"]
-    expect run_command("room.json --cw-min 3") == refusal("cw_min 3 is above cw_max 0")
-    expect run_command("room.json {each("-r -1", "--seconds 0", "--seconds nan")}").exit_code == 2
-  })
+test "options replace the scenario's settings" {
+  expect run_tool("room.json -r 2 --cw-min 3 --cw-max 7 --seed 9 --seconds 0.5").stdout
+    .starts_with("0.5 s, seed 9, retry limit 2, window 3 to 7:")
+  expect run_tool("room.json --cw-min 3") == refusal("cw_min 3 is above cw_max 0")
+  expect run_tool("room.json {each("-r -1", "--seconds 0", "--seconds nan")}").exit_code == 2
 }
 
-test "JSON has a full report for each run" with scenarios {
-  with_tool(() => {
-    printed = run_command("- -r 0 -r 4 --json", input: json.encode(hidden_pair)).stdout
-    runs = json.decode_strict<List<report.Report>>(printed)
-    expect runs.map(each => each.flows[0].frames.dropped_retry_limit) == [10, 2]
-    expect runs[1].hidden_pairs[0].second.name == "b"
-    expect printed.contains(`"delay_ms": null`)
-  })
+test "JSON has a full report for each run" {
+  printed = output_for(hidden_pair, "-r 0 -r 4 --json")
+  runs = json.decode_strict<List<report.Report>>(printed)
+  expect runs.map(each => each.flows[0].frames.dropped_retry_limit) == [10, 2]
+  expect runs[1].hidden_pairs[0].second.name == "b"
+  expect printed.contains(`"delay_ms": null`)
 }
 
-test "JSON always has the RTS settings and the failed RTSs" with scenarios {
-  with_tool(() => {
-    printed = run_command("room.json --json").stdout.words().list().join(" ")
-    expect printed.contains(
-      `"cw_max": 0, "rts_bytes": null, "rts_retry_limit": 6, "throughput_mbps"`
-    )
-    expect printed.contains(`"ack_lost": 0, "rts_failed": 0 }`)
+test "JSON always has the RTS settings and the failed RTSs" {
+  printed = run_tool("room.json --json").stdout.words().list().join(" ")
+  expect printed.contains(`"cw_max": 0, "rts_bytes": null, "rts_retry_limit": 6, "throughput_mbps"`)
+  expect printed.contains(`"ack_lost": 0, "rts_failed": 0 }`)
 
-    options = "--rts-bytes 98 --rts-bytes off --rts-retry-limit 2"
-    runs = json.decode_strict<List<report.Report>>(
-      run_command("- --json {options}", input: json.encode(hidden_pair)).stdout
-    )
-    expect runs.map(
-      each => (each.rts_bytes, each.rts_retry_limit, each.flows[0].attempts.rts_failed)
-    ) == [(some(98), 2, 19), (none, 2, 0)]
-  })
+  options = "--rts-bytes 98 --rts-bytes off --rts-retry-limit 2"
+  runs = json.decode_strict<List<report.Report>>(output_for(hidden_pair, "--json {options}"))
+  expect runs.map(each => (each.rts_bytes, each.rts_retry_limit, each.flows[0].attempts.rts_failed))
+    == [(some(98), 2, 19), (none, 2, 0)]
 }
 
-test "the tables show RTS/CTS if rts_bytes or either option is given" with scenarios {
+test "the tables show RTS/CTS if rts_bytes or either option is given" {
   in_access = room_plan.replace(`"cw_min"`, `"rts_bytes": 500, "cw_min"`)
   in_station = room_plan.replace(`"y": 4`, `"y": 4, "rts_bytes": 0`)
   only_a_limit = room_plan.replace(`"cw_min"`, `"rts_retry_limit": 2, "cw_min"`)
@@ -114,73 +111,52 @@ test "the tables show RTS/CTS if rts_bytes or either option is given" with scena
     (in_station, "--rts-bytes 99", "99, RTS retries 6"),
   ]
 
-  with_tool(() => {
-    expect run_command("-", input: only_a_limit) == CommandResult { stdout: room_report }
-    for (input, options, shown) in cases {
-      printed = run_command("- {options}", input: input).stdout
-      expect printed.contains("window 0 to 0, RTS bytes {shown}: 2.74 Mb/s")
-      expect printed.contains("ack lost  RTS failed  duplicates")
-    }
-  })
+  expect run_tool("-", input: only_a_limit) == CommandResult { stdout: room_report }
+  for (input, options, shown) in cases {
+    printed = run_tool("- {options}", input: input).stdout
+    expect printed.contains("window 0 to 0, RTS bytes {shown}: 2.74 Mb/s")
+    expect printed.contains("ack lost  RTS failed  duplicates")
+  }
 }
 
-test "the tables show expired frames if a flow has a lifetime, and JSON always does"
-    with scenarios {
+test "the tables show expired frames if a flow has a lifetime, and JSON always does" {
   long_lived = room_plan.replace(`"bytes"`, `"lifetime_ms": 1000000000, "bytes"`)
-  with_tool(() => {
-    expect run_command("-", input: long_lived).stdout.contains("gave up  expired  still queued")
-    printed = run_command("room.json --json").stdout
-    expect printed.words()
-      .list()
-      .join(" ")
-      .contains(`"dropped_retry_limit": 0, "dropped_expired": 0, "queued"`)
-    expect run_command("- --json", input: long_lived).stdout == printed
-  })
+  expect run_tool("-", input: long_lived).stdout.contains("gave up  expired  still queued")
+  printed = run_tool("room.json --json").stdout
+  expect printed.words()
+    .list()
+    .join(" ")
+    .contains(`"dropped_retry_limit": 0, "dropped_expired": 0, "queued"`)
+  expect run_tool("- --json", input: long_lived).stdout == printed
 }
 
-test "bad RTS options are refused" with scenarios {
-  with_tool(() => {
-    for bad in ["-1", "10000001", "1.5", "on", "OFF"] {
-      expect run_command("room.json --rts-bytes {bad}").exit_code == 2
-    }
+test "bad RTS options are refused" {
+  for bad in ["-1", "10000001", "1.5", "on", "OFF"] {
+    expect run_tool("room.json --rts-bytes {bad}").exit_code == 2
+  }
 
-    for bad in ["-1", "1000001", "off"] {
-      expect run_command("room.json --rts-retry-limit {bad}").exit_code == 2
-    }
+  for bad in ["-1", "1000001", "off"] {
+    expect run_tool("room.json --rts-retry-limit {bad}").exit_code == 2
+  }
 
-    expect run_command("room.json --rts-bytes 10000000 --rts-retry-limit 1000000").exit_code == 0
-  })
+  expect run_tool("room.json --rts-bytes 10000000 --rts-retry-limit 1000000").exit_code == 0
 }
 
-test "says what's wrong with its input" with scenarios {
-  with_tool(() => {
-    expect run_command("x") == refusal(`"x": no such file or folder`)
-    expect run_command("-", input: "") == refusal("-: must be JSON, but is empty")
-    expect run_command("-", input: room_plan.replace(`"to": "tv"`, `"to": "pc"`))
-      == refusal(`-: traffic[0].to: no station is named "pc"`)
-    expect run_command("").exit_code == 2
-    expect run_command("--help").stdout.contains("usage")
-  })
+test "says what's wrong with its input" {
+  expect run_tool("x") == refusal(`"x": no such file or folder`)
+  expect run_tool("-", input: "") == refusal("-: must be JSON, but is empty")
+  expect run_tool("-", input: room_plan.replace(`"to": "tv"`, `"to": "pc"`))
+    == refusal(`-: traffic[0].to: no station is named "pc"`)
+  expect run_tool("").exit_code == 2
+  expect run_tool("--help").stdout.contains("usage")
 }
 
-test "a reader that goes away ends the tool with 141" with scenarios {
-  with_tool(() => {
-    process = start_command("room.json")
-    process.close_output()
-    expect process.wait_for_exit(1m) == 141
-  })
+test "a station's rts_bytes can't be negative" {
+  expect run_tool("-", input: room_plan.replace(`"x": 3`, `"x": 3, "rts_bytes": -1`))
+    == refusal("-: stations[1].rts_bytes: must be 0 to 10000000")
 }
 
-test "a station's rts_bytes can't be negative" with scenarios {
-  with_tool(() => {
-    expect run_command("-", input: room_plan.replace(`"x": 3`, `"x": 3, "rts_bytes": -1`))
-      == refusal("-: stations[1].rts_bytes: must be 0 to 10000000")
-  })
-}
-
-test "a lifetime can't be 0" with scenarios {
-  with_tool(() => {
-    expect run_command("-", input: room_plan.replace(`"bytes"`, `"lifetime_ms": 0, "bytes"`))
-      == refusal("-: traffic[0].lifetime_ms: must be 1 to 1000000000")
-  })
+test "a lifetime can't be 0" {
+  expect run_tool("-", input: room_plan.replace(`"bytes"`, `"lifetime_ms": 0, "bytes"`))
+    == refusal("-: traffic[0].lifetime_ms: must be 1 to 1000000000")
 }

@@ -1,5 +1,6 @@
 // Comparing settings: the order of the rows, and their columns.
 import server/scenarios
+import ../main { run_tool }
 import ../scenario { Access, Scenario }
 import ./plans { eight_rates, hidden_pair, output_for, sending_to_router, station, walled_home }
 
@@ -12,6 +13,8 @@ test "compares settings, a row for each" {
     4           0-0     1  0.00          0.00               -    66.7%        0.0%  100.0%
 
     `
+  expect run_tool("room.json --seed 1 --seed 2").stdout.lines()[2].words().list()
+    == ["6", "0-0", "2", "2.74", "2.74", "0.23", "0.0%", "0.0%", "0.0%"]
 }
 
 test "RTS/CTS mends a hidden pair, and rows vary by its two options" {
