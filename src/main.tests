@@ -2,7 +2,8 @@
 // and refusals. The tests in cases/ use it to try whole networks.
 import json
 import server/scenarios { CommandResult, run_command, start_command }
-import ./cases/plans { hidden_pair, output_for }
+import ./cases/plans { hidden_pair, no_fading, output_for, three_rates, walled_home }
+import ./scenario { Scenario }
 
 with scenarios
 
@@ -53,7 +54,7 @@ pub fn run_tool(arguments: Str, input: Str = "") -> CommandResult {
   result
 }
 
-fn refusal(message: Str) -> CommandResult {
+pub fn refusal(message: Str) -> CommandResult {
   CommandResult { exit_code: 2, stderr: "airtime: {message}\n" }
 }
 
@@ -83,6 +84,124 @@ test "JSON has a full report for each run" {
   expect runs.map(each => each.flows[0].frames.dropped_retry_limit) == [10, 2]
   expect runs[1].hidden_pairs[0].second.name == "b"
   expect printed.contains(`"delay_ms": null`)
+}
+
+test "JSON has every field of a report, in order" {
+  var plan = Scenario { ..walled_home, seconds: 0.02, rates: three_rates, radio: no_fading }
+  for edit traffic in plan.traffic { traffic.bytes = 300 }
+  plan.traffic[1].mbps = 1.0
+  expect output_for(plan, "--json") == `
+    [
+      {
+        "seconds": 0.02,
+        "seed": 1,
+        "retry_limit": 6,
+        "cw_min": 15,
+        "cw_max": 1023,
+        "rts_bytes": null,
+        "rts_retry_limit": 6,
+        "throughput_mbps": 3.48,
+        "flows": [
+          {
+            "from": "laptop",
+            "to": "router",
+            "offered_mbps": null,
+            "throughput_mbps": 3.36,
+            "mean_rate_mbps": 16.894736842105264,
+            "airtime_share": 0.7676099979343111,
+            "delay_ms": {
+              "mean": 0.6285357142857143,
+              "median": 0.274,
+              "p99": 6.125,
+              "max": 6.125
+            },
+            "frames": {
+              "offered": 29,
+              "delivered": 28,
+              "dropped_queue_full": 0,
+              "dropped_retry_limit": 0,
+              "dropped_expired": 0,
+              "queued": 1,
+              "duplicates": 0
+            },
+            "attempts": {
+              "total": 38,
+              "acknowledged": 28,
+              "too_weak": 0,
+              "collided": 0,
+              "hidden": 10,
+              "ack_lost": 0,
+              "rts_failed": 0
+            }
+          },
+          {
+            "from": "camera",
+            "to": "router",
+            "offered_mbps": 1,
+            "throughput_mbps": 0.12,
+            "mean_rate_mbps": 13.2,
+            "airtime_share": 0.2323900020656889,
+            "delay_ms": {
+              "mean": 0.522,
+              "median": 0.522,
+              "p99": 0.522,
+              "max": 0.522
+            },
+            "frames": {
+              "offered": 9,
+              "delivered": 1,
+              "dropped_queue_full": 0,
+              "dropped_retry_limit": 1,
+              "dropped_expired": 0,
+              "queued": 7,
+              "duplicates": 0
+            },
+            "attempts": {
+              "total": 10,
+              "acknowledged": 1,
+              "too_weak": 0,
+              "collided": 0,
+              "hidden": 9,
+              "ack_lost": 0,
+              "rts_failed": 0
+            }
+          }
+        ],
+        "stations": [
+          {
+            "name": "router",
+            "on_air_share": 0.05655,
+            "airtime_share": 0.07787647180334642
+          },
+          {
+            "name": "laptop",
+            "on_air_share": 0.5028,
+            "airtime_share": 0.6924189217103904
+          },
+          {
+            "name": "camera",
+            "on_air_share": 0.1668,
+            "airtime_share": 0.22970460648626317
+          }
+        ],
+        "hidden_pairs": [
+          {
+            "first": {
+              "name": "laptop",
+              "attempts_lost": 10,
+              "hears_dbm": -90.08384107
+            },
+            "second": {
+              "name": "camera",
+              "attempts_lost": 9,
+              "hears_dbm": -90.08384107
+            }
+          }
+        ]
+      }
+    ]
+
+    `
 }
 
 test "JSON always has the RTS settings and the failed RTSs" {
@@ -159,4 +278,9 @@ test "a station's rts_bytes can't be negative" {
 test "a lifetime can't be 0" {
   expect run_tool("-", input: room_plan.replace(`"bytes"`, `"lifetime_ms": 0, "bytes"`))
     == refusal("-: traffic[0].lifetime_ms: must be 1 to 1000000000")
+}
+
+test "a wall has to have some length" {
+  expect run_tool("-", input: room_plan.replace(`"y": -5`, `"y": 5`))
+    == refusal("-: walls[0]: has no length")
 }

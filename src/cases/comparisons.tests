@@ -1,8 +1,11 @@
 // Comparing settings: the order of the rows, and their columns.
+import json
 import server/scenarios
-import ../main { run_tool }
+import ../main { refusal, run_tool }
 import ../scenario { Access, Scenario }
-import ./plans { eight_rates, hidden_pair, output_for, sending_to_router, station, walled_home }
+import ./plans {
+  eight_rates, hidden_pair, output_for, sending_to_router, station, three_rates, walled_home,
+}
 
 with scenarios
 
@@ -15,6 +18,32 @@ test "compares settings, a row for each" {
     `
   expect run_tool("room.json --seed 1 --seed 2").stdout.lines()[2].words().list()
     == ["6", "0-0", "2", "2.74", "2.74", "0.23", "0.0%", "0.0%", "0.0%"]
+}
+
+fn five_phones() -> Scenario {
+  phones = List.filled_by(5, i => station("phone {i + 1}", i + 1, 2))
+  Scenario { ..sending_to_router(phones, three_rates), seconds: 0.2 }
+}
+
+test "rows vary by cw_min, then by cw_max, and then by the seed" {
+  options = "--cw-min 3 --cw-min 15 --cw-max 15 --cw-max 255 --seed 1 --seed 2"
+  expect output_for(five_phones(), options) == `
+    Retries  window  seed  Mb/s  slowest flow  worst 99% (ms)  gave up  queue full  hidden
+    6          3-15     1  5.64          0.42          116.54     2.0%        0.0%    0.0%
+    6          3-15     2  4.68          0.48           73.59     3.5%        0.0%    0.0%
+    6         3-255     1  6.90          0.00               -     0.0%        0.0%    0.0%
+    6         3-255     2  5.58          0.00               -     0.0%        0.0%    0.0%
+    6         15-15     1  6.00          0.96           37.21     0.9%        0.0%    0.0%
+    6         15-15     2  6.66          1.08           37.91     0.0%        0.0%    0.0%
+    6        15-255     1  9.24          1.32           59.54     0.0%        0.0%    0.0%
+    6        15-255     2  8.88          1.02           97.96     0.0%        0.0%    0.0%
+
+    `
+}
+
+test "no row is printed if any of the windows is inside out" {
+  expect run_tool("- --cw-min 7 --cw-min 63 --cw-max 31", input: json.encode(five_phones()))
+    == refusal("cw_min 63 is above cw_max 31")
 }
 
 test "RTS/CTS mends a hidden pair, and rows vary by its two options" {

@@ -2,7 +2,7 @@
 import server/scenarios
 import ../rooms { no_backoff }
 import ../scenario { Scenario, Station, Traffic }
-import ./plans { far_shed, no_fading, output_for, router, station, two_rates }
+import ./plans { far_shed, no_fading, output_for, router, station, three_rates, two_rates }
 
 with scenarios
 
@@ -167,6 +167,41 @@ test "a full queue drops a frame that comes as another expires" {
     Airtime  of the run  share
     router        68.9%  98.1%
     tablet         1.3%   1.9%
+
+    No hidden pairs collided.
+
+    `
+}
+
+test "frames that arrive and then run out of time are delivered, and not expired" {
+  // The hub is too quiet for its acknowledgments to get through.
+  plan = Scenario {
+    seconds: 0.22,
+    seed: 3,
+    stations: [Station { ..station("hub", 0, 0), power_dbm: -10.0 }, station("sensor", 20, 0)],
+    traffic: [Traffic { from: "sensor", to: "hub", mbps: 0.2, bytes: 200, lifetime_ms: 2 }],
+    rates: three_rates,
+    radio: no_fading,
+  }
+
+  expect output_for(plan) == `
+    0.22 s, seed 3, retry limit 6, window 15 to 1023: 0.20 Mb/s in all
+
+    Throughput (Mb/s)  offered  delivered  mean rate  airtime share
+    sensor -> hub         0.20       0.20        6.3         100.0%
+
+    Delay (ms)     mean  median   99%   max
+    sensor -> hub  0.40    0.41  0.48  0.48
+
+    Frames         offered  delivered  queue full  gave up  expired  still queued
+    sensor -> hub       27         27           0        0        0             0
+
+    Attempts       total  acked  too weak  collided  hidden  ack lost  duplicates
+    sensor -> hub    108      0         0         0       0       108          81
+
+    Airtime  of the run  share
+    hub            1.9%  10.6%
+    sensor        16.2%  89.4%
 
     No hidden pairs collided.
 

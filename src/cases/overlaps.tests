@@ -2,7 +2,7 @@
 // up.
 import server/scenarios
 import ../rooms { fast, flood, no_backoff, slow_row }
-import ../scenario { Access, Radio, Rate, Scenario, Traffic }
+import ../scenario { Access, Radio, Rate, Scenario, Station, Traffic }
 import ./plans { no_fading, output_for, sending_to_router, station }
 
 with scenarios
@@ -127,6 +127,94 @@ test "fades decide which of the frames that end together is strongest" {
     b             11.2%  11.4%
     c             20.7%  21.1%
     d             14.4%  14.7%
+
+    No hidden pairs collided.
+
+    `
+}
+
+fn protected(take sender: Station) -> Station { Station { ..sender, rts_bytes: 0 } }
+
+test "RTSs that end together at a router that's too busy to answer aren't lost to each other" {
+  senders = [protected(station("west", -30, 0)), protected(station("east", 29, 0))]
+  var plan = Scenario {
+    ..sending_to_router(senders, [Rate { ..robust, mbps: 6.0 }], bytes: 100),
+    seconds: 0.05,
+    radio: no_fading,
+    access: Access { cw_min: 1, cw_max: 3 },
+  }
+
+  plan.stations += [station("neighbor", 0, 45), station("tv", 0, 50)]
+  plan.traffic.push(Traffic { from: "neighbor", to: "tv" })
+  expect output_for(plan) == `
+    0.05 s, seed 1, retry limit 6, window 1 to 3, RTS bytes by station, RTS retries 6: 5.44 Mb/s in all
+
+    Throughput (Mb/s)  offered  delivered  mean rate  airtime share
+    west -> router         max       0.08        6.0          18.1%
+    east -> router         max       0.08        6.0          18.2%
+    neighbor -> tv         max       5.28        6.0          63.6%
+
+    Delay (ms)      mean  median   99%   max
+    west -> router  0.92    0.80  1.33  1.33
+    east -> router  0.75    0.74  1.13  1.13
+    neighbor -> tv  2.19    2.12  2.52  2.52
+
+    Frames          offered  delivered  queue full  gave up  still queued
+    west -> router       39          5           0       33             1
+    east -> router       40          5           0       34             1
+    neighbor -> tv       23         22           0        0             1
+
+    Attempts        total  acked  too weak  collided  hidden  ack lost  RTS failed  duplicates
+    west -> router    251      5         0         0       0         0         246           0
+    east -> router    253      5         0         0       0         0         248           0
+    neighbor -> tv     22     22         0         0       0         0           0           0
+
+    Airtime   of the run  share
+    router          1.6%   1.1%
+    west           25.6%  17.6%
+    east           25.8%  17.7%
+    neighbor       91.0%  62.5%
+    tv              1.7%   1.2%
+
+    Hidden pairs (A, B)  A lost  B lost  A hears B (dBm)  B hears A (dBm)
+    west, east                1       2            -84.8            -84.8
+
+    `
+}
+
+test "a router takes data before a stronger RTS that ends with it" {
+  senders = [station("tag", 6, 0), protected(station("phone", -5, 0))]
+  plan = Scenario {
+    ..sending_to_router(senders, [Rate { ..robust, mbps: 6.0 }], bytes: 20),
+    seconds: 0.05,
+    seed: 2,
+    radio: no_fading,
+    access: Access { cw_min: 1, cw_max: 3, header_bytes: 0 },
+  }
+
+  expect output_for(plan) == `
+    0.05 s, seed 2, retry limit 6, window 1 to 3, RTS bytes by station, RTS retries 6: 1.04 Mb/s in all
+
+    Throughput (Mb/s)  offered  delivered  mean rate  airtime share
+    tag -> router          max       0.97        6.0          74.9%
+    phone -> router        max       0.08        6.0          25.1%
+
+    Delay (ms)       mean  median   99%   max
+    tag -> router    0.11    0.09  0.61  1.88
+    phone -> router  0.62    0.20  2.55  2.55
+
+    Frames           offered  delivered  queue full  gave up  still queued
+    tag -> router        303        302           0        0             1
+    phone -> router       34         24           0        9             1
+
+    Attempts         total  acked  too weak  collided  hidden  ack lost  RTS failed  duplicates
+    tag -> router      302    302         0         0       0         0           0           0
+    phone -> router    121     24         0         0       0         0          97           0
+
+    Airtime  of the run  share
+    router        27.3%  39.4%
+    tag           28.4%  41.0%
+    phone         13.6%  19.7%
 
     No hidden pairs collided.
 

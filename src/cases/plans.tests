@@ -18,6 +18,8 @@ pub const router = station("router", 0, 0)
 pub const no_fading = Radio { fading_db: 0.0 }
 pub const two_rates: List<Rate> = [slow, fast]
 
+pub const three_rates: List<Rate> = [slow, Rate { mbps: 24.0, min_snr_db: 17.0 }, fast]
+
 // Those of the plans in examples/.
 pub const eight_rates: List<Rate> = [
   slow,

@@ -2,7 +2,7 @@
 import server/scenarios
 import ../rooms { fast, point, wall }
 import ../scenario { Rate, Scenario, Traffic }
-import ./plans { hidden_pair, no_fading, output_for, router, station }
+import ./plans { hidden_pair, no_fading, output_for, router, station, three_rates }
 
 with scenarios
 
@@ -13,6 +13,49 @@ test "names the stations that walls hide from each other" {
 
     `
   expect output_for(hidden_pair).ends_with(pairs)
+}
+
+test "a router in the corner of a room is inside it" {
+  corners = [point(0, 0), point(0, 10), point(10, 10), point(10, 0)]
+  plan = Scenario {
+    seconds: 0.2,
+    stations: [router, station("desk", 3, 4), station("porch", -3, 4)],
+    walls: List.filled_by(4, i => wall(corners[i], corners[(i + 1) % 4], 35.0)),
+    traffic: [
+      Traffic { from: "desk", to: "router", mbps: 3.0 },
+      Traffic { from: "porch", to: "router", mbps: 0.5 },
+    ],
+    rates: three_rates,
+    radio: no_fading,
+  }
+
+  expect output_for(plan) == `
+    0.2 s, seed 1, retry limit 6, window 15 to 1023: 3.00 Mb/s in all
+
+    Throughput (Mb/s)  offered  delivered  mean rate  airtime share
+    desk -> router        3.00       3.00       54.0          11.0%
+    porch -> router       0.50       0.00        6.0          89.0%
+
+    Delay (ms)       mean  median   99%   max
+    desk -> router   0.31    0.31  0.38  0.38
+    porch -> router     -       -     -     -
+
+    Frames           offered  delivered  queue full  gave up  still queued
+    desk -> router        50         50           0        0             0
+    porch -> router        9          0           0        8             1
+
+    Attempts         total  acked  too weak  collided  hidden  ack lost  duplicates
+    desk -> router      50     50         0         0       0         0           0
+    porch -> router     56      0        56         0       0         0           0
+
+    Airtime  of the run  share
+    router         1.0%   1.5%
+    desk           6.2%   9.5%
+    porch         57.9%  89.0%
+
+    No hidden pairs collided.
+
+    `
 }
 
 // The router hangs on a wall that takes nothing. Its path to the TV meets the end of a thick wall,
