@@ -24,8 +24,8 @@
   travel.
 - Within a microsecond, endings come first, then CTSs and acknowledgments begin, and then data and
   RTSs begin together. So two stations that start in the same microsecond both send.
-- An attempt that's cut off by the end of the run isn't counted anywhere. Its frame neither expires
-  nor is delivered by it.
+- An attempt that's cut off by the end of the run isn't counted anywhere. It doesn't deliver its
+  frame, and that frame doesn't expire.
 - Positions, rates, levels before fading and sums of signals in dB count to nine decimal places, so a
   limit that's met exactly on paper is met.
 
@@ -58,10 +58,10 @@
 - A station can't receive while it sends. Nor can it take an RTS or data while it's about to answer
   either, and that loss is blamed on the frame that it answers. It can take a CTS or an
   acknowledgment then.
-- Of several clear frames that end at a receiver in the same microsecond, it takes data before an
-  RTS, and then the strongest there, counting its fade. The others are lost, and blamed on that one.
-  If the strongest are exactly as strong, it takes none, and each loss is blamed on the tied frames
-  other than itself. All that takes a rate whose `min_snr_db` is 0 or less.
+- Of several RTSs or data frames that end clear at a receiver in the same microsecond, it takes data
+  before an RTS, and then the strongest there, counting its fade. The others are lost, and blamed on
+  that one. If the strongest are exactly as strong, it takes none, and each loss is blamed on the tied
+  frames other than itself. All that takes a rate whose `min_snr_db` is 0 or less.
 - If those frames are all RTSs, and the receiver is too busy to answer, they all arrive. But an RTS
   that ends with clear data is lost to that data, even if the receiver is busy or the data ties.
 
