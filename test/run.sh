@@ -41,12 +41,29 @@ expect_text out 'No hidden pairs collided.'
 grep -Eq '^router -> old tablet .* (78\.[5-9]|79\.[0-4])%$' out \
   || { echo "README.md says that the tablet takes 79% of the airtime: $(cat out)"; exit 1; }
 
+# The first run in README.md prints the report that's shown.
+fenced() { sed -n "/^\`\`\`$1\$/,/^\`\`\`\$/p" "$examples/../README.md" | sed '1d;$d'; }
+mkdir tmp
+ln -s "$PROGRAM" tmp/airtime
+expect_exit 0 sh -c "$(fenced sh)"
+expect_text out 'Hidden pairs'
+fenced text | diff - out
+
 # The comparisons that README.md shows are what the program prints.
 for run in 'hidden.json -r 1 -r 6 -r 12' 'hidden.json --rts-bytes off --rts-bytes 500' \
   'live-camera.json -r 2 -r 12'; do
   expect_exit 0 "$PROGRAM" "$examples"/$run
   sed -n "/$run\$/,/^\$/s/^    //p" "$examples/../README.md" | sed 1d | diff - out
 done
+
+# So are its figures on where a report can mislead.
+sed 's/"to": "router".*}/"to": "router", "mbps": 0.5}/' "$examples/hidden.json" > light.json
+expect_exit 0 "$PROGRAM" light.json $(seq 12 | sed 's/^/--seed /')
+awk 'NR == 2 { first = $NF } NR > 2 && $NF + 0 > most { most = $NF + 0 } END { print first, most }' \
+  out > shares
+expect_text shares '88.9% 3.1'
+expect_exit 0 "$PROGRAM" "$examples/hidden.json" -r 0 -r 6
+expect_text out '2.24    98.0%'
 
 expect_exit 2 "$PROGRAM" missing
 expect_text err 'no such file or folder'
